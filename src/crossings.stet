@@ -1,0 +1,108 @@
+// Finds where drawn paths cross or touch, themselves or each other.
+import ./grid { Meeting, Point, Segment, has_same_ends, is_shared }
+
+// One straight part of a path. `path` says which path, by its position.
+pub data Leg { segment: Segment, path: Size, is_first: Bool, is_last: Bool }
+
+// `first` and `second` are positions in the list of legs.
+pub data Crossing { first: Size, second: Size, at: Point }
+
+// Returns the legs of each path in turn. No path may repeat a point straight away.
+pub fn legs_of(paths: [List<Point>]) -> List<Leg> {
+  var legs = List<Leg>()
+  for path, points in paths {
+    for end in 1..points.size {
+      segment = Segment { from: points[end - 1], to: points[end] }
+      legs.push(Leg { segment, path, is_first: end == 1, is_last: end == points.size - 1 })
+    }
+  }
+
+  legs
+}
+
+fn Leg.is_path_end(self, part: Int, whole: Int) -> Bool {
+  (@is_first and part == 0) or (@is_last and part == whole)
+}
+
+// Two legs may share the corner that joins them, or a point where both of their paths end.
+fn is_connection(a: Leg, b: Leg, are_neighbors: Bool, at: Meeting) -> Bool {
+  is_corner = are_neighbors and not a.is_last and at.first == at.whole and at.second == 0
+  is_corner or (a.is_path_end(at.first, at.whole) and b.is_path_end(at.second, at.whole))
+}
+
+spec fn crosses_at(a: Leg, b: Leg, are_neighbors: Bool, at: Meeting) -> Bool {
+  is_shared(a.segment, b.segment, at) and not is_connection(a, b, are_neighbors, at)
+}
+
+spec fn cross(legs: [Leg], first: Int, second: Int) -> Bool {
+  0 <= first < second < legs.size and any at: Meeting {
+    crosses_at(legs[first], legs[second], second == first + 1, at)
+  }
+}
+
+fn crossing(a: Leg, b: Leg, are_neighbors: Bool) -> Point? {
+  claim (result is not none) == any at: Meeting { crosses_at(a, b, are_neighbors, at) }
+
+  // Nothing excuses a meeting that's partway along either leg.
+  claim every at: Meeting {
+    if is_shared(a.segment, b.segment, at)
+        and (0 < at.first < at.whole or 0 < at.second < at.whole) {
+      result is not none
+    }
+  }
+
+  found = try grid.meeting(a.segment, b.segment)
+  if is_connection(a, b, are_neighbors, found) { return none }
+  prove crosses_at(a, b, are_neighbors, found)
+  a.segment.point_at(found.first, found.whole)
+}
+
+// Tries every pair of legs, which takes about a second for 20,000 of them.
+pub fn find(legs: [Leg]) -> List<Crossing> {
+  claim every found in result { cross(legs, found.first, found.second) }
+  claim every first in 0..legs.size {
+    every second in 0..legs.size {
+      if cross(legs, first, second) { is_listed(result, first, second) }
+    }
+  }
+
+  var crossings = List<Crossing>()
+  for first in 0..legs.size {
+    invariant every found in crossings { cross(legs, found.first, found.second) }
+    invariant every done in 0..first {
+      every second in 0..legs.size {
+        if cross(legs, done, second) { is_listed(crossings, done, second) }
+      }
+    }
+
+    crossings.append(find_after(legs, first))
+  }
+
+  crossings
+}
+
+fn find_after(legs: [Leg], first: Size) -> List<Crossing> {
+  require first < legs.size
+  claim every found in result { cross(legs, found.first, found.second) }
+  claim every second in 0..legs.size {
+    if cross(legs, first, second) { is_listed(result, first, second) }
+  }
+
+  var crossings = List<Crossing>()
+  for second in first + 1..legs.size {
+    invariant every found in crossings { cross(legs, found.first, found.second) }
+    invariant every done in 0..second {
+      if cross(legs, first, done) { is_listed(crossings, first, done) }
+    }
+
+    if crossing(legs[first], legs[second], second == first + 1) is some(at) {
+      crossings.push(Crossing { first, second, at })
+    }
+  }
+
+  crossings
+}
+
+spec fn is_listed(crossings: [Crossing], first: Int, second: Int) -> Bool {
+  any found in crossings { found.first == first and found.second == second }
+}
