@@ -1,5 +1,6 @@
 // Helpers that let tests write geometry the way a plan does.
 import ./grid { Point, Segment }
+import ./plane { Line, Spot, spot_of }
 
 // Reads points such as "0,0 100,0".
 pub fn points(text: Str) -> List<Point> {
@@ -12,3 +13,7 @@ pub fn points(text: Str) -> List<Point> {
 pub fn point(text: Str) -> Point { points(text)[0] }
 
 pub fn segment(text: Str) -> Segment { Segment { from: points(text)[0], to: points(text)[1] } }
+
+pub fn spot(text: Str) -> Spot { spot_of(point(text)) }
+
+pub fn line(text: Str) -> Line { Line { from: spot(text), to: spot_of(points(text)[1]) } }

@@ -1,0 +1,79 @@
+// The closed shape of a room or a zone.
+import ./crossings
+import ./grid { Point }
+import ./plane { Approach, Bounds, Line, Spot, spot_of }
+
+// The edges never cross or touch, apart from at their corners.
+pub type Outline {
+  pub readonly edges: List<Line>,
+  pub readonly bounds: Bounds,
+  pub readonly area: F64,  // in square millimeters
+}
+
+pub type Flaw = no_area | crosses_itself(Point)
+
+// Takes the corners in either direction, or two opposite corners of an upright rectangle.
+pub fn Outline.new(points: [Point]) -> Outline {
+  var ring = if points is [a, b] {
+    copy [a, Point { x: b.x, y: a.y }, b, Point { x: a.x, y: b.y }][..]
+  } else {
+    copy points
+  }
+
+  ring.push(points.first() else fail Flaw.no_area)
+  ring.dedup()
+  if ring.size < 4 { fail Flaw.no_area }
+  legs = crossings.legs_of([ring])
+  if crossings.find(legs).first() is some(found) { fail Flaw.crosses_itself(found.at) }
+
+  edges = legs.map(leg => Line { from: spot_of(leg.segment.from), to: spot_of(leg.segment.to) })
+  var bounds = edges[0].bounds()
+  for edge in edges { bounds = bounds.join(edge.bounds()) }
+  Outline { edges, bounds, area: edges.sum(edge => edge.from.cross(edge.to)).abs() / 2.0 }
+}
+
+// This and `covers` are exact for a spot on whole millimeters.
+pub fn Outline.has_on_edge(self, spot: Spot) -> Bool {
+  @edges.any(edge => edge.bounds().has(spot) and edge.side(spot) == 0.0)
+}
+
+// Whether the spot is inside, or on an edge.
+pub fn Outline.covers(self, spot: Spot) -> Bool {
+  if not @bounds.has(spot) { return false }
+
+  // From inside, a ray to the right passes an odd number of edges.
+  passed = @edges.count(edge => {
+    is_rising = edge.to.y > spot.y
+    (edge.from.y > spot.y) != is_rising and (edge.side(spot) > 0.0) == is_rising
+  })
+
+  passed % 2 == 1 or @has_on_edge(spot)
+}
+
+// Where the line comes nearest. If it enters the outline, that's a spot inside or on an edge.
+pub fn Outline.approach(self, line: Line) -> Approach {
+  if @covers(line.from) { return Approach { at: line.from, distance: 0.0 } }
+  @edges.map(edge => line.approach(edge)).min_by(found => found.distance)
+    else panic("an outline has edges")
+}
+
+// Returns the parts of the line that this outline doesn't cover.
+pub fn Outline.cut_out_of(self, line: Line) -> List<Line> {
+  var cuts: List<F64> = [0.0, 1.0]
+  cuts.extend(@edges.filter_map(edge => line.passing_share(edge)))
+  cuts.sort_by(share => share)
+
+  var parts = List<Line>()
+  for end in 1..cuts.size {
+    part = Line { from: line.at(cuts[end - 1]), to: line.at(cuts[end]) }
+    middle = part.at(0.5)
+    if @approach(Line { from: middle, to: middle }).distance <= plane.tolerance { continue }
+    if edit parts.last() is some(previous) and previous.to == part.from {
+      previous.to = part.to
+    } else {
+      parts.push(part)
+    }
+  }
+
+  parts
+}

@@ -1,0 +1,39 @@
+import ./drawing { line, point, points, spot }
+
+const l_shape = "0,0 40,0 40,20 20,20 20,40 0,40"
+
+test "two points are a rectangle, and the first corner may be repeated" {
+  expect Outline(points("30,20 0,0")).area == 600.0
+  expect Outline(points("0,0 0,20 30,0 0,0")).area == 300.0
+}
+
+test "an outline has to enclose something, without crossing itself" {
+  expect Outline(points(each("", "1,1", "0,0 0,9", "0,0 5,5 0,0"))) fails :no_area
+  expect Outline(points("0,0 10,10 10,0 0,10")) fails :crosses_itself(Point { x: 5, y: 5 })
+  expect Outline(points("0,0 5,0 10,0")) fails :crosses_itself(_)
+}
+
+test "an outline covers its inside and its edges, whichever way it's drawn" {
+  corners = points(l_shape)
+  shape = Outline(if each(false, true) { corners.reversed() } else { corners })
+  for x in -1..=41 {
+    for y in -1..=41 {
+      is_inside = 0 <= x <= 40 and 0 <= y <= 40 and (x <= 20 or y <= 20)
+      expect shape.covers(spot("{x},{y}")) == is_inside
+    }
+  }
+}
+
+test "a line's distance is zero inside an outline, or through it" {
+  shape = Outline(points(l_shape))
+  expect shape.approach(line(each("5,5 6,6", "-10,10 70,10"))).distance == 0.0
+  expect shape.approach(line("25,30 50,30")).distance == 5.0
+}
+
+test "cutting an outline out of a line leaves what's outside" {
+  shape = Outline(points(l_shape))
+  expect shape.cut_out_of(line("-20,30 60,30")) == [line("-20,30 0,30"), line("20,30 60,30")]
+  expect shape.cut_out_of(line("0,0 80,0")) == [line("40,0 80,0")]
+  expect shape.cut_out_of(line("0,50 80,50")) == [line("0,50 80,50")]
+  expect shape.cut_out_of(line("1,1 9,9")) == []
+}
