@@ -1,0 +1,27 @@
+import ./drawing
+
+test "a statement has a keyword, a name and words, which may run over several lines" {
+  text = "\u{feff}# note: this is a comment\r\nroom  Bedroom 2 : 0,0 # here too\r\n\r\n\t5,-5\r\n"
+  [room] = split(text) else panic("there's one statement")
+  expect (room.line, room.keyword, room.name) == (2, "room", "Bedroom 2")
+  expect room.points() == drawing.points("0,0 5,-5")
+}
+
+test "text that belongs to no statement is refused" {
+  expect split(each("0,0", ": 0,0", "room Hall 0,0 5,5")) fails Invalid { line: some(1), .. }
+}
+
+test "a control character is refused, even in a comment" {
+  expect split(each("room \u{1b}[2J: 0,0", "# old\rdrill Door: 0,0 5,5")) fails Invalid { .. }
+}
+
+test "a bad point is refused, with its own line" {
+  word = each("1.5,2", "1", "1,2,3", "1,", "x,y", "1000001,0", "0,-99999999999999999999")
+  expect split("loop A: 0,0\n  {word}")[0].points() fails Invalid { line: some(2), .. }
+}
+
+test "a length is one whole number in its range" {
+  expect split("reach: 150")[0].millimeters(1) == 150
+  value = each("", "0", "1 2", "1,000", "15cm", "1000001")
+  expect split("reach: {value}")[0].millimeters(1) fails Invalid { line: some(1), .. }
+}
