@@ -18,6 +18,9 @@ pub fn Segment.dy(self) -> Int { @to.y - @from.y }
 // Positive if `other` heads to the left of this segment, and zero if they're parallel.
 pub fn Segment.cross(self, other: Segment) -> Int { @dx() * other.dy() - @dy() * other.dx() }
 
+// Positive if `other` heads within a right angle of this segment's direction.
+pub fn Segment.dot(self, other: Segment) -> Int { @dx() * other.dx() + @dy() * other.dy() }
+
 // Positive if the point is to the left of this segment's line, and zero if it's on that line.
 pub fn Segment.side(self, point: Point) -> Int {
   @dx() * (point.y - @from.y) - @dy() * (point.x - @from.x)
@@ -31,6 +34,23 @@ pub fn Segment.point_at(self, part: Int, whole: Int) -> Point {
     x: @from.x + (@dx().mul_div(part, whole, :half_even) else panic("the share is at most 1")),
     y: @from.y + (@dy().mul_div(part, whole, :half_even) else panic("the share is at most 1")),
   }
+}
+
+// Returns the same path without its repeated points, or those that it goes straight on through.
+pub fn straighten(points: [Point]) -> List<Point> {
+  var kept = List<Point>()
+  for point in points {
+    if kept.last() == point { continue }
+    if kept is [.., before, last] {
+      arriving = Segment { from: before, to: last }
+      leaving = Segment { from: last, to: point }
+      if arriving.cross(leaving) == 0 and arriving.dot(leaving) > 0 { _ = kept.pop() }
+    }
+
+    kept.push(point)
+  }
+
+  kept
 }
 
 // A place on each of two segments: `first / whole` of the way along one, and `second / whole` of

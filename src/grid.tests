@@ -1,4 +1,4 @@
-import ./drawing { point, segment }
+import ./drawing { point, points, segment }
 
 fn meeting_point(a: Str, b: Str) -> Point? {
   meeting(segment(a), segment(b)).map(at => segment(a).point_at(at.first, at.whole))
@@ -21,4 +21,8 @@ test "a miss of less than a nanometer is told from a crossing" {
   long = "-1000000,-1000000 1000000,999999"
   expect meeting_point(long, "999999,999998 999999,0") is none
   expect meeting_point(long, "999999,999999 999999,0") == point("999999,999998")
+}
+
+test "straightening keeps the ends, the corners and any doubling back" {
+  expect straighten(points("0,0 0,0 1,1 5,5 5,5 9,5 7,5 6,5")) == points("0,0 5,5 9,5 6,5")
 }

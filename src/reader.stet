@@ -1,0 +1,136 @@
+// Turns a plan's text into a Plan. Whatever it doesn't fully understand, it refuses.
+import ./grid { Point }
+import ./outline { Outline }
+import ./plan { Area, Plan, Route, Settings }
+import ./plane { Bounds, spot_of }
+import ./statements { Invalid, Statement }
+
+const default_patch_size = 50
+
+// These are stated once, with no name.
+const single_keywords: List<Text> = [
+  "diameter", "bend-radius", "max-length", "reach", "clearance", "patch-size", "manifold",
+]
+
+const named_keywords: List<Text> = [
+  "room", "cabinet", "drill", "unheated", "sleeve", "joint", "loop",
+]
+
+pub fn read(text: Str) -> Plan {
+  // A loop that left out its run to or from the room would be measured too short.
+  claim if succeeds {
+    every route in result.loops { is_connected(route, result.manifold) }
+  }
+
+  all = statements.split(text)
+  check_headings(all)
+  settings = read_settings(all)
+  manifold = read_manifold(required(all, "manifold"))
+  _ = required(all, "room")
+
+  var loops = List<Route>()
+  for statement in having(all, "loop") { loops.push(read_loop(statement, manifold)) }
+
+  Plan {
+    settings,
+    manifold,
+    rooms: read_areas(all, "room"),
+    cabinets: read_areas(all, "cabinet"),
+    drilling_zones: read_areas(all, "drill"),
+    unheated: read_areas(all, "unheated"),
+    sleeves: read_areas(all, "sleeve"),
+    joints: having(all, "joint").map(statement => read_route(statement)),
+    loops,
+  }
+}
+
+fn check_headings(all: [Statement]) {
+  var first_lines = Map<(Text, Text), Int>()
+  for statement in all {
+    if single_keywords.has(statement.keyword) {
+      if not statement.name.is_empty() { fail statement.invalid("this takes no name") }
+    } else if named_keywords.has(statement.keyword) {
+      if statement.name.is_empty() { fail statement.invalid("expected a name before the colon") }
+    } else {
+      known = (single_keywords + named_keywords).join(", ")
+      fail statement.invalid("unknown keyword; expected one of {known}")
+    }
+
+    first_line = first_lines.get_or_insert((statement.keyword, statement.name), statement.line)
+    if first_line != statement.line { fail statement.invalid("already given on line {first_line}") }
+  }
+}
+
+fn having(all: [Statement], keyword: Str) -> List<Statement> {
+  all.filter(statement => statement.keyword == keyword)
+}
+
+fn required(all: [Statement], keyword: Str) -> Statement {
+  all.first_where(statement => statement.keyword == keyword)
+    else fail Invalid { line: none, reason: "the plan has no '{keyword}' line" }
+}
+
+fn read_settings(all: [Statement]) -> Settings {
+  diameter = required(all, "diameter").millimeters(1)
+  Settings {
+    diameter,
+    bend_radius: required(all, "bend-radius").millimeters(diameter),
+    max_length: required(all, "max-length").millimeters(1),
+    reach: required(all, "reach").millimeters(1),
+    clearance: if having(all, "clearance") is [given] { given.millimeters(0) } else { 0 },
+    patch_size: if having(all, "patch-size") is [given] {
+      given.millimeters(1)
+    } else {
+      default_patch_size
+    },
+  }
+}
+
+fn read_manifold(statement: Statement) -> Bounds {
+  match statement.points() {
+    [only] => Bounds.around(spot_of(only), spot_of(only))
+    [a, b] => Bounds.around(spot_of(a), spot_of(b))
+    else => fail statement.invalid("expected one point, or two opposite corners")
+  }
+}
+
+fn read_areas(all: [Statement], keyword: Str) -> List<Area> {
+  having(all, keyword)
+    .map(statement => Area { name: statement.name, outline: read_outline(statement) })
+}
+
+fn read_outline(statement: Statement) -> Outline {
+  points = statement.points()
+  Outline(points) catch flaw {
+    fail statement.invalid(match flaw {
+      :no_area => "expected two opposite corners of a rectangle, or three or more corners"
+      :crosses_itself(at) => "the outline crosses or touches itself at {at}"
+    })
+  }
+}
+
+fn read_route(statement: Statement) -> Route {
+  points = grid.straighten(statement.points())
+  if points.size < 2 {
+    fail statement.invalid("expected at least two different points")
+  }
+
+  Route { name: statement.name, points }
+}
+
+fn read_loop(statement: Statement, manifold: Bounds) -> Route {
+  route = read_route(statement)
+  for (end, verb) in [(route.points[0], "starts"), (route.points[route.points.size - 1], "ends")] {
+    if not manifold.has(spot_of(end)) {
+      fail statement.invalid("it {verb} at {end}, which isn't at the manifold")
+    }
+  }
+
+  route
+}
+
+spec fn is_connected(route: Route, manifold: Bounds) -> Bool {
+  route.points.size >= 2
+    and manifold.has(spot_of(route.points[0]))
+    and manifold.has(spot_of(route.points[route.points.size - 1]))
+}

@@ -1,0 +1,75 @@
+import ./drawing { points, spot }
+import ./samples { plan_of }
+
+// The text starts on line 7.
+fn refusal(text: Str) -> Text {
+  _ = plan_of("manifold: 0,0 100,0\nroom Hall: 0,0 900,900\n{text}") catch e {
+    return "{e.line else 0}: {e.reason}"
+  }
+
+  "accepted"
+}
+
+test "every kind of statement is read" {
+  found = plan_of("""
+    clearance: 30
+    manifold: 0,0
+    room Back hall: 0,0 900,900
+    cabinet Sink: 0,0 1,1
+    drill Door stop: 0,0 2,1
+    unheated Hearth: 0,0 3,1
+    sleeve Door: 0,0 4,1
+    joint Door: 0,0 5,0
+    loop One: 0,0 250,0 500,0
+      500,500 0,0
+    """)
+
+  expect found.settings == Settings {
+    diameter: 16,
+    bend_radius: 80,
+    max_length: 100000,
+    reach: 150,
+    clearance: 30,
+    patch_size: 50,
+  }
+
+  expect found.rooms.map(room => room.name) == ["Back hall"]
+  zones = found.cabinets + found.drilling_zones + found.unheated + found.sleeves
+  expect zones.map(zone => zone.outline.area) == [1.0, 2.0, 3.0, 4.0]
+  expect found.joints == [Route { name: "Door", points: points("0,0 5,0") }]
+  expect found.loops == [Route { name: "One", points: points("0,0 500,0 500,500 0,0") }]
+}
+
+test "a loop has to run from the manifold and back" {
+  expect refusal("loop A: 0,0 0,500 100,500 100,0") == "accepted"
+  expect refusal("loop A: 0,1 0,500 100,500 100,0")
+    == "7: loop A: it starts at 0,1, which isn't at the manifold"
+  expect refusal("loop A: 0,0 0,500 101,0")
+    == "7: loop A: it ends at 101,0, which isn't at the manifold"
+  expect refusal("loop A: 0,0 0,0") == "7: loop A: expected at least two different points"
+}
+
+test "a statement that would be ignored, or is unclear, is refused" {
+  expect refusal("dril Door: 0,0 5,5").starts_with("7: dril Door: unknown keyword")
+  expect refusal("drill: 0,0 5,5") == "7: drill: expected a name before the colon"
+  expect refusal("reach Hall: 200") == "7: reach Hall: this takes no name"
+  expect refusal("reach: 200") == "7: reach: already given on line 4"
+  expect refusal("room Hall: 0,0 5,5") == "7: room Hall: already given on line 6"
+  expect refusal("drill A: 0,0 10,10 10,0 0,10")
+    == "7: drill A: the outline crosses or touches itself at 5,5"
+}
+
+test "a plan can't leave out the pipe's limits, the manifold or the rooms" {
+  lines = "{samples.settings}manifold: 0,0\nroom Hall: 0,0 9,9".lines()
+  missing = lines[each(0..6)]
+  expect read(lines.filter(line => line != missing).join("\n")) fails Invalid { line: none, .. }
+}
+
+test "a spot belongs to the smallest room that covers it" {
+  found = plan_of("manifold: 0,0\nroom A: 0,0 90,90\nroom B: 10,10 20,20\nroom C: 90,0 180,90")
+  expect found.room_at(spot("50,50")) == 0
+  expect found.room_at(spot("15,15")) == 1
+  expect found.room_at(spot("90,50")) == 0
+  expect found.room_at(spot("91,50")) == 2
+  expect found.room_at(spot("0,91")) is none
+}
