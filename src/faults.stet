@@ -1,0 +1,32 @@
+// The kinds of fault, and how each is worded.
+import ./grid { Point }
+import ./plane
+
+pub data Fault { at: Point, problem: Problem }
+
+// Loops and zones are given by their names, and lengths are in millimeters.
+pub type Problem =
+  | crossing(first: Text, second: Text)
+  | tight_bend(name: Text, radius: F64)
+  | too_long(name: Text, length: F64)
+
+pub fn Problem.describe(self) -> Text {
+  match self {
+    :crossing(first, second) => "crossing: loop {first} meets {other_loop(first, second)}"
+    :tight_bend(name, radius) => {
+      "tight bend: loop {name} only has room for a radius of {round_down(radius)} mm"
+    }
+    :too_long(name, length) =>
+      "too long: loop {name} is {meters(length)}, and passes the limit here"
+  }
+}
+
+fn other_loop(first: Str, second: Str) -> Text {
+  if first == second { "itself" } else { "loop {second}" }
+}
+
+// Figures are rounded toward the worse side, so that a fault's never seems to be within its limit.
+fn round_down(length: F64) -> F64 { (length + plane.tolerance).floor() }
+fn round_up(length: F64) -> F64 { (length - plane.tolerance).ceil() }
+
+pub fn meters(length: F64) -> Text { "{(round_up(length) / 1000.0).to_fixed(3)} m" }
