@@ -1,9 +1,11 @@
 // Runs every check on a plan.
 import ./crossings { Crossing, Leg }
 import ./faults { Fault }
+import ./obstacles
 import ./pipe { Pipe }
 import ./plan { Plan }
 import ./plane { nearest_point }
+import ./touching
 
 // There's a pipe for each of the plan's loops.
 pub data Findings { pipes: List<Pipe>, faults: List<Fault> }
@@ -14,6 +16,7 @@ pub fn check(plan: Plan) -> Findings {
   pipes = plan.loops.map(route => Pipe(route.points, F64(plan.settings.bend_radius)))
 
   var found = crossing_faults(plan, legs, crossed)
+  found.append(touching.find(plan, pipes, legs, crossed))
   for index, pipe in pipes {
     found.append(pipe_faults(plan, plan.loops[index].name, pipe))
   }
@@ -42,5 +45,8 @@ fn pipe_faults(plan: Plan, name: Str, pipe: Pipe) -> List<Fault> {
     found.push(Fault { at: nearest_point(end), problem: :too_long(name, pipe.length()) })
   }
 
+  found.append(obstacles.drilling_faults(plan, name, pipe))
+  found.append(obstacles.cabinet_faults(plan, name, pipe))
+  found.append(obstacles.joint_faults(plan, name, pipe))
   found
 }

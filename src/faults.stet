@@ -7,17 +7,29 @@ pub data Fault { at: Point, problem: Problem }
 // Loops and zones are given by their names, and lengths are in millimeters.
 pub type Problem =
   | crossing(first: Text, second: Text)
+  | touching(first: Text, second: Text)
   | tight_bend(name: Text, radius: F64)
   | too_long(name: Text, length: F64)
+  | drilling(name: Text, zone: Text, gap: F64)  // the gap is from the pipe's outside
+  | under_cabinet(name: Text, cabinet: Text)
+  | over_joint(name: Text, joint: Text)
 
 pub fn Problem.describe(self) -> Text {
   match self {
     :crossing(first, second) => "crossing: loop {first} meets {other_loop(first, second)}"
+    :touching(first, second) =>
+      "touching: once laid, loop {first} touches {other_loop(first, second)}"
     :tight_bend(name, radius) => {
       "tight bend: loop {name} only has room for a radius of {round_down(radius)} mm"
     }
     :too_long(name, length) =>
       "too long: loop {name} is {meters(length)}, and passes the limit here"
+    :drilling(name, zone, gap) if round_down(gap) < 1.0 =>
+      "drilling: loop {name} runs in zone {zone}"
+    :drilling(name, zone, gap) =>
+      "drilling: loop {name} is only {round_down(gap)} mm from zone {zone}"
+    :under_cabinet(name, cabinet) => "cabinet: loop {name} runs under {cabinet}"
+    :over_joint(name, joint) => "joint: loop {name} meets {joint} with no sleeve"
   }
 }
 

@@ -50,10 +50,12 @@ pub fn Outline.covers(self, spot: Spot) -> Bool {
   passed % 2 == 1 or @has_on_edge(spot)
 }
 
-// Where the line comes nearest. If it enters the outline, that's a spot inside or on an edge.
+// Where the line comes nearest. If it enters the outline, that's where it first does.
 pub fn Outline.approach(self, line: Line) -> Approach {
   if @covers(line.from) { return Approach { at: line.from, distance: 0.0 } }
-  @edges.map(edge => line.approach(edge)).min_by(found => found.distance)
+  @edges
+      .map(edge => line.approach(edge))
+      .min_by(found => (max(found.distance, plane.tolerance), (found.at - line.from).length()))
     else panic("an outline has edges")
 }
 

@@ -1,7 +1,7 @@
 // What the installer supplies. All lengths are in millimeters.
 import ./grid { Point }
 import ./outline { Outline }
-import ./plane { Bounds, Spot }
+import ./plane { Bounds, Line, Spot, spot_of }
 
 pub type Length = Int where 1 <= it <= grid.max_coordinate
 pub type Margin = Int where 0 <= it <= grid.max_coordinate
@@ -19,6 +19,13 @@ pub data Area { name: Text, outline: Outline }
 
 // A line across the floor. A loop's points are its two ends and the corners between them.
 pub data Route { name: Text, points: List<Point> }
+
+pub fn Route.lines(self) -> List<Line> {
+  List.filled_by(@points.size - 1, at => Line {
+    from: spot_of(@points[at]),
+    to: spot_of(@points[at + 1]),
+  })
+}
 
 pub data Plan {
   settings: Settings,

@@ -1,0 +1,54 @@
+// Nested boxes around a list of lines, for finding those near something without trying them all.
+import ./plane { Bounds, Line }
+
+// The root is last.
+pub type LineTree { nodes: List<Node> }
+
+type Node { bounds: Bounds, content: Content }
+type Content = line(Size) | pair(Size, Size)
+type Entry { bounds: Bounds, line: Size }
+
+pub fn LineTree.new(lines: [Line]) -> LineTree {
+  var tree = LineTree { nodes: [] }
+  var entries = List.filled_by(lines.size, line => Entry { bounds: lines[line].bounds(), line })
+  if not entries.is_empty() { _ = tree.add(edit entries[..]) }
+  tree
+}
+
+// Splits the entries in half across their longer side, and returns the position of their node.
+fn LineTree.add(edit self, edit entries: [Entry]) -> Size {
+  var bounds = entries[0].bounds
+  for entry in entries { bounds = bounds.join(entry.bounds) }
+
+  var content = Content.line(entries[0].line)
+  if entries.size > 1 {
+    size = bounds.high - bounds.low
+    axis = if size.x >= size.y { 0 } else { 1 }
+    entries.sort_by(entry => (entry.bounds.low + entry.bounds.high).component(axis))
+    half = entries.size / 2
+    first = @add(edit entries[..half])
+    content = :pair(first, @add(edit entries[half..]))
+  }
+
+  @nodes.push(Node { bounds, content })
+  @nodes.size - 1
+}
+
+// Returns, in order, the positions of the lines whose bounds are within the distance of these.
+pub fn LineTree.near(self, bounds: Bounds, distance: F64) -> List<Size> {
+  var found = List<Size>()
+  if not @nodes.is_empty() { @collect(@nodes.size - 1, bounds, distance, edit found) }
+  found.sort()
+  found
+}
+
+fn LineTree.collect(self, node: Size, bounds: Bounds, distance: F64, edit found: List<Size>) {
+  if @nodes[node].bounds.distance_to(bounds) > distance { return }
+  match @nodes[node].content {
+    :line(line) => found.push(line)
+    :pair(first, second) => {
+      @collect(first, bounds, distance, edit found)
+      @collect(second, bounds, distance, edit found)
+    }
+  }
+}

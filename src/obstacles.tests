@@ -1,0 +1,67 @@
+import math { pi }
+import ./samples { faults_in }
+
+const straight = "loop A: 0,0 1000,0\n"
+const corner = "loop A: 0,0 1000,0 1000,1000\n"
+
+test "pipe through a drilling zone is reported where it enters, or where it starts" {
+  expect faults_in("{straight}drill Z: 400,-50 500,50") == ["400,0 drilling: loop A runs in zone Z"]
+  expect faults_in("{corner}drill Z: -99,-99 2000,2000") == ["0,0 drilling: loop A runs in zone Z"]
+}
+
+test "the pipe's thickness and the clearance count, up to and including the limit" {
+  expect faults_in("{straight}drill Z: 400,8 500,50") == ["400,0 drilling: loop A runs in zone Z"]
+  expect faults_in("{straight}drill Z: 400,9 500,50") == []
+  expect faults_in("{straight}clearance: 30\ndrill Z: 400,38 500,50")
+    == ["400,0 drilling: loop A is only 30 mm from zone Z"]
+  expect faults_in("{straight}clearance: 30\ndrill Z: 400,39 500,50") == []
+}
+
+test "it's the rounded corner that counts, and not the drawn one" {
+  expect faults_in("{corner}drill Inside: 900,20 980,100").size == 1
+  expect faults_in("{corner}drill Tip: 995,-50 1050,5") == []
+}
+
+test "each pass through a zone is its own fault" {
+  expect faults_in("loop A: 0,0 1000,0 1000,200 0,200\ndrill Z: 400,-50 500,250")
+    == ["400,0 drilling: loop A runs in zone Z", "500,200 drilling: loop A runs in zone Z"]
+}
+
+test "a zone near a bend is reported if the true arc comes within the margin" {
+  for x in 925..1010 by 3 {
+    for y in -10..75 by 3 {
+      distances = List.filled_by(2001, step => {
+        angle = pi / 2.0 * F64(step) / 2000.0
+        across = max((920.0 + 80.0 * angle.sin() - F64(x)).abs() - 1.0, 0.0)
+        up = max((80.0 - 80.0 * angle.cos() - F64(y)).abs() - 1.0, 0.0)
+        across.hypot(up)
+      })
+
+      is_reported = not faults_in("{corner}drill Z: {x - 1},{y - 1} {x + 1},{y + 1}").is_empty()
+      if distances.any(distance => distance <= 8.0) { expect is_reported }
+      if distances.all(distance => distance > 8.21) { expect not is_reported }
+    }
+  }
+}
+
+test "pipe may not run under a cabinet, but may run under unheated floor" {
+  expect faults_in("{straight}cabinet Sink: 400,8 500,50")
+    == ["400,0 cabinet: loop A runs under Sink"]
+  expect faults_in("{straight}clearance: 30\ncabinet Sink: 400,9 500,50") == []
+  expect faults_in("{straight}unheated Larder: 400,-50 500,50") == []
+}
+
+test "pipe may only meet a joint where all of its width is in a sleeve" {
+  plan = "{straight}joint J: 500,-500 500,500\n"
+  bare: List<Text> = ["500,0 joint: loop A meets J with no sleeve"]
+  expect faults_in(plan) == bare
+  expect faults_in("{plan}sleeve S: 350,-9 650,9") == []
+  expect faults_in("{plan}sleeve S: 350,-8 650,9") == bare
+  expect faults_in("{plan}sleeve S: 350,-50 650,0\nsleeve T: 350,0 650,50") == []
+  expect faults_in("{plan}sleeve S: 350,100 650,200") == bare
+}
+
+test "pipe that runs along a joint meets it" {
+  expect faults_in("{straight}joint J: 200,5 800,5")
+    == ["200,0 joint: loop A meets J with no sleeve"]
+}

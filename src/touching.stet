@@ -1,0 +1,74 @@
+// Finds pipes that touch although their drawn lines don't, because a pipe has a thickness and a
+// rounded corner cuts inside the drawn one.
+import ./crossings { Crossing, Leg }
+import ./faults { Fault }
+import ./line_tree { LineTree }
+import ./pipe { Piece, Pipe, max_bulge }
+import ./plan { Plan }
+import ./plane { Spot, nearest_point, spot_of, tolerance }
+
+// A piece of any loop. `leg` is a position among the legs of all the loops.
+type Placed { piece: Piece, path: Size, leg: Size }
+
+pub fn find(plan: Plan, pipes: [Pipe], legs: [Leg], crossed: [Crossing]) -> List<Fault> {
+  diameter = F64(plan.settings.diameter)
+  all = place(plan, pipes)
+  tree = LineTree(all.map(placed => placed.piece.line))
+  crossed_legs = Set.of(crossed.map(crossing => (crossing.first, crossing.second)))
+
+  // For each pair of loops, the piece that would continue the latest run of touching pieces.
+  var run_ends = Map<(Size, Size), Int>(), found = List<Fault>()
+  for index, a in all {
+    for other in tree.near(a.piece.line.bounds(), diameter + 2.0 * max_bulge + tolerance) {
+      b = all[other]
+      if other <= index or crossed_legs.has((a.leg, b.leg)) { continue }
+      if is_same_stretch(a, b, diameter) or share_an_end(a, b, legs) { continue }
+      nearest = a.piece.line.approach(b.piece.line)
+      if nearest.distance > diameter + a.piece.bulge + b.piece.bulge + tolerance { continue }
+
+      if not (run_ends.get((a.path, b.path)) is some(end) and end >= index) {
+        problem = faults.Problem.touching(plan.loops[a.path].name, plan.loops[b.path].name)
+        found.push(Fault { at: nearest_point(nearest.at), problem })
+      }
+
+      run_ends[(a.path, b.path)] = index + 1
+    }
+  }
+
+  found
+}
+
+fn place(plan: Plan, pipes: [Pipe]) -> List<Placed> {
+  var all = List<Placed>(), legs_before = 0
+  for path, pipe in pipes {
+    for piece in pipe.pieces {
+      all.push(Placed { piece, path, leg: legs_before + piece.leg })
+    }
+
+    legs_before += plan.loops[path].points.size - 1
+  }
+
+  all
+}
+
+// A pipe is always near itself a little further on. Its radius is at least its diameter, so within
+// two diameters it has moved clear.
+fn is_same_stretch(earlier: Placed, later: Placed, diameter: F64) -> Bool {
+  between = later.piece.start - earlier.piece.start - earlier.piece.length
+  earlier.path == later.path and between <= 2.0 * diameter
+}
+
+// Runs that are drawn to the same point of the manifold have to close in on each other.
+fn share_an_end(a: Placed, b: Placed, legs: [Leg]) -> Bool {
+  other_ends = loop_ends(b, legs)
+  loop_ends(a, legs).any(end => other_ends.has(end))
+}
+
+fn loop_ends(placed: Placed, legs: [Leg]) -> List<Spot> {
+  leg = legs[placed.leg]
+  var ends = List<Spot>()
+  if placed.piece.bulge > 0.0 { return ends }
+  if leg.is_first { ends.push(spot_of(leg.segment.from)) }
+  if leg.is_last { ends.push(spot_of(leg.segment.to)) }
+  ends
+}
