@@ -1,5 +1,5 @@
 // Nested boxes around a list of lines, for finding those near something without trying them all.
-import ./plane { Bounds, Line }
+import ./plane { Bounds, Line, Spot }
 
 // The root is last.
 pub type LineTree { nodes: List<Node> }
@@ -49,6 +49,30 @@ fn LineTree.collect(self, node: Size, bounds: Bounds, distance: F64, edit found:
     :pair(first, second) => {
       @collect(first, bounds, distance, edit found)
       @collect(second, bounds, distance, edit found)
+    }
+  }
+}
+
+// Returns the least that `measure` gives for any line, or infinity if there are none. It must never
+// give less than the line's distance from the spot.
+pub fn LineTree.least(self, spot: Spot, measure: fn(Size) -> F64) -> F64 {
+  var best = F64.infinity()
+  if not @nodes.is_empty() {
+    @search(@nodes.size - 1, Bounds.around(spot, spot), edit best, measure)
+  }
+
+  best
+}
+
+fn LineTree.search(self, node: Size, from: Bounds, edit best: F64, measure: fn(Size) -> F64) {
+  match @nodes[node].content {
+    :line(line) => best = min(best, measure(line))
+    :pair(first, second) => {
+      a = (@nodes[first].bounds.distance_to(from), first)
+      b = (@nodes[second].bounds.distance_to(from), second)
+      for (distance, child) in if a.0 <= b.0 { [a, b] } else { [b, a] } {
+        if distance < best { @search(child, from, edit best, measure) }
+      }
     }
   }
 }
