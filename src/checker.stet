@@ -1,19 +1,21 @@
 // Runs every check on a plan.
 import ./crossings { Crossing, Leg }
 import ./faults { Fault }
+import ./floor { Floor }
 import ./obstacles
 import ./pipe { Pipe }
 import ./plan { Plan }
 import ./plane { nearest_point }
 import ./touching
 
-// There's a pipe for each of the plan's loops.
-pub data Findings { pipes: List<Pipe>, faults: List<Fault> }
+// There's a pipe for each of the plan's loops, and a floor for each of its rooms.
+pub data Findings { pipes: List<Pipe>, floors: List<Floor>, faults: List<Fault> }
 
 pub fn check(plan: Plan) -> Findings {
   legs = crossings.legs_of(plan.loops.map(route => route.points))
   crossed = crossings.find(legs)
   pipes = plan.loops.map(route => Pipe(route.points, F64(plan.settings.bend_radius)))
+  floors = floor.measure(plan, pipes)
 
   var found = crossing_faults(plan, legs, crossed)
   found.append(touching.find(plan, pipes, legs, crossed))
@@ -21,8 +23,10 @@ pub fn check(plan: Plan) -> Findings {
     found.append(pipe_faults(plan, plan.loops[index].name, pipe))
   }
 
+  for measured in floors { found.append(measured.cold_faults(plan.settings.reach)) }
+
   // Several pairs of legs meet at one point if it's a corner.
-  Findings { pipes, faults: without_repeats(found) }
+  Findings { pipes, floors, faults: without_repeats(found) }
 }
 
 fn without_repeats(found: [Fault]) -> List<Fault> {

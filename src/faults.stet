@@ -13,6 +13,7 @@ pub type Problem =
   | drilling(name: Text, zone: Text, gap: F64)  // the gap is from the pipe's outside
   | under_cabinet(name: Text, cabinet: Text)
   | over_joint(name: Text, joint: Text)
+  | cold(area: Int, distance: F64)  // in square millimeters, and at the worst patch
 
 pub fn Problem.describe(self) -> Text {
   match self {
@@ -30,6 +31,9 @@ pub fn Problem.describe(self) -> Text {
       "drilling: loop {name} is only {round_down(gap)} mm from zone {zone}"
     :under_cabinet(name, cabinet) => "cabinet: loop {name} runs under {cabinet}"
     :over_joint(name, joint) => "joint: loop {name} meets {joint} with no sleeve"
+    :cold(area, distance) if distance.is_finite() =>
+      "cold patch: {square_meters(area)}, up to {round_up(distance)} mm from a pipe"
+    :cold(area, _) => "cold patch: {square_meters(area)}, with no pipe in sight from here"
   }
 }
 
@@ -42,3 +46,5 @@ fn round_down(length: F64) -> F64 { (length + plane.tolerance).floor() }
 fn round_up(length: F64) -> F64 { (length - plane.tolerance).ceil() }
 
 pub fn meters(length: F64) -> Text { "{(round_up(length) / 1000.0).to_fixed(3)} m" }
+
+fn square_meters(area: Int) -> Text { "{(F64(area.ceil_div(1000)) / 1000.0).to_fixed(3)} m2" }

@@ -1,7 +1,7 @@
 // What the installer supplies. All lengths are in millimeters.
 import ./grid { Point }
 import ./outline { Outline }
-import ./plane { Bounds, Line, Spot, spot_of }
+import ./plane { Bounds, Line, Spot, nearest_point, spot_of }
 
 pub type Length = Int where 1 <= it <= grid.max_coordinate
 pub type Margin = Int where 0 <= it <= grid.max_coordinate
@@ -16,6 +16,13 @@ pub data Settings {
 }
 
 pub data Area { name: Text, outline: Outline }
+
+// Returns how many columns and rows of patches it takes to cover the area's bounds.
+pub fn Area.patch_counts(self, patch_size: Length) -> (Int, Int) {
+  low = nearest_point(@outline.bounds.low)
+  high = nearest_point(@outline.bounds.high)
+  ((high.x - low.x).ceil_div(patch_size), (high.y - low.y).ceil_div(patch_size))
+}
 
 // A line across the floor. A loop's points are its two ends and the corners between them.
 pub data Route { name: Text, points: List<Point> }

@@ -7,6 +7,9 @@ import ./statements { Invalid, Statement }
 
 const default_patch_size = 50
 
+// Every patch is held in memory. At the default size, this many cover 50,000 square meters.
+const max_patches = 20_000_000
+
 // These are stated once, with no name.
 const single_keywords: List<Text> = [
   "diameter", "bend-radius", "max-length", "reach", "clearance", "patch-size", "manifold",
@@ -27,6 +30,8 @@ pub fn read(text: Str) -> Plan {
   settings = read_settings(all)
   manifold = read_manifold(required(all, "manifold"))
   _ = required(all, "room")
+  rooms = read_areas(all, "room")
+  check_patch_count(rooms, settings)
 
   var loops = List<Route>()
   for statement in having(all, "loop") { loops.push(read_loop(statement, manifold)) }
@@ -34,7 +39,7 @@ pub fn read(text: Str) -> Plan {
   Plan {
     settings,
     manifold,
-    rooms: read_areas(all, "room"),
+    rooms,
     cabinets: read_areas(all, "cabinet"),
     drilling_zones: read_areas(all, "drill"),
     unheated: read_areas(all, "unheated"),
@@ -83,6 +88,18 @@ fn read_settings(all: [Statement]) -> Settings {
     } else {
       default_patch_size
     },
+  }
+}
+
+fn check_patch_count(rooms: [Area], settings: Settings) {
+  var patches = 0
+  for room in rooms {
+    (columns, rows) = room.patch_counts(settings.patch_size)
+    patches += columns * rows
+    if patches > max_patches {
+      reason = "the rooms need over {max_patches.with_commas()} patches; give a larger patch-size"
+      fail Invalid { line: none, reason }
+    }
   }
 }
 

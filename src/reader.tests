@@ -65,6 +65,12 @@ test "a plan can't leave out the pipe's limits, the manifold or the rooms" {
   expect read(lines.filter(line => line != missing).join("\n")) fails Invalid { line: none, .. }
 }
 
+test "a plan with more patches than fit in memory is refused" {
+  expect refusal("room Field: -1000000,-1000000 1000000,1000000")
+    == "0: the rooms need over 20,000,000 patches; give a larger patch-size"
+  expect refusal("room Field: -1000000,-1000000 1000000,1000000\npatch-size: 500") == "accepted"
+}
+
 test "a spot belongs to the smallest room that covers it" {
   found = plan_of("manifold: 0,0\nroom A: 0,0 90,90\nroom B: 10,10 20,20\nroom C: 90,0 180,90")
   expect found.room_at(spot("50,50")) == 0

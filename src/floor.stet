@@ -1,0 +1,121 @@
+// Divides a room's floor into square patches, measures each, and finds the cold ones.
+import ./faults { Fault }
+import ./grid { Point }
+import ./pipe { Pipe }
+import ./plan { Plan }
+import ./plane { Spot, nearest_point, spot_of, tolerance }
+import ./sight { Sight }
+
+// A patch is whatever its middle is. The distance is infinite if no pipe is in sight.
+pub type Patch = outside | unheated | cabinet | heated(distance: F64)
+
+pub fn Patch.is_cold(self, reach: Int) -> Bool {
+  self is :heated(distance) and distance > F64(reach) + tolerance
+}
+
+// The patches run in rows from the lowest corner of the room's bounds. Those in the last row and
+// the last column may be cut short.
+pub type Floor {
+  pub readonly low: Point,
+  pub readonly high: Point,
+  pub readonly patch_size: Int,
+  pub readonly columns: Int,
+  pub readonly rows: Int,
+  pub readonly patches: List<Patch>,
+}
+
+pub fn measure(plan: Plan, pipes: [Pipe]) -> List<Floor> {
+  walls = plan.rooms.flat_map(room => room.outline.edges)
+  lines = pipes.flat_map(pipe => pipe.pieces.map(piece => piece.line))
+  List.filled_by(
+    plan.rooms.size,
+    room => Floor(plan, room, Sight(plan.rooms[room].outline, walls, lines)),
+  )
+}
+
+fn Floor.new(plan: Plan, room: Size, sight: Sight) -> Floor {
+  area = plan.rooms[room]
+  (columns, rows) = area.patch_counts(plan.settings.patch_size)
+  var floor = Floor {
+    low: nearest_point(area.outline.bounds.low),
+    high: nearest_point(area.outline.bounds.high),
+    patch_size: plan.settings.patch_size,
+    columns,
+    rows,
+    patches: [],
+  }
+
+  floor.patches = List.filled_by(columns * rows, index => {
+    patch_at(plan, room, sight, spot_of(floor.middle(index)))
+  })
+
+  floor
+}
+
+fn patch_at(plan: Plan, room: Size, sight: Sight, spot: Spot) -> Patch {
+  claim if plan.unheated.any(area => area.outline.covers(spot)) {
+    every reach: Int { not result.is_cold(reach) }
+  }
+
+  if plan.room_at(spot) != room or plan.rooms[room].outline.has_on_edge(spot) { return :outside }
+  if plan.cabinets.any(area => area.outline.covers(spot)) { return :cabinet }
+  if plan.unheated.any(area => area.outline.covers(spot)) { return :unheated }
+  :heated(sight.distance_to_pipe(spot))
+}
+
+// Returns a patch's lowest and highest corners.
+fn Floor.corners(self, index: Int) -> (Point, Point) {
+  x = @low.x + index % @columns * @patch_size
+  y = @low.y + index / @columns * @patch_size
+  (Point { x, y }, Point { x: min(x + @patch_size, @high.x), y: min(y + @patch_size, @high.y) })
+}
+
+// This is on whole millimeters, so which outlines cover it is decided exactly.
+fn Floor.middle(self, index: Int) -> Point {
+  (low, high) = @corners(index)
+  Point { x: (low.x + high.x).floor_div(2), y: (low.y + high.y).floor_div(2) }
+}
+
+fn Floor.patch_area(self, index: Int) -> Int {
+  (low, high) = @corners(index)
+  (high.x - low.x) * (high.y - low.y)
+}
+
+// Returns a fault for each group of cold patches that share sides, at its patch that's furthest
+// from a pipe.
+pub fn Floor.cold_faults(self, reach: Int) -> List<Fault> {
+  var ungrouped = @patches.map(patch => patch.is_cold(reach)), found = List<Fault>()
+  for index in 0..@patches.size {
+    if not ungrouped[index] { continue }
+    group = @take_group(index, edit ungrouped)
+    worst = group.max_by(member => @distance(member)) else panic("a group has its first patch")
+    area = group.sum(member => @patch_area(member))
+    found.push(Fault { at: @middle(worst), problem: :cold(area, @distance(worst)) })
+  }
+
+  found
+}
+
+fn Floor.distance(self, index: Int) -> F64 {
+  :heated(distance) = @patches[index] else panic("only heated floor is measured")
+  distance
+}
+
+fn Floor.take_group(self, first: Int, edit ungrouped: List<Bool>) -> List<Int> {
+  var group: List<Int> = [first], visited = 0
+  ungrouped[first] = false
+  while visited < group.size {
+    index = group[visited]
+    visited += 1
+    for (across, up) in [(-1, 0), (1, 0), (0, -1), (0, 1)] {
+      column = index % @columns + across
+      row = index / @columns + up
+      if 0 <= column < @columns and 0 <= row < @rows and ungrouped[row * @columns + column] {
+        ungrouped[row * @columns + column] = false
+        group.push(row * @columns + column)
+      }
+    }
+  }
+
+  group
+}

@@ -1,0 +1,79 @@
+import ./checker
+import ./samples { plan_of }
+
+fn cold_patches(text: Str) -> List<Text> {
+  checker.check(plan_of("manifold: -9999,-9999 9999,9999\n{text}")).faults
+    .filter(fault => fault.problem is :cold(_, _))
+    .map(fault => "{fault.at} {fault.problem.describe()}")
+}
+
+const strip = "room A: 0,0 1000,500\nloop A: -100,125 1100,125\n"
+
+test "floor is warm up to the reach, and cold beyond it" {
+  expect cold_patches("room A: 0,0 1000,300\nloop A: -100,125 1100,125") == []
+  expect cold_patches("room A: 0,0 1000,300\nloop A: -100,124 1100,124")
+    == ["25,275 cold patch: 0.050 m2, up to 151 mm from a pipe"]
+  expect cold_patches(strip) == ["25,475 cold patch: 0.200 m2, up to 350 mm from a pipe"]
+}
+
+test "patches at the far edges are cut to fit the room" {
+  expect cold_patches("room A: 0,0 1000,310\nloop A: -100,125 1100,125")
+    == ["25,305 cold patch: 0.010 m2, up to 180 mm from a pipe"]
+  expect cold_patches("room A: -20,-20 -10,-10")
+    == ["-15,-15 cold patch: 0.001 m2, with no pipe in sight from here"]
+}
+
+test "cold floor on two sides of a pipe is two patches" {
+  expect cold_patches("room A: 0,0 1000,1000\nloop A: 500,-100 500,1100") == [
+    "25,25 cold patch: 0.350 m2, up to 475 mm from a pipe",
+    "975,25 cold patch: 0.350 m2, up to 475 mm from a pipe",
+  ]
+}
+
+test "unheated floor, and floor under a cabinet, isn't cold" {
+  keyword = each("unheated", "cabinet")
+  expect cold_patches("{strip}{keyword} Z: 0,300 1000,500") == []
+  expect cold_patches("{strip}{keyword} Z: 0,300 500,500")
+    == ["525,475 cold patch: 0.100 m2, up to 350 mm from a pipe"]
+}
+
+test "pipe in the next room doesn't warm this one" {
+  expect cold_patches("room A: 0,0 1000,100\nroom B: 0,100 1000,200\nloop B: -100,110 1100,110")
+    == ["25,25 cold patch: 0.100 m2, with no pipe in sight from here"]
+}
+
+test "a room that's drawn inside another has its own walls and floor" {
+  rooms = "room Outer: 0,0 300,300\nroom Inner: 100,100 200,200\n"
+  expect cold_patches("{rooms}loop A: 110,150 190,150")
+    == ["25,25 cold patch: 0.080 m2, with no pipe in sight from here"]
+  expect cold_patches("{rooms}loop A: 50,50 250,50 250,250 50,250 50,80")
+    == ["125,125 cold patch: 0.010 m2, with no pipe in sight from here"]
+}
+
+type Step = Int where 0 <= it <= 40
+
+test "whatever is marked unheated, the rest of a bare room is cold, and only the rest" (
+  x: Step,
+  y: Step,
+  width: Step,
+  height: Step,
+) {
+  low = Point { x: 25 * x, y: 25 * y }
+  high = Point { x: low.x + 25 * width + 25, y: low.y + 25 * height + 25 }
+  plan = plan_of("manifold: 0,0\nroom A: 0,0 1000,700\nunheated Z: {low} {high}")
+  floor = measure(plan, [])[0]
+  var cold_area = 0
+  for index, patch in floor.patches {
+    middle = Point { x: index % 20 * 50 + 25, y: index / 20 * 50 + 25 }
+    is_marked = low.x <= middle.x <= high.x and low.y <= middle.y <= high.y
+    expect patch.is_cold(150) == not is_marked
+    if not is_marked { cold_area += 2500 }
+  }
+
+  for fault in floor.cold_faults(150) {
+    expect not (low.x <= fault.at.x <= high.x and low.y <= fault.at.y <= high.y)
+    if fault.problem is :cold(area, _) { cold_area -= area }
+  }
+
+  expect cold_area == 0
+}
