@@ -43,8 +43,8 @@ fn other_loop(first: Str, second: Str) -> Text {
 
 // Figures are rounded toward the worse side, so that a fault's never seems to be within its limit.
 fn round_down(length: F64) -> F64 { (length + plane.tolerance).floor() }
-fn round_up(length: F64) -> F64 { (length - plane.tolerance).ceil() }
+pub fn round_up(length: F64) -> F64 { (length - plane.tolerance).ceil() }
 
 pub fn meters(length: F64) -> Text { "{(round_up(length) / 1000.0).to_fixed(3)} m" }
 
-fn square_meters(area: Int) -> Text { "{(F64(area.ceil_div(1000)) / 1000.0).to_fixed(3)} m2" }
+pub fn square_meters(area: Int) -> Text { "{(F64(area.ceil_div(1000)) / 1000.0).to_fixed(3)} m2" }

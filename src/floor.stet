@@ -81,6 +81,25 @@ fn Floor.patch_area(self, index: Int) -> Int {
   (high.x - low.x) * (high.y - low.y)
 }
 
+pub fn Floor.heated_area(self) -> Int {
+  var area = 0
+  for index, patch in @patches {
+    if patch is :heated(_) { area += @patch_area(index) }
+  }
+
+  area
+}
+
+// Returns the greatest distance from heated floor to a pipe, or none if there's no heated floor.
+pub fn Floor.furthest(self) -> F64? {
+  var furthest: F64? = none
+  for patch in @patches {
+    if patch is :heated(distance) { furthest = max(furthest else distance, distance) }
+  }
+
+  furthest
+}
+
 // Returns a fault for each group of cold patches that share sides, at its patch that's furthest
 // from a pipe.
 pub fn Floor.cold_faults(self, reach: Int) -> List<Fault> {

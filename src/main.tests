@@ -67,3 +67,14 @@ test "a damaged plan is checked or refused, with no panic" (position: u16, new_b
   findings = checker.check(plan)
   expect report.write(plan, findings).ends_with("PASSED: no faults\n") == findings.faults.is_empty()
 }
+
+const flat_plan: [u8] = embed "../examples/flat.plan"
+const flat_report: [u8] = embed "../examples/flat.report"
+
+test "the example gives its saved report" with scenarios {
+  with_tool(() => {
+    scenarios.write_file("flat.plan", flat_plan)
+    expect run_command("flat.plan")
+      == CommandResult { exit_code: 1, stdout: flat_report.utf8_lossy() }
+  })
+}

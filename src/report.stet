@@ -1,9 +1,13 @@
 // Writes the findings out for the installer, room by room.
 import unicode
 import ./checker { Findings }
-import ./faults { Fault, meters }
+import ./faults { Fault, meters, round_up, square_meters }
+import ./floor { Floor }
 import ./plan { Plan, Settings }
 import ./plane { spot_of }
+import ./room_map { RoomMap }
+
+const letters = "ABCDEFGHIJKLMNOPQRSTUVWXYZ"
 
 pub fn write(plan: Plan, findings: Findings) -> Text {
   var sections: List<Text> = [settings_section(plan.settings), loops_section(plan, findings)]
@@ -11,16 +15,20 @@ pub fn write(plan: Plan, findings: Findings) -> Text {
   by_room = in_order.group_by(fault => plan.room_at(spot_of(fault.at)))
   for index, room in plan.rooms {
     found = by_room.get(index) else []
-    sections.push("{room.name}: {count(found)}\n{fault_list(found)}")
+    floor = findings.floors[index]
+    var map = RoomMap(plan, floor, findings.pipes)
+    for position, fault in found { map.label(spot_of(fault.at), label(position)) }
+    heading = "{room.name}: {count(found)}\n  {floor_summary(floor)}\n"
+    sections.push("{heading}{fault_list(found, position => label(position))}\n{map.render()}")
   }
 
   if by_room.get(none) is some(found) {
-    sections.push("Outside the rooms: {count(found)}\n{fault_list(found)}")
+    sections.push("Outside the rooms: {count(found)}\n{fault_list(found, _ => "-")}")
   }
 
-  sections.push(
-    "{if findings.faults.is_empty() { "PASSED" } else { "FAILED" }}: {count(findings.faults)}\n"
-  )
+  verdict = if findings.faults.is_empty() { "PASSED" } else { "FAILED" }
+  sections.push("{room_map.legend}\n")
+  sections.push("{verdict}: {count(findings.faults)}\n")
   sections.join("\n")
 }
 
@@ -37,14 +45,30 @@ fn loops_section(plan: Plan, findings: Findings) -> Text {
     rows.push(["", route.name, meters(findings.pipes[index].length())])
   }
 
-  "{plan.loops.size.with_noun("loop", "loops")}\n{unicode.format_table(rows, [:left, :left, :right])}"
+  heading = plan.loops.size.with_noun("loop", "loops")
+  "{heading}\n{unicode.format_table(rows, [:left, :left, :right])}"
+}
+
+fn floor_summary(floor: Floor) -> Text {
+  furthest = floor.furthest() else return "No heated floor was found."
+  area = square_meters(floor.heated_area())
+  if not furthest.is_finite() { return "{area} of heated floor, not all in sight of a pipe." }
+  "{area} of heated floor, all within {round_up(furthest)} mm of a pipe."
 }
 
 fn count(found: [Fault]) -> Text {
   if found.is_empty() { "no faults" } else { found.size.with_noun("fault", "faults") }
 }
 
-fn fault_list(found: [Fault]) -> Text {
-  rows = found.map(fault => copy ["", "{fault.at}", fault.problem.describe()][..])
-  unicode.format_table(rows, [:left, :left, :left])
+fn label(position: Size) -> Str {
+  if position < letters.size { letters[position..position + 1] } else { "!" }
+}
+
+fn fault_list(found: [Fault], bullet: fn(Size) -> Text) -> Text {
+  var rows = List<List<Text>>()
+  for position, fault in found {
+    rows.push(["", bullet(position), "{fault.at}", fault.problem.describe()])
+  }
+
+  unicode.format_table(rows, [:left, :left, :left, :left])
 }

@@ -1,0 +1,42 @@
+import ./samples { plan_of }
+
+fn report_on(text: Str) -> Text {
+  plan = plan_of("manifold: -99999,-99999 99999,99999\n{text}")
+  write(plan, checker.check(plan))
+}
+
+fn map_rows(report: Str) -> List<Text> {
+  report.lines().filter_map(line => line.strip_prefix("  ║")?.strip_suffix("║").map(row => "{row}"))
+}
+
+test "a map shows the room's shape and what's in it, with y upward" {
+  report = report_on("""
+    room L: 0,0 500,0 500,200 200,200 200,400 0,400
+    cabinet C: 400,0 500,100
+    unheated U: 0,0 100,100
+    drill D: 110,310 120,320
+    joint J: 175,0 175,90
+    loop A: 25,25 25,999
+    """)
+
+  expect map_rows(report) == ["|.x.      ", "|...      ", "|...#####A", "|~.:####=="]
+  expect report.contains("  A  475,125  cold patch: 0.050 m2, up to 450 mm from a pipe\n")
+}
+
+test "a map stays small, whatever the room's size" {
+  rows = map_rows(report_on("room A: 0,0 {each("1,1", "3001,2001", "40000,90", "90,40000")}"))
+  expect 1 <= rows.size <= 20
+  expect rows.all(row => 1 <= row.size <= 60)
+}
+
+test "faults after the 26th are still listed" {
+  zones = List.filled_by(30, n => "drill Z{n}: {100 * n},0 {100 * n + 9},99\n").join("")
+  report = report_on("room A: 0,0 3000,100\nloop A: 0,50 3000,50\n{zones}")
+  expect report.count("runs in zone") == 30
+  expect report.contains("  Z  2500,50  ") and report.contains("  !  2900,50  ")
+}
+
+test "a room says so if none of its floor was measured" {
+  expect report_on("room A: 0,0 500,500\nunheated U: 0,0 500,500")
+    .contains("No heated floor was found.")
+}
