@@ -54,7 +54,7 @@ Kitchen: 4 faults
 Outside the rooms: 1 fault
   -  2050,300  joint: loop Kitchen meets Kitchen door with no sleeve
 
-Map key:  -|/\+ pipe   . warm   # cold   ~ unheated   = cabinet   x drilling
-          : joint   A-Z fault   ! several faults, or one after Z
+Map key:  -|/\+ pipe   . warm   x drilling   : joint
+          # cold   ~ unheated   = cabinet   A-Z fault   ! several, or one after Z
 
 FAILED: 7 faults

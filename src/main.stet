@@ -1,4 +1,4 @@
-// floorcheck [PLAN]
+// floorcheck [--distances] [PLAN]
 //
 // Exits with 0 if the plan has no faults, 1 if it has some, 2 if it can't be checked and 3 if the
 // report couldn't be written.
@@ -13,6 +13,7 @@ import ./statements { Invalid }
 // Checks a plan of underfloor heating loops, before the floor is poured.
 data Options {
   plan: cli.FileOrDash?,  // the plan to check, or else standard input
+  distances: Bool,        // map the distance to the nearest pipe, in place of the layout
 }
 
 Options is cli.Cli { plan as "PLAN" }
@@ -22,9 +23,8 @@ fn run(options: Options) -> u8 {
   text = bytes.utf8() else fail Invalid { line: none, reason: "the plan isn't UTF-8 text" }
   plan = reader.read(text)
   findings = checker.check(plan)
-  io.write_stdout(report.write(plan, findings)) catch e {
-    return complain(3, "the report is incomplete: {e}")
-  }
+  written = report.write(plan, findings, if options.distances { :distances } else { :layout })
+  io.write_stdout(written) catch e { return complain(3, "the report is incomplete: {e}") }
 
   if findings.faults.is_empty() { 0 } else { 1 }
 }

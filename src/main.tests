@@ -22,6 +22,19 @@ test "a sound plan passes, and its length includes the runs to the room" with sc
   })
 }
 
+test "--distances maps how far the floor is from a pipe" with scenarios {
+  plan = samples.settings + """
+    manifold: 0,-900 0,900
+    room Nook: 0,0 350,100
+    unheated Mat: 300,0 350,100
+    loop Nook: 0,-900 30,-500 30,500 0,900
+    """
+
+  with_tool(() => {
+    expect run_command("--distances", input: plan).stdout.contains("║0369#A~║")
+  })
+}
+
 test "faults are listed by room and coordinate" with scenarios {
   with_tool(() => {
     plan = "{sound_plan}\nloop Stray: -2000,200 500,200 500,1000 -1000,1000 -1000,250 -2000,250"

@@ -5,18 +5,18 @@ import ./faults { Fault, meters, round_up, square_meters }
 import ./floor { Floor }
 import ./plan { Plan, Settings }
 import ./plane { spot_of }
-import ./room_map { RoomMap }
+import ./room_map { RoomMap, View }
 
 const letters = "ABCDEFGHIJKLMNOPQRSTUVWXYZ"
 
-pub fn write(plan: Plan, findings: Findings) -> Text {
+pub fn write(plan: Plan, findings: Findings, view: View = :layout) -> Text {
   var sections: List<Text> = [settings_section(plan.settings), loops_section(plan, findings)]
   in_order = findings.faults.sorted_by(fault => (fault.at.x, fault.at.y))
   by_room = in_order.group_by(fault => plan.room_at(spot_of(fault.at)))
   for index, room in plan.rooms {
     found = by_room.get(index) else []
     floor = findings.floors[index]
-    var map = RoomMap(plan, floor, findings.pipes)
+    var map = RoomMap(plan, floor, findings.pipes, view)
     for position, fault in found { map.label(spot_of(fault.at), label(position)) }
     heading = "{room.name}: {count(found)}\n  {floor_summary(floor)}\n"
     sections.push("{heading}{fault_list(found, position => label(position))}\n{map.render()}")
@@ -27,7 +27,7 @@ pub fn write(plan: Plan, findings: Findings) -> Text {
   }
 
   verdict = if findings.faults.is_empty() { "PASSED" } else { "FAILED" }
-  sections.push("{room_map.legend}\n")
+  sections.push(view.legend())
   sections.push("{verdict}: {count(findings.faults)}\n")
   sections.join("\n")
 }

@@ -24,10 +24,18 @@ table Mark | symbol: Str {
   cold     | "#"
 }
 
-pub const legend = """
-  Map key:  -|/\\+ pipe   . warm   # cold   ~ unheated   = cabinet   x drilling
-            : joint   A-Z fault   ! several faults, or one after Z
-  """
+// What a map shows on warm floor: the pipe and what's near it, or how far away the pipe is.
+pub type View = layout | distances
+
+pub fn View.legend(self) -> Text {
+  shown = match self {
+    :layout => "-|/\\+ pipe   . warm   x drilling   : joint"
+    :distances => "0-9 furthest from a pipe, in tenths of the reach"
+  }
+
+  "Map key:  {shown}\n"
+    + "          # cold   ~ unheated   = cabinet   A-Z fault   ! several, or one after Z\n"
+}
 
 // A cell is `scale` patches wide, and twice as tall, as a character is. Rows run from the bottom.
 pub type RoomMap {
@@ -37,10 +45,11 @@ pub type RoomMap {
   columns: Int,
   rows: Int,
   marks: List<Mark>,
+  digits: Map<Int, Int> = Map(),
   labels: Map<Int, Text> = Map(),
 }
 
-pub fn RoomMap.new(plan: Plan, floor: Floor, pipes: [Pipe]) -> RoomMap {
+pub fn RoomMap.new(plan: Plan, floor: Floor, pipes: [Pipe], view: View) -> RoomMap {
   scale = max(floor.columns.ceil_div(max_columns), floor.rows.ceil_div(2 * max_rows))
   columns = floor.columns.ceil_div(scale)
   rows = floor.rows.ceil_div(2 * scale)
@@ -53,21 +62,30 @@ pub fn RoomMap.new(plan: Plan, floor: Floor, pipes: [Pipe]) -> RoomMap {
     marks: List.filled(columns * rows, Mark.nothing),
   }
 
+  reach = plan.settings.reach
   for index, patch in floor.patches {
-    edit mark = map.marks[map.cell_of_patch(index % floor.columns, index / floor.columns)]
-    mark = stronger(mark, floor_mark(patch, plan.settings.reach))
+    cell = map.cell_of_patch(index % floor.columns, index / floor.columns)
+    map.marks[cell] = stronger(map.marks[cell], floor_mark(patch, reach))
+    if view is :distances and patch is :heated(distance) {
+      edit digit = map.digits.get_or_insert(cell, 0)
+      digit = max(digit, (10.0 * distance / F64(reach)).to_int_clamped(0, 9))
+    }
   }
 
+  if view is :layout { map.draw_layout(plan, pipes) }
+  map
+}
+
+fn RoomMap.draw_layout(edit self, plan: Plan, pipes: [Pipe]) {
   for joint in plan.joints {
-    for line in joint.lines() { map.draw_line(line, :joint) }
+    for line in joint.lines() { @draw_line(line, :joint) }
   }
 
   for pipe in pipes {
-    for piece in pipe.pieces { map.draw_line(piece.line, pipe_mark(piece)) }
+    for piece in pipe.pieces { @draw_line(piece.line, pipe_mark(piece)) }
   }
 
-  for zone in plan.drilling_zones { map.draw_area(zone, :drilling) }
-  map
+  for zone in plan.drilling_zones { @draw_area(zone, :drilling) }
 }
 
 pub fn RoomMap.label(edit self, spot: Spot, label: Str) {
@@ -81,15 +99,19 @@ pub fn RoomMap.render(self) -> Text {
   var text = "  ╔{border}╗\n"
   for row in reverse 0..@rows {
     text.add("  ║")
-    for cell in row * @columns..(row + 1) * @columns {
-      text.add(if @labels.get(cell) is some(label) { label } else { @marks[cell].symbol })
-    }
+    for cell in row * @columns..(row + 1) * @columns { text.add(@symbol(cell)) }
 
     text.add("║\n")
   }
 
   corner = plane.nearest_point(@bounds.low)
   "{text}  ╚{border}╝\n  Bottom left is {corner}. A character is {width} x {2 * width} mm.\n"
+}
+
+fn RoomMap.symbol(self, cell: Int) -> Text {
+  if @labels.get(cell) is some(label) { return label }
+  if @marks[cell] != :cold and @digits.get(cell) is some(digit) { return "{digit}" }
+  @marks[cell].symbol
 }
 
 fn floor_mark(patch: Patch, reach: Int) -> Mark {
