@@ -53,26 +53,34 @@ fn LineTree.collect(self, node: Size, bounds: Bounds, distance: F64, edit found:
   }
 }
 
-// Returns the least that `measure` gives for any line, or infinity if there are none. It must never
-// give less than the line's distance from the spot.
-pub fn LineTree.least(self, spot: Spot, measure: fn(Size) -> F64) -> F64 {
-  var best = F64.infinity()
-  if not @nodes.is_empty() {
-    @search(@nodes.size - 1, Bounds.around(spot, spot), edit best, measure)
-  }
+pub data Nearest { line: Size, distance: F64 }
 
-  best
-}
-
-fn LineTree.search(self, node: Size, from: Bounds, edit best: F64, measure: fn(Size) -> F64) {
-  match @nodes[node].content {
-    :line(line) => best = min(best, measure(line))
-    :pair(first, second) => {
-      a = (@nodes[first].bounds.distance_to(from), first)
-      b = (@nodes[second].bounds.distance_to(from), second)
-      for (distance, child) in if a.0 <= b.0 { [a, b] } else { [b, a] } {
-        if distance < best { @search(child, from, edit best, measure) }
+// Returns the line for which `measure` gives the least finite distance. That must never be less
+// than the line's plain distance from the spot. Lines in bounds that are ruled out aren't measured.
+pub fn LineTree.nearest(
+  self,
+  spot: Spot,
+  is_ruled_out: fn(Bounds) -> Bool,
+  measure: fn(Size) -> F64,
+) -> Nearest? {
+  if @nodes.is_empty() { return none }
+  from = Bounds.around(spot, spot)
+  var best = Nearest { line: 0, distance: F64.infinity() }
+  var waiting: List<(F64, Size)> = [(0.0, @nodes.size - 1)]
+  while waiting.pop() is some((at_least, node)) {
+    if at_least >= best.distance or is_ruled_out(@nodes[node].bounds) { continue }
+    match @nodes[node].content {
+      :line(line) => {
+        distance = measure(line)
+        if distance < best.distance { best = Nearest { line, distance } }
+      }
+      :pair(first, second) => {
+        a = (@nodes[first].bounds.distance_to(from), first)
+        b = (@nodes[second].bounds.distance_to(from), second)
+        waiting.extend(if a.0 <= b.0 { [b, a] } else { [a, b] })  // The nearer is tried first.
       }
     }
   }
+
+  if best.distance.is_finite() { best } else { none }
 }

@@ -22,9 +22,13 @@ test "it finds the same near lines as trying them all" (
 test "it finds the same least distance as trying them all" (all: List<[i8; 4]>, x: i8, y: i8) {
   lines = all.map(ends => line_of(ends))
   spot = vec2(F64(x), F64(y))
-  found = LineTree(lines).least(spot, index => lines[index].distance_to(spot))
+  found = LineTree(lines).nearest(spot, _ => false, index => lines[index].distance_to(spot))
   match lines.map(line => line.distance_to(spot)).min_by(distance => distance) {
-    some(expected) => expect found.is_near(expected, plane.tolerance)
-    none => expect found == F64.infinity()
+    some(expected) => {
+      nearest = found else panic("there are lines")
+      expect nearest.distance.is_near(expected, plane.tolerance)
+      expect lines[nearest.line].distance_to(spot) == nearest.distance
+    }
+    none => expect found is none
   }
 }

@@ -1,7 +1,8 @@
 // Measures from a spot of floor to the nearest pipe that no wall hides.
+import vectors { vec2 }
 import ./line_tree { LineTree }
 import ./outline { Outline }
-import ./plane { Line, Spot, tolerance }
+import ./plane { Bounds, Line, Spot, tolerance }
 
 // The walls and the pipe that matter to one room.
 pub type Sight { walls: List<Line>, pipe: List<Line>, tree: LineTree }
@@ -18,7 +19,27 @@ fn touches(room: Outline, line: Line) -> Bool {
 
 // The spot has to be inside the room, and not on a wall. Returns infinity if no pipe is in sight.
 pub fn Sight.distance_to_pipe(self, spot: Spot) -> F64 {
-  @tree.least(spot, index => visible_distance(spot, @pipe[index], @walls))
+  // The nearest pipe is nearly always in sight, and it's much quicker to find with no walls.
+  nearest = @tree.nearest(spot, _ => false, index => @pipe[index].distance_to(spot))
+    else return F64.infinity()
+  if visible_distance(spot, @pipe[nearest.line], @walls) == nearest.distance {
+    return nearest.distance
+  }
+
+  visible = @tree.nearest(
+    spot,
+    bounds => @walls.any(wall => hides(wall, spot, bounds)),
+    index => visible_distance(spot, @pipe[index], @walls),
+  )
+
+  visible?.distance else F64.infinity()
+}
+
+// A wall's shadow is convex, so it holds all of a rectangle if it holds both diagonals.
+fn hides(wall: Line, spot: Spot, bounds: Bounds) -> Bool {
+  rising = Line { from: bounds.low, to: bounds.high }
+  falling = Line { from: vec2(bounds.low.x, bounds.high.y), to: vec2(bounds.high.x, bounds.low.y) }
+  [rising, falling].all(diagonal => shadow(wall, spot, diagonal) == Span { low: 0.0, high: 1.0 })
 }
 
 // A part of a line, between two shares of it.

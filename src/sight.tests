@@ -63,3 +63,20 @@ test "it matches trying every millimeter of the pipe" (
     none => expect found == F64.infinity()
   }
 }
+
+test "among many pipes, the search matches measuring them all" (
+  eye: (Place, Place),
+  ends: List<[Place; 4]>,
+) {
+  shape = Outline(points(divided))
+  from = spot("{eye.0 * 50 + 1},{eye.1 * 50 + 2}")
+  if not shape.covers(from) { return }
+
+  pipes = ends.map(
+    end => line("{end[0] * 50},{end[1] * 50} {end[0] * 50 + end[2] * 9},{end[1] * 50 - end[3] * 9}")
+  )
+  found = Sight(shape, shape.edges, pipes).distance_to_pipe(from)
+  expected = pipes.map(pipe => visible_distance(from, pipe, shape.edges)).min_by(length => length)
+    else F64.infinity()
+  expect found == expected or found.is_near(expected, tolerance)
+}

@@ -28,3 +28,11 @@ code=0
 [ "$code" = 1 ]
 grep -qx '  A  80010,81800  drilling: loop L399 runs in zone Safe' out
 grep -qx 'FAILED: 1 fault' out
+
+# The same loops in one hall, whose long wing is behind a partition and can't see any of them.
+grep -v -e '^room' -e '^drill' building.plan > hall.plan
+echo 'room Hall: 0,0 82000,0 82000,86000 0,86000 0,83000 81990,83000 81990,82900 0,82900' >> hall.plan
+code=0
+"$PROGRAM" hall.plan > out || code=$?
+[ "$code" = 1 ]
+grep -q 'cold patch: 246.* m2, with no pipe in sight' out
