@@ -19,6 +19,12 @@ data Options {
 Options is cli.Cli { plan as "PLAN" }
 
 fn run(options: Options) -> u8 {
+  // A plan only passes if it was checked and had no faults, and its report was written.
+  claim if succeeds and result == 0 {
+    (any checker.check(_) returned findings { findings.faults.is_empty() })
+      and io.write_stdout returned _
+  }
+
   bytes = io.reader_or_stdin(options.plan?.path()).read_all()
   text = bytes.utf8() else fail Invalid { line: none, reason: "the plan isn't UTF-8 text" }
   plan = reader.read(text)
