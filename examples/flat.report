@@ -6,7 +6,7 @@ Floor: reach 150 mm, patches 50 mm, drilling clearance 30 mm
   Hall     13.995 m
 
 Hall: 2 faults
-  3.360 m2 of heated floor, all within 181 mm of a pipe.
+  3.360 m2 of heated floor, with patches up to 181 mm from a pipe.
   A  550,300    crossing: loop Kitchen meets loop Hall
   B  1675,1075  cold patch: 0.058 m2, up to 181 mm from a pipe
 
@@ -28,7 +28,7 @@ Hall: 2 faults
   Bottom left is 0,0. A character is 100 x 200 mm.
 
 Kitchen: 4 faults
-  7.800 m2 of heated floor, all within 449 mm of a pipe.
+  7.800 m2 of heated floor, with patches up to 449 mm from a pipe.
   A  2125,775   cold patch: 1.535 m2, up to 449 mm from a pipe
   B  3720,1200  drilling: loop Kitchen runs in zone Island feet
   C  4800,1380  tight bend: loop Kitchen only has room for a radius of 60 mm

@@ -57,7 +57,7 @@ fn crossing(a: Leg, b: Leg, are_neighbors: Bool) -> Point? {
   a.segment.point_at(found.first, found.whole)
 }
 
-// Tries every pair of legs, which takes about a second for 20,000 of them.
+// Tries every pair of legs, which takes a second or two for 20,000 of them.
 pub fn find(legs: [Leg]) -> List<Crossing> {
   claim every found in result { cross(legs, found.first, found.second) }
   claim every first in 0..legs.size {

@@ -23,6 +23,7 @@ pub type Pipe { pub readonly pieces: List<Piece>, pub readonly tight_bends: List
 // Rounds each corner to the radius. One that has no room for that is left as it was drawn.
 pub fn Pipe.new(points: [Point], radius: F64) -> Pipe {
   require points.size >= 2, radius >= 1.0
+  require every at in 1..points.size { points[at - 1] != points[at] }
 
   legs = List.filled_by(points.size - 1, at => Segment { from: points[at], to: points[at + 1] })
   var pipe = Pipe { pieces: [], tight_bends: [] }, position = spot_of(points[0])

@@ -53,7 +53,7 @@ fn floor_summary(floor: Floor) -> Text {
   furthest = floor.furthest() else return "No heated floor was found."
   area = square_meters(floor.heated_area())
   if not furthest.is_finite() { return "{area} of heated floor, not all in sight of a pipe." }
-  "{area} of heated floor, all within {round_up(furthest)} mm of a pipe."
+  "{area} of heated floor, with patches up to {round_up(furthest)} mm from a pipe."
 }
 
 fn count(found: [Fault]) -> Text {
