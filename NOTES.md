@@ -20,3 +20,25 @@
 5. Floor that I marked as unheated is never called cold.
 6. Pipe beyond a wall never makes cold floor look warm.
 7. A plan only passes if all of it was understood and no fault was found.
+
+## Other rules
+- Pipe that exactly touches a zone, its clearance, a cabinet, a joint or another pipe is a fault. A
+  bend, a length or a distance from floor to pipe that's exactly at its limit isn't.
+- Bends are followed to within 0.1 mm. Near an obstacle or another pipe the doubt counts against
+  the plan, so a bend that clears one by less than 0.2 mm (0.4 mm from another bend) may be a fault.
+- A corner that's too tight is left sharp for the other checks, so check again after mending it.
+- Repeated points, and points partway along a straight run, aren't corners.
+- Straight runs that end at the same point of the manifold don't count as touching each other.
+- A loop that doesn't start and end at the manifold is refused, since its length would be wrong.
+- Two statements of one kind can't have the same name, and an outline can't cross or touch itself.
+- A manifold in a cabinet makes its pipes faults. Mark that cupboard as unheated instead.
+- Where rooms overlap or share a wall, a point belongs to the smallest, and then to the first. The
+  walls of every room hide pipe, and pipe that lies exactly on a wall warms neither side.
+- Any pipe in sight warms a patch, including a run to another room. Cabinets don't hide pipe.
+- A patch is whatever its middle is. Cold patches that share a side are one fault, which is placed
+  at the one that's furthest from a pipe. A drilling zone's floor can be cold, unless it's also
+  marked as unheated.
+- A loop that's too long is listed where it passes the limit, which may be in another room.
+- A fault that's in no room, such as in a doorway between two outlines, is listed after the rooms.
+- Printed lengths, distances and areas are rounded toward the worse side.
+- A plan whose rooms' bounds need over 20,000,000 patches is refused, so that memory doesn't run out.
