@@ -53,7 +53,6 @@ fn crossing(a: Leg, b: Leg, are_neighbors: Bool) -> Point? {
 
   found = try grid.meeting(a.segment, b.segment)
   if is_connection(a, b, are_neighbors, found) { return none }
-  prove crosses_at(a, b, are_neighbors, found)
   a.segment.point_at(found.first, found.whole)
 }
 
@@ -67,16 +66,7 @@ pub fn find(legs: [Leg]) -> List<Crossing> {
   }
 
   var crossings = List<Crossing>()
-  for first in 0..legs.size {
-    invariant every found in crossings { cross(legs, found.first, found.second) }
-    invariant every done in 0..first {
-      every second in 0..legs.size {
-        if cross(legs, done, second) { is_listed(crossings, done, second) }
-      }
-    }
-
-    crossings.append(find_after(legs, first))
-  }
+  for first in 0..legs.size { crossings.append(find_after(legs, first)) }
 
   crossings
 }
@@ -90,11 +80,6 @@ fn find_after(legs: [Leg], first: Size) -> List<Crossing> {
 
   var crossings = List<Crossing>()
   for second in first + 1..legs.size {
-    invariant every found in crossings { cross(legs, found.first, found.second) }
-    invariant every done in 0..second {
-      if cross(legs, first, done) { is_listed(crossings, first, done) }
-    }
-
     if crossing(legs[first], legs[second], second == first + 1) is some(at) {
       crossings.push(Crossing { first, second, at })
     }

@@ -109,6 +109,7 @@ fn angled_meeting(a: Segment, b: Segment) -> Meeting? {
   prove every at: Meeting {
     if is_shared(a, b, at) { is_on_both(found) and has_same_ends(found, at) }
   } by {
+    // Any shared place is the same two fractions as the one that was found.
     cramers_rule(a, b, at)
     equal_fractions(at.first, at.whole, found.first, found.whole)
     equal_fractions(at.second, at.whole, found.second, found.whole)
@@ -191,6 +192,7 @@ proof fn one_axis_decides(a: Segment, b: Segment, at: Meeting) {
 
   spec x_gap = (a.from.x - b.from.x) * at.whole + a.dx() * at.first - b.dx() * at.second
   spec y_gap = (a.from.y - b.from.y) * at.whole + a.dy() * at.first - b.dy() * at.second
+  // Both terms on the right are zero, so the gap on one axis fixes the gap on the other.
   prove a.dy() * x_gap - a.dx() * y_gap == a.side(b.from) * at.whole + a.cross(b) * at.second
   prove a.dy() * x_gap == a.dx() * y_gap
 }
