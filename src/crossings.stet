@@ -30,8 +30,18 @@ fn is_connection(a: Leg, b: Leg, are_neighbors: Bool, at: Meeting) -> Bool {
   is_corner or (a.is_path_end(at.first, at.whole) and b.is_path_end(at.second, at.whole))
 }
 
+// This spells out what's excused without `is_connection`, so that a slip there fails the proof.
 spec fn crosses_at(a: Leg, b: Leg, are_neighbors: Bool, at: Meeting) -> Bool {
-  is_shared(a.segment, b.segment, at) and not is_connection(a, b, are_neighbors, at)
+  a_starts = at.first == 0
+  a_stops = at.first == at.whole
+  b_starts = at.second == 0
+  b_stops = at.second == at.whole
+  is_shared(a.segment, b.segment, at)
+    and not (a_stops and b_starts and are_neighbors and not a.is_last)
+    and not (a_starts and a.is_first and b_starts and b.is_first)
+    and not (a_starts and a.is_first and b_stops and b.is_last)
+    and not (a_stops and a.is_last and b_starts and b.is_first)
+    and not (a_stops and a.is_last and b_stops and b.is_last)
 }
 
 spec fn cross(legs: [Leg], first: Int, second: Int) -> Bool {

@@ -192,6 +192,7 @@ proof fn one_axis_decides(a: Segment, b: Segment, at: Meeting) {
 
   spec x_gap = (a.from.x - b.from.x) * at.whole + a.dx() * at.first - b.dx() * at.second
   spec y_gap = (a.from.y - b.from.y) * at.whole + a.dy() * at.first - b.dy() * at.second
+
   // Both terms on the right are zero, so the gap on one axis fixes the gap on the other.
   prove a.dy() * x_gap - a.dx() * y_gap == a.side(b.from) * at.whole + a.cross(b) * at.second
   prove a.dy() * x_gap == a.dx() * y_gap
