@@ -26,10 +26,10 @@ pub type Floor {
 
 pub fn measure(plan: Plan, pipes: [Pipe]) -> List<Floor> {
   walls = plan.rooms.flat_map(room => room.outline.edges)
-  lines = pipes.flat_map(pipe => pipe.pieces.map(piece => piece.line))
+  pieces = pipes.flat_map(pipe => pipe.pieces)
   List.filled_by(
     plan.rooms.size,
-    room => Floor(plan, room, Sight(plan.rooms[room].outline, walls, lines)),
+    room => Floor(plan, room, Sight(plan.rooms[room].outline, walls, pieces)),
   )
 }
 

@@ -77,3 +77,15 @@ test "whatever is marked unheated, the rest of a bare room is cold, and only the
 
   expect cold_area == 0
 }
+
+// The bend's center is 920,80. Its chords cut up to 0.1 mm inside it, and so across these corners.
+test "a bend that passes just outside a room's corner doesn't warm the room" {
+  (x, y) = each((932, 1), (962, 12), (974, 21), (975, 22), (999, 68))
+  plan = "room A: {x - 50},{y} {x},{y + 50}\nloop A: 0,0 1000,0 1000,1000"
+  expect cold_patches(plan)
+    == ["{x - 25},{y + 25} cold patch: 0.003 m2, with no pipe in sight from here"]
+}
+
+test "a bend that cuts across a room's corner warms the room" {
+  expect cold_patches("room A: 927,23 977,73\nloop A: 0,0 1000,0 1000,1000") == []
+}

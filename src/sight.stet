@@ -2,15 +2,16 @@
 import vectors { vec2 }
 import ./line_tree { LineTree }
 import ./outline { Outline }
+import ./pipe { Piece }
 import ./plane { Bounds, Line, Spot, tolerance }
 
 // The walls and the pipe that matter to one room.
-pub type Sight { walls: List<Line>, pipe: List<Line>, tree: LineTree }
+pub type Sight { walls: List<Line>, pieces: List<Piece>, tree: LineTree }
 
-pub fn Sight.new(room: Outline, all_walls: [Line], all_pipe: [Line]) -> Sight {
+pub fn Sight.new(room: Outline, all_walls: [Line], all_pieces: [Piece]) -> Sight {
   walls = all_walls.filter(wall => touches(room, wall))
-  pipe = all_pipe.filter(line => touches(room, line))
-  Sight { walls, tree: LineTree(pipe), pipe }
+  pieces = all_pieces.filter(piece => touches(room, piece.line))
+  Sight { walls, tree: LineTree(pieces.map(piece => piece.line)), pieces }
 }
 
 fn touches(room: Outline, line: Line) -> Bool {
@@ -20,16 +21,16 @@ fn touches(room: Outline, line: Line) -> Bool {
 // The spot has to be inside the room, and not on a wall. Returns infinity if no pipe is in sight.
 pub fn Sight.distance_to_pipe(self, spot: Spot) -> F64 {
   // The nearest pipe is nearly always in sight, and it's much quicker to find with no walls.
-  nearest = @tree.nearest(spot, _ => false, index => @pipe[index].distance_to(spot))
+  nearest = @tree.nearest(spot, _ => false, index => @pieces[index].line.distance_to(spot))
     else return F64.infinity()
-  if visible_distance(spot, @pipe[nearest.line], @walls) == nearest.distance {
+  if visible_distance(spot, @pieces[nearest.line], @walls) == nearest.distance {
     return nearest.distance
   }
 
   visible = @tree.nearest(
     spot,
     bounds => @walls.any(wall => hides(wall, spot, bounds)),
-    index => visible_distance(spot, @pipe[index], @walls),
+    index => visible_distance(spot, @pieces[index], @walls),
   )
 
   visible?.distance else F64.infinity()
@@ -39,15 +40,18 @@ pub fn Sight.distance_to_pipe(self, spot: Spot) -> F64 {
 fn hides(wall: Line, spot: Spot, bounds: Bounds) -> Bool {
   rising = Line { from: bounds.low, to: bounds.high }
   falling = Line { from: vec2(bounds.low.x, bounds.high.y), to: vec2(bounds.high.x, bounds.low.y) }
-  [rising, falling].all(diagonal => shadow(wall, spot, diagonal) == Span { low: 0.0, high: 1.0 })
+  [rising, falling].all(
+    diagonal => shadow(wall, spot, diagonal, 0.0) == Span { low: 0.0, high: 1.0 }
+  )
 }
 
 // A part of a line, between two shares of it.
 type Span { low: F64, high: F64 }
 
 // The nearest part of a line may be hidden while another part of it shows past a corner.
-fn visible_distance(spot: Spot, line: Line, walls: [Line]) -> F64 {
-  var shadows = walls.filter_map(wall => shadow(wall, spot, line))
+fn visible_distance(spot: Spot, piece: Piece, walls: [Line]) -> F64 {
+  line = piece.line
+  var shadows = walls.filter_map(wall => shadow(wall, spot, line, piece.bulge))
   if shadows.is_empty() { return line.distance_to(spot) }
   shadows.sort_by(span => span.low)
   shadows.push(Span { low: 1.0, high: 1.0 })
@@ -65,22 +69,23 @@ fn visible_distance(spot: Spot, line: Line, walls: [Line]) -> F64 {
   best
 }
 
-// Returns the part of the line that's on or behind the wall, as seen from the spot.
-fn shadow(wall: Line, spot: Spot, line: Line) -> Span? {
+// Returns the part of the line that's on or behind the wall, as seen from the spot. A chord can be
+// in sight where its bend isn't, so the shadow is widened by the bulge.
+fn shadow(wall: Line, spot: Spot, line: Line, bulge: F64) -> Span? {
   side = wall.side(spot)
   if side == 0.0 { return none }  // It's seen edge on, so the walls at its ends do the hiding.
   (left, right) = if side > 0.0 { (wall.to, wall.from) } else { (wall.from, wall.to) }
 
   var span = Span { low: 0.0, high: 1.0 }
-  span = try span.left_of(Line { from: left, to: right }, line)
-  span = try span.left_of(Line { from: spot, to: right }, line)
-  span.left_of(Line { from: left, to: spot }, line)
+  span = try span.left_of(Line { from: left, to: right }, line, bulge)
+  span = try span.left_of(Line { from: spot, to: right }, line, bulge)
+  span.left_of(Line { from: left, to: spot }, line, bulge)
 }
 
 // Keeps what's on the boundary or to its left. The tolerance makes the shadows of two walls overlap
 // where they join, so that rounding leaves no crack between them.
-fn Span.left_of(self, boundary: Line, line: Line) -> Span? {
-  slack = tolerance * boundary.length()
+fn Span.left_of(self, boundary: Line, line: Line, bulge: F64) -> Span? {
+  slack = (bulge + tolerance) * boundary.length()
   at_start = boundary.side(line.from) + slack
   at_end = boundary.side(line.to) + slack
   if at_start < 0.0 and at_end < 0.0 { return none }

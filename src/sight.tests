@@ -7,9 +7,13 @@ const square = "0,0 1000,1000"
 // A room with a partition 20 mm thick, which runs from the top wall to the middle.
 const divided = "0,0 1000,0 1000,1000 520,1000 520,500 500,500 500,1000 0,1000"
 
+fn straight(run: Line) -> Piece {
+  Piece { line: run, leg: 0, start: 0.0, length: run.length(), bulge: 0.0 }
+}
+
 fn distance(room: Str, pipe: Str, from: Str) -> F64 {
   shape = Outline(points(room))
-  Sight(shape, shape.edges, [line(pipe)]).distance_to_pipe(spot(from)).round_to(3)
+  Sight(shape, shape.edges, [straight(line(pipe))]).distance_to_pipe(spot(from)).round_to(3)
 }
 
 test "pipe in the room is measured straight" {
@@ -56,7 +60,7 @@ test "it matches trying every millimeter of the pipe" (
     to == from or walls.all(wall => grid.meeting(Segment { from, to }, wall) is none)
   })
 
-  pipe = Line { from: spot_of(along[0]), to: spot_of(along[1000]) }
+  pipe = straight(Line { from: spot_of(along[0]), to: spot_of(along[1000]) })
   found = Sight(shape, shape.edges, [pipe]).distance_to_pipe(spot_of(from))
   match visible.map(to => (spot_of(to) - spot_of(from)).length()).min_by(length => length) {
     some(expected) => expect expected - 1.5 <= found <= expected + 0.001
@@ -72,9 +76,11 @@ test "among many pipes, the search matches measuring them all" (
   from = spot("{eye.0 * 50 + 1},{eye.1 * 50 + 2}")
   if not shape.covers(from) { return }
 
-  pipes = ends.map(
-    end => line("{end[0] * 50},{end[1] * 50} {end[0] * 50 + end[2] * 9},{end[1] * 50 - end[3] * 9}")
-  )
+  pipes = ends.map(end => {
+    (x, y) = (end[0] * 50, end[1] * 50)
+    straight(line("{x},{y} {x + end[2] * 9},{y - end[3] * 9}"))
+  })
+
   found = Sight(shape, shape.edges, pipes).distance_to_pipe(from)
   expected = pipes.map(pipe => visible_distance(from, pipe, shape.edges)).min_by(length => length)
     else F64.infinity()
