@@ -1,4 +1,7 @@
-import ./samples { faults_in }
+import ./drawing { written }
+import ./grid { Point }
+import ./samples { bare_plan, faults_in }
+import ./true_pipe
 
 test "a crossing names its loops, and is listed once even at a corner" {
   expect faults_in("loop A: 0,0 1000,1000 1000,0 0,1000")
@@ -17,4 +20,92 @@ test "a loop may be exactly as long as the limit" {
   expect faults_in("loop A: -50000,0 50000,0") == []
   expect faults_in("loop A: -50000,0 50001,0")
     == ["50000,0 too long: loop A is 100.001 m, and passes the limit here"]
+}
+
+type Radius = Int where 16 <= it <= 400
+type Steps = List<(i8, i8)> where it.size <= 6
+
+// A path that may be anywhere on the grid. It always moves right, so it never doubles back.
+fn wandering(start: (i8, i8), steps: Steps) -> List<Point> {
+  var at = Point { x: 7000 * Int(start.0), y: 7000 * Int(start.1) }, path: List<Point> = [at]
+  for (across, up) in steps + [(100, 0)] {
+    at = Point { x: at.x + 1 + 7 * Int(across).abs(), y: at.y + 11 * Int(up) }
+    path.push(at)
+  }
+
+  grid.straighten(path)
+}
+
+test "the tight bends are the corners where a true arc doesn't fit, for any radius" (
+  start: (i8, i8),
+  steps: Steps,
+  radius: Radius,
+) {
+  path = wandering(start, steps)
+  found = check(bare_plan("loop A: {written(path)}", radius: radius)).faults
+  tight = found.filter(fault => fault.problem is :tight_bend(_, _))
+  expect tight.map(fault => fault.at) == true_pipe.tight_corners(path, F64(radius))
+  for fault in tight {
+    expect fault.problem is :tight_bend("A", fitting) and fitting < F64(radius)
+  }
+}
+
+test "a loop is too long just if its runs and true arcs add up to more than the limit" (
+  start: (i8, i8),
+  steps: Steps,
+  radius: Radius,
+) {
+  path = wandering(start, steps)
+  if not true_pipe.tight_corners(path, F64(radius)).is_empty() { return }
+  length = true_pipe.lay(path, F64(radius)).sum(stretch => stretch.length())
+  enough = (length - 1e-6).ceil().to_int() else panic("a length is finite")
+  for limit in [enough - 1, enough] {
+    findings = check(bare_plan("loop A: {written(path)}", radius: radius, limit: limit))
+    expect findings.pipes[0].length().is_near(length, 1e-6)
+    expect findings.faults.any(fault => fault.problem is :too_long("A", _)) == (limit < enough)
+  }
+}
+
+test "every piece is within its bulge of the true pipe" (
+  start: (i8, i8),
+  steps: Steps,
+  radius: Radius,
+) {
+  path = wandering(start, steps)
+  if not true_pipe.tight_corners(path, F64(radius)).is_empty() { return }
+  stretches = true_pipe.lay(path, F64(radius))
+  for piece in check(bare_plan("loop A: {written(path)}", radius: radius)).pipes[0].pieces {
+    expect piece.bulge <= 0.1
+    for share in [0.0, 0.25, 0.5, 1.0] {
+      spot = true_pipe.spot_after(stretches, piece.start + share * piece.length)
+      expect piece.line.distance_to(spot) <= piece.bulge + 1e-6
+    }
+  }
+}
+
+test "each loop is checked, under its own name" {
+  loops = "loop A: 0,0 1000,0\nloop B: 0,500 1000,500 1000,550\nloop C: 0,900 100001,900"
+  expect faults_in(loops) == [
+    "1000,500 tight bend: loop B only has room for a radius of 50 mm",
+    "100000,900 too long: loop C is 100.001 m, and passes the limit here",
+  ]
+}
+
+test "different faults at one point are all listed" {
+  plan = """
+    loop A: 0,0 1000,0
+    loop B: 400,-500 400,500
+    drill Y: 400,-50 500,0
+    drill Z: 400,0 500,50
+    cabinet C: 400,0 500,50
+    """
+
+  expect faults_in(plan).filter(line => line.starts_with("400,0 ")) == [
+    "400,0 crossing: loop A meets loop B",
+    "400,0 drilling: loop A runs in zone Y",
+    "400,0 drilling: loop A runs in zone Z",
+    "400,0 cabinet: loop A runs under C",
+    "400,0 drilling: loop B runs in zone Z",
+    "400,0 cabinet: loop B runs under C",
+  ]
 }

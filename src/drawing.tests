@@ -10,6 +10,8 @@ pub fn points(text: Str) -> List<Point> {
   })
 }
 
+pub fn written(path: [Point]) -> Text { path.map(each => "{each}").join(" ") }
+
 pub fn point(text: Str) -> Point { points(text)[0] }
 
 pub fn segment(text: Str) -> Segment { Segment { from: points(text)[0], to: points(text)[1] } }

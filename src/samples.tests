@@ -8,9 +8,22 @@ pub const settings = "diameter: 16\nbend-radius: 80\nmax-length: 100000\nreach: 
 // Puts four lines of usual settings before the text.
 pub fn plan_of(text: Str) -> Plan { reader.read("{settings}{text}") }
 
-// Checks loops whose ends may be anywhere, on unheated floor, and returns a line for each fault.
-pub fn faults_in(text: Str) -> List<Text> {
-  plan =
-    plan_of("manifold: -99999,-99999 99999,99999\nroom R: 0,0 1,1\nunheated R: 0,0 1,1\n{text}")
-  checker.check(plan).faults.map(fault => "{fault.at} {fault.problem.describe()}")
+// Adds a manifold that lets loops end anywhere, and a speck of unheated floor as the only room.
+pub fn bare_plan(text: Str, diameter: Int = 16, radius: Int = 80, limit: Int = 100000) -> Plan {
+  reader.read("""
+    diameter: {diameter}
+    bend-radius: {radius}
+    max-length: {limit}
+    reach: 150
+    manifold: -1000000,-1000000 1000000,1000000
+    room R: 0,0 1,1
+    unheated R: 0,0 1,1
+    {text}
+    """)
+}
+
+// Checks a bare plan, and returns a line for each fault.
+pub fn faults_in(text: Str, diameter: Int = 16, radius: Int = 80) -> List<Text> {
+  found = checker.check(bare_plan(text, diameter, radius)).faults
+  found.map(fault => "{fault.at} {fault.problem.describe()}")
 }
