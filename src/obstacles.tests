@@ -1,5 +1,9 @@
 import math { pi }
+import vectors { vec2 }
+import ./drawing { written }
+import ./plane { spot_of }
 import ./samples { faults_in }
+import ./true_pipe { Corner }
 
 const straight = "loop A: 0,0 1000,0\n"
 const corner = "loop A: 0,0 1000,0 1000,1000\n"
@@ -64,4 +68,71 @@ test "pipe may only meet a joint where all of its width is in a sleeve" {
 test "pipe that runs along a joint meets it" {
   expect faults_in("{straight}joint J: 200,5 800,5")
     == ["200,0 joint: loop A meets J with no sleeve"]
+}
+
+// The bend's center is 920,80, so the corner at 987,23 is 7.97 mm from the true arc. It's over 8 mm
+// from the nearest chord.
+test "a bend gets no benefit of the doubt" {
+  expect faults_in("{corner}drill Z: 987,0 1000,23").size == 1
+}
+
+type Obstacle = drill | cabinet | joint
+type Diameter = Int where 1 <= it <= 25
+type Clearance = Int where 0 <= it <= 20
+
+test "an obstacle is reported if the true arc comes within its margin, and not if it's 0.2 mm clear" (
+  bend: Corner,
+  along: u8,
+  diameter: Diameter,
+  clearance: Clearance,
+) {
+  obstacle = each(Obstacle.all)
+  margin = F64(diameter) / 2.0 + if obstacle is :drill { F64(clearance) } else { 0.0 }
+  arc = bend.stretches()[1]
+  for tip in bend.points_beside(along, each(margin, -margin)) {
+    // The obstacle is a spike that points at the bend, so its tip is its nearest part.
+    away = (spot_of(tip) - arc.at(arc.nearest_share(spot_of(tip)))).normalize() else continue
+    base = nearest_point(spot_of(tip) + away * 6.0)
+    spike = "{tip} {base} {nearest_point(spot_of(base) + vec2(-away.y, away.x) * 2.0)}"
+    plan = "clearance: {clearance}\nloop A: {written(bend.points())}\n{obstacle.name} Z: {spike}"
+    is_reported = not faults_in(plan, diameter, bend.radius).is_empty()
+    distance = arc.distance_to(spot_of(tip))
+    if distance <= margin { expect is_reported }
+    if distance > margin + 0.201 { expect not is_reported }
+  }
+}
+
+test "every zone, cabinet and joint is checked against every loop" {
+  plan = """
+    loop A: 0,0 1000,0
+    loop B: 0,500 1000,500
+    drill Y: 100,-50 150,50
+    drill Z: 100,450 150,550
+    cabinet C: 300,-50 350,50
+    cabinet D: 300,450 350,550
+    joint J: 500,-50 500,50
+    joint K: 900,300 700,300 700,550
+    """
+
+  expect faults_in(plan) == [
+    "100,0 drilling: loop A runs in zone Y",
+    "300,0 cabinet: loop A runs under C",
+    "500,0 joint: loop A meets J with no sleeve",
+    "100,500 drilling: loop B runs in zone Z",
+    "300,500 cabinet: loop B runs under D",
+    "700,500 joint: loop B meets K with no sleeve",
+  ]
+}
+
+test "nothing excuses pipe in a drilling zone" {
+  cover = "{each("sleeve", "unheated", "room")} S: 300,-99 600,99"
+  expect faults_in("{straight}drill Z: 400,-50 500,50\n{cover}")
+    .has("400,0 drilling: loop A runs in zone Z")
+}
+
+test "a pass is placed where it comes nearest, and its gap is rounded down" {
+  expect faults_in("{corner}clearance: 90\ndrill Z: 1060,500 1100,600")
+    == ["1000,500 drilling: loop A is only 52 mm from zone Z"]
+  expect faults_in("{corner}clearance: 30\ndrill Z: 1000,-50 1050,0")
+    == ["977,23 drilling: loop A is only 25 mm from zone Z"]
 }

@@ -3,7 +3,7 @@
 import math { pi }
 import vectors { vec2 }
 import ./grid { Point }
-import ./plane { Line, Spot, spot_of }
+import ./plane { Line, Spot, nearest_point, spot_of }
 
 // Angles are in radians to the left.
 pub data Arc { center: Spot, radius: F64, start: F64, turn: F64 }
@@ -30,13 +30,34 @@ pub fn Stretch.spots(self, step: F64) -> List<Spot> {
   List.filled_by(steps + 1, index => @at(F64(index) / F64(steps)))
 }
 
+// Returns the share that's nearest to the spot.
+pub fn Stretch.nearest_share(self, spot: Spot) -> F64 {
+  foot = match self {
+    :straight(line) => (spot - line.from).dot(line.to - line.from) / (@length() * @length())
+    :bent(arc) => arc.share_toward(spot)
+  }
+
+  [0.0, 1.0, foot]
+      .filter(share => 0.0 <= share <= 1.0)
+      .min_by(share => (@at(share) - spot).length())
+    else panic("there are two ends")
+}
+
+pub fn Stretch.distance_to(self, spot: Spot) -> F64 { (@at(@nearest_share(spot)) - spot).length() }
+
+// This is outside 0 to 1 if the arc doesn't reach that direction.
+fn Arc.share_toward(self, spot: Spot) -> F64 {
+  0.5 + smallest_turn(bearing(@center, spot) - @start - @turn / 2.0) / @turn
+}
+
+fn smallest_turn(angle: F64) -> F64 { angle.sin().atan2(angle.cos()) }
+
 pub fn heading(angle: F64) -> Spot { vec2(angle.cos(), angle.sin()) }
 
 fn bearing(from: Spot, to: Spot) -> F64 { (to.y - from.y).atan2(to.x - from.x) }
 
 fn turn_at(path: [Spot], corner: Int) -> F64 {
-  turn = bearing(path[corner], path[corner + 1]) - bearing(path[corner - 1], path[corner])
-  turn.sin().atan2(turn.cos())
+  smallest_turn(bearing(path[corner], path[corner + 1]) - bearing(path[corner - 1], path[corner]))
 }
 
 // How much of each of its legs the bend at a point takes. An end takes none.
@@ -88,4 +109,30 @@ pub fn spot_after(stretches: [Stretch], length: F64) -> Spot {
   }
 
   stretches[stretches.size - 1].at(1.0)
+}
+
+type Turn = Int where 20 <= it <= 150
+type Radius = Int where 40 <= it <= 300
+
+// One bend at any angle, which tests generate. It's up to 900 m from the origin, where floats are
+// coarser, and its legs are long enough. The angles are in degrees.
+pub data Corner { place: (i8, i8), bearing: u16, turn: Turn, is_left: Bool, radius: Radius }
+
+pub fn Corner.points(self) -> List<Point> {
+  tip = vec2(F64(@place.0), F64(@place.1)) * 7000.0
+  arriving = F64(@bearing).to_radians()
+  leaving = arriving + F64(if @is_left { @turn } else { -@turn }).to_radians()
+  ends = [tip - heading(arriving) * 1500.0, tip, tip + heading(leaving) * 1500.0]
+  ends.map(spot => nearest_point(spot))
+}
+
+pub fn Corner.stretches(self) -> List<Stretch> { lay(@points(), F64(@radius)) }
+
+// Returns the whole-millimeter points around the spot that's this far outside the bend, or inside
+// it for a negative offset. `along` chooses where.
+pub fn Corner.points_beside(self, along: u8, offset: F64) -> List<Point> {
+  :bent(arc) = @stretches()[1] else panic("a bend comes between two runs")
+  beside = Stretch.bent(Arc { ..arc, radius: arc.radius + offset })
+  middle = nearest_point(beside.at(0.2 + 0.6 * F64(along) / 255.0))
+  List.filled_by(25, index => Point { x: middle.x + index % 5 - 2, y: middle.y + index / 5 - 2 })
 }
