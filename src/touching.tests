@@ -1,4 +1,7 @@
+import ./drawing { points, written }
+import ./grid { Point }
 import ./samples { faults_in }
+import ./true_pipe { Corner }
 
 test "pipes touch if their centers are no more than a diameter apart" {
   expect faults_in("loop A: 0,0 1000,0\nloop B: 300,16 900,16")
@@ -28,4 +31,76 @@ test "a loop can touch itself" {
 test "runs from one manifold point may close in, if they're apart by their first bend" {
   expect faults_in("loop A: 0,0 1000,100 1000,300 0,0\nloop B: 0,0 1000,0 1000,-300 0,0") == []
   expect faults_in("loop A: 0,0 1000,10 1000,500\nloop B: 0,0 2000,0").size == 1
+}
+
+test "only runs to the same point may close in" {
+  expect faults_in("loop A: 0,0 1000,100\nloop B: 1000,-100 0,0") == []
+  expect faults_in("loop A: 0,0 1000,100\nloop B: 1000,-100 0,-1")
+    == ["0,0 touching: once laid, loop A touches loop B"]
+}
+
+test "a crossing doesn't hide a touch between other legs, and each touch is listed" {
+  plan = """
+    loop A: 0,0 1000,0 1000,1000
+    loop B: 500,-500 500,500 990,500
+    loop C: 100,-300 100,-16
+    loop D: 1016,300 1300,300
+    """
+
+  expect faults_in(plan) == [
+    "500,0 crossing: loop A meets loop B",
+    "100,0 touching: once laid, loop A touches loop C",
+    "1000,500 touching: once laid, loop A touches loop B",
+    "1000,300 touching: once laid, loop A touches loop D",
+  ]
+}
+
+test "loops that touch at two places have two faults" {
+  expect faults_in("loop A: 0,0 2000,0 2000,2000\nloop B: 1000,10 1000,1000 1990,1000") == [
+    "1000,0 touching: once laid, loop A touches loop B",
+    "2000,1000 touching: once laid, loop A touches loop B",
+  ]
+}
+
+// With a radius of one diameter, this curl is back at its own run after 4.7 diameters of pipe.
+test "the tightest curl touches itself, and the tightest U-turn doesn't" {
+  size = each(1, 16, 100)
+  curl = "loop A: -1000,0 {2 * size},0 {2 * size},{2 * size} 0,{2 * size} 0,{size}"
+  expect faults_in(curl, diameter: size, radius: size)
+    == ["0,0 touching: once laid, loop A touches itself"]
+  expect faults_in("loop A: -1000,0 0,0 0,{2 * size} -1000,{2 * size}", size, size) == []
+}
+
+// A copy that's turned halfway around a point is twice as far from the bend as that point is.
+test "bends that are back to back touch if their true arcs do, and not if they're 0.4 mm clear" (
+  drawn: Corner,
+  along: u8,
+) {
+  // With so thick a pipe and so shallow a turn, the drawn corners stay apart.
+  bend = Corner { ..drawn, turn: min(drawn.turn, 70) }
+  diameter = bend.radius
+  for pivot in bend.points_beside(along, F64(diameter) / 2.0) {
+    turned = bend.points().map(at => Point { x: 2 * pivot.x - at.x, y: 2 * pivot.y - at.y })
+    plan = "loop A: {written(bend.points())}\nloop B: {written(turned)}"
+    found = faults_in(plan, diameter, bend.radius)
+    distance = 2.0 * bend.stretches()[1].distance_to(spot_of(pivot))
+    if distance <= F64(diameter) { expect found.any(line => line.ends_with("A touches loop B")) }
+    if distance > F64(diameter) + 0.401 { expect found == [] }
+  }
+}
+
+// Each arc reaches furthest partway along a chord, and so sticks out of that chord's bounds.
+test "bends that are back to back along an axis touch" {
+  for radius in 40..=120 {
+    bend = points("-1000,-300 0,0 1000,-450")
+    :bent(arc) = true_pipe.lay(bend, F64(radius))[1] else panic("a bend comes between two runs")
+    pivot = nearest_point(arc.center).x
+    for gap in 20..=21 {
+      turned = bend.map(at => Point { x: 2 * pivot - at.x, y: gap - at.y })
+      distance = F64(gap) - 2.0 * (arc.center.y + arc.radius)
+      diameter = (distance + 0.01).ceil().to_int() else panic("a distance is finite")
+      plan = "loop A: {written(bend)}\nloop B: {written(turned)}"
+      expect faults_in(plan, diameter, radius).any(line => line.ends_with("A touches loop B"))
+    }
+  }
 }
