@@ -36,9 +36,9 @@
 - Where rooms overlap or share a wall, a point belongs to the smallest, and then to the first. The
   walls of every room hide pipe, and pipe that lies exactly on a wall warms neither side.
 - Any pipe in sight warms a patch, including a run to another room. Cabinets don't hide pipe.
-- A patch is whatever its middle is. Cold patches that share a side are one fault, which is placed
-  at the one that's furthest from a pipe. A drilling zone's floor can be cold, unless it's also
-  marked as unheated.
+- A patch is whatever its middle is, and one whose middle is on any room's wall isn't measured.
+- Cold patches that share a side are one fault, which is placed at the one that's furthest from a
+  pipe. A drilling zone's floor can be cold, unless it's also marked as unheated.
 - A loop that's too long is listed where it passes the limit, which may be in another room.
 - A fault that's in no room, such as in a doorway between two outlines, is listed after the rooms.
 - Printed lengths, distances and areas are rounded toward the worse side.

@@ -57,7 +57,7 @@ fn patch_at(plan: Plan, room: Size, sight: Sight, spot: Spot) -> Patch {
     every reach: Int { not result.is_cold(reach) }
   }
 
-  if plan.room_at(spot) != room or plan.rooms[room].outline.has_on_edge(spot) { return :outside }
+  if plan.room_at(spot) != room or sight.is_on_wall(spot) { return :outside }
   if plan.cabinets.any(area => area.outline.covers(spot)) { return :cabinet }
   if plan.unheated.any(area => area.outline.covers(spot)) { return :unheated }
   :heated(sight.distance_to_pipe(spot))

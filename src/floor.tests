@@ -89,3 +89,16 @@ test "a bend that passes just outside a room's corner doesn't warm the room" {
 test "a bend that cuts across a room's corner warms the room" {
   expect cold_patches("room A: 927,23 977,73\nloop A: 0,0 1000,0 1000,1000") == []
 }
+
+// From a spot on a wall, that wall is edge on and hides nothing.
+test "a patch whose middle is on a wall isn't measured, so pipe beyond that wall can't warm it" {
+  plan = plan_of("manifold: -9999,-9999 9999,9999\nroom A: 0,0 100,0 0,100\nloop A: 150,0 0,150")
+  expect checker.check(plan).floors[0].patches
+    == [:heated(F64.infinity()), :outside, :outside, :outside]
+}
+
+test "nor is one whose middle is on the wall of a larger room that overlaps its own" {
+  rooms = "room Large: 25,-500 999,500\nroom Small: 0,0 100,50\n"
+  plan = plan_of("manifold: -9999,-9999 9999,9999\n{rooms}loop A: 90,-99 90,99")
+  expect checker.check(plan).floors[1].patches == [:outside, :heated(15.0)]
+}

@@ -32,12 +32,7 @@ pub fn Outline.new(points: [Point]) -> Outline {
   Outline { edges, bounds, area: edges.sum(edge => edge.from.cross(edge.to)).abs() / 2.0 }
 }
 
-// This and `covers` are exact for a spot on whole millimeters.
-pub fn Outline.has_on_edge(self, spot: Spot) -> Bool {
-  @edges.any(edge => edge.bounds().has(spot) and edge.side(spot) == 0.0)
-}
-
-// Whether the spot is inside, or on an edge.
+// Whether the spot is inside, or on an edge. It's exact for a spot on whole millimeters.
 pub fn Outline.covers(self, spot: Spot) -> Bool {
   if not @bounds.has(spot) { return false }
 
@@ -47,7 +42,7 @@ pub fn Outline.covers(self, spot: Spot) -> Bool {
     (edge.from.y > spot.y) != is_rising and (edge.side(spot) > 0.0) == is_rising
   })
 
-  passed % 2 == 1 or @has_on_edge(spot)
+  passed % 2 == 1 or @edges.any(edge => edge.has(spot))
 }
 
 // Where the line comes nearest. If it enters the outline, that's where it first does.

@@ -46,6 +46,9 @@ pub fn Line.bounds(self) -> Bounds { Bounds.around(@from, @to) }
 // Positive if the spot is to the left. It's exact if all three spots are on whole millimeters.
 pub fn Line.side(self, spot: Spot) -> F64 { @step().cross(spot - @from) }
 
+// This too is exact on whole millimeters.
+pub fn Line.has(self, spot: Spot) -> Bool { @bounds().has(spot) and @side(spot) == 0.0 }
+
 pub fn Line.nearest_share(self, spot: Spot) -> F64 {
   if @from == @to { return 0.0 }
   ((spot - @from).dot(@step()) / @step().length_squared()).clamp(0.0, 1.0)

@@ -18,6 +18,9 @@ fn touches(room: Outline, line: Line) -> Bool {
   line.bounds().distance_to(room.bounds) <= tolerance and room.approach(line).distance <= tolerance
 }
 
+// Where rooms overlap, the wall may be another room's.
+pub fn Sight.is_on_wall(self, spot: Spot) -> Bool { @walls.any(wall => wall.has(spot)) }
+
 // The spot has to be inside the room, and not on a wall. Returns infinity if no pipe is in sight.
 pub fn Sight.distance_to_pipe(self, spot: Spot) -> F64 {
   // The nearest pipe is nearly always in sight, and it's much quicker to find with no walls.

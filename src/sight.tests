@@ -1,6 +1,9 @@
-import ./drawing { line, points, spot }
+import ./checker
+import ./drawing { line, points, spot, written }
 import ./grid { Point, Segment }
 import ./plane { spot_of }
+import ./samples
+import ./true_pipe { Corner, Stretch }
 
 const square = "0,0 1000,1000"
 
@@ -45,7 +48,7 @@ test "it matches trying every millimeter of the pipe" (
   corners = points(each(divided, "0,0 1000,100 900,1000 500,300 450,900 300,350 100,1000"))
   shape = Outline(corners)
   from = Point { x: eye.0 * 50 + 1, y: eye.1 * 50 + 2 }
-  if not shape.covers(spot_of(from)) or shape.has_on_edge(spot_of(from)) { return }
+  if not shape.covers(spot_of(from)) or shape.edges.any(edge => edge.has(spot_of(from))) { return }
 
   along = List.filled_by(1001, at => Point {
     x: start.0 * 50 + at * (Int(step.0) % 2),
@@ -85,4 +88,122 @@ test "among many pipes, the search matches measuring them all" (
   expected = pipes.map(pipe => visible_distance(from, pipe, shape.edges)).min_by(length => length)
     else F64.infinity()
   expect found == expected or found.is_near(expected, tolerance)
+}
+
+// Rounding could put the pipe a hair outside the shadows of both walls, where they join.
+test "no pipe shows through the corner where two walls join" {
+  shape = Outline(points("0,0 997,103 899,1009 -31,877"))
+  corner = shape.edges[each(0..4)].from
+  outward = corner - spot("450,500")
+  across = vec2(-outward.y, outward.x)
+  passing = Line { from: corner + outward * 0.1 - across, to: corner + outward * 0.2 + across }
+  touching = Line { from: corner - across * 0.3, to: corner + across * 0.7 }
+  leaving = Line { from: corner, to: corner + outward }
+  pieces = [passing, touching, leaving].map(run => straight(run))
+  for x in 100..800 by 37 {
+    for y in 150..850 by 41 {
+      expect Sight(shape, shape.edges, pieces).distance_to_pipe(spot("{x},{y}")) == F64.infinity()
+    }
+  }
+}
+
+test "a partition that's seen along one face still hides what's behind its end" {
+  expect distance(divided, "500,600 500,900", "500,100") == F64.infinity()
+  expect distance(divided, "510,600 510,900", "500,100") == F64.infinity()
+  expect distance(divided, "499,600 499,900", "500,100") == F64(1).hypot(500.0).round_to(3)
+}
+
+fn distance_from_endless(boundary: Line, to: Spot) -> F64 {
+  (boundary.to - boundary.from).cross(to - boundary.from) / (boundary.to - boundary.from).length()
+}
+
+fn straddles(a: Line, b: Line) -> Bool {
+  (before, after) = (distance_from_endless(a, b.from), distance_from_endless(a, b.to))
+  min(before, after) <= 1e-8 and max(before, after) >= -1e-8
+}
+
+fn is_in_sight(eye: Spot, to: Spot, walls: [Line]) -> Bool {
+  ray = Line { from: eye, to }
+  not walls.any(wall => {
+    ray.bounds().distance_to(wall.bounds()) <= 1e-8
+      and straddles(ray, wall)
+      and straddles(wall, ray)
+  })
+}
+
+// Pipe can only come into sight, or go out of it, on one of these lines.
+fn boundaries(eye: Spot, walls: [Line]) -> List<Line> {
+  walls + walls.map(wall => Line { from: eye, to: wall.from })
+}
+
+// Cuts the true pipe at every boundary, and tries a line of sight to the middle of each part.
+fn true_distance(eye: Spot, stretches: [Stretch], walls: [Line]) -> F64 {
+  var best = F64.infinity()
+  for stretch in stretches {
+    var cuts = boundaries(eye, walls).flat_map(boundary => stretch.shares_on(boundary))
+    cuts.extend([0.0, stretch.nearest_share(eye), 1.0])
+    cuts.sort_by(share => share)
+    for end in 1..cuts.size {
+      if not is_in_sight(eye, stretch.at((cuts[end - 1] + cuts[end]) / 2.0), walls) { continue }
+      for share in cuts[end - 1..end + 1] { best = min(best, (stretch.at(share) - eye).length()) }
+    }
+  }
+
+  best
+}
+
+// Each room's bounds have to be a whole number of 200 mm patches.
+fn expect_true_distances(rooms: Str, path: [Point], radius: Int) {
+  plan = samples.bare_plan("patch-size: 200\n{rooms}\nloop A: {written(path)}", radius: radius)
+  walls = plan.rooms.flat_map(room => room.outline.edges)
+  stretches = true_pipe.lay(path, F64(radius))
+  along = stretches.flat_map(stretch => stretch.spots(20.0))
+  for floor in checker.check(plan).floors {
+    for index, patch in floor.patches {
+      :heated(found) = patch else continue
+      place = vec2(F64(index % floor.columns), F64(index / floor.columns))
+      eye = spot_of(floor.low) + (place + 0.5) * 200.0
+
+      // Hidden pipe never makes floor look warmer, and pipe that's plainly in sight always counts.
+      expect found >= true_distance(eye, stretches, walls) - 0.101
+      for to in along.filter(spot => (spot - eye).length() < found - 0.101) {
+        expect not is_in_sight(eye, to, walls)
+          or boundaries(eye, walls).any(edge => distance_from_endless(edge, to).abs() <= 0.201)
+      }
+    }
+  }
+}
+
+type Radius = Int where 16 <= it <= 150
+
+test "a plan's distances are those to the true, rounded pipe that's in sight" (
+  corners: [(u8, u8); 4],
+  radius: Radius,
+) {
+  rooms = each(
+    "room A: {divided}\nroom B: 1000,0 1400,1000",
+    "room A: 0,0 1000,100 900,1000 500,300 450,900 300,350 100,1000",
+    "room A: {square}\nroom B: 350,250 750,650\nroom C: 650,550 1250,750",
+  )
+
+  // The stride spreads small numbers over the rooms, so that most paths have room for their bends.
+  path = grid.straighten(List.filled_by(4, at => Point {
+    x: (Int(corners[at].0) * 397 + at * 530) % 1400 - 200,
+    y: (Int(corners[at].1) * 613 + at * at * 270) % 1400 - 200,
+  }))
+
+  if path.size < 2 or not true_pipe.tight_corners(path, F64(radius)).is_empty() { return }
+  expect_true_distances(rooms, path, radius)
+}
+
+test "a room's corner that's anywhere near a bend sees no more than the true pipe" (
+  bend: Corner,
+  along: u8,
+) {
+  for tip in bend.points_beside(along, 0.0) {
+    for (across, up) in [(200, 200), (-200, 200), (200, -200), (-200, -200)] {
+      room = "room A: {tip} {tip.x + across},{tip.y + up}"
+      expect_true_distances(room, bend.points(), bend.radius)
+    }
+  }
 }

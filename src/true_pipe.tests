@@ -136,3 +136,20 @@ pub fn Corner.points_beside(self, along: u8, offset: F64) -> List<Point> {
   middle = nearest_point(beside.at(0.2 + 0.6 * F64(along) / 255.0))
   List.filled_by(25, index => Point { x: middle.x + index % 5 - 2, y: middle.y + index / 5 - 2 })
 }
+
+// Returns the shares at which the stretch passes the line, made endless.
+pub fn Stretch.shares_on(self, other: Line) -> List<F64> {
+  direction = (other.to - other.from).normalize() else panic("a line has a length")
+  shares: List<F64> = match self {
+    :straight(line) => [
+      direction.cross(other.from - line.from) / direction.cross(line.to - line.from),
+    ]
+    :bent(arc) => {
+      foot = other.from + direction * direction.dot(arc.center - other.from)
+      half_chord = (arc.radius * arc.radius - (foot - arc.center).length_squared()).sqrt()
+      [-half_chord, half_chord].map(offset => arc.share_toward(foot + direction * offset))
+    }
+  }
+
+  shares.filter(share => 0.0 < share < 1.0)  // A miss gives a NaN or an infinity.
+}
