@@ -1,5 +1,5 @@
 // Finds where drawn paths cross or touch, themselves or each other.
-import ./grid { Meeting, Point, Segment, has_same_ends, is_shared }
+import ./grid { Meeting, Point, Segment, has_same_ends, is_rounded, is_shared }
 
 // One straight part of a path. `path` says which path, by its position.
 pub data Leg { segment: Segment, path: Size, is_first: Bool, is_last: Bool }
@@ -44,6 +44,23 @@ spec fn crosses_at(a: Leg, b: Leg, are_neighbors: Bool, at: Meeting) -> Bool {
     and not (a_stops and a.is_last and b_stops and b.is_last)
 }
 
+// The legs cross at a place that rounds to this point.
+spec fn crosses_near(a: Leg, b: Leg, are_neighbors: Bool, point: Point) -> Bool {
+  any at: Meeting {
+    crosses_at(a, b, are_neighbors, at) and is_rounded(point, a.segment, at.first, at.whole)
+  }
+}
+
+spec fn is_real(legs: [Leg], found: Crossing) -> Bool {
+  found.first < found.second < legs.size
+    and crosses_near(
+      legs[found.first],
+      legs[found.second],
+      found.second == found.first + 1,
+      found.at,
+    )
+}
+
 spec fn cross(legs: [Leg], first: Int, second: Int) -> Bool {
   0 <= first < second < legs.size and any at: Meeting {
     crosses_at(legs[first], legs[second], second == first + 1, at)
@@ -52,6 +69,7 @@ spec fn cross(legs: [Leg], first: Int, second: Int) -> Bool {
 
 fn crossing(a: Leg, b: Leg, are_neighbors: Bool) -> Point? {
   claim (result is not none) == any at: Meeting { crosses_at(a, b, are_neighbors, at) }
+  claim if result is some(point) { crosses_near(a, b, are_neighbors, point) }
 
   // Nothing excuses a meeting that's partway along either leg.
   claim every at: Meeting {
@@ -68,7 +86,7 @@ fn crossing(a: Leg, b: Leg, are_neighbors: Bool) -> Point? {
 
 // Tries every pair of legs, which takes a second or two for 20,000 of them.
 pub fn find(legs: [Leg]) -> List<Crossing> {
-  claim every found in result { cross(legs, found.first, found.second) }
+  claim every found in result { is_real(legs, found) }
   claim every first in 0..legs.size {
     every second in 0..legs.size {
       if cross(legs, first, second) { is_listed(result, first, second) }
@@ -83,7 +101,7 @@ pub fn find(legs: [Leg]) -> List<Crossing> {
 
 fn find_after(legs: [Leg], first: Size) -> List<Crossing> {
   require first < legs.size
-  claim every found in result { cross(legs, found.first, found.second) }
+  claim every found in result { is_real(legs, found) }
   claim every second in 0..legs.size {
     if cross(legs, first, second) { is_listed(result, first, second) }
   }

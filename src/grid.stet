@@ -29,11 +29,19 @@ pub fn Segment.side(self, point: Point) -> Int {
 // Returns the whole-millimeter point that's nearest to `part / whole` of the way along.
 pub fn Segment.point_at(self, part: Int, whole: Int) -> Point {
   require 0 <= part <= whole, whole > 0
+  claim is_rounded(result, self, part, whole)
 
   Point {
     x: @from.x + (@dx().mul_div(part, whole, :half_even) else panic("the share is at most 1")),
     y: @from.y + (@dy().mul_div(part, whole, :half_even) else panic("the share is at most 1")),
   }
+}
+
+// On both axes, the point is within half a millimeter of `part / whole` of the way along.
+pub spec fn is_rounded(point: Point, segment: Segment, part: Int, whole: Int) -> Bool {
+  x_error = (point.x - segment.from.x) * whole - (segment.to.x - segment.from.x) * part
+  y_error = (point.y - segment.from.y) * whole - (segment.to.y - segment.from.y) * part
+  -whole <= 2 * x_error <= whole and -whole <= 2 * y_error <= whole
 }
 
 // Returns the same path without its repeated points, or those that it goes straight on through.
