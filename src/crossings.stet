@@ -1,23 +1,86 @@
 // Finds where drawn paths cross or touch, themselves or each other.
 import ./grid { Meeting, Point, Segment, has_same_ends, is_rounded, is_shared }
 
-// One straight part of a path. `path` says which path, by its position.
-pub data Leg { segment: Segment, path: Size, is_first: Bool, is_last: Bool }
+// One straight part of a path. `path` says which path, and `start` which of its points, by
+// position.
+pub data Leg { segment: Segment, path: Size, start: Size, is_first: Bool, is_last: Bool }
 
 // `first` and `second` are positions in the list of legs.
 pub data Crossing { first: Size, second: Size, at: Point }
 
 // Returns the legs of each path in turn. No path may repeat a point straight away.
 pub fn legs_of(paths: [List<Point>]) -> List<Leg> {
+  claim are_legs_of(result, paths)
+
   var legs = List<Leg>()
   for path, points in paths {
-    for end in 1..points.size {
-      segment = Segment { from: points[end - 1], to: points[end] }
-      legs.push(Leg { segment, path, is_first: end == 1, is_last: end == points.size - 1 })
+    invariant every leg in legs { leg.path < path and is_drawn(leg, paths) }
+    invariant are_in_order(legs)
+    invariant if legs.last() is some(leg) { leg.is_last }
+    invariant every done in 0..path { has_legs(legs, done, paths[done].size - 1) }
+
+    for start in 0..points.size - 1 {
+      invariant every leg in legs { leg.path <= path and is_drawn(leg, paths) }
+      invariant every k, leg in legs {
+        if leg.path == path { start - leg.start == legs.size - k }
+      }
+
+      invariant are_in_order(legs)
+      invariant if legs.last() is some(leg) {
+        if start == 0 { leg.is_last } else { leg.path == path }
+      }
+
+      invariant every done in 0..path { has_legs(legs, done, paths[done].size - 1) }
+      invariant has_legs(legs, path, start)
+
+      segment = Segment { from: points[start], to: points[start + 1] }
+      legs.push(Leg {
+        segment,
+        path,
+        start,
+        is_first: start == 0,
+        is_last: start == points.size - 2,
+      })
     }
   }
 
   legs
+}
+
+// Each leg of each path is there once, in order, and there's no other.
+pub spec fn are_legs_of(legs: [Leg], paths: [List<Point>]) -> Bool {
+  (every leg in legs { is_drawn(leg, paths) })
+    and (every path, points in paths { has_legs(legs, path, points.size - 1) })
+    and are_in_order(legs)
+}
+
+spec fn is_drawn(leg: Leg, paths: [List<Point>]) -> Bool {
+  points = paths.get(leg.path) else return false
+  leg.start + 1 < points.size
+    and leg.segment.from == points[leg.start]
+    and leg.segment.to == points[leg.start + 1]
+    and leg.is_first == (leg.start == 0)
+    and leg.is_last == (leg.start + 2 == points.size)
+}
+
+spec fn has_legs(legs: [Leg], path: Int, count: Int) -> Bool {
+  every start in 0..count { has_leg(legs, path, start) }
+}
+
+spec fn has_leg(legs: [Leg], path: Int, start: Int) -> Bool {
+  any leg in legs { leg.path == path and leg.start == start }
+}
+
+spec fn are_in_order(legs: [Leg]) -> Bool {
+  every first, a in legs {
+    every second, b in legs {
+      if first < second {
+        a.path <= b.path
+          and (if a.path == b.path { b.start - a.start == second - first })
+          and (if second == first + 1 and not a.is_last { a.path == b.path })
+      }
+    }
+  }
 }
 
 fn Leg.is_path_end(self, part: Int, whole: Int) -> Bool {
