@@ -1,7 +1,8 @@
 // Runs every check on a plan.
-import ./crossings { Crossing, Leg }
+import ./crossings { Crossing, Leg, LegPair, pair_of, paths_cross_at, paths_cross_near }
 import ./faults { Fault }
 import ./floor { Floor }
+import ./grid { Meeting, Point }
 import ./obstacles
 import ./pipe { Pipe }
 import ./plan { Plan }
@@ -12,7 +13,23 @@ import ./touching
 pub data Findings { pipes: List<Pipe>, floors: List<Floor>, faults: List<Fault> }
 
 pub fn check(plan: Plan) -> Findings {
-  legs = crossings.legs_of(plan.loops.map(route => route.points))
+  // Wherever loops cross, a fault says so, with their names and the place.
+  claim every pair: LegPair {
+    every at: Meeting {
+      if paths_cross_at(plan.paths(), pair, at) {
+        any fault: Fault {
+          is_crossing(fault, plan, pair) and is_told(fault, result.faults)
+        }
+      }
+    }
+  }
+
+  // No crossing is made up.
+  claim every fault in result.faults {
+    if fault.problem is :crossing(_, _) { is_a_crossing(fault, plan) }
+  }
+
+  legs = crossings.legs_of(plan.paths())
   crossed = crossings.find(legs)
   pipes = plan.loops.map(route => Pipe(route.points, F64(plan.settings.bend_radius)))
   floors = floor.measure(plan, pipes)
@@ -30,19 +47,80 @@ pub fn check(plan: Plan) -> Findings {
 }
 
 fn without_repeats(found: [Fault]) -> List<Fault> {
-  var seen = Set<Text>()
-  found.filter(fault => seen.add("{fault.at} {fault.problem.describe()}"))
+  claim every fault in found { is_told(fault, result) }
+  claim every kept in result {
+    any fault in found { identical(fault, kept) }
+  }
+
+  var seen = Set<(Point, Text)>(), kept = List<Fault>()
+  for index, fault in found {
+    invariant every done in found[..index] { is_told(done, kept) }
+    invariant every each in kept {
+      any fault in found { identical(fault, each) }
+    }
+
+    invariant every key: (Point, Text) {
+      if seen.has(key) {
+        any each in kept { each.at == key.0 and each.problem.describe() == key.1 }
+      }
+    }
+
+    if seen.add((fault.at, fault.problem.describe())) { kept.push(fault) }
+  }
+
+  kept
+}
+
+// The list has this fault, or one that has the same place and the same words.
+spec fn is_told(fault: Fault, listed: [Fault]) -> Bool {
+  any each in listed {
+    each.at == fault.at and each.problem.describe() == fault.problem.describe()
+  }
+}
+
+spec fn is_a_crossing(fault: Fault, plan: Plan) -> Bool {
+  any pair: LegPair { is_crossing(fault, plan, pair) }
+}
+
+// The fault names the pair's loops, and is at the nearest millimeter to where they cross.
+spec fn is_crossing(fault: Fault, plan: Plan, pair: LegPair) -> Bool {
+  pair.path < plan.loops.size
+    and pair.other_path < plan.loops.size
+    and fault.problem is :crossing(first, second)
+    and first == plan.loops[pair.path].name
+    and second == plan.loops[pair.other_path].name
+    and paths_cross_near(plan.paths(), pair, fault.at)
 }
 
 fn crossing_faults(plan: Plan, legs: [Leg], crossed: [Crossing]) -> List<Fault> {
-  crossed.map(crossing => {
+  proved require crossings.are_legs_of(legs, plan.paths()),
+    crossings.are_crossings_of(crossed, legs)
+  claim every fault in result { is_a_crossing(fault, plan) }
+  claim every pair: LegPair {
+    every at: Meeting {
+      if paths_cross_at(plan.paths(), pair, at) {
+        any fault in result { is_crossing(fault, plan, pair) }
+      }
+    }
+  }
+
+  proof crossings.search_is_exact(plan.paths(), legs, crossed)
+  found = crossed.map(crossing => {
     first = plan.loops[legs[crossing.first].path].name
     second = plan.loops[legs[crossing.second].path].name
     Fault { at: crossing.at, problem: :crossing(first, second) }
   })
+
+  prove every index, crossing in crossed {
+    is_crossing(found[index], plan, crossings.pair_of(legs[crossing.first], legs[crossing.second]))
+  }
+
+  found
 }
 
 fn pipe_faults(plan: Plan, name: Str, pipe: Pipe) -> List<Fault> {
+  claim every fault in result { fault.problem is not (:crossing(_, _) | :cold(_, _)) }
+
   var found =
     pipe.tight_bends.map(bend => Fault { at: bend.at, problem: :tight_bend(name, bend.radius) })
   if pipe.spot_after(F64(plan.settings.max_length)) is some(end) {

@@ -147,14 +147,18 @@ fn crossing(a: Leg, b: Leg, are_neighbors: Bool) -> Point? {
   a.segment.point_at(found.first, found.whole)
 }
 
-// Tries every pair of legs, which takes a second or two for 20,000 of them.
-pub fn find(legs: [Leg]) -> List<Crossing> {
-  claim every found in result { is_real(legs, found) }
-  claim every first in 0..legs.size {
+// Every pair of legs that cross is listed, at a place where they do, and no other pair is.
+pub spec fn are_crossings_of(crossings: [Crossing], legs: [Leg]) -> Bool {
+  (every found in crossings { is_real(legs, found) }) and every first in 0..legs.size {
     every second in 0..legs.size {
-      if cross(legs, first, second) { is_listed(result, first, second) }
+      if cross(legs, first, second) { is_listed(crossings, first, second) }
     }
   }
+}
+
+// Tries every pair of legs, which takes a second or two for 20,000 of them.
+pub fn find(legs: [Leg]) -> List<Crossing> {
+  claim are_crossings_of(result, legs)
 
   var crossings = List<Crossing>()
   for first in 0..legs.size { crossings.append(find_after(legs, first)) }
@@ -181,4 +185,91 @@ fn find_after(legs: [Leg], first: Size) -> List<Crossing> {
 
 spec fn is_listed(crossings: [Crossing], first: Int, second: Int) -> Bool {
   any found in crossings { found.first == first and found.second == second }
+}
+
+// A leg of one path, and a later leg of that path or a later one. Each is given by its first point.
+pub data LegPair { path: Size, start: Size, other_path: Size, other_start: Size }
+
+pub spec fn pair_of(a: Leg, b: Leg) -> LegPair {
+  LegPair { path: a.path, start: a.start, other_path: b.path, other_start: b.start }
+}
+
+// What a crossing is, in terms of the paths' points alone.
+pub spec fn paths_cross_at(paths: [List<Point>], pair: LegPair, at: Meeting) -> Bool {
+  if (pair.path, pair.start) >= (pair.other_path, pair.other_start) { return false }
+  a = segment_of(paths, pair.path, pair.start) else return false
+  b = segment_of(paths, pair.other_path, pair.other_start) else return false
+  are_in_a_row = pair.other_path == pair.path and pair.other_start == pair.start + 1
+  is_shared(a, b, at)
+    and not (are_in_a_row and at.first == at.whole and at.second == 0)
+    and not (is_end(paths[pair.path], pair.start, at.first, at.whole)
+      and is_end(paths[pair.other_path], pair.other_start, at.second, at.whole))
+}
+
+pub spec fn paths_cross_near(paths: [List<Point>], pair: LegPair, point: Point) -> Bool {
+  segment = segment_of(paths, pair.path, pair.start) else return false
+  any at: Meeting {
+    paths_cross_at(paths, pair, at) and is_rounded(point, segment, at.first, at.whole)
+  }
+}
+
+spec fn segment_of(paths: [List<Point>], path: Int, start: Int) -> Segment? {
+  points = try paths.get(path)
+  (from, to) = (try points.get(start), try points.get(start + 1))
+  if from != to { Segment { from, to } } else { none }
+}
+
+spec fn is_end(points: [Point], start: Int, part: Int, whole: Int) -> Bool {
+  (start == 0 and part == 0) or (start + 2 == points.size and part == whole)
+}
+
+// Searching the paths' legs finds the paths' crossings, and nothing else.
+pub proof fn search_is_exact(paths: [List<Point>], legs: [Leg], crossings: [Crossing]) {
+  require are_legs_of(legs, paths), are_crossings_of(crossings, legs)
+  claim every found in crossings {
+    found.first < found.second < legs.size
+      and paths_cross_near(paths, pair_of(legs[found.first], legs[found.second]), found.at)
+  }
+
+  claim every pair: LegPair {
+    every at: Meeting {
+      if paths_cross_at(paths, pair, at) {
+        any found in crossings { pair_of(legs[found.first], legs[found.second]) == pair }
+      }
+    }
+  }
+
+  prove every found in crossings {
+    paths_cross_near(paths, pair_of(legs[found.first], legs[found.second]), found.at)
+  } by {
+    legs_cross_as_paths_do(paths, legs, found.first, found.second)
+  }
+
+  prove every pair: LegPair {
+    every at: Meeting {
+      if paths_cross_at(paths, pair, at) {
+        any found in crossings { pair_of(legs[found.first], legs[found.second]) == pair }
+      }
+    }
+  } by {
+    prove has_leg(legs, pair.path, pair.start) and has_leg(legs, pair.other_path, pair.other_start)
+    if legs.find_where(leg => leg.path == pair.path and leg.start == pair.start) is some(first)
+        and legs.find_where(leg => leg.path == pair.other_path and leg.start == pair.other_start)
+          is some(second) {
+      prove first < second
+      legs_cross_as_paths_do(paths, legs, first, second)
+      prove crosses_at(legs[first], legs[second], second == first + 1, at)
+      prove cross(legs, first, second)
+      prove is_listed(crossings, first, second)
+    }
+  }
+}
+
+proof fn legs_cross_as_paths_do(paths: [List<Point>], legs: [Leg], first: Int, second: Int) {
+  require are_legs_of(legs, paths), 0 <= first < second < legs.size
+  claim segment_of(paths, legs[first].path, legs[first].start) == legs[first].segment
+  claim every at: Meeting {
+    crosses_at(legs[first], legs[second], second == first + 1, at)
+      == paths_cross_at(paths, pair_of(legs[first], legs[second]), at)
+  }
 }

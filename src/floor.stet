@@ -103,6 +103,8 @@ pub fn Floor.furthest(self) -> F64? {
 // Returns a fault for each group of cold patches that share sides, at its patch that's furthest
 // from a pipe.
 pub fn Floor.cold_faults(self, reach: Int) -> List<Fault> {
+  claim every fault in result { fault.problem is :cold(_, _) }
+
   var ungrouped = @patches.map(patch => patch.is_cold(reach)), found = List<Fault>()
   for index in 0..@patches.size {
     if not ungrouped[index] { continue }

@@ -5,6 +5,8 @@ import ./plan { Area, Plan, Route }
 import ./plane { Approach, Bounds, Line, nearest_point, tolerance }
 
 pub fn drilling_faults(plan: Plan, name: Str, pipe: Pipe) -> List<Fault> {
+  claim every fault in result { fault.problem is :drilling(_, _, _) }
+
   margin = half_diameter(plan) + F64(plan.settings.clearance)
   plan.drilling_zones.flat_map(zone => area_passes(pipe, zone, margin).map(pass => {
     gap = pass.distance - half_diameter(plan)
@@ -13,12 +15,16 @@ pub fn drilling_faults(plan: Plan, name: Str, pipe: Pipe) -> List<Fault> {
 }
 
 pub fn cabinet_faults(plan: Plan, name: Str, pipe: Pipe) -> List<Fault> {
+  claim every fault in result { fault.problem is :under_cabinet(_, _) }
+
   plan.cabinets.flat_map(cabinet => area_passes(pipe, cabinet, half_diameter(plan)).map(pass => {
     Fault { at: nearest_point(pass.at), problem: :under_cabinet(name, cabinet.name) }
   }))
 }
 
 pub fn joint_faults(plan: Plan, name: Str, pipe: Pipe) -> List<Fault> {
+  claim every fault in result { fault.problem is :over_joint(_, _) }
+
   plan.joints.flat_map(joint => unsleeved_parts(joint, plan.sleeves).flat_map(part => {
     passes(pipe, part.bounds(), half_diameter(plan), line => line.approach(part)).map(pass => {
       Fault { at: nearest_point(pass.at), problem: :over_joint(name, joint.name) }

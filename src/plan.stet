@@ -46,6 +46,8 @@ pub data Plan {
   loops: List<Route>,
 }
 
+pub fn Plan.paths(self) -> List<List<Point>> { @loops.map(route => route.points) }
+
 // Returns the position of the smallest room that covers the spot, so that one room may be drawn
 // inside another. Of two that are as small, it's the first.
 pub fn Plan.room_at(self, spot: Spot) -> Size? {

@@ -11,6 +11,8 @@ import ./plane { Spot, nearest_point, spot_of, tolerance }
 type Placed { piece: Piece, path: Size, leg: Size }
 
 pub fn find(plan: Plan, pipes: [Pipe], legs: [Leg], crossed: [Crossing]) -> List<Fault> {
+  claim every fault in result { fault.problem is :touching(_, _) }
+
   diameter = F64(plan.settings.diameter)
   all = place(plan, pipes)
   tree = LineTree(all.map(placed => placed.piece.line))
