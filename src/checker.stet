@@ -29,6 +29,11 @@ pub fn check(plan: Plan) -> Findings {
     if fault.problem is :crossing(_, _) { is_a_crossing(fault, plan) }
   }
 
+  // A cold fault is never on floor that's marked as unheated.
+  claim every fault in result.faults {
+    if fault.problem is :cold(_, _) { not floor.is_unheated(plan, fault.at) }
+  }
+
   legs = crossings.legs_of(plan.paths())
   crossed = crossings.find(legs)
   pipes = plan.loops.map(route => Pipe(route.points, F64(plan.settings.bend_radius)))

@@ -25,6 +25,9 @@ pub type Floor {
 }
 
 pub fn measure(plan: Plan, pipes: [Pipe]) -> List<Floor> {
+  claim result.size == plan.rooms.size
+  claim every floor in result { spares_unheated(floor, plan) }
+
   walls = plan.rooms.flat_map(room => room.outline.edges)
   pieces = pipes.flat_map(pipe => pipe.pieces)
   List.filled_by(
@@ -33,7 +36,19 @@ pub fn measure(plan: Plan, pipes: [Pipe]) -> List<Floor> {
   )
 }
 
+pub spec fn is_unheated(plan: Plan, point: Point) -> Bool {
+  any area in plan.unheated { area.outline.covers(spot_of(point)) }
+}
+
+pub spec fn spares_unheated(floor: Floor, plan: Plan) -> Bool {
+  every index, patch in floor.patches {
+    if patch is :heated(_) { not is_unheated(plan, floor.middle(index)) }
+  }
+}
+
 fn Floor.new(plan: Plan, room: Size, sight: Sight) -> Floor {
+  claim spares_unheated(result, plan)
+
   area = plan.rooms[room]
   (columns, rows) = area.patch_counts(plan.settings.patch_size)
   var floor = Floor {
@@ -77,6 +92,8 @@ fn Floor.middle(self, index: Int) -> Point {
 }
 
 fn Floor.patch_area(self, index: Int) -> Int {
+  claim result == @area_at(index)
+
   (low, high) = @corners(index)
   (high.x - low.x) * (high.y - low.y)
 }
@@ -103,10 +120,28 @@ pub fn Floor.furthest(self) -> F64? {
 // Returns a fault for each group of cold patches that share sides, at its patch that's furthest
 // from a pipe.
 pub fn Floor.cold_faults(self, reach: Int) -> List<Fault> {
-  claim every fault in result { fault.problem is :cold(_, _) }
+  claim every fault in result { is_cold_patch(fault, self, reach) }
+  claim result.is_empty() == every patch in @patches { not patch.is_cold(reach) }
+
+  // Every cold patch is counted once, and no other floor is.
+  claim result.sum(fault => cold_area(fault))
+    == @area_of(@patches.map(patch => patch.is_cold(reach)))
 
   var ungrouped = @patches.map(patch => patch.is_cold(reach)), found = List<Fault>()
   for index in 0..@patches.size {
+    invariant ungrouped.size == @patches.size
+    invariant every at, is_left in ungrouped {
+      if is_left { at >= index and @patches[at].is_cold(reach) }
+    }
+
+    invariant every fault in found { is_cold_patch(fault, self, reach) }
+    invariant if found.is_empty() {
+      every at, patch in @patches { ungrouped[at] == patch.is_cold(reach) }
+    }
+
+    invariant found.sum(fault => cold_area(fault)) + @area_of(ungrouped)
+      == @area_of(@patches.map(patch => patch.is_cold(reach)))
+
     if not ungrouped[index] { continue }
     group = @take_group(index, edit ungrouped)
     worst = group.max_by(member => @distance(member)) else panic("a group has its first patch")
@@ -117,21 +152,59 @@ pub fn Floor.cold_faults(self, reach: Int) -> List<Fault> {
   found
 }
 
+// The fault is at the middle of a cold patch, and gives that patch's distance.
+pub spec fn is_cold_patch(fault: Fault, floor: Floor, reach: Int) -> Bool {
+  fault.problem is :cold(_, distance) and any index, patch in floor.patches {
+    patch.is_cold(reach) and identical(patch, :heated(distance)) and fault.at == floor.middle(index)
+  }
+}
+
+spec fn cold_area(fault: Fault) -> Int {
+  if fault.problem is :cold(area, _) { area } else { 0 }
+}
+
+spec fn Floor.area_of(self, is_chosen: [Bool]) -> Int {
+  range_list(0, is_chosen.size).sum(index => if is_chosen[index] { @area_at(index) } else { 0 })
+}
+
+spec fn Floor.area_at(self, index: Int) -> Int {
+  opaque
+  if @columns == 0 { return 0 }
+  width = min(@patch_size, @high.x - @low.x - index % @columns * @patch_size)
+  height = min(@patch_size, @high.y - @low.y - index / @columns * @patch_size)
+  width * height
+}
+
 fn Floor.distance(self, index: Int) -> F64 {
   :heated(distance) = @patches[index] else panic("only heated floor is measured")
   distance
 }
 
 fn Floor.take_group(self, first: Int, edit ungrouped: List<Bool>) -> List<Int> {
+  proved require 0 <= first < ungrouped.size and ungrouped[first]
+  claim ungrouped.size == (old ungrouped).size and not ungrouped[first]
+  claim every at, is_left in ungrouped {
+    if is_left { (old ungrouped)[at] }
+  }
+
+  claim every member in result { 0 <= member < ungrouped.size and (old ungrouped)[member] }
+  claim result.sum(member => @area_at(member)) + @area_of(ungrouped) == @area_of(old ungrouped)
+
   var group: List<Int> = [first], visited = 0
   ungrouped[first] = false
   while visited < group.size {
+    invariant group.sum(member => @area_at(member)) + @area_of(ungrouped) == @area_of(old ungrouped)
+
     index = group[visited]
     visited += 1
     for (across, up) in [(-1, 0), (1, 0), (0, -1), (0, 1)] {
+      invariant group.sum(member => @area_at(member)) + @area_of(ungrouped)
+        == @area_of(old ungrouped)
+
       column = index % @columns + across
       row = index / @columns + up
       if 0 <= column < @columns and 0 <= row < @rows and ungrouped[row * @columns + column] {
+        proof area_without(self, ungrouped, row * @columns + column)
         ungrouped[row * @columns + column] = false
         group.push(row * @columns + column)
       }
@@ -139,4 +212,10 @@ fn Floor.take_group(self, first: Int, edit ungrouped: List<Bool>) -> List<Int> {
   }
 
   group
+}
+
+proof fn area_without(floor: Floor, is_chosen: [Bool], index: Int) {
+  require 0 <= index < is_chosen.size, is_chosen[index]
+  claim floor.area_of(is_chosen.with_item_at(index, false))
+    == floor.area_of(is_chosen) - floor.area_at(index)
 }
