@@ -63,11 +63,15 @@ pub fn LineTree.nearest(
   is_ruled_out: fn(Bounds) -> Bool,
   measure: fn(Size) -> F64,
 ) -> Nearest? {
+  claim if result is some(found) { found.distance == measure(found.line) }
+
   if @nodes.is_empty() { return none }
   from = Bounds.around(spot, spot)
   var best = Nearest { line: 0, distance: F64.infinity() }
   var waiting: List<(F64, Size)> = [(0.0, @nodes.size - 1)]
   while waiting.pop() is some((at_least, node)) {
+    invariant best.distance == F64.infinity() or best.distance == measure(best.line)
+
     if at_least >= best.distance or is_ruled_out(@nodes[node].bounds) { continue }
     match @nodes[node].content {
       :line(line) => {

@@ -6,7 +6,7 @@ import ./pipe { Piece }
 import ./plane { Bounds, Line, Spot, tolerance }
 
 // The walls and the pipe that matter to one room.
-pub type Sight { walls: List<Line>, pieces: List<Piece>, tree: LineTree }
+pub type Sight { pub readonly walls: List<Line>, pub readonly pieces: List<Piece>, tree: LineTree }
 
 pub fn Sight.new(room: Outline, all_walls: [Line], all_pieces: [Piece]) -> Sight {
   walls = all_walls.filter(wall => touches(room, wall))
@@ -23,6 +23,8 @@ pub fn Sight.is_on_wall(self, spot: Spot) -> Bool { @walls.any(wall => wall.has(
 
 // The spot has to be inside the room, and not on a wall. Returns infinity if no pipe is in sight.
 pub fn Sight.distance_to_pipe(self, spot: Spot) -> F64 {
+  claim is_to_visible_pipe(result, spot, @pieces, @walls)
+
   // The nearest pipe is nearly always in sight, and it's much quicker to find with no walls.
   nearest = @tree.nearest(spot, _ => false, index => @pieces[index].line.distance_to(spot))
     else return F64.infinity()
@@ -39,6 +41,27 @@ pub fn Sight.distance_to_pipe(self, spot: Spot) -> F64 {
   visible?.distance else F64.infinity()
 }
 
+// The distance is infinite, or it's the distance to a part of the pipe that's in no wall's shadow.
+pub spec fn is_to_visible_pipe(distance: F64, spot: Spot, pieces: [Piece], walls: [Line]) -> Bool {
+  distance == F64.infinity()
+    or any piece in pieces { is_to_visible_part(distance, spot, piece, walls) }
+}
+
+spec fn is_to_visible_part(distance: F64, spot: Spot, piece: Piece, walls: [Line]) -> Bool {
+  is_all_visible = every wall in walls { shadow(wall, spot, piece.line, piece.bulge) is none }
+  (is_all_visible and distance == piece.line.distance_to(spot)) or any part: Span {
+    is_visible(part, spot, piece, walls) and distance == part.of(piece.line).distance_to(spot)
+  }
+}
+
+spec fn is_visible(part: Span, spot: Spot, piece: Piece, walls: [Line]) -> Bool {
+  0.0 <= part.low < part.high <= 1.0 and every wall in walls {
+    if shadow(wall, spot, piece.line, piece.bulge) is some(hidden) {
+      hidden.high <= part.low or part.high <= hidden.low
+    }
+  }
+}
+
 // A wall's shadow is convex, so it holds all of a rectangle if it holds both diagonals.
 fn hides(wall: Line, spot: Spot, bounds: Bounds) -> Bool {
   rising = Line { from: bounds.low, to: bounds.high }
@@ -51,8 +74,12 @@ fn hides(wall: Line, spot: Spot, bounds: Bounds) -> Bool {
 // A part of a line, between two shares of it.
 type Span { low: F64, high: F64 }
 
+fn Span.of(self, line: Line) -> Line { Line { from: line.at(@low), to: line.at(@high) } }
+
 // The nearest part of a line may be hidden while another part of it shows past a corner.
 fn visible_distance(spot: Spot, piece: Piece, walls: [Line]) -> F64 {
+  claim if result < F64.infinity() { is_to_visible_part(result, spot, piece, walls) }
+
   line = piece.line
   var shadows = walls.filter_map(wall => shadow(wall, spot, line, piece.bulge))
   if shadows.is_empty() { return line.distance_to(spot) }
@@ -60,10 +87,29 @@ fn visible_distance(spot: Spot, piece: Piece, walls: [Line]) -> F64 {
   shadows.push(Span { low: 1.0, high: 1.0 })
 
   var best = F64.infinity(), hidden_until = 0.0
-  for span in shadows {
+  prove every span in shadows { 0.0 <= span.low <= span.high <= 1.0 }
+  prove every i, a in shadows {
+    every j, b in shadows {
+      if i <= j { a.low <= b.low }
+    }
+  }
+
+  prove every wall in walls {
+    if shadow(wall, spot, line, piece.bulge) is some(hidden) {
+      any span in shadows { identical(span, hidden) }
+    }
+  }
+
+  for index, span in shadows {
+    invariant 0.0 <= hidden_until <= 1.0
+    invariant every done in shadows[..index] { done.high <= hidden_until }
+    invariant if best < F64.infinity() { is_to_visible_part(best, spot, piece, walls) }
+
     if span.low > hidden_until {
-      best =
-        min(best, Line { from: line.at(hidden_until), to: line.at(span.low) }.distance_to(spot))
+      gap = Span { low: hidden_until, high: span.low }
+      prove every hidden in shadows { hidden.high <= gap.low or gap.high <= hidden.low }
+      prove is_visible(gap, spot, piece, walls)
+      best = min(best, gap.of(line).distance_to(spot))
     }
 
     hidden_until = max(hidden_until, span.high)
@@ -75,6 +121,8 @@ fn visible_distance(spot: Spot, piece: Piece, walls: [Line]) -> F64 {
 // Returns the part of the line that's on or behind the wall, as seen from the spot. A chord can be
 // in sight where its bend isn't, so the shadow is widened by the bulge.
 fn shadow(wall: Line, spot: Spot, line: Line, bulge: F64) -> Span? {
+  claim if result is some(span) { 0.0 <= span.low <= span.high <= 1.0 }
+
   side = wall.side(spot)
   if side == 0.0 { return none }  // It's seen edge on, so the walls at its ends do the hiding.
   (left, right) = if side > 0.0 { (wall.to, wall.from) } else { (wall.from, wall.to) }
@@ -88,6 +136,8 @@ fn shadow(wall: Line, spot: Spot, line: Line, bulge: F64) -> Span? {
 // Keeps what's on the boundary or to its left. The tolerance makes the shadows of two walls overlap
 // where they join, so that rounding leaves no crack between them.
 fn Span.left_of(self, boundary: Line, line: Line, bulge: F64) -> Span? {
+  claim if result is some(kept) and @low <= @high { @low <= kept.low <= kept.high <= @high }
+
   slack = (bulge + tolerance) * boundary.length()
   at_start = boundary.side(line.from) + slack
   at_end = boundary.side(line.to) + slack
