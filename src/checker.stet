@@ -34,6 +34,9 @@ pub fn check(plan: Plan) -> Findings {
     if fault.problem is :cold(_, _) { not floor.is_unheated(plan, fault.at) }
   }
 
+  // No floor is warmed by pipe that a wall hides.
+  claim floor.are_floors_of(result.floors, plan, result.pipes)
+
   legs = crossings.legs_of(plan.paths())
   crossed = crossings.find(legs)
   pipes = plan.loops.map(route => Pipe(route.points, F64(plan.settings.bend_radius)))

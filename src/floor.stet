@@ -1,10 +1,10 @@
 // Divides a room's floor into square patches, measures each, and finds the cold ones.
 import ./faults { Fault }
 import ./grid { Point }
-import ./pipe { Pipe }
+import ./pipe { Piece, Pipe }
 import ./plan { Plan }
-import ./plane { Spot, nearest_point, spot_of, tolerance }
-import ./sight { Sight }
+import ./plane { Line, Spot, nearest_point, spot_of, tolerance }
+import ./sight { Sight, is_to_visible_pipe, walls_touching }
 
 // A patch is whatever its middle is. The distance is infinite if no pipe is in sight.
 pub type Patch = outside | unheated | cabinet | heated(distance: F64)
@@ -25,7 +25,7 @@ pub type Floor {
 }
 
 pub fn measure(plan: Plan, pipes: [Pipe]) -> List<Floor> {
-  claim result.size == plan.rooms.size
+  claim are_floors_of(result, plan, pipes)
   claim every floor in result { spares_unheated(floor, plan) }
 
   walls = plan.rooms.flat_map(room => room.outline.edges)
@@ -34,6 +34,31 @@ pub fn measure(plan: Plan, pipes: [Pipe]) -> List<Floor> {
     plan.rooms.size,
     room => Floor(plan, room, Sight(plan.rooms[room].outline, walls, pieces)),
   )
+}
+
+// Each room is measured to the pipes, past the walls of every room that touch it.
+pub spec fn are_floors_of(floors: [Floor], plan: Plan, pipes: [Pipe]) -> Bool {
+  walls = plan.rooms.flat_map(room => room.outline.edges)
+  pieces = pipes.flat_map(pipe => pipe.pieces)
+  floors.size == plan.rooms.size and every room, floor in floors {
+    is_measured(floor, plan, room, pieces, walls_touching(plan.rooms[room].outline, walls))
+  }
+}
+
+// Just the heated patches have a distance, and none is to pipe that a wall hides.
+spec fn is_measured(floor: Floor, plan: Plan, room: Int, pieces: [Piece], walls: [Line]) -> Bool {
+  every index, patch in floor.patches {
+    spot = spot_of(floor.middle(index))
+    (patch is :heated(_)) == is_heated(spot, plan, room, walls)
+      and if patch is :heated(distance) { is_to_visible_pipe(distance, spot, pieces, walls) }
+  }
+}
+
+spec fn is_heated(spot: Spot, plan: Plan, room: Int, walls: [Line]) -> Bool {
+  (plan.room_at(spot) is some(found) and found == room)
+    and (every wall in walls { not wall.has(spot) })
+    and (every area in plan.cabinets { not area.outline.covers(spot) })
+    and (every area in plan.unheated { not area.outline.covers(spot) })
 }
 
 pub spec fn is_unheated(plan: Plan, point: Point) -> Bool {
@@ -48,6 +73,7 @@ pub spec fn spares_unheated(floor: Floor, plan: Plan) -> Bool {
 
 fn Floor.new(plan: Plan, room: Size, sight: Sight) -> Floor {
   claim spares_unheated(result, plan)
+  claim is_measured(result, plan, room, sight.pieces, sight.walls)
 
   area = plan.rooms[room]
   (columns, rows) = area.patch_counts(plan.settings.patch_size)
@@ -70,6 +96,11 @@ fn Floor.new(plan: Plan, room: Size, sight: Sight) -> Floor {
 fn patch_at(plan: Plan, room: Size, sight: Sight, spot: Spot) -> Patch {
   claim if plan.unheated.any(area => area.outline.covers(spot)) {
     every reach: Int { not result.is_cold(reach) }
+  }
+
+  claim (result is :heated(_)) == is_heated(spot, plan, room, sight.walls)
+  claim if result is :heated(distance) {
+    is_to_visible_pipe(distance, spot, sight.pieces, sight.walls)
   }
 
   if plan.room_at(spot) != room or sight.is_on_wall(spot) { return :outside }

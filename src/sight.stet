@@ -9,9 +9,18 @@ import ./plane { Bounds, Line, Spot, tolerance }
 pub type Sight { pub readonly walls: List<Line>, pub readonly pieces: List<Piece>, tree: LineTree }
 
 pub fn Sight.new(room: Outline, all_walls: [Line], all_pieces: [Piece]) -> Sight {
+  claim identical(result.walls, walls_touching(room, all_walls))
+  claim every kept in result.pieces {
+    any piece in all_pieces { identical(piece, kept) }
+  }
+
   walls = all_walls.filter(wall => touches(room, wall))
   pieces = all_pieces.filter(piece => touches(room, piece.line))
   Sight { walls, tree: LineTree(pieces.map(piece => piece.line)), pieces }
+}
+
+pub spec fn walls_touching(room: Outline, all_walls: [Line]) -> [Line] {
+  all_walls.filter(wall => touches(room, wall))
 }
 
 fn touches(room: Outline, line: Line) -> Bool {
