@@ -37,6 +37,23 @@ pub fn check(plan: Plan) -> Findings {
   // No floor is warmed by pipe that a wall hides.
   claim floor.are_floors_of(result.floors, plan, result.pipes)
 
+  // Each loop is rounded to the plan's radius.
+  claim result.pipes.size == plan.loops.size and every index, pipe in result.pipes {
+    identical(pipe, Pipe(plan.loops[index].points, F64(plan.settings.bend_radius)))
+  }
+
+  // A plan that has no faults has passed every check.
+  claim if result.faults.is_empty() {
+    are_sound(result.pipes, plan)
+      and are_warm(result.floors, plan)
+      and touching.find(
+        plan,
+        result.pipes,
+        crossings.legs_of(plan.paths()),
+        crossings.find(crossings.legs_of(plan.paths())),
+      ).is_empty()
+  }
+
   legs = crossings.legs_of(plan.paths())
   crossed = crossings.find(legs)
   pipes = plan.loops.map(route => Pipe(route.points, F64(plan.settings.bend_radius)))
@@ -44,11 +61,8 @@ pub fn check(plan: Plan) -> Findings {
 
   var found = crossing_faults(plan, legs, crossed)
   found.append(touching.find(plan, pipes, legs, crossed))
-  for index, pipe in pipes {
-    found.append(pipe_faults(plan, plan.loops[index].name, pipe))
-  }
-
-  for measured in floors { found.append(measured.cold_faults(plan.settings.reach)) }
+  found.append(loop_faults(plan, pipes))
+  found.append(floor_faults(plan, floors))
 
   // Several pairs of legs meet at one point if it's a corner.
   Findings { pipes, floors, faults: without_repeats(found) }
@@ -56,6 +70,7 @@ pub fn check(plan: Plan) -> Findings {
 
 fn without_repeats(found: [Fault]) -> List<Fault> {
   claim every fault in found { is_told(fault, result) }
+  claim result.is_empty() == found.is_empty()
   claim every kept in result {
     any fault in found { identical(fault, kept) }
   }
@@ -126,8 +141,48 @@ fn crossing_faults(plan: Plan, legs: [Leg], crossed: [Crossing]) -> List<Fault> 
   found
 }
 
+fn floor_faults(plan: Plan, floors: [Floor]) -> List<Fault> {
+  proved require every measured in floors { floor.spares_unheated(measured, plan) }
+  claim every fault in result {
+    fault.problem is :cold(_, _) and not floor.is_unheated(plan, fault.at)
+  }
+
+  claim result.is_empty() == are_warm(floors, plan)
+
+  floors.flat_map(measured => measured.cold_faults(plan.settings.reach))
+}
+
+spec fn are_warm(floors: [Floor], plan: Plan) -> Bool {
+  every measured in floors {
+    every patch in measured.patches { not patch.is_cold(plan.settings.reach) }
+  }
+}
+
+fn loop_faults(plan: Plan, pipes: [Pipe]) -> List<Fault> {
+  proved require pipes.size == plan.loops.size
+  claim every fault in result { fault.problem is not (:crossing(_, _) | :cold(_, _)) }
+  claim if result.is_empty() { are_sound(pipes, plan) }
+
+  var found = List<Fault>()
+  for index, pipe in pipes {
+    invariant if found.is_empty() {
+      every done in 0..index { is_sound(pipes[done], plan.loops[done].name, plan) }
+    }
+
+    found.append(pipe_faults(plan, plan.loops[index].name, pipe))
+  }
+
+  found
+}
+
+spec fn are_sound(pipes: [Pipe], plan: Plan) -> Bool {
+  pipes.size == plan.loops.size
+    and every index, pipe in pipes { is_sound(pipe, plan.loops[index].name, plan) }
+}
+
 fn pipe_faults(plan: Plan, name: Str, pipe: Pipe) -> List<Fault> {
   claim every fault in result { fault.problem is not (:crossing(_, _) | :cold(_, _)) }
+  claim if result.is_empty() { is_sound(pipe, name, plan) }
 
   var found =
     pipe.tight_bends.map(bend => Fault { at: bend.at, problem: :tight_bend(name, bend.radius) })
@@ -139,4 +194,12 @@ fn pipe_faults(plan: Plan, name: Str, pipe: Pipe) -> List<Fault> {
   found.append(obstacles.cabinet_faults(plan, name, pipe))
   found.append(obstacles.joint_faults(plan, name, pipe))
   found
+}
+
+spec fn is_sound(pipe: Pipe, name: Str, plan: Plan) -> Bool {
+  pipe.tight_bends.is_empty()
+    and not (pipe.length() > F64(plan.settings.max_length) + plane.tolerance)
+    and obstacles.clears_drilling_zones(pipe, plan)
+    and obstacles.cabinet_faults(plan, name, pipe).is_empty()
+    and obstacles.joint_faults(plan, name, pipe).is_empty()
 }

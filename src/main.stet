@@ -25,6 +25,15 @@ fn run(options: Options) -> u8 {
       and io.write_stdout returned _
   }
 
+  // It only fails for a fault, and what's checked is the plan that was read.
+  claim if succeeds and result == 1 {
+    any checker.check(_) returned findings { not findings.faults.is_empty() }
+  }
+
+  claim before checker.check(checked) {
+    last reader.read returned parsed and identical(parsed, checked)
+  }
+
   bytes = io.reader_or_stdin(options.plan?.path()).read_all()
   text = bytes.utf8() else fail Invalid { line: none, reason: "the plan isn't UTF-8 text" }
   plan = reader.read(text)

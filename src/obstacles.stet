@@ -6,6 +6,7 @@ import ./plane { Approach, Bounds, Line, nearest_point, tolerance }
 
 pub fn drilling_faults(plan: Plan, name: Str, pipe: Pipe) -> List<Fault> {
   claim every fault in result { fault.problem is :drilling(_, _, _) }
+  claim result.is_empty() == clears_drilling_zones(pipe, plan)
 
   margin = half_diameter(plan) + F64(plan.settings.clearance)
   plan.drilling_zones.flat_map(zone => area_passes(pipe, zone, margin).map(pass => {
@@ -32,6 +33,20 @@ pub fn joint_faults(plan: Plan, name: Str, pipe: Pipe) -> List<Fault> {
   }))
 }
 
+// No piece could be within the clearance of a zone, wherever in its bulge the pipe lies.
+pub spec fn clears_drilling_zones(pipe: Pipe, plan: Plan) -> Bool {
+  margin = F64(plan.settings.diameter) / 2.0 + F64(plan.settings.clearance)
+  every zone in plan.drilling_zones { clears(pipe, zone, margin) }
+}
+
+spec fn clears(pipe: Pipe, area: Area, margin: F64) -> Bool {
+  every piece in pipe.pieces {
+    limit = margin + piece.bulge + tolerance
+    piece.line.bounds().distance_to(area.outline.bounds) > limit
+      or area.outline.approach(piece.line).distance > limit
+  }
+}
+
 fn half_diameter(plan: Plan) -> F64 { F64(plan.settings.diameter) / 2.0 }
 
 fn unsleeved_parts(joint: Route, sleeves: [Area]) -> List<Line> {
@@ -44,6 +59,8 @@ fn unsleeved_parts(joint: Route, sleeves: [Area]) -> List<Line> {
 }
 
 fn area_passes(pipe: Pipe, area: Area, margin: F64) -> List<Approach> {
+  claim result.is_empty() == clears(pipe, area, margin)
+
   passes(pipe, area.outline.bounds, margin, line => area.outline.approach(line))
 }
 
@@ -55,8 +72,18 @@ fn passes(
   margin: F64,
   approach: fn(Line) -> Approach,
 ) -> List<Approach> {
+  claim result.is_empty() == every piece in pipe.pieces {
+    reach = margin + piece.bulge + tolerance
+    piece.line.bounds().distance_to(bounds) > reach or approach(piece.line).distance > reach
+  }
+
   var found = List<Approach>(), run_end: Int? = none
   for index, piece in pipe.pieces {
+    invariant found.is_empty() == every done in pipe.pieces[..index] {
+      reach = margin + done.bulge + tolerance
+      done.line.bounds().distance_to(bounds) > reach or approach(done.line).distance > reach
+    }
+
     limit = margin + piece.bulge + tolerance
     if piece.line.bounds().distance_to(bounds) > limit { continue }
     nearest = approach(piece.line)
