@@ -25,6 +25,14 @@ pub fn read(text: Str) -> Plan {
     every route in result.loops { is_connected(route, result.manifold) }
   }
 
+  // The search for touching pipes relies on this, to tell a pipe from itself further on.
+  claim if succeeds { result.settings.bend_radius >= result.settings.diameter }
+
+  // No statement is ignored.
+  claim if succeeds and statements.split(text) returns given {
+    every statement in given { is_in_plan(statement, result) }
+  }
+
   all = statements.split(text)
   check_headings(all)
   settings = read_settings(all)
@@ -33,8 +41,7 @@ pub fn read(text: Str) -> Plan {
   rooms = read_areas(all, "room")
   check_patch_count(rooms, settings)
 
-  var loops = List<Route>()
-  for statement in having(all, "loop") { loops.push(read_loop(statement, manifold)) }
+  loops = read_loops(all, manifold)
 
   Plan {
     settings,
@@ -44,12 +51,18 @@ pub fn read(text: Str) -> Plan {
     drilling_zones: read_areas(all, "drill"),
     unheated: read_areas(all, "unheated"),
     sleeves: read_areas(all, "sleeve"),
-    joints: having(all, "joint").map(statement => read_route(statement)),
+    joints: read_joints(all),
     loops,
   }
 }
 
 fn check_headings(all: [Statement]) {
+  claim if succeeds {
+    every statement in all {
+      single_keywords.has(statement.keyword) or named_keywords.has(statement.keyword)
+    }
+  }
+
   var first_lines = Map<(Text, Text), Int>()
   for statement in all {
     if single_keywords.has(statement.keyword) {
@@ -112,6 +125,12 @@ fn read_manifold(statement: Statement) -> Bounds {
 }
 
 fn read_areas(all: [Statement], keyword: Str) -> List<Area> {
+  claim if succeeds {
+    every statement in all {
+      if statement.keyword == keyword { has_area(result, statement) }
+    }
+  }
+
   having(all, keyword)
     .map(statement => Area { name: statement.name, outline: read_outline(statement) })
 }
@@ -126,7 +145,33 @@ fn read_outline(statement: Statement) -> Outline {
   }
 }
 
+fn read_joints(all: [Statement]) -> List<Route> {
+  claim if succeeds {
+    every statement in all {
+      if statement.keyword == "joint" { has_route(result, statement) }
+    }
+  }
+
+  having(all, "joint").map(statement => read_route(statement))
+}
+
+fn read_loops(all: [Statement], manifold: Bounds) -> List<Route> {
+  claim if succeeds {
+    every route in result { is_connected(route, manifold) }
+  }
+
+  claim if succeeds {
+    every statement in all {
+      if statement.keyword == "loop" { has_route(result, statement) }
+    }
+  }
+
+  having(all, "loop").map(statement => read_loop(statement, manifold))
+}
+
 fn read_route(statement: Statement) -> Route {
+  claim if succeeds { is_route_of(result, statement) }
+
   points = grid.straighten(statement.points())
   if points.size < 2 {
     fail statement.invalid("expected at least two different points")
@@ -136,6 +181,10 @@ fn read_route(statement: Statement) -> Route {
 }
 
 fn read_loop(statement: Statement, manifold: Bounds) -> Route {
+  claim if succeeds {
+    is_route_of(result, statement) and is_connected(result, manifold)
+  }
+
   route = read_route(statement)
   for (end, verb) in [(route.points[0], "starts"), (route.points[route.points.size - 1], "ends")] {
     if not manifold.has(spot_of(end)) {
@@ -150,4 +199,35 @@ spec fn is_connected(route: Route, manifold: Bounds) -> Bool {
   route.points.size >= 2
     and manifold.has(spot_of(route.points[0]))
     and manifold.has(spot_of(route.points[route.points.size - 1]))
+}
+
+spec fn is_in_plan(statement: Statement, plan: Plan) -> Bool {
+  match statement.keyword {
+    "room" => has_area(plan.rooms, statement)
+    "cabinet" => has_area(plan.cabinets, statement)
+    "drill" => has_area(plan.drilling_zones, statement)
+    "unheated" => has_area(plan.unheated, statement)
+    "sleeve" => has_area(plan.sleeves, statement)
+    "joint" => has_route(plan.joints, statement)
+    "loop" => has_route(plan.loops, statement)
+    else => single_keywords.has(statement.keyword)
+  }
+}
+
+spec fn has_area(areas: [Area], statement: Statement) -> Bool {
+  any area in areas {
+    area.name == statement.name
+      and read_outline(statement) returns drawn
+      and identical(area.outline, drawn)
+  }
+}
+
+spec fn has_route(routes: [Route], statement: Statement) -> Bool {
+  any route in routes { is_route_of(route, statement) }
+}
+
+spec fn is_route_of(route: Route, statement: Statement) -> Bool {
+  route.name == statement.name
+    and statement.points() returns drawn
+    and route.points == grid.straighten(drawn)
 }

@@ -79,3 +79,39 @@ test "a spot belongs to the smallest room that covers it" {
   expect found.room_at(spot("91,50")) == 2
   expect found.room_at(spot("0,91")) is none
 }
+
+fn settings_with(keyword: Str, value: Int) -> Settings {
+  others = samples.settings.lines().filter(line => not line.starts_with(keyword)).join("\n")
+  read("{keyword}: {value}\n{others}\nmanifold: 0,0\nroom Hall: 0,0 9,9").settings
+}
+
+test "a bend radius can't be less than the diameter" {
+  expect settings_with("bend-radius", 16).bend_radius == 16
+  expect settings_with("bend-radius", 15) fails Invalid { line: some(1), .. }
+  expect settings_with("diameter", 81) fails Invalid { line: some(2), .. }
+}
+
+test "each setting is read down to its least value, and refused below it" {
+  expect settings_with("diameter", 1).diameter == 1
+  expect settings_with("max-length", 1).max_length == 1
+  expect settings_with("reach", 1).reach == 1
+  expect settings_with("patch-size", 1).patch_size == 1
+  expect settings_with("clearance", 0).clearance == 0
+  expect settings_with(each("diameter", "max-length", "reach", "patch-size"), 0) fails Invalid {
+    ..,
+  }
+
+  expect settings_with("clearance", -1) fails Invalid { .. }
+}
+
+test "a manifold is a point or a box, whichever corners are given" {
+  expect plan_of("manifold: 9,0 0,5\nroom A: 0,0 9,9").manifold
+    == Bounds { low: spot("0,0"), high: spot("9,5") }
+  expect plan_of("manifold: {each("", "0,0 9,0 9,9")}\nroom A: 0,0 9,9") fails Invalid { .. }
+}
+
+test "the limit on patches is for all the rooms together" {
+  rooms = "room Wide: 0,0 4000,4000\npatch-size: 1\nroom Tall: 0,0 1000,"
+  expect refusal("{rooms}3190") == "accepted"
+  expect refusal("{rooms}3191").starts_with("0: the rooms need over")
+}
