@@ -109,3 +109,38 @@ test "different faults at one point are all listed" {
     "400,0 cabinet: loop B runs under C",
   ]
 }
+
+// These run along a 3-4-5 slope, so their lengths and gaps are whole but their floats round.
+test "a tie goes the same way on a slope" {
+  for n in 1..=60 {
+    run = "loop A: 0,0 {28 * n + 4000},{21 * n + 3000}\n"
+    beside = Point { x: 4 * n - 6, y: 3 * n + 8 }  // It's 10 mm from the run.
+    away = "{beside} {beside.x - 30},{beside.y + 40}"
+    expect faults_in("{run}drill Z: {away} {beside.x - 26},{beside.y + 43}", diameter: 20).size == 1
+    expect faults_in("{run}loop B: {away}", diameter: 10).size == 1
+
+    // The S-bend's two turns each take half of the radius from the leg between them.
+    s_bend = "loop A: -9000,0 0,0 {3 * n},{4 * n} 9000,{4 * n}"
+    expect faults_in(s_bend, diameter: 1, radius: 5 * n) == []
+  }
+}
+
+test "a loop that's too long is listed where it passes the limit" {
+  expect faults_in("loop A: 0,0 60000,0 60000,60000")
+    == ["60000,40034 too long: loop A is 119.966 m, and passes the limit here"]
+}
+
+test "a tight bend gives the radius that its shorter leg has room for" {
+  expect faults_in("loop A: 0,0 70,0 70,30")
+    == ["70,0 tight bend: loop A only has room for a radius of 30 mm"]
+}
+
+test "a crossing on a later leg doesn't hide a touch before a tight corner" {
+  plan = "loop A: 0,0 1000,0 1000,100 0,100\nloop B: 500,500 500,10"
+  expect faults_in(plan).has("500,0 touching: once laid, loop A touches loop B")
+}
+
+test "a gap of a millimeter is still given" {
+  expect faults_in("loop A: 0,0 1000,0\nclearance: 5\ndrill Z: 400,9 500,50")
+    == ["400,0 drilling: loop A is only 1 mm from zone Z"]
+}

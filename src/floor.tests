@@ -102,3 +102,30 @@ test "nor is one whose middle is on the wall of a larger room that overlaps its 
   plan = plan_of("manifold: -9999,-9999 9999,9999\n{rooms}loop A: 90,-99 90,99")
   expect checker.check(plan).floors[1].patches == [:outside, :heated(15.0)]
 }
+
+test "floor that's exactly at the reach is warm on a slope too" {
+  for n in 1..=60 {
+    // The pipe passes through 115,-95, which is 150 mm from the one patch's middle.
+    path = "{115 - 4 * n},{-95 - 3 * n} {115 + 28 * n},{-95 + 21 * n}"
+    room = "room A: -500,-500 550,550\npatch-size: 2000\n"
+    expect cold_patches("{room}loop A: {path}") == []
+  }
+}
+
+test "cold patches that only share a corner are separate faults" {
+  plan = "room A: 0,0 100,100\nunheated U: 50,0 100,50\nunheated V: 0,50 50,100"
+  expect cold_patches(plan) == [
+    "25,25 cold patch: 0.003 m2, with no pipe in sight from here",
+    "75,75 cold patch: 0.003 m2, with no pipe in sight from here",
+  ]
+}
+
+test "a drilling zone, a sleeve or a joint doesn't excuse cold floor" {
+  expect cold_patches("{strip}{each("drill", "sleeve", "joint")} Z: 0,300 1000,500")
+    == cold_patches(strip)
+}
+
+test "a cabinet doesn't hide pipe" {
+  plan = "room A: 0,0 1000,300\nloop A: -100,125 1100,125\ncabinet C: 0,150 1000,200"
+  expect cold_patches(plan) == []
+}

@@ -115,3 +115,8 @@ test "the limit on patches is for all the rooms together" {
   expect refusal("{rooms}3190") == "accepted"
   expect refusal("{rooms}3191").starts_with("0: the rooms need over")
 }
+
+test "a spot belongs to the smallest room, wherever that comes in the plan" {
+  found = plan_of("manifold: 0,0\nroom A: 0,0 50,50\nroom B: 0,0 90,90\nroom C: 0,0 20,20")
+  expect found.room_at(spot("10,10")) == 2
+}

@@ -22,6 +22,7 @@ test "a bad point is refused, with its own line" {
 
 test "a length is one whole number in its range" {
   expect split("reach: 150")[0].millimeters(1) == 150
+  expect split("reach: 1000000")[0].millimeters(1) == 1000000
   value = each("", "0", "1 2", "1,000", "15cm", "1000001")
   expect split("reach: {value}")[0].millimeters(1) fails Invalid { line: some(1), .. }
 }
