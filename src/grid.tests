@@ -26,3 +26,31 @@ test "a miss of less than a nanometer is told from a crossing" {
 test "straightening keeps the ends, the corners and any doubling back" {
   expect straighten(points("0,0 0,0 1,1 5,5 5,5 9,5 7,5 6,5")) == points("0,0 5,5 9,5 6,5")
 }
+
+type Small = Int where 0 <= it <= 4
+
+// Lists every whole-millimeter point that the path passes, in order.
+fn walk(path: [Point]) -> List<Point> {
+  var passed = copy path.first_items(1)
+  for end in 1..path.size {
+    (from, to) = (path[end - 1], path[end])
+    steps = (to.x - from.x).abs().gcd((to.y - from.y).abs())
+    for step in 1..=steps {
+      x = from.x + (to.x - from.x) / steps * step
+      passed.push(Point { x, y: from.y + (to.y - from.y) / steps * step })
+    }
+  }
+
+  passed
+}
+
+test "a straightened path passes the same points, and has none to spare" (
+  corners: List<(Small, Small)>,
+) {
+  drawn = corners.map(((x, y)) => Point { x, y })
+  kept = straighten(drawn)
+  expect walk(kept) == walk(drawn)
+  for spare in 0..kept.size {
+    expect walk(kept[..spare] + kept[spare + 1..]) != walk(drawn)
+  }
+}

@@ -37,3 +37,36 @@ test "cutting an outline out of a line leaves what's outside" {
   expect shape.cut_out_of(line("0,50 80,50")) == [line("0,50 80,50")]
   expect shape.cut_out_of(line("1,1 9,9")) == []
 }
+
+type Small = Int where 0 <= it <= 6
+
+// Adds up the angles that the edges span, which make a full turn from inside and none from outside.
+fn is_inside_or_on(corners: [Point], at: Point) -> Bool {
+  var turn = 0.0
+  for index, from in corners {
+    to = corners[(index + 1) % corners.size]
+    cross = (from.x - at.x) * (to.y - at.y) - (from.y - at.y) * (to.x - at.x)
+    dot = (from.x - at.x) * (to.x - at.x) + (from.y - at.y) * (to.y - at.y)
+    if cross == 0 and dot <= 0 { return true }
+    turn += F64(cross).atan2(F64(dot))
+  }
+
+  turn.abs() > 3.0
+}
+
+test "any outline covers just the points that it winds around, at any size" (
+  places: [(Small, Small); 5],
+) {
+  (origin, scale) = each((0, 1), (-999_999, 333_331))
+  corners = places.map(((x, y)) => Point { x: origin + x * scale, y: origin + y * scale })
+  drawn = corners[..each(3..=5)]
+  shape = Outline(drawn) catch _ { return }
+  for x in 0..=6 {
+    for y in 0..=6 {
+      for nudge in [-1, 0, 1] {
+        at = Point { x: origin + x * scale + nudge, y: origin + y * scale }
+        expect shape.covers(spot_of(at)) == is_inside_or_on(drawn, at)
+      }
+    }
+  }
+}
