@@ -91,3 +91,30 @@ test "the example gives its saved report" with scenarios {
       == CommandResult { exit_code: 1, stdout: flat_report.utf8_lossy() }
   })
 }
+
+test "any one kind of fault fails a plan, in either view" with scenarios {
+  (extra, words) = each(
+    ("loop B: -2000,150 -3000,800 -3000,-400 -2000,250", "crossing: loop B meets itself"),
+    ("loop B: -2000,110 -2000,111", "touching: once laid, loop Porch touches loop B"),
+    ("loop B: -2000,200 -2100,200 -2000,250", "tight bend: loop B"),
+    ("loop B: -2000,150 -99000,-200 -99000,600 -2000,250", "too long: loop B"),
+    ("drill Z: 500,90 510,110", "drilling: loop Porch runs in zone Z"),
+    ("cabinet C: 500,90 510,110", "cabinet: loop Porch runs under C"),
+    ("joint J: 500,90 500,110", "joint: loop Porch meets J with no sleeve"),
+    ("room Store: 0,500 100,600", "cold patch: 0.010 m2"),
+  )
+
+  with_tool(() => {
+    ran = run_command(each("", "--distances"), input: "{sound_plan}\n{extra}")
+    expect ran.exit_code == 1
+    expect ran.stdout.contains(words)
+    expect ran.stdout.ends_with("\nFAILED: 1 fault\n")
+  })
+}
+
+test "a wrong option, or a second plan that would go unchecked, is refused" with scenarios {
+  with_tool(() => {
+    ran = run_command(each("--distance sound.plan", "sound.plan sound.plan"))
+    expect (ran.exit_code, ran.stdout) == (2, "")
+  })
+}

@@ -40,3 +40,47 @@ test "a room says so if none of its floor was measured" {
   expect report_on("room A: 0,0 500,500\nunheated U: 0,0 500,500")
     .contains("No heated floor was found.")
 }
+
+type Place = Int where 0 <= it <= 12
+
+test "every fault is listed once, under the room that it's in" (corners: [(Place, Place); 6]) {
+  path = corners.map(((x, y)) => "{100 * x},{100 * y}").join(" ")
+  plan = plan_of("""
+    manifold: -99999,-99999 99999,99999
+    room West: 0,0 500,1000
+    room East: 600,0 1100,1000
+    drill Z: 350,350 750,650
+    loop A: -500,0 {path}
+    """)
+
+  findings = checker.check(plan)
+  var listed = List<Text>(), heading = ""
+  for line in write(plan, findings).lines() {
+    if not line.starts_with(" ") { heading = line.cut(':').0 }
+    if line.starts_with(" ") and line.contains(": ") {
+      listed.push("{heading} {line.words().list()[1..].join(" ")}")  // The first word is a label.
+    }
+  }
+
+  expected = findings.faults.map(fault => {
+    room = match (fault.at.x, fault.at.y) {
+      (0..=500, 0..=1000) => "West"
+      (600..=1100, 0..=1000) => "East"
+      else => "Outside the rooms"
+    }
+
+    "{room} {fault.at} {fault.problem.describe()}"
+  })
+
+  expect listed.sorted() == expected.sorted()
+}
+
+test "a map shows sloping pipe, all of a drilling zone, and faults that share a cell" {
+  room = "room A: 0,0 500,300\nunheated U: 0,0 500,300\n"
+  expect map_rows(report_on("{room}loop A: 10,20 210,290\nloop B: 290,290 490,20"))
+    == ["~~///\\\\\\~~", "~//~~~~\\\\~", "//~~~~~~\\\\"]
+  expect map_rows(report_on("{room}drill Z: -10,-10 240,310"))
+    == ["xxxxx~~~~~", "xxxxx~~~~~", "xxxxx~~~~~"]
+  twice = "loop A: 10,150 490,150\ndrill Y: 210,140 220,160\ndrill Z: 230,140 240,160"
+  expect map_rows(report_on("{room}{twice}"))[1] == "----!-----"
+}
