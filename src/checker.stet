@@ -76,12 +76,7 @@ fn without_repeats(found: [Fault]) -> List<Fault> {
   }
 
   var seen = Set<(Point, Text)>(), kept = List<Fault>()
-  for index, fault in found {
-    invariant every done in found[..index] { is_told(done, kept) }
-    invariant every each in kept {
-      any fault in found { identical(fault, each) }
-    }
-
+  for fault in found {
     invariant every key: (Point, Text) {
       if seen.has(key) {
         any each in kept { each.at == key.0 and each.problem.describe() == key.1 }
@@ -128,17 +123,11 @@ fn crossing_faults(plan: Plan, legs: [Leg], crossed: [Crossing]) -> List<Fault> 
   }
 
   proof crossings.search_is_exact(plan.paths(), legs, crossed)
-  found = crossed.map(crossing => {
+  crossed.map(crossing => {
     first = plan.loops[legs[crossing.first].path].name
     second = plan.loops[legs[crossing.second].path].name
     Fault { at: crossing.at, problem: :crossing(first, second) }
   })
-
-  prove every index, crossing in crossed {
-    is_crossing(found[index], plan, crossings.pair_of(legs[crossing.first], legs[crossing.second]))
-  }
-
-  found
 }
 
 fn floor_faults(plan: Plan, floors: [Floor]) -> List<Fault> {

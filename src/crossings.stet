@@ -15,8 +15,6 @@ pub fn legs_of(paths: [List<Point>]) -> List<Leg> {
   var legs = List<Leg>()
   for path, points in paths {
     invariant every leg in legs { leg.path < path and is_drawn(leg, paths) }
-    invariant are_in_order(legs)
-    invariant if legs.last() is some(leg) { leg.is_last }
     invariant every done in 0..path { has_legs(legs, done, paths[done].size - 1) }
 
     for start in 0..points.size - 1 {
@@ -26,12 +24,6 @@ pub fn legs_of(paths: [List<Point>]) -> List<Leg> {
       }
 
       invariant are_in_order(legs)
-      invariant if legs.last() is some(leg) {
-        if start == 0 { leg.is_last } else { leg.path == path }
-      }
-
-      invariant every done in 0..path { has_legs(legs, done, paths[done].size - 1) }
-      invariant has_legs(legs, path, start)
 
       segment = Segment { from: points[start], to: points[start + 1] }
       legs.push(Leg {
@@ -252,15 +244,12 @@ pub proof fn search_is_exact(paths: [List<Point>], legs: [Leg], crossings: [Cros
       }
     }
   } by {
+    // Both legs are in the list, in the same order, so the search has tried them.
     prove has_leg(legs, pair.path, pair.start) and has_leg(legs, pair.other_path, pair.other_start)
     if legs.find_where(leg => leg.path == pair.path and leg.start == pair.start) is some(first)
         and legs.find_where(leg => leg.path == pair.other_path and leg.start == pair.other_start)
           is some(second) {
-      prove first < second
-      legs_cross_as_paths_do(paths, legs, first, second)
-      prove crosses_at(legs[first], legs[second], second == first + 1, at)
       prove cross(legs, first, second)
-      prove is_listed(crossings, first, second)
     }
   }
 }

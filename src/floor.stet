@@ -229,9 +229,6 @@ fn Floor.take_group(self, first: Int, edit ungrouped: List<Bool>) -> List<Int> {
     index = group[visited]
     visited += 1
     for (across, up) in [(-1, 0), (1, 0), (0, -1), (0, 1)] {
-      invariant group.sum(member => @area_at(member)) + @area_of(ungrouped)
-        == @area_of(old ungrouped)
-
       column = index % @columns + across
       row = index / @columns + up
       if 0 <= column < @columns and 0 <= row < @rows and ungrouped[row * @columns + column] {

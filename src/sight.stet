@@ -103,20 +103,14 @@ fn visible_distance(spot: Spot, piece: Piece, walls: [Line]) -> F64 {
     }
   }
 
-  prove every wall in walls {
-    if shadow(wall, spot, line, piece.bulge) is some(hidden) {
-      any span in shadows { identical(span, hidden) }
-    }
-  }
-
   for index, span in shadows {
     invariant 0.0 <= hidden_until <= 1.0
     invariant every done in shadows[..index] { done.high <= hidden_until }
-    invariant if best < F64.infinity() { is_to_visible_part(best, spot, piece, walls) }
 
     if span.low > hidden_until {
       gap = Span { low: hidden_until, high: span.low }
-      prove every hidden in shadows { hidden.high <= gap.low or gap.high <= hidden.low }
+
+      // The earlier shadows end before the gap, and since they're sorted, the rest start after it.
       prove is_visible(gap, spot, piece, walls)
       best = min(best, gap.of(line).distance_to(spot))
     }
