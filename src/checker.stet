@@ -1,5 +1,5 @@
 // Runs every check on a plan.
-import ./crossings { Crossing, Leg, LegPair, pair_of, paths_cross_at, paths_cross_near }
+import ./crossings { Crossing, Leg, LegPair, paths_cross_at, paths_cross_near }
 import ./faults { Fault }
 import ./floor { Floor }
 import ./grid { Meeting, Point }

@@ -182,7 +182,7 @@ spec fn is_listed(crossings: [Crossing], first: Int, second: Int) -> Bool {
 // A leg of one path, and a later leg of that path or a later one. Each is given by its first point.
 pub data LegPair { path: Size, start: Size, other_path: Size, other_start: Size }
 
-pub spec fn pair_of(a: Leg, b: Leg) -> LegPair {
+spec fn pair_of(a: Leg, b: Leg) -> LegPair {
   LegPair { path: a.path, start: a.start, other_path: b.path, other_start: b.start }
 }
 
