@@ -26,7 +26,7 @@
   bend, a length or a distance from floor to pipe that's exactly at its limit isn't.
 - Bends are followed to within 0.1 mm. Near an obstacle or another pipe the doubt counts against
   the plan, so a bend that clears one by less than 0.2 mm (0.4 mm from another bend) may be a fault.
-  It does at a wall too, so the part of a bend that's in sight by less than 0.2 mm may warm nothing.
+- The part of a bend that's within 0.2 mm of being hidden by a wall may not warm a patch.
 - A corner that's too tight is left sharp for the other checks, so check again after mending it.
 - Repeated points, and points partway along a straight run, aren't corners.
 - Straight runs that end at the same point of the manifold don't count as touching each other.
