@@ -136,3 +136,23 @@ test "a pass is placed where it comes nearest, and its gap is rounded down" {
   expect faults_in("{corner}clearance: 30\ndrill Z: 1000,-50 1050,0")
     == ["977,23 drilling: loop A is only 25 mm from zone Z"]
 }
+
+test "a straight run that passes through both arms of a U has a fault at each" {
+  shape = "200,-50 300,-50 300,200 700,200 700,-50 800,-50 800,300 200,300"
+  expect faults_in("{straight}drill Z: {shape}")
+    == ["200,0 drilling: loop A runs in zone Z", "700,0 drilling: loop A runs in zone Z"]
+  expect faults_in("{straight}cabinet C: {shape}")
+    == ["200,0 cabinet: loop A runs under C", "700,0 cabinet: loop A runs under C"]
+}
+
+test "a tight corner doesn't hide the second pass over a joint" {
+  expect faults_in("loop A: 0,0 1000,0 0,100\njoint J: 500,-500 500,500")[1..]
+    == ["500,0 joint: loop A meets J with no sleeve", "500,50 joint: loop A meets J with no sleeve"]
+}
+
+test "one pass over a joint is one fault, even beside the joint's corner" {
+  expect faults_in("{straight}joint J: 500,-500 500,5 900,405")
+    == ["500,0 joint: loop A meets J with no sleeve"]
+  expect faults_in("{straight}joint J: 500,-500 500,-5 900,395")
+    == ["505,0 joint: loop A meets J with no sleeve"]
+}

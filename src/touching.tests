@@ -104,3 +104,11 @@ test "bends that are back to back along an axis touch" {
     }
   }
 }
+
+test "a straight run that's touched at two places has two faults" {
+  other = "500,500 500,10 1000,10 1000,500 4000,500 4000,10 4500,10 4500,500"
+  expect faults_in("loop A: 0,0 5000,0\nloop B: {other}") == [
+    "580,0 touching: once laid, loop A touches loop B",
+    "4080,0 touching: once laid, loop A touches loop B",
+  ]
+}
