@@ -1,9 +1,12 @@
 import math { pi }
 import vectors { vec2 }
-import ./drawing { written }
+import ./checker
+import ./drawing { points, written }
+import ./grid { Point }
+import ./outline { Outline }
 import ./plane { spot_of }
-import ./samples { faults_in }
-import ./true_pipe { Corner }
+import ./samples { bare_plan, faults_in }
+import ./true_pipe { Corner, Stretch }
 
 const straight = "loop A: 0,0 1000,0\n"
 const corner = "loop A: 0,0 1000,0 1000,1000\n"
@@ -155,4 +158,35 @@ test "one pass over a joint is one fault, even beside the joint's corner" {
     == ["500,0 joint: loop A meets J with no sleeve"]
   expect faults_in("{straight}joint J: 500,-500 500,-5 900,395")
     == ["505,0 joint: loop A meets J with no sleeve"]
+}
+
+// Spreads small numbers over heights from -150 to 150, at even steps to the right.
+fn zigzag(heights: [u8], step: Int) -> List<Point> {
+  List.filled_by(heights.size, at => Point {
+    x: at * step,
+    y: (Int(heights[at]) * 97 + at * at * 131) % 301 - 150,
+  })
+}
+
+test "each pass of the true pipe by an obstacle is one fault, whatever their shapes" (
+  pipe_heights: [u8; 4],
+  obstacle_heights: [u8; 9],
+) {
+  obstacle = each(Obstacle.all)
+  path = grid.straighten(zigzag(pipe_heights, 400))
+  ridge = zigzag(obstacle_heights, 150)
+  below_ridge = ridge + points("1200,-900 0,-900")
+  drawn = if obstacle is :joint { ridge } else { below_ridge }
+  edges = List.filled_by(ridge.size - 1, at => {
+    Stretch.straight(Line { from: spot_of(ridge[at]), to: spot_of(ridge[at + 1]) })
+  })
+
+  shape = Outline(below_ridge)
+  plan = bare_plan("clearance: 20\nloop A: {written(path)}\n{obstacle.name} Z: {written(drawn)}")
+  places = checker.check(plan).faults.map(fault => fault.at)
+  margin = if obstacle is :drill { 28.0 } else { 8.0 }
+  true_pipe.expect_one_fault_per_pass(true_pipe.lay(path, 80.0), places, margin, at => {
+    if obstacle is not :joint and shape.covers(at) { return 0.0 }
+    edges.map(edge => edge.distance_to(at)).min_by(gap => gap) else panic("a ridge has edges")
+  })
 }

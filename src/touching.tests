@@ -1,6 +1,7 @@
+import ./checker
 import ./drawing { points, written }
 import ./grid { Point }
-import ./samples { faults_in }
+import ./samples { bare_plan, faults_in }
 import ./true_pipe { Corner }
 
 test "pipes touch if their centers are no more than a diameter apart" {
@@ -111,4 +112,33 @@ test "a straight run that's touched at two places has two faults" {
     "580,0 touching: once laid, loop A touches loop B",
     "4080,0 touching: once laid, loop A touches loop B",
   ]
+}
+
+// The path is mostly on the line, so that it has long runs, and otherwise strays to one side.
+fn straying(choices: [u8], line: Int, side: Int) -> List<Point> {
+  grid.straighten(List.filled_by(choices.size, at => Point {
+    x: 200 * at,
+    y: line + side * [0, 0, 0, 20, 150][Int(choices[at]) % 5],
+  }))
+}
+
+type Gap = Int where 1 <= it <= 16
+
+test "each unbroken touch of the true pipes is one fault, whatever their shapes" (
+  lower: [u8; 8],
+  upper: [u8; 8],
+  gap: Gap,
+) {
+  (a, b) = (straying(lower, 0, -1), straying(upper, gap, 1))
+  found = checker.check(bare_plan("loop A: {written(a)}\nloop B: {written(b)}")).faults
+  other = true_pipe.lay(b, 80.0)
+  true_pipe.expect_one_fault_per_pass(
+    true_pipe.lay(a, 80.0),
+    found.map(fault => fault.at),
+    16.0,
+    at => {
+      other.map(part => part.distance_to(at)).min_by(length => length)
+        else panic("a pipe has parts")
+    },
+  )
 }
