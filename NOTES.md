@@ -39,6 +39,9 @@
 - A patch is whatever its middle is, and one whose middle is on any room's wall isn't measured.
 - Cold patches that share a side are one fault, which is placed at the one that's furthest from a
   pipe. A drilling zone's floor can be cold, unless it's also marked as unheated.
+- Each unbroken part of a loop that's too near one zone, cabinet, joint or loop is one fault. It's
+  placed where it first comes nearest, so it's listed under one room even if it runs on into others.
+  A touch is followed along the loop that comes first in the plan.
 - A loop that's too long is listed where it passes the limit, which may be in another room.
 - A fault that's in no room, such as in a doorway between two outlines, is listed after the rooms.
 - Printed lengths, distances and areas are rounded toward the worse side.

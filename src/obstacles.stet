@@ -1,8 +1,9 @@
 // Finds pipe that runs where it mustn't: in a drilling zone, under a cabinet or over a joint.
+import ./contacts
 import ./faults { Fault }
-import ./pipe { Pipe }
+import ./pipe { Piece, Pipe }
 import ./plan { Area, Plan, Route }
-import ./plane { Approach, Bounds, Line, nearest_point, tolerance }
+import ./plane { Approach, Line, nearest_point, tolerance }
 
 pub fn drilling_faults(plan: Plan, name: Str, pipe: Pipe) -> List<Fault> {
   claim every fault in result { fault.problem is :drilling(_, _, _) }
@@ -26,11 +27,11 @@ pub fn cabinet_faults(plan: Plan, name: Str, pipe: Pipe) -> List<Fault> {
 pub fn joint_faults(plan: Plan, name: Str, pipe: Pipe) -> List<Fault> {
   claim every fault in result { fault.problem is :over_joint(_, _) }
 
-  plan.joints.flat_map(joint => unsleeved_parts(joint, plan.sleeves).flat_map(part => {
-    passes(pipe, part.bounds(), half_diameter(plan), line => line.approach(part)).map(pass => {
+  plan.joints.flat_map(joint => {
+    line_passes(pipe, unsleeved_parts(joint, plan.sleeves), half_diameter(plan)).map(pass => {
       Fault { at: nearest_point(pass.at), problem: :over_joint(name, joint.name) }
     })
-  }))
+  })
 }
 
 // No piece could be within the clearance of a zone, wherever in its bulge the pipe lies.
@@ -43,7 +44,8 @@ spec fn clears(pipe: Pipe, area: Area, margin: F64) -> Bool {
   every piece in pipe.pieces {
     limit = margin + piece.bulge + tolerance
     piece.line.bounds().distance_to(area.outline.bounds) > limit
-      or area.outline.approach(piece.line).distance > limit
+      or (not area.outline.covers(piece.line.from)
+        and every edge in area.outline.edges { piece.line.approach(edge).distance > limit })
   }
 }
 
@@ -58,45 +60,28 @@ fn unsleeved_parts(joint: Route, sleeves: [Area]) -> List<Line> {
   parts
 }
 
+// Returns the nearest approach of each unbroken part of the pipe that's within the margin.
 fn area_passes(pipe: Pipe, area: Area, margin: F64) -> List<Approach> {
   claim result.is_empty() == clears(pipe, area, margin)
 
-  passes(pipe, area.outline.bounds, margin, line => area.outline.approach(line))
+  found = pipe.pieces.flat_map(piece => {
+    limit = limit_for(piece, margin)
+    if piece.line.bounds().distance_to(area.outline.bounds) > limit { return [] }
+    contacts.with_outline(piece, area.outline, limit)
+  })
+
+  contacts.join(found).map(pass => pass.nearest)
 }
 
-// Returns the nearest approach of each unbroken run of pieces that come within the margin of an
-// obstacle. A bend gets no benefit of the doubt: it counts as being as near as it could be.
-fn passes(
-  pipe: Pipe,
-  bounds: Bounds,
-  margin: F64,
-  approach: fn(Line) -> Approach,
-) -> List<Approach> {
-  claim result.is_empty() == every piece in pipe.pieces {
-    reach = margin + piece.bulge + tolerance
-    piece.line.bounds().distance_to(bounds) > reach or approach(piece.line).distance > reach
-  }
+fn line_passes(pipe: Pipe, lines: [Line], margin: F64) -> List<Approach> {
+  found = lines.flat_map(line => pipe.pieces.filter_map(piece => {
+    limit = limit_for(piece, margin)
+    if piece.line.bounds().distance_to(line.bounds()) > limit { return none }
+    contacts.with_line(piece, line, limit)
+  }))
 
-  var found = List<Approach>(), run_end: Int? = none
-  for index, piece in pipe.pieces {
-    invariant found.is_empty() == every done in pipe.pieces[..index] {
-      reach = margin + done.bulge + tolerance
-      done.line.bounds().distance_to(bounds) > reach or approach(done.line).distance > reach
-    }
-
-    limit = margin + piece.bulge + tolerance
-    if piece.line.bounds().distance_to(bounds) > limit { continue }
-    nearest = approach(piece.line)
-    if nearest.distance > limit { continue }
-
-    if run_end == index and edit found.last() is some(run) {
-      if nearest.distance < run.distance - tolerance { run = nearest }
-    } else {
-      found.push(nearest)
-    }
-
-    run_end = index + 1
-  }
-
-  found
+  contacts.join(found).map(pass => pass.nearest)
 }
+
+// A bend gets no benefit of the doubt: it counts as being as near as it could be.
+fn limit_for(piece: Piece, margin: F64) -> F64 { margin + piece.bulge + tolerance }

@@ -190,3 +190,9 @@ test "each pass of the true pipe by an obstacle is one fault, whatever their sha
     edges.map(edge => edge.distance_to(at)).min_by(gap => gap) else panic("a ridge has edges")
   })
 }
+
+// The straight run ends 10.01 mm from the joint, which is clear of it, but in doubt for a bend.
+test "a pass that ends just before a bend is one fault" {
+  expect faults_in("loop A: 230,140 480,110 520,70\njoint J: 70,130 510,120", 20, 20)
+    == ["370,123 joint: loop A meets J with no sleeve"]
+}

@@ -15,6 +15,9 @@ pub data Piece {
   bulge: F64,   // how far the pipe may be from the line
 }
 
+// Returns how much pipe comes before this share of the piece.
+pub fn Piece.length_to(self, share: F64) -> F64 { @start + @length * share }
+
 // A corner whose legs only have room for a smaller radius than the pipe allows.
 pub data TightBend { at: Point, radius: F64 }
 

@@ -1,5 +1,6 @@
 // Finds pipes that touch although their drawn lines don't, because a pipe has a thickness and a
 // rounded corner cuts inside the drawn one.
+import ./contacts { Contact }
 import ./crossings { Crossing, Leg }
 import ./faults { Fault }
 import ./line_tree { LineTree }
@@ -18,22 +19,24 @@ pub fn find(plan: Plan, pipes: [Pipe], legs: [Leg], crossed: [Crossing]) -> List
   tree = LineTree(all.map(placed => placed.piece.line))
   crossed_legs = Set.of(crossed.map(crossing => (crossing.first, crossing.second)))
 
-  // For each pair of loops, the piece that would continue the latest run of touching pieces.
-  var run_ends = Map<(Size, Size), Int>(), found = List<Fault>()
+  // For each pair of loops, the parts of the first that touch the second.
+  var touches = Map<(Size, Size), List<Contact>>()
   for index, a in all {
     for other in tree.near(a.piece.line.bounds(), diameter + 2.0 * max_bulge + tolerance) {
       b = all[other]
       if other <= index or crossed_legs.has((a.leg, b.leg)) { continue }
       if is_same_stretch(a, b, diameter) or share_an_end(a, b, legs) { continue }
-      nearest = a.piece.line.approach(b.piece.line)
-      if nearest.distance > diameter + a.piece.bulge + b.piece.bulge + tolerance { continue }
+      limit = diameter + a.piece.bulge + b.piece.bulge + tolerance
+      contact = contacts.with_line(a.piece, b.piece.line, limit) else continue
+      touches.get_or_insert((a.path, b.path), []).push(contact)
+    }
+  }
 
-      if not (run_ends.get((a.path, b.path)) is some(end) and end >= index) {
-        problem = faults.Problem.touching(plan.loops[a.path].name, plan.loops[b.path].name)
-        found.push(Fault { at: nearest_point(nearest.at), problem })
-      }
-
-      run_ends[(a.path, b.path)] = index + 1
+  var found = List<Fault>()
+  for (first, second), parts in touches {
+    problem = faults.Problem.touching(plan.loops[first].name, plan.loops[second].name)
+    for touch in contacts.join(parts) {
+      found.push(Fault { at: nearest_point(touch.nearest.at), problem })
     }
   }
 

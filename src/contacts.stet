@@ -1,0 +1,90 @@
+// Finds the parts of a pipe that are too near to something. One piece of pipe may have several, and
+// one may run on over many pieces, so they're measured along the pipe.
+import ./outline { Outline }
+import ./pipe { Piece, max_bulge }
+import ./plane { Approach, Line, Spot, tolerance }
+
+// An unbroken part of a pipe. `from`, `to` and `nearest_after` say how much pipe comes before its
+// two ends, and before the spot that's nearest.
+pub data Contact { from: F64, to: F64, nearest_after: F64, nearest: Approach }
+
+// Returns the part of the piece that's within the limit of the line. There can only be one.
+pub fn with_line(piece: Piece, other: Line, limit: F64) -> Contact? {
+  claim (result is none) == (piece.line.approach(other).distance > limit)
+
+  nearest = piece.line.approach(other)
+  if nearest.distance > limit { return none }
+
+  // A contact only ends where a bend would be clear too, or the doubt on a bend could split it.
+  clear = limit + 2.0 * max_bulge
+  share = piece.line.nearest_share(nearest.at)
+  Contact {
+    from: piece.length_to(last_share_within(piece.line, other, clear, share, 0.0)),
+    to: piece.length_to(last_share_within(piece.line, other, clear, share, 1.0)),
+    nearest_after: piece.length_to(share),
+    nearest,
+  }
+}
+
+// Goes from the nearest share toward an end. The distance only grows on the way, so halving works.
+fn last_share_within(line: Line, other: Line, limit: F64, nearest: F64, end: F64) -> F64 {
+  if other.distance_to(line.at(end)) <= limit { return end }
+
+  var within = nearest, beyond = end
+  while (beyond - within).abs() * line.length() > tolerance {
+    middle = (within + beyond) / 2.0
+    if other.distance_to(line.at(middle)) <= limit { within = middle } else { beyond = middle }
+  }
+
+  within
+}
+
+// Returns the parts of the piece that are inside the outline, or within the limit of it.
+pub fn with_outline(piece: Piece, outline: Outline, limit: F64) -> List<Contact> {
+  claim result.is_empty()
+    == (not outline.covers(piece.line.from)
+      and every edge in outline.edges { piece.line.approach(edge).distance > limit })
+
+  at_edges = join(outline.edges.filter_map(edge => with_line(piece, edge, limit)))
+
+  // Each part that's clear of the edges is all inside or all outside, so its start decides.
+  var found = copy at_edges, from = piece.start, at = piece.line.from
+  for contact in at_edges {
+    if outline.covers(at) { found.push(inside(from, contact.from, at)) }
+    from = contact.to
+    at = piece.line.at((from - piece.start) / piece.length)
+  }
+
+  if outline.covers(at) { found.push(inside(from, piece.length_to(1.0), at)) }
+  found
+}
+
+fn inside(from: F64, to: F64, start: Spot) -> Contact {
+  Contact { from, to, nearest_after: from, nearest: Approach { at: start, distance: 0.0 } }
+}
+
+// Makes one of each run of contacts that meet or overlap, and returns them in the pipe's order.
+pub fn join(contacts: [Contact]) -> List<Contact> {
+  claim result.is_empty() == contacts.is_empty()
+
+  var joined = List<Contact>()
+  for contact in contacts.sorted_by(each => each.from) {
+    if edit joined.last() is some(run) and contact.from <= run.to + tolerance {
+      nearer = if contact.is_nearer_than(run) { contact } else { copy run }
+      run = Contact { ..nearer, from: run.from, to: max(run.to, contact.to) }
+    } else {
+      joined.push(contact)
+    }
+  }
+
+  joined
+}
+
+// Of two that are as near, the first along the pipe counts, such as where it enters a zone.
+fn Contact.is_nearer_than(self, other: Contact) -> Bool {
+  if (@nearest.distance - other.nearest.distance).abs() <= tolerance {
+    @nearest_after < other.nearest_after
+  } else {
+    @nearest.distance < other.nearest.distance
+  }
+}
