@@ -1,7 +1,7 @@
 // The closed shape of a room or a zone.
 import ./crossings
 import ./grid { Point }
-import ./plane { Approach, Bounds, Line, Spot, spot_of }
+import ./plane { Bounds, Line, Spot, spot_of, tolerance }
 
 // The edges never cross or touch, apart from at their corners.
 pub type Outline {
@@ -45,13 +45,10 @@ pub fn Outline.covers(self, spot: Spot) -> Bool {
   passed % 2 == 1 or @edges.any(edge => edge.has(spot))
 }
 
-// Where the line comes nearest. If it enters the outline, that's where it first does.
-pub fn Outline.approach(self, line: Line) -> Approach {
-  if @covers(line.from) { return Approach { at: line.from, distance: 0.0 } }
-  @edges
-      .map(edge => line.approach(edge))
-      .min_by(found => (max(found.distance, plane.tolerance), (found.at - line.from).length()))
-    else panic("an outline has edges")
+// Whether any of the line is inside, or on an edge.
+pub fn Outline.touches(self, line: Line) -> Bool {
+  if line.bounds().distance_to(@bounds) > tolerance { return false }
+  @covers(line.from) or @edges.any(edge => line.approach(edge).distance <= tolerance)
 }
 
 // Returns the parts of the line that this outline doesn't cover.
@@ -64,7 +61,7 @@ pub fn Outline.cut_out_of(self, line: Line) -> List<Line> {
   for end in 1..cuts.size {
     part = Line { from: line.at(cuts[end - 1]), to: line.at(cuts[end]) }
     middle = part.at(0.5)
-    if @approach(Line { from: middle, to: middle }).distance <= plane.tolerance { continue }
+    if @touches(Line { from: middle, to: middle }) { continue }
     if edit parts.last() is some(previous) and previous.to == part.from {
       previous.to = part.to
     } else {

@@ -24,10 +24,10 @@ test "an outline covers its inside and its edges, whichever way it's drawn" {
   }
 }
 
-test "a line's distance is zero inside an outline, or through it" {
+test "a line touches an outline from inside, through it or at an edge" {
   shape = Outline(points(l_shape))
-  expect shape.approach(line(each("5,5 6,6", "-10,10 70,10"))).distance == 0.0
-  expect shape.approach(line("25,30 50,30")).distance == 5.0
+  expect shape.touches(line(each("5,5 6,6", "-10,10 70,10", "50,30 20,30")))
+  expect not shape.touches(line(each("25,30 50,30", "21,30 50,30")))
 }
 
 test "cutting an outline out of a line leaves what's outside" {

@@ -14,17 +14,13 @@ pub fn Sight.new(room: Outline, all_walls: [Line], all_pieces: [Piece]) -> Sight
     any piece in all_pieces { identical(piece, kept) }
   }
 
-  walls = all_walls.filter(wall => touches(room, wall))
-  pieces = all_pieces.filter(piece => touches(room, piece.line))
+  walls = all_walls.filter(wall => room.touches(wall))
+  pieces = all_pieces.filter(piece => room.touches(piece.line))
   Sight { walls, tree: LineTree(pieces.map(piece => piece.line)), pieces }
 }
 
 pub spec fn walls_touching(room: Outline, all_walls: [Line]) -> [Line] {
-  all_walls.filter(wall => touches(room, wall))
-}
-
-fn touches(room: Outline, line: Line) -> Bool {
-  line.bounds().distance_to(room.bounds) <= tolerance and room.approach(line).distance <= tolerance
+  all_walls.filter(wall => room.touches(wall))
 }
 
 // Where rooms overlap, the wall may be another room's.
