@@ -207,3 +207,28 @@ test "a room's corner that's anywhere near a bend sees no more than the true pip
     }
   }
 }
+
+type Corners = Int where 2 <= it <= 12
+
+// A partition of any shape runs nearly across the room, with 400 pipes below it.
+fn distance_behind_partition(heights: [u8; 12], corners: Corners, eye: u8) -> F64 {
+  // The work mustn't grow with the pipe that's hidden, however many walls it takes to hide it.
+  tested claim shadow.calls.size <= 10 * (2 * corners + 4)
+
+  top = List.filled_by(corners, at => {
+    Point { x: 9990 * at / (corners - 1), y: 5000 + Int(heights[at]) }
+  })
+
+  bottom = top.reversed().map(corner => Point { x: corner.x, y: corner.y - 100 })
+  shape = Outline(points("0,0 10000,0 10000,9000 0,9000") + top + bottom)
+  pipes = List.filled_by(400, at => straight(line("100,{10 * at + 10} 9900,{10 * at + 10}")))
+  Sight(shape, shape.edges, pipes).distance_to_pipe(spot("{100 + 38 * Int(eye)},6000"))
+}
+
+test "pipe that's behind a partition is skipped in bulk, whatever the partition's shape" (
+  heights: [u8; 12],
+  corners: Corners,
+  eye: u8,
+) {
+  expect distance_behind_partition(heights, corners, eye) == F64.infinity()
+}
