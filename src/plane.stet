@@ -35,6 +35,16 @@ pub fn Bounds.has(self, spot: Spot) -> Bool {
   @low.x <= spot.x <= @high.x and @low.y <= spot.y <= @high.y
 }
 
+pub fn Bounds.sides(self) -> [Line; 4] {
+  (low_right, high_left) = (vec2(@high.x, @low.y), vec2(@low.x, @high.y))
+  [
+    Line { from: @low, to: low_right },
+    Line { from: low_right, to: @high },
+    Line { from: @high, to: high_left },
+    Line { from: high_left, to: @low },
+  ]
+}
+
 // A straight stretch. A share of it runs from 0 at `from` to 1 at `to`.
 pub data Line { from: Spot, to: Spot }
 

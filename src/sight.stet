@@ -1,5 +1,4 @@
 // Measures from a spot of floor to the nearest pipe that no wall hides.
-import vectors { vec2 }
 import ./line_tree { LineTree }
 import ./outline { Outline }
 import ./pipe { Piece }
@@ -33,14 +32,15 @@ pub fn Sight.distance_to_pipe(self, spot: Spot) -> F64 {
   // The nearest pipe is nearly always in sight, and it's much quicker to find with no walls.
   nearest = @tree.nearest(spot, _ => false, index => @pieces[index].line.distance_to(spot))
     else return F64.infinity()
-  if visible_distance(spot, @pieces[nearest.line], @walls) == nearest.distance {
+  piece = @pieces[nearest.line]
+  if visible_distance(spot, piece.line, piece.bulge, @walls) == nearest.distance {
     return nearest.distance
   }
 
   visible = @tree.nearest(
     spot,
-    bounds => @walls.any(wall => hides(wall, spot, bounds)),
-    index => visible_distance(spot, @pieces[index], @walls),
+    bounds => is_hidden(spot, bounds, @walls),
+    index => visible_distance(spot, @pieces[index].line, @pieces[index].bulge, @walls),
   )
 
   visible?.distance else F64.infinity()
@@ -48,32 +48,36 @@ pub fn Sight.distance_to_pipe(self, spot: Spot) -> F64 {
 
 // The distance is infinite, or it's the distance to a part of the pipe that's in no wall's shadow.
 pub spec fn is_to_visible_pipe(distance: F64, spot: Spot, pieces: [Piece], walls: [Line]) -> Bool {
-  distance == F64.infinity()
-    or any piece in pieces { is_to_visible_part(distance, spot, piece, walls) }
-}
-
-spec fn is_to_visible_part(distance: F64, spot: Spot, piece: Piece, walls: [Line]) -> Bool {
-  is_all_visible = every wall in walls { shadow(wall, spot, piece.line, piece.bulge) is none }
-  (is_all_visible and distance == piece.line.distance_to(spot)) or any part: Span {
-    is_visible(part, spot, piece, walls) and distance == part.of(piece.line).distance_to(spot)
+  distance == F64.infinity() or any piece in pieces {
+    is_to_visible_part(distance, spot, piece.line, piece.bulge, walls)
   }
 }
 
-spec fn is_visible(part: Span, spot: Spot, piece: Piece, walls: [Line]) -> Bool {
+spec fn is_to_visible_part(
+  distance: F64,
+  spot: Spot,
+  line: Line,
+  bulge: F64,
+  walls: [Line],
+) -> Bool {
+  is_all_visible = every wall in walls { shadow(wall, spot, line, bulge) is none }
+  (is_all_visible and distance == line.distance_to(spot)) or any part: Span {
+    is_visible(part, spot, line, bulge, walls) and distance == part.of(line).distance_to(spot)
+  }
+}
+
+spec fn is_visible(part: Span, spot: Spot, line: Line, bulge: F64, walls: [Line]) -> Bool {
   0.0 <= part.low < part.high <= 1.0 and every wall in walls {
-    if shadow(wall, spot, piece.line, piece.bulge) is some(hidden) {
+    if shadow(wall, spot, line, bulge) is some(hidden) {
       hidden.high <= part.low or part.high <= hidden.low
     }
   }
 }
 
-// A wall's shadow is convex, so it holds all of a rectangle if it holds both diagonals.
-fn hides(wall: Line, spot: Spot, bounds: Bounds) -> Bool {
-  rising = Line { from: bounds.low, to: bounds.high }
-  falling = Line { from: vec2(bounds.low.x, bounds.high.y), to: vec2(bounds.high.x, bounds.low.y) }
-  [rising, falling].all(
-    diagonal => shadow(wall, spot, diagonal, 0.0) == Span { low: 0.0, high: 1.0 }
-  )
+// From outside a rectangle, every line of sight into it passes one of its sides.
+fn is_hidden(spot: Spot, bounds: Bounds, walls: [Line]) -> Bool {
+  not bounds.has(spot)
+    and bounds.sides().all(side => visible_distance(spot, side, 0.0, walls) == F64.infinity())
 }
 
 // A part of a line, between two shares of it.
@@ -82,11 +86,10 @@ type Span { low: F64, high: F64 }
 fn Span.of(self, line: Line) -> Line { Line { from: line.at(@low), to: line.at(@high) } }
 
 // The nearest part of a line may be hidden while another part of it shows past a corner.
-fn visible_distance(spot: Spot, piece: Piece, walls: [Line]) -> F64 {
-  claim if result < F64.infinity() { is_to_visible_part(result, spot, piece, walls) }
+fn visible_distance(spot: Spot, line: Line, bulge: F64, walls: [Line]) -> F64 {
+  claim if result < F64.infinity() { is_to_visible_part(result, spot, line, bulge, walls) }
 
-  line = piece.line
-  var shadows = walls.filter_map(wall => shadow(wall, spot, line, piece.bulge))
+  var shadows = walls.filter_map(wall => shadow(wall, spot, line, bulge))
   if shadows.is_empty() { return line.distance_to(spot) }
   shadows.sort_by(span => span.low)
   shadows.push(Span { low: 1.0, high: 1.0 })
@@ -107,7 +110,7 @@ fn visible_distance(spot: Spot, piece: Piece, walls: [Line]) -> F64 {
       gap = Span { low: hidden_until, high: span.low }
 
       // The earlier shadows end before the gap, and since they're sorted, the rest start after it.
-      prove is_visible(gap, spot, piece, walls)
+      prove is_visible(gap, spot, line, bulge, walls)
       best = min(best, gap.of(line).distance_to(spot))
     }
 

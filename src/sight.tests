@@ -1,3 +1,4 @@
+import vectors { vec2 }
 import ./checker
 import ./drawing { line, points, spot, written }
 import ./grid { Point, Segment }
@@ -85,7 +86,9 @@ test "among many pipes, the search matches measuring them all" (
   })
 
   found = Sight(shape, shape.edges, pipes).distance_to_pipe(from)
-  expected = pipes.map(pipe => visible_distance(from, pipe, shape.edges)).min_by(length => length)
+  expected = pipes
+      .map(pipe => visible_distance(from, pipe.line, 0.0, shape.edges))
+      .min_by(length => length)
     else F64.infinity()
   expect found == expected or found.is_near(expected, tolerance)
 }
