@@ -125,6 +125,19 @@ test "a tie goes the same way on a slope" {
   }
 }
 
+// Each slope's sides and length are whole, so some legs fit a whole radius exactly.
+test "an S-bend that exactly fits isn't tight, however its floats round" {
+  (across, up, length) = each((3, 4, 5), (5, 12, 13), (15, 8, 17), (21, 20, 29), (140, 51, 149))
+  for n in 1..=100 {
+    // Each turn takes `up / (length + across)` of the radius from the leg.
+    if n * length * (length + across) % (2 * up) != 0 { continue }
+    fitting = n * length * (length + across) / (2 * up)
+    s_bend = "loop A: -9000,0 0,0 {across * n},{up * n} 25000,{up * n}"
+    expect faults_in(s_bend, diameter: 1, radius: fitting) == []
+    expect faults_in(s_bend, diameter: 1, radius: fitting + 1).size == 2
+  }
+}
+
 test "a loop that's too long is listed where it passes the limit" {
   expect faults_in("loop A: 0,0 60000,0 60000,60000")
     == ["60000,40034 too long: loop A is 119.966 m, and passes the limit here"]
