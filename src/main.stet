@@ -34,6 +34,15 @@ fn run(options: Options) -> u8 {
     last reader.read returned parsed and identical(parsed, checked)
   }
 
+  // What's written is the whole report, on the plan and the findings that decide the exit code.
+  claim before report.write(shown, listed, _) {
+    last checker.check(shown) returned found and identical(found, listed)
+  }
+
+  claim before io.write_stdout(output) {
+    last report.write returned whole and output == whole.bytes
+  }
+
   bytes = io.reader_or_stdin(options.plan?.path()).read_all()
   text = bytes.utf8() else fail Invalid { line: none, reason: "the plan isn't UTF-8 text" }
   plan = reader.read(text)
@@ -51,6 +60,9 @@ fn complain(exit_code: u8, message: Str) -> u8 {
 }
 
 fn main() -> u8 {
+  // Apart from --help, nothing but a plan that passes exits with 0.
+  claim if result == 0 { run(_) returned 0 or cli.report(_) returned 0 }
+
   options = cli.read<Options>("floorcheck") catch e { return cli.report(e) }
   run(options) catch failure {
     return complain(2, match failure {
