@@ -155,7 +155,7 @@ fn loop_faults(plan: Plan, pipes: [Pipe]) -> List<Fault> {
   var found = List<Fault>()
   for index, pipe in pipes {
     invariant if found.is_empty() {
-      every done in 0..index { is_sound(pipes[done], plan.loops[done].name, plan) }
+      every done in 0..index { is_sound(pipes[done], plan) }
     }
 
     found.append(pipe_faults(plan, plan.loops[index].name, pipe))
@@ -165,13 +165,12 @@ fn loop_faults(plan: Plan, pipes: [Pipe]) -> List<Fault> {
 }
 
 spec fn are_sound(pipes: [Pipe], plan: Plan) -> Bool {
-  pipes.size == plan.loops.size
-    and every index, pipe in pipes { is_sound(pipe, plan.loops[index].name, plan) }
+  pipes.size == plan.loops.size and every pipe in pipes { is_sound(pipe, plan) }
 }
 
 fn pipe_faults(plan: Plan, name: Str, pipe: Pipe) -> List<Fault> {
   claim every fault in result { fault.problem is not (:crossing(_, _) | :cold(_, _)) }
-  claim if result.is_empty() { is_sound(pipe, name, plan) }
+  claim if result.is_empty() { is_sound(pipe, plan) }
 
   var found =
     pipe.tight_bends.map(bend => Fault { at: bend.at, problem: :tight_bend(name, bend.radius) })
@@ -185,10 +184,10 @@ fn pipe_faults(plan: Plan, name: Str, pipe: Pipe) -> List<Fault> {
   found
 }
 
-spec fn is_sound(pipe: Pipe, name: Str, plan: Plan) -> Bool {
+spec fn is_sound(pipe: Pipe, plan: Plan) -> Bool {
   pipe.tight_bends.is_empty()
     and not (pipe.length() > F64(plan.settings.max_length) + plane.tolerance)
     and obstacles.clears_drilling_zones(pipe, plan)
-    and obstacles.cabinet_faults(plan, name, pipe).is_empty()
-    and obstacles.joint_faults(plan, name, pipe).is_empty()
+    and obstacles.clears_cabinets(pipe, plan)
+    and obstacles.clears_joints(pipe, plan)
 }

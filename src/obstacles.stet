@@ -1,5 +1,5 @@
 // Finds pipe that runs where it mustn't: in a drilling zone, under a cabinet or over a joint.
-import ./contacts
+import ./contacts { Contact }
 import ./faults { Fault }
 import ./pipe { Piece, Pipe }
 import ./plan { Area, Plan, Route }
@@ -18,6 +18,7 @@ pub fn drilling_faults(plan: Plan, name: Str, pipe: Pipe) -> List<Fault> {
 
 pub fn cabinet_faults(plan: Plan, name: Str, pipe: Pipe) -> List<Fault> {
   claim every fault in result { fault.problem is :under_cabinet(_, _) }
+  claim result.is_empty() == clears_cabinets(pipe, plan)
 
   plan.cabinets.flat_map(cabinet => area_passes(pipe, cabinet, half_diameter(plan)).map(pass => {
     Fault { at: nearest_point(pass.at), problem: :under_cabinet(name, cabinet.name) }
@@ -26,6 +27,7 @@ pub fn cabinet_faults(plan: Plan, name: Str, pipe: Pipe) -> List<Fault> {
 
 pub fn joint_faults(plan: Plan, name: Str, pipe: Pipe) -> List<Fault> {
   claim every fault in result { fault.problem is :over_joint(_, _) }
+  claim result.is_empty() == clears_joints(pipe, plan)
 
   plan.joints.flat_map(joint => {
     line_passes(pipe, unsleeved_parts(joint, plan.sleeves), half_diameter(plan)).map(pass => {
@@ -40,12 +42,32 @@ pub spec fn clears_drilling_zones(pipe: Pipe, plan: Plan) -> Bool {
   every zone in plan.drilling_zones { clears(pipe, zone, margin) }
 }
 
+pub spec fn clears_cabinets(pipe: Pipe, plan: Plan) -> Bool {
+  every cabinet in plan.cabinets { clears(pipe, cabinet, F64(plan.settings.diameter) / 2.0) }
+}
+
+pub spec fn clears_joints(pipe: Pipe, plan: Plan) -> Bool {
+  every joint in plan.joints {
+    every part in unsleeved_parts(joint, plan.sleeves) {
+      clears_line(pipe, part, F64(plan.settings.diameter) / 2.0)
+    }
+  }
+}
+
 spec fn clears(pipe: Pipe, area: Area, margin: F64) -> Bool {
   every piece in pipe.pieces {
     limit = margin + piece.bulge + tolerance
     piece.line.bounds().distance_to(area.outline.bounds) > limit
       or (not area.outline.covers(piece.line.from)
         and every edge in area.outline.edges { piece.line.approach(edge).distance > limit })
+  }
+}
+
+spec fn clears_line(pipe: Pipe, line: Line, margin: F64) -> Bool {
+  every piece in pipe.pieces {
+    limit = margin + piece.bulge + tolerance
+    piece.line.bounds().distance_to(line.bounds()) > limit
+      or piece.line.approach(line).distance > limit
   }
 }
 
@@ -74,13 +96,19 @@ fn area_passes(pipe: Pipe, area: Area, margin: F64) -> List<Approach> {
 }
 
 fn line_passes(pipe: Pipe, lines: [Line], margin: F64) -> List<Approach> {
-  found = lines.flat_map(line => pipe.pieces.filter_map(piece => {
+  claim result.is_empty() == every line in lines { clears_line(pipe, line, margin) }
+
+  contacts.join(lines.flat_map(line => line_contacts(pipe, line, margin))).map(pass => pass.nearest)
+}
+
+fn line_contacts(pipe: Pipe, line: Line, margin: F64) -> List<Contact> {
+  claim result.is_empty() == clears_line(pipe, line, margin)
+
+  pipe.pieces.filter_map(piece => {
     limit = limit_for(piece, margin)
     if piece.line.bounds().distance_to(line.bounds()) > limit { return none }
     contacts.with_line(piece, line, limit)
-  }))
-
-  contacts.join(found).map(pass => pass.nearest)
+  })
 }
 
 // A bend gets no benefit of the doubt: it counts as being as near as it could be.
