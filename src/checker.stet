@@ -34,6 +34,17 @@ pub fn check(plan: Plan) -> Findings {
     if fault.problem is :cold(_, _) { not floor.is_unheated(plan, fault.at) }
   }
 
+  // Whatever else is wrong, each room's cold faults and each loop's drilling faults are listed.
+  claim every measured in result.floors {
+    every fault in measured.cold_faults(plan.settings.reach) { is_told(fault, result.faults) }
+  }
+
+  claim every index, pipe in result.pipes {
+    every fault in obstacles.drilling_faults(plan, plan.loops[index].name, pipe) {
+      is_told(fault, result.faults)
+    }
+  }
+
   // No floor is warmed by pipe that a wall hides.
   claim floor.are_floors_of(result.floors, plan, result.pipes)
 
@@ -96,6 +107,12 @@ spec fn is_told(fault: Fault, listed: [Fault]) -> Bool {
   }
 }
 
+spec fn has_all(listed: [Fault], wanted: [Fault]) -> Bool {
+  every fault in wanted {
+    any each in listed { identical(each, fault) }
+  }
+}
+
 spec fn is_a_crossing(fault: Fault, plan: Plan) -> Bool {
   any pair: LegPair { is_crossing(fault, plan, pair) }
 }
@@ -137,6 +154,7 @@ fn floor_faults(plan: Plan, floors: [Floor]) -> List<Fault> {
   }
 
   claim result.is_empty() == are_warm(floors, plan)
+  claim every measured in floors { has_all(result, measured.cold_faults(plan.settings.reach)) }
 
   floors.flat_map(measured => measured.cold_faults(plan.settings.reach))
 }
@@ -151,11 +169,18 @@ fn loop_faults(plan: Plan, pipes: [Pipe]) -> List<Fault> {
   proved require pipes.size == plan.loops.size
   claim every fault in result { fault.problem is not (:crossing(_, _) | :cold(_, _)) }
   claim if result.is_empty() { are_sound(pipes, plan) }
+  claim every index, pipe in pipes {
+    has_all(result, obstacles.drilling_faults(plan, plan.loops[index].name, pipe))
+  }
 
   var found = List<Fault>()
   for index, pipe in pipes {
     invariant if found.is_empty() {
       every done in 0..index { is_sound(pipes[done], plan) }
+    }
+
+    invariant every done in 0..index {
+      has_all(found, obstacles.drilling_faults(plan, plan.loops[done].name, pipes[done]))
     }
 
     found.append(pipe_faults(plan, plan.loops[index].name, pipe))
@@ -171,6 +196,7 @@ spec fn are_sound(pipes: [Pipe], plan: Plan) -> Bool {
 fn pipe_faults(plan: Plan, name: Str, pipe: Pipe) -> List<Fault> {
   claim every fault in result { fault.problem is not (:crossing(_, _) | :cold(_, _)) }
   claim if result.is_empty() { is_sound(pipe, plan) }
+  claim has_all(result, obstacles.drilling_faults(plan, name, pipe))
 
   var found =
     pipe.tight_bends.map(bend => Fault { at: bend.at, problem: :tight_bend(name, bend.radius) })

@@ -9,11 +9,31 @@ pub fn drilling_faults(plan: Plan, name: Str, pipe: Pipe) -> List<Fault> {
   claim every fault in result { fault.problem is :drilling(_, _, _) }
   claim result.is_empty() == clears_drilling_zones(pipe, plan)
 
-  margin = half_diameter(plan) + F64(plan.settings.clearance)
-  plan.drilling_zones.flat_map(zone => area_passes(pipe, zone, margin).map(pass => {
+  // Each zone that the pipe doesn't clear is named.
+  claim every zone in plan.drilling_zones {
+    clears(pipe, zone, drilling_margin(plan)) or any fault in result { names(fault, name, zone) }
+  }
+
+  plan.drilling_zones.flat_map(zone => zone_faults(plan, name, pipe, zone))
+}
+
+fn zone_faults(plan: Plan, name: Str, pipe: Pipe, zone: Area) -> List<Fault> {
+  claim every fault in result { names(fault, name, zone) }
+  claim result.is_empty() == clears(pipe, zone, drilling_margin(plan))
+
+  // This follows from the first claim, and gives the caller's proof a fault to point to.
+  claim result.is_empty() or any fault in result { names(fault, name, zone) }
+
+  area_passes(pipe, zone, half_diameter(plan) + F64(plan.settings.clearance)).map(pass => {
     gap = pass.distance - half_diameter(plan)
     Fault { at: nearest_point(pass.at), problem: :drilling(name, zone.name, gap) }
-  }))
+  })
+}
+
+spec fn names(fault: Fault, name: Str, zone: Area) -> Bool {
+  fault.problem is :drilling(told_loop, told_zone, _)
+    and told_loop == name
+    and told_zone == zone.name
 }
 
 pub fn cabinet_faults(plan: Plan, name: Str, pipe: Pipe) -> List<Fault> {
@@ -38,8 +58,11 @@ pub fn joint_faults(plan: Plan, name: Str, pipe: Pipe) -> List<Fault> {
 
 // No piece could be within the clearance of a zone, wherever in its bulge the pipe lies.
 pub spec fn clears_drilling_zones(pipe: Pipe, plan: Plan) -> Bool {
-  margin = F64(plan.settings.diameter) / 2.0 + F64(plan.settings.clearance)
-  every zone in plan.drilling_zones { clears(pipe, zone, margin) }
+  every zone in plan.drilling_zones { clears(pipe, zone, drilling_margin(plan)) }
+}
+
+spec fn drilling_margin(plan: Plan) -> F64 {
+  F64(plan.settings.diameter) / 2.0 + F64(plan.settings.clearance)
 }
 
 pub spec fn clears_cabinets(pipe: Pipe, plan: Plan) -> Bool {
