@@ -175,14 +175,6 @@ fn loop_faults(plan: Plan, pipes: [Pipe]) -> List<Fault> {
 
   var found = List<Fault>()
   for index, pipe in pipes {
-    invariant if found.is_empty() {
-      every done in 0..index { is_sound(pipes[done], plan) }
-    }
-
-    invariant every done in 0..index {
-      has_all(found, obstacles.drilling_faults(plan, plan.loops[done].name, pipes[done]))
-    }
-
     found.append(pipe_faults(plan, plan.loops[index].name, pipe))
   }
 

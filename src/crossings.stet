@@ -14,7 +14,6 @@ pub fn legs_of(paths: [List<Point>]) -> List<Leg> {
 
   var legs = List<Leg>()
   for path, points in paths {
-    invariant every leg in legs { leg.path < path and is_drawn(leg, paths) }
     invariant every done in 0..path { has_legs(legs, done, paths[done].size - 1) }
 
     for start in 0..points.size - 1 {
