@@ -10,6 +10,14 @@
   may share a point, at the manifold (the spec's distribution point).
 - **May pipe pass through a wall?** Here it may, since outlines have no doors and a loop has to reach
   its room.
+- **Is a patch's middle enough to judge it by?** Here it is. So pipes 350 mm apart can pass a reach of
+  150 mm, a room with no patch's middle in it passes with no pipe, and a cold patch's area counts any
+  unheated floor at its edge. Judging a patch by its worst point would close the first two, and would
+  fail some plans that pass today.
+- **How far may runs from one manifold point overlap?** Here, as far as their first bends, so two
+  pipes that are only 18 mm apart after 20 m pass. A limit would need a figure from the owner.
+- **Should a fault that runs through several rooms be listed in each?** Here it's listed once, so a
+  room can say "no faults" while its pipe is in a drilling zone that's listed under the room before.
 
 ## Rules that must always hold
 1. Every place where my loops cross or touch, themselves or each other, is reported, however fine
@@ -26,6 +34,7 @@
   bend, a length or a distance from floor to pipe that's exactly at its limit isn't.
 - Bends are followed to within 0.1 mm. Near an obstacle or another pipe the doubt counts against
   the plan, so a bend that clears one by less than 0.2 mm (0.4 mm from another bend) may be a fault.
+  Floor that's within 0.1 mm of the reach from a bend may count as warm or as cold.
 - The part of a bend that's within 0.2 mm of being hidden by a wall may not warm a patch.
 - A corner that's too tight is left sharp for the other checks, so check again after mending it.
 - Repeated points, and points partway along a straight run, aren't corners.

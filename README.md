@@ -69,29 +69,35 @@ Proved, for every input on which the check finishes:
   crossing. The only points excused are the corner between two legs in a row, and one where loops'
   ends meet. Dropping a loop's repeated and straight-on points beforehand is only tested.
 - **Unheated floor.** No cold fault is placed in an area that's marked as unheated. A room's cold
-  faults are each at a cold patch, and add up to just the area of its cold patches. Deciding what's
-  inside an outline, and which cold patches belong together, are only tested.
+  faults are all listed, are each at a cold patch, and add up to just the area of its cold patches.
+  Deciding what's inside an outline, and which cold patches belong together, are only tested.
+- **Drilling.** If a loop wasn't measured as clear of a drilling zone, the list has a fault with both
+  names, whatever else is wrong. The measuring, and that each pass has its own fault, are only tested.
 - **Walls.** A patch's distance is either infinite, or is to a part of the pipe that's outside the
   shadow of each wall that touches its room. A patch is measured just if its middle is in the room,
   and isn't on such a wall, under a cabinet or unheated. Working out one wall's shadow and which
   walls touch a room, laying out the patches, and that the *nearest* pipe is found, are only tested.
-- **Passing.** A check only exits with 0 if its list of faults is empty and its report was written.
-  That list is only empty if no patch is cold, and each loop, rounded to the plan's radius:
+- **Passing.** A check only exits with 0 if its list of faults is empty and its whole report was
+  written. That list is only empty if no patch is cold, and each loop, rounded to the plan's radius:
   - has no corner that was found too tight, and wasn't measured as too long;
   - was measured as clear of every drilling zone, allowing for the pipe's thickness, the clearance
     and the doubt on a bend;
-  - wasn't found to touch a cabinet, a joint or a pipe.
+  - was measured as clear of every cabinet, and of every part of a joint that has no sleeve;
+  - wasn't found to touch a pipe.
 
-  The rounding, the measuring and those findings themselves are only tested.
+  The rounding, the measuring, cutting sleeves out of joints and the search for touching pipes are
+  only tested.
 - **Reading.** Every room, zone, joint and loop statement of an accepted plan is in the plan that's
   checked, and it has no unknown keyword. Its loops start and end at the manifold, and its bend
-  radius is at least its diameter. Splitting the text into statements, reading numbers and
-  settings, making an outline from its corners, and that a good plan is accepted, are only tested.
+  radius is at least its diameter. Splitting the text into statements, reading numbers, settings
+  and the manifold, making an outline from its corners, and that a good plan is accepted, are only
+  tested.
 
 So the geometry in floats is tested, and not proved. Generated plans compare it with a separate model
-of straight runs and true arcs, for tight bends, lengths, obstacles and pipes beside a bend, and
-distances past walls. Crossings, straightening and what's inside an outline have plain models too.
+of straight runs and true arcs, for tight bends, lengths, obstacles and pipes beside a bend, each pass
+and touch, and distances past walls. Crossings, straightening and what's inside an outline have plain
+models too.
 
 The wording of faults, the report and its maps are only tested, including that the report lists each
-fault once. A script runs a building of 400 rooms, which takes about 3 seconds. Overflow, indexes and
-the ranges of coordinates and settings are checked at run time.
+fault once. Scripts run a building of 400 rooms, which takes about 3 seconds, and a hall with a curved
+partition. Overflow, indexes and the ranges of coordinates and settings are checked at run time.
