@@ -66,10 +66,18 @@ test "it matches trying every millimeter of the pipe" (
 
   pipe = straight(Line { from: spot_of(along[0]), to: spot_of(along[1000]) })
   found = Sight(shape, shape.edges, [pipe]).distance_to_pipe(spot_of(from))
-  match visible.map(to => (spot_of(to) - spot_of(from)).length()).min_by(length => length) {
-    some(expected) => expect expected - 1.5 <= found <= expected + 0.001
-    none => expect found == F64.infinity()
-  }
+  expected = visible.map(to => (spot_of(to) - spot_of(from)).length()).min_by(length => length)
+    else F64.infinity()
+  expect found <= expected + 0.001
+
+  // The steps can miss a part that's in sight if it's shorter than one of them.
+  expect found >= expected - 1.5
+    or found.is_near(true_distance(spot_of(from), [:straight(pipe.line)], shape.edges), 0.001)
+}
+
+// The line of sight past the partition's corner at 520,500 meets the pipe 0.18 mm above the wall.
+test "less than a millimeter of pipe can be in sight" {
+  expect distance(divided, "50,50 50,-950", "851,852") == 1169.272
 }
 
 test "among many pipes, the search matches measuring them all" (
