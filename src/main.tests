@@ -1,5 +1,6 @@
 // These tests run the real main on a simulated machine.
 import server/scenarios { CommandResult, run_command, start_command }
+import ./room_map { View }
 import ./samples
 
 const sound_plan = samples.settings + """
@@ -117,4 +118,55 @@ test "a wrong option, or a second plan that would go unchecked, is refused" with
     ran = run_command(each("--distance sound.plan", "sound.plan sound.plan"))
     expect (ran.exit_code, ran.stdout) == (2, "")
   })
+}
+
+test "a patch-size that's larger than the reach is refused" with scenarios {
+  (size, drawing) = each(
+    (1000, "room Den: 0,0 2000,2000\nloop Den: 0,500 1700,500 1700,1500 0,1500"),
+    (5000, "room L: 0,0 4000,0 4000,1500 1500,1500 1500,4000 0,4000"),
+    (151, "room Den: 0,0 2000,2000"),
+  )
+
+  plan = "{samples.settings}patch-size: {size}\nmanifold: 0,500 0,1500\n{drawing}"
+  with_tool(() => {
+    expect run_command("", input: plan)
+      == refused("line 5: patch-size: {size} mm is larger than the reach of 150 mm")
+  })
+}
+
+// The plan gets the usual settings. The body runs from the list of loops to the map key.
+fn expect_report(plan: Str, exit_code: Int, verdict: Str, body: Str) {
+  with_tool(() => {
+    ran = run_command("", input: "{samples.settings}{plan}")
+    expect (ran.exit_code, ran.stderr) == (exit_code, "")
+    expect ran.stdout.cut_text("\n\n").1 == "{body}\n\n{View.layout.legend()}\n{verdict}\n"
+  })
+}
+
+test "a patch-size that's equal to the reach is accepted" with scenarios {
+  plan = """
+    patch-size: 150
+    manifold: 0,100 0,300
+    room Porch: 0,0 1000,400
+    loop Porch: 0,100 950,100 950,300 0,300
+    """
+
+  expect_report(
+    plan,
+    0,
+    "PASSED: no faults",
+    """
+      1 loop
+        Porch  2.032 m
+
+      Porch: no faults
+        0.400 m2 of heated floor, with patches up to 75 mm from a pipe.
+
+        ╔═══════╗
+        ║-----+.║
+        ║-----++║
+        ╚═══════╝
+        Bottom left is 0,0. A character is 150 x 300 mm.
+      """,
+  )
 }
