@@ -1,4 +1,5 @@
 import ./checker
+import ./reader
 import ./samples { plan_of }
 
 fn cold_patches(text: Str) -> List<Text> {
@@ -128,4 +129,29 @@ test "a drilling zone, a sleeve or a joint doesn't excuse cold floor" {
 test "a cabinet doesn't hide pipe" {
   plan = "room A: 0,0 1000,300\nloop A: -100,125 1100,125\ncabinet C: 0,150 1000,200"
   expect cold_patches(plan) == []
+}
+
+type Side = Int where 2 <= it <= 60
+
+// The largest patch that a plan may state has a half diagonal of 0.71 times the reach.
+test "no patch-size lets floor pass that's far beyond the reach" (reach: Side, side: Side, at: u8) {
+  y = 1 + Int(at) % (side - 1)
+  furthest = F64(max(y, side - y))
+  for patch_size in [1, reach - 1, reach, reach + 1, 2 * reach, 5000] {
+    plan = reader.read("""
+      diameter: 1
+      bend-radius: 1
+      max-length: 1000
+      reach: {reach}
+      patch-size: {patch_size}
+      manifold: -99,-99 99,99
+      room A: 0,0 {side},{side}
+      loop A: -99,{y} 99,{y}
+      """) catch _ {
+      expect patch_size > reach
+      continue
+    }
+
+    if checker.check(plan).faults.is_empty() { expect furthest <= 1.71 * F64(reach) + 1.0 }
+  }
 }

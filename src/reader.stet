@@ -28,6 +28,13 @@ pub fn read(text: Str) -> Plan {
   // The search for touching pipes relies on this, to tell a pipe from itself further on.
   claim if succeeds { result.settings.bend_radius >= result.settings.diameter }
 
+  // A patch is judged by its middle, so one that's wider than the reach could hide cold floor.
+  claim if succeeds and statements.split(text) returns given {
+    if given.any(statement => statement.keyword == "patch-size") {
+      result.settings.patch_size <= result.settings.reach
+    }
+  }
+
   // No statement is ignored.
   claim if succeeds and statements.split(text) returns given {
     every statement in given { is_in_plan(statement, result) }
