@@ -10,10 +10,6 @@
   may share a point, at the manifold (the spec's distribution point).
 - **May pipe pass through a wall?** Here it may, since outlines have no doors and a loop has to reach
   its room.
-- **Is a patch's middle enough to judge it by?** Here it is. So pipes 350 mm apart can pass a reach of
-  150 mm, a room with no patch's middle in it passes with no pipe, and a cold patch's area counts any
-  unheated floor at its edge. Judging a patch by its worst point would close the first two, and would
-  fail some plans that pass today.
 - **How far may runs from one manifold point overlap?** Here, as far as their first bends, so two
   pipes that are only 18 mm apart after 20 m pass. A limit would need a figure from the owner.
 - **Should a fault that runs through several rooms be listed in each?** Here it's listed once, so a
@@ -45,7 +41,10 @@
 - Where rooms overlap or share a wall, a point belongs to the smallest, and then to the first. The
   walls of every room hide pipe, and pipe that lies exactly on a wall warms neither side.
 - Any pipe in sight warms a patch, including a run to another room. Cabinets don't hide pipe.
-- A patch is whatever its middle is, and one whose middle is on any room's wall isn't measured.
+- A patch is whatever its middle is, to the millimeter below, and one whose middle is on any room's
+  wall isn't measured. So a room that's too thin to have a patch's middle in it passes with no pipe,
+  and a cold patch's area counts any unheated floor at its edge.
+- A plan that states no patch-size gets 50 mm, even if its reach is less.
 - Cold patches that share a side are one fault, which is placed at the one that's furthest from a
   pipe. A drilling zone's floor can be cold, unless it's also marked as unheated.
 - Each unbroken part of a loop that's too near one zone, cabinet, joint or loop is one fault. It's

@@ -34,7 +34,7 @@ A line with no colon continues the one above. Coordinates run from -1000000 to 1
 | `max-length: N` | The longest that a loop may be |
 | `reach: N` | Floor that's further than this from a pipe's center line is cold |
 | `clearance: N` | Optional. The gap to keep between pipe and a drilling zone, or else 0 |
-| `patch-size: N` | Optional. The side of the squares in which floor is measured, or else 50 |
+| `patch-size: N` | Optional. The side of the squares in which floor is measured, up to the reach, or else 50 |
 | `manifold: POINTS` | The distribution point: one point, or two opposite corners of a box |
 | `room NAME: OUTLINE` | A room, along the inside of its walls and around any partition |
 | `cabinet NAME: OUTLINE` | A fixed cabinet. Pipe may not run under it, and its floor is never cold |
@@ -58,7 +58,10 @@ An outline is three or more corners in order, or two opposite corners of a recta
 | cabinet, joint | The rounded pipe's outside meets a cabinet, or a joint that has no sleeve there |
 | cold patch | No pipe is within reach of a patch's middle, in a straight line that meets no wall |
 
-A cold strip that's narrower than a patch can be missed, so lower `patch-size` for a finer check.
+A patch is judged by its middle, so floor can pass while it's up to half a patch's diagonal beyond
+the reach, which is 36 mm at the usual size. Lower `patch-size` for a finer check. A plan that states
+one that's larger than its reach is refused.
+
 This is a check of geometry, and doesn't work out heat output or flow.
 
 ## What's proved, and what's tested

@@ -108,8 +108,9 @@ test "floor that's exactly at the reach is warm on a slope too" {
   for n in 1..=60 {
     // The pipe passes through 115,-95, which is 150 mm from the one patch's middle.
     path = "{115 - 4 * n},{-95 - 3 * n} {115 + 28 * n},{-95 + 21 * n}"
-    room = "room A: -500,-500 550,550\npatch-size: 2000\n"
-    expect cold_patches("{room}loop A: {path}") == []
+    var plan = plan_of("manifold: -9999,-9999 9999,9999\nroom A: -500,-500 550,550\nloop A: {path}")
+    plan.settings.patch_size = 2000
+    expect checker.check(plan).faults == []
   }
 }
 

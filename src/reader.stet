@@ -1,7 +1,7 @@
 // Turns a plan's text into a Plan. Whatever it doesn't fully understand, it refuses.
 import ./grid { Point }
 import ./outline { Outline }
-import ./plan { Area, Plan, Route, Settings }
+import ./plan { Area, Length, Plan, Route, Settings }
 import ./plane { Bounds, spot_of }
 import ./statements { Invalid, Statement }
 
@@ -97,18 +97,28 @@ fn required(all: [Statement], keyword: Str) -> Statement {
 
 fn read_settings(all: [Statement]) -> Settings {
   diameter = required(all, "diameter").millimeters(1)
+  bend_radius = required(all, "bend-radius").millimeters(diameter)
+  max_length = required(all, "max-length").millimeters(1)
+  reach = required(all, "reach").millimeters(1)
   Settings {
     diameter,
-    bend_radius: required(all, "bend-radius").millimeters(diameter),
-    max_length: required(all, "max-length").millimeters(1),
-    reach: required(all, "reach").millimeters(1),
+    bend_radius,
+    max_length,
+    reach,
     clearance: if having(all, "clearance") is [given] { given.millimeters(0) } else { 0 },
-    patch_size: if having(all, "patch-size") is [given] {
-      given.millimeters(1)
-    } else {
-      default_patch_size
-    },
+    patch_size: read_patch_size(all, reach),
   }
+}
+
+fn read_patch_size(all: [Statement], reach: Length) -> Length {
+  given =
+    all.first_where(statement => statement.keyword == "patch-size") else return default_patch_size
+  size = given.millimeters(1)
+  if size > reach {
+    fail given.invalid("{size} mm is larger than the reach of {reach} mm")
+  }
+
+  size
 }
 
 fn check_patch_count(rooms: [Area], settings: Settings) {

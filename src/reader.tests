@@ -68,7 +68,9 @@ test "a plan can't leave out the pipe's limits, the manifold or the rooms" {
 test "a plan with more patches than fit in memory is refused" {
   expect refusal("room Field: -1000000,-1000000 1000000,1000000")
     == "0: the rooms need over 20,000,000 patches; give a larger patch-size"
-  expect refusal("room Field: -1000000,-1000000 1000000,1000000\npatch-size: 500") == "accepted"
+  coarse = samples.settings.replace("reach: 150", "reach: 500\npatch-size: 500")
+  expect read("{coarse}manifold: 0,0\nroom Field: -1000000,-1000000 1000000,1000000").rooms.size
+    == 1
 }
 
 test "a spot belongs to the smallest room that covers it" {
@@ -119,4 +121,11 @@ test "the limit on patches is for all the rooms together" {
 test "a spot belongs to the smallest room, wherever that comes in the plan" {
   found = plan_of("manifold: 0,0\nroom A: 0,0 50,50\nroom B: 0,0 90,90\nroom C: 0,0 20,20")
   expect found.room_at(spot("10,10")) == 2
+}
+
+test "only a stated patch-size is held to the reach, wherever it's stated" {
+  expect settings_with("reach", 49).patch_size == 50
+  expect settings_with("patch-size", 150).patch_size == 150
+  expect settings_with("patch-size", 151) fails Invalid { line: some(1), .. }
+  expect refusal("patch-size:\n151") == "7: patch-size: 151 mm is larger than the reach of 150 mm"
 }

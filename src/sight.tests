@@ -165,7 +165,8 @@ fn true_distance(eye: Spot, stretches: [Stretch], walls: [Line]) -> F64 {
 
 // Each room's bounds have to be a whole number of 200 mm patches.
 fn expect_true_distances(rooms: Str, path: [Point], radius: Int) {
-  plan = samples.bare_plan("patch-size: 200\n{rooms}\nloop A: {written(path)}", radius: radius)
+  var plan = samples.bare_plan("{rooms}\nloop A: {written(path)}", radius: radius)
+  plan.settings.patch_size = 200
   walls = plan.rooms.flat_map(room => room.outline.edges)
   stretches = true_pipe.lay(path, F64(radius))
   along = stretches.flat_map(stretch => stretch.spots(20.0))
