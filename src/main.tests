@@ -170,3 +170,84 @@ test "a patch-size that's equal to the reach is accepted" with scenarios {
       """,
   )
 }
+
+test "runs from one manifold point may not touch a meter from it" with scenarios {
+  plan = """
+    manifold: 0,200
+    room Hall: 0,-1200 5200,1200
+    unheated Hall: 0,-1200 5200,1200
+    loop A: 0,200 5000,200 5000,1000 0,200
+    loop B: 0,200 5000,183 5000,-1000 0,200
+    """
+
+  expect_report(
+    plan,
+    1,
+    "FAILED: 1 fault",
+    """
+      2 loops
+        A  10.780 m
+        B  11.233 m
+
+      Hall: 1 fault
+        No heated floor was found.
+        A  1000,200  touching: once laid, loop A touches loop B
+
+        ╔════════════════════════════════════════════════════╗
+        ║~~~~~~~~~~~~~~~~~~~~~~~~~~~~~~~~~~~~~~~~~~~~~~~~~~~~║
+        ║~~~~~~~~~~~~~~~~~~~~~~~~~~~~~~~~~~~~~------------++~║
+        ║~~~~~~~~~~~~~~~~~~~~~~~~~-------------~~~~~~~~~~~~|~║
+        ║~~~~~~~~~~~~-------------~~~~~~~~~~~~~~~~~~~~~~~~~|~║
+        ║----------A--------------------------------------++~║
+        ║-------------------------------------------------++~║
+        ║~~~~~~~~---------~~~~~~~~~~~~~~~~~~~~~~~~~~~~~~~~~|~║
+        ║~~~~~~~~~~~~~~~~---------~~~~~~~~~~~~~~~~~~~~~~~~~|~║
+        ║~~~~~~~~~~~~~~~~~~~~~~~~~---------~~~~~~~~~~~~~~~~|~║
+        ║~~~~~~~~~~~~~~~~~~~~~~~~~~~~~~~~~---------~~~~~~~~|~║
+        ║~~~~~~~~~~~~~~~~~~~~~~~~~~~~~~~~~~~~~~~~~--------++~║
+        ║~~~~~~~~~~~~~~~~~~~~~~~~~~~~~~~~~~~~~~~~~~~~~~~~~~~~║
+        ╚════════════════════════════════════════════════════╝
+        Bottom left is 0,-1200. A character is 100 x 200 mm.
+      """,
+  )
+}
+
+test "runs from one manifold point pass if they're apart within a meter" with scenarios {
+  plan = """
+    manifold: 0,200
+    room Hall: 0,-1200 5200,1200
+    unheated Hall: 0,-1200 5200,1200
+    loop A: 0,200 5000,200 5000,1000 0,200
+    loop B: 0,200 5000,115 5000,-1000 0,200
+    """
+
+  expect_report(
+    plan,
+    0,
+    "PASSED: no faults",
+    """
+      2 loops
+        A  10.780 m
+        B  11.167 m
+
+      Hall: no faults
+        No heated floor was found.
+
+        ╔════════════════════════════════════════════════════╗
+        ║~~~~~~~~~~~~~~~~~~~~~~~~~~~~~~~~~~~~~~~~~~~~~~~~~~~~║
+        ║~~~~~~~~~~~~~~~~~~~~~~~~~~~~~~~~~~~~~------------++~║
+        ║~~~~~~~~~~~~~~~~~~~~~~~~~-------------~~~~~~~~~~~~|~║
+        ║~~~~~~~~~~~~-------------~~~~~~~~~~~~~~~~~~~~~~~~~|~║
+        ║-------------------------------------------------++~║
+        ║-------------------------------------------------++~║
+        ║~~~~~~~~---------~~~~~~~~~~~~~~~~~~~~~~~~~~~~~~~~~|~║
+        ║~~~~~~~~~~~~~~~~---------~~~~~~~~~~~~~~~~~~~~~~~~~|~║
+        ║~~~~~~~~~~~~~~~~~~~~~~~~~---------~~~~~~~~~~~~~~~~|~║
+        ║~~~~~~~~~~~~~~~~~~~~~~~~~~~~~~~~~---------~~~~~~~~|~║
+        ║~~~~~~~~~~~~~~~~~~~~~~~~~~~~~~~~~~~~~~~~~--------++~║
+        ║~~~~~~~~~~~~~~~~~~~~~~~~~~~~~~~~~~~~~~~~~~~~~~~~~~~~║
+        ╚════════════════════════════════════════════════════╝
+        Bottom left is 0,-1200. A character is 100 x 200 mm.
+      """,
+  )
+}
