@@ -1,8 +1,9 @@
+import vectors { vec2 }
 import ./checker
 import ./drawing { points, written }
 import ./grid { Point }
 import ./samples { bare_plan, faults_in }
-import ./true_pipe { Corner }
+import ./true_pipe { Corner, heading }
 
 test "pipes touch if their centers are no more than a diameter apart" {
   expect faults_in("loop A: 0,0 1000,0\nloop B: 300,16 900,16")
@@ -141,4 +142,45 @@ test "each unbroken touch of the true pipes is one fault, whatever their shapes"
         else panic("a pipe has parts")
     },
   )
+}
+
+type RunLength = Int where 200 <= it <= 20_000
+type Spread = Int where 2 <= it <= 40
+type Diameter = Int where 1 <= it <= 30
+
+// Two runs leave one point, and are about `spread` apart after a meter. Each then bends away.
+data Fork { place: (i8, i8), bearing: u16, lengths: (RunLength, RunLength), spread: Spread }
+
+fn Fork.arm(self, length: Int, side: F64) -> List<Point> {
+  start = vec2(F64(@place.0), F64(@place.1)) * 7000.0
+  angle = F64(@bearing).to_radians() + side * F64(@spread) / 2000.0
+  corner = start + heading(angle) * F64(length)
+  [start, corner, corner + heading(angle + side * 1.5) * 500.0].map(at => nearest_point(at))
+}
+
+test "pipes from one point never pass if they overlap a meter or more from it" (
+  fork: Fork,
+  diameter: Diameter,
+) {
+  (a, b) = (fork.arm(fork.lengths.0, 1.0), fork.arm(fork.lengths.1, -1.0))
+  (first, second) = (true_pipe.lay(a, 80.0), true_pipe.lay(b, 80.0))
+  (out, back) = (written(a), written(a.reversed()))
+  other = written(if each(false, true) { b.reversed() } else { b })
+  found = faults_in("loop A: {each(out, back)}\nloop B: {other}", diameter)
+
+  for (one, rest) in [(first, second), (second, first)] {
+    for at in one.flat_map(stretch => stretch.spots(20.0)) + [true_pipe.spot_after(one, 1000.0)] {
+      is_far = (at - spot_of(a[0])).length() >= 1000.0 - 1e-9
+      if is_far and rest.any(part => part.distance_to(at) <= F64(diameter)) { expect found != [] }
+    }
+  }
+
+  // If the bends are well past the meter, the first run's spot there decides.
+  if min(fork.lengths.0, fork.lengths.1) < 1200 { return }
+  mark = true_pipe.spot_after(first, 1000.0)
+  if second[0].distance_to(mark) <= F64(diameter) + 1e-6 {
+    expect found == ["{nearest_point(mark)} touching: once laid, loop A touches loop B"]
+  } else {
+    expect found == []
+  }
 }
