@@ -10,8 +10,6 @@
   may share a point, at the manifold (the spec's distribution point).
 - **May pipe pass through a wall?** Here it may, since outlines have no doors and a loop has to reach
   its room.
-- **How far may runs from one manifold point overlap?** Here, as far as their first bends, so two
-  pipes that are only 18 mm apart after 20 m pass. A limit would need a figure from the owner.
 - **Should a fault that runs through several rooms be listed in each?** Here it's listed once, so a
   room can say "no faults" while its pipe is in a drilling zone that's listed under the room before.
 
@@ -24,6 +22,7 @@
 5. Floor that I marked as unheated is never called cold.
 6. Pipe beyond a wall never makes cold floor look warm.
 7. A plan only passes if all of it was understood and no fault was found.
+8. Pipes that overlap a meter or more from the manifold never pass.
 
 ## Other rules
 - Pipe that exactly touches a zone, its clearance, a cabinet, a joint or another pipe is a fault. A
@@ -34,7 +33,8 @@
 - The part of a bend that's within 0.2 mm of being hidden by a wall may not warm a patch.
 - A corner that's too tight is left sharp for the other checks, so check again after mending it.
 - Repeated points, and points partway along a straight run, aren't corners.
-- Straight runs that end at the same point of the manifold don't count as touching each other.
+- Straight runs that end at the same point of the manifold may touch, but only where the one that
+  comes first in the plan is less than 1000 mm from that point. That includes one loop's two ends.
 - A loop that doesn't start and end at the manifold is refused, since its length would be wrong.
 - Two statements of one kind can't have the same name, and an outline can't cross or touch itself.
 - A manifold in a cabinet makes its pipes faults. Mark that cupboard as unheated instead.

@@ -58,6 +58,9 @@ An outline is three or more corners in order, or two opposite corners of a recta
 | cabinet, joint | The rounded pipe's outside meets a cabinet, or a joint that has no sleeve there |
 | cold patch | No pipe is within reach of a patch's middle, in a straight line that meets no wall |
 
+Straight runs that end at the same point of the manifold may touch while they're less than 1000 mm
+from it.
+
 A patch is judged by its middle, so floor can pass while it's up to half a patch's diagonal beyond
 the reach, which is 36 mm at the usual size. Lower `patch-size` for a finer check. A plan that states
 one that's larger than its reach is refused.

@@ -18,6 +18,12 @@ pub data Piece {
 // Returns how much pipe comes before this share of the piece.
 pub fn Piece.length_to(self, share: F64) -> F64 { @start + @length * share }
 
+// Returns the part of the piece that's between two shares of it.
+pub fn Piece.part(self, from: F64, to: F64) -> Piece {
+  line = Line { from: @line.at(from), to: @line.at(to) }
+  Piece { ..self, line, start: @length_to(from), length: @length * (to - from) }
+}
+
 // A corner whose legs only have room for a smaller radius than the pipe allows.
 pub data TightBend { at: Point, radius: F64 }
 

@@ -8,6 +8,9 @@ import ./pipe { Piece, Pipe, max_bulge }
 import ./plan { Plan }
 import ./plane { Spot, nearest_point, spot_of, tolerance }
 
+// Runs to the same point of the manifold may touch while they're less than this far from it.
+const excused_length = 1000.0
+
 // A piece of any loop. `leg` is a position among the legs of all the loops.
 type Placed { piece: Piece, path: Size, leg: Size }
 
@@ -25,9 +28,10 @@ pub fn find(plan: Plan, pipes: [Pipe], legs: [Leg], crossed: [Crossing]) -> List
     for other in tree.near(a.piece.line.bounds(), diameter + 2.0 * max_bulge + tolerance) {
       b = all[other]
       if other <= index or crossed_legs.has((a.leg, b.leg)) { continue }
-      if is_same_stretch(a, b, diameter) or share_an_end(a, b, legs) { continue }
+      if is_same_stretch(a, b, diameter) { continue }
+      piece = unexcused_part(a, b, legs) else continue
       limit = diameter + a.piece.bulge + b.piece.bulge + tolerance
-      contact = contacts.with_line(a.piece, b.piece.line, limit) else continue
+      contact = contacts.with_line(piece, b.piece.line, limit) else continue
       touches.get_or_insert((a.path, b.path), []).push(contact)
     }
   }
@@ -63,10 +67,16 @@ fn is_same_stretch(earlier: Placed, later: Placed, diameter: F64) -> Bool {
   earlier.path == later.path and between <= 2.0 * diameter
 }
 
-// Runs that are drawn to the same point of the manifold have to close in on each other.
-fn share_an_end(a: Placed, b: Placed, legs: [Leg]) -> Bool {
-  other_ends = loop_ends(b, legs)
-  loop_ends(a, legs).any(end => other_ends.has(end))
+// Runs that are drawn to the same point of the manifold have to close in on each other. Returns the
+// part of the earlier piece that mustn't touch the later one, which may be just one spot.
+fn unexcused_part(earlier: Placed, later: Placed, legs: [Leg]) -> Piece? {
+  piece = earlier.piece
+  (ends, other_ends) = (loop_ends(earlier, legs), loop_ends(later, legs))
+  common = ends.first_where(end => other_ends.has(end)) else return piece
+  if piece.length < excused_length - tolerance { return none }
+
+  excused = min(excused_length / piece.length, 1.0)
+  if common == piece.line.from { piece.part(excused, 1.0) } else { piece.part(0.0, 1.0 - excused) }
 }
 
 fn loop_ends(placed: Placed, legs: [Leg]) -> List<Spot> {

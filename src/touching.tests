@@ -35,6 +35,20 @@ test "runs from one manifold point may close in, if they're apart by their first
   expect faults_in("loop A: 0,0 1000,10 1000,500\nloop B: 0,0 2000,0").size == 1
 }
 
+test "the excuse ends at exactly a meter along the first run, whichever way that's drawn" {
+  at_a_meter: List<Text> = ["1000,0 touching: once laid, loop A touches loop B"]
+  expect faults_in("loop A: {each("0,0 1000,0", "1000,0 0,0")}\nloop B: 0,0 5000,80") == at_a_meter
+  expect faults_in("loop A: 0,0 999,0\nloop B: 0,0 5000,80") == []
+  expect faults_in("loop A: 0,0 5000,0\nloop B: 0,0 5000,81") == []
+}
+
+test "a loop's own flow and return may only touch within a meter of their point" {
+  head = "0,0 5000,0 5000,-500 6000,-500 6000,500 5000,500"
+  expect faults_in("loop A: {head} 5000,80 0,0")
+    == ["1000,0 touching: once laid, loop A touches itself"]
+  expect faults_in("loop A: {head} 5000,81 0,0") == []
+}
+
 test "only runs to the same point may close in" {
   expect faults_in("loop A: 0,0 1000,100\nloop B: 1000,-100 0,0") == []
   expect faults_in("loop A: 0,0 1000,100\nloop B: 1000,-100 0,-1")
