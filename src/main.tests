@@ -251,3 +251,194 @@ test "runs from one manifold point pass if they're apart within a meter" with sc
       """,
   )
 }
+
+test "pipe that runs along a zone into the next room is listed in both" with scenarios {
+  plan = """
+    manifold: 0,100 0,300
+    room Hall: 0,0 1000,400
+    room Study: 1100,0 2100,400
+    drill Rail: 500,80 1600,120
+    loop A: 0,100 2050,100 2050,300 0,300
+    """
+
+  expect_report(
+    plan,
+    1,
+    "FAILED: 2 faults",
+    """
+      1 loop
+        A  4.232 m
+
+      Hall: 1 fault
+        0.400 m2 of heated floor, with patches up to 75 mm from a pipe.
+        A  500,100  drilling: loop A runs in zone Rail
+
+        ╔════════════════════╗
+        ║--------------------║
+        ║....................║
+        ║----------Axxxxxxxxx║
+        ║..........xxxxxxxxxx║
+        ╚════════════════════╝
+        Bottom left is 0,0. A character is 50 x 100 mm.
+
+      Study: 1 fault
+        0.400 m2 of heated floor, with patches up to 108 mm from a pipe.
+        A  1100,100  drilling: loop A runs in zone Rail
+
+        ╔════════════════════╗
+        ║-----------------+..║
+        ║.................+++║
+        ║Axxxxxxxxxx------+++║
+        ║xxxxxxxxxxx.........║
+        ╚════════════════════╝
+        Bottom left is 1100,0. A character is 50 x 100 mm.
+      """,
+  )
+}
+
+test "a fault between two rooms stays there, and each room gets one with its own gap"
+    with scenarios {
+  plan = """
+    clearance: 60
+    manifold: 0,100 0,300
+    room Hall: 0,0 1000,400
+    room Study: 1100,0 2100,400
+    drill Sill: 1030,80 1070,120
+    loop A: 0,100 2050,100 2050,300 0,300
+    """
+
+  expect_report(
+    plan,
+    1,
+    "FAILED: 3 faults",
+    """
+      1 loop
+        A  4.232 m
+
+      Hall: 1 fault
+        0.400 m2 of heated floor, with patches up to 75 mm from a pipe.
+        A  1000,100  drilling: loop A is only 22 mm from zone Sill
+
+        ╔════════════════════╗
+        ║--------------------║
+        ║....................║
+        ║-------------------A║
+        ║....................║
+        ╚════════════════════╝
+        Bottom left is 0,0. A character is 50 x 100 mm.
+
+      Study: 1 fault
+        0.400 m2 of heated floor, with patches up to 108 mm from a pipe.
+        A  1100,100  drilling: loop A is only 22 mm from zone Sill
+
+        ╔════════════════════╗
+        ║-----------------+..║
+        ║.................+++║
+        ║A----------------+++║
+        ║....................║
+        ╚════════════════════╝
+        Bottom left is 1100,0. A character is 50 x 100 mm.
+
+      Outside the rooms: 1 fault
+        -  1030,100  drilling: loop A runs in zone Sill
+      """,
+  )
+}
+
+test "pipes that touch all the way through a hall are listed there too" with scenarios {
+  plan = """
+    manifold: 0,100 0,600
+    room Hall: 0,0 1000,800
+    room Study: 1100,0 2100,800
+    unheated All: 0,0 2100,800
+    loop A: 0,100 2000,100 2000,300 0,300
+    loop B: 0,310 1900,310 1900,600 0,600
+    """
+
+  expect_report(
+    plan,
+    1,
+    "FAILED: 2 faults",
+    """
+      2 loops
+        A  4.132 m
+        B  4.022 m
+
+      Hall: 1 fault
+        No heated floor was found.
+        A  1000,300  touching: once laid, loop A touches loop B
+
+        ╔════════════════════╗
+        ║~~~~~~~~~~~~~~~~~~~~║
+        ║--------------------║
+        ║~~~~~~~~~~~~~~~~~~~~║
+        ║~~~~~~~~~~~~~~~~~~~~║
+        ║-------------------A║
+        ║~~~~~~~~~~~~~~~~~~~~║
+        ║--------------------║
+        ║~~~~~~~~~~~~~~~~~~~~║
+        ╚════════════════════╝
+        Bottom left is 0,0. A character is 50 x 100 mm.
+
+      Study: 1 fault
+        No heated floor was found.
+        A  1820,300  touching: once laid, loop A touches loop B
+
+        ╔════════════════════╗
+        ║~~~~~~~~~~~~~~~~~~~~║
+        ║--------------+~~~~~║
+        ║~~~~~~~~~~~~~~+++~~~║
+        ║~~~~~~~~~~~~~~~~|~~~║
+        ║--------------A++~~~║
+        ║~~~~~~~~~~~~~~~~+++~║
+        ║----------------+++~║
+        ║~~~~~~~~~~~~~~~~~~~~║
+        ╚════════════════════╝
+        Bottom left is 1100,0. A character is 50 x 100 mm.
+      """,
+  )
+}
+
+test "a fault on a shared wall is listed, lettered and mapped in both rooms" with scenarios {
+  plan = """
+    manifold: 0,100 0,300
+    room Hall: 0,0 1000,400
+    room Study: 1000,0 2100,400
+    joint Door: 1000,0 1000,150
+    loop A: 0,100 2050,100 2050,300 0,300
+    """
+
+  expect_report(
+    plan,
+    1,
+    "FAILED: 2 faults",
+    """
+      1 loop
+        A  4.232 m
+
+      Hall: 1 fault
+        0.400 m2 of heated floor, with patches up to 75 mm from a pipe.
+        A  1000,100  joint: loop A meets Door with no sleeve
+
+        ╔════════════════════╗
+        ║--------------------║
+        ║....................║
+        ║-------------------A║
+        ║...................:║
+        ╚════════════════════╝
+        Bottom left is 0,0. A character is 50 x 100 mm.
+
+      Study: 1 fault
+        0.440 m2 of heated floor, with patches up to 108 mm from a pipe.
+        A  1000,100  joint: loop A meets Door with no sleeve
+
+        ╔══════════════════════╗
+        ║-------------------+..║
+        ║...................+++║
+        ║A------------------+++║
+        ║:.....................║
+        ╚══════════════════════╝
+        Bottom left is 1000,0. A character is 50 x 100 mm.
+      """,
+  )
+}
