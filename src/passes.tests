@@ -1,0 +1,192 @@
+// These tests read the report, since a room's heading and list are what an installer acts on.
+import vectors { vec2 }
+import ./checker
+import ./drawing { point, points, written }
+import ./faults
+import ./grid { Point }
+import ./outline { Outline }
+import ./plane { Bounds, Line, Spot, nearest_point, spot_of }
+import ./report
+import ./samples { bare_plan }
+import ./true_pipe { Stretch }
+
+data Listed { room: Text, at: Point, words: Text }
+
+fn listed_in(text: Str, diameter: Int = 16) -> List<Listed> {
+  plan = bare_plan("unheated All: -99999,-99999 99999,99999\n{text}", diameter)
+  var listed = List<Listed>(), room = ""
+  for line in report.write(plan, checker.check(plan)).lines() {
+    if not line.starts_with(" ") { room = line.cut(':').0 }
+    if not line.starts_with(" ") or not line.contains(": ") { continue }
+    words = line.words().list()  // The first is a label.
+    listed.push(Listed { room, at: point(words[1]), words: words[2..].join(" ") })
+  }
+
+  listed
+}
+
+type Obstacle = drill | cabinet | joint | other_loop
+
+fn Obstacle.statement(self, drawn: [Point]) -> Text {
+  "{if self is :other_loop { "loop" } else { @name }} Z: {written(drawn)}"
+}
+
+// For a pipe of this diameter, and a clearance of the same.
+fn Obstacle.margin(self, diameter: Int) -> F64 {
+  F64(diameter) * match self {
+    :drill => 1.5
+    :cabinet | :joint => 0.5
+    :other_loop => 1.0
+  }
+}
+
+// There are so few places that walls often meet each other, the pipe and the ends of a fault.
+type Column = Int where 0 <= it <= 6
+type Row = Int where 0 <= it <= 3
+data Block { left: Column, width: Column, bottom: Row, height: Row }
+
+fn Block.corners(self) -> List<Point> {
+  low = Point { x: 10 + 5 * @left, y: 5 * (@bottom - 2) }
+  [low, Point { x: low.x + 5 * (@width + 1), y: low.y + 5 * (@height + 1) }]
+}
+
+fn Block.bounds(self) -> Bounds {
+  Bounds.around(spot_of(@corners()[0]), spot_of(@corners()[1]))
+}
+
+// The pipe is at y = 0. It's in the smallest room and then the first, unless it's on that one's
+// wall.
+fn block_around(x: F64, rooms: [Block]) -> Size? {
+  index = try rooms.find_min_by(room => {
+    (not room.bounds().has(vec2(x, 0.0)), (room.width + 1) * (room.height + 1))
+  })
+
+  bounds = rooms[index].bounds()
+  if bounds.low.x < x < bounds.high.x and bounds.low.y < 0.0 < bounds.high.y { index } else { none }
+}
+
+// Everything is on whole millimeters, so a walk of a millimeter at a time gives exact answers.
+test "each other room that a too-near part runs through has one fault, where it's first nearest" (
+  rooms: [Block; 3],
+  block: Block,
+  is_backward: Bool,
+  is_flipped: Bool,
+) {
+  obstacle = each(Obstacle.all)
+  var drawn = block.corners()
+  if obstacle is :joint | :other_loop { drawn[1].y = drawn[0].y }
+  if obstacle is :other_loop and drawn[0].y == 0 { return }  // That's a crossing.
+  if is_flipped { drawn.reverse() }
+  bounds = Bounds.around(spot_of(drawn[0]), spot_of(drawn[1]))
+
+  path = if is_backward { "99,0 2,0" } else { "2,0 99,0" }
+  plan = "clearance: 10\nloop A: {path}\n{obstacle.statement(drawn)}\n"
+  walls = List.filled_by(3, index => "room R{index}: {written(rooms[index].corners())}\n").join("")
+  listed = listed_in("{plan}{walls}", 10)
+
+  // The fault that a plan without those rooms has is still there, and decides whether this passes.
+  alone = listed_in(plan, 10)
+  expect listed.is_empty() == alone.is_empty()
+  [first] = alone else return
+  home = bare_plan(walls).room_at(spot_of(first.at)).map(index => "R{index - 1}")
+  var expected: List<Listed> = [Listed { ..first, room: home else first.room }]
+
+  margin = obstacle.margin(10)
+  for room in 0..3 {
+    var near = List<F64>()
+    for step in 2..99 {
+      x = F64(step)
+      is_near = gap(x + 0.5, bounds) <= margin or min(gap(x, bounds), gap(x + 1.0, bounds)) < margin
+      if is_near and block_around(x + 0.5, rooms) == room { near.extend([x, x + 1.0]) }
+    }
+
+    if is_backward { near.reverse() }
+    x = near.min_by(at => gap(at, bounds)) else continue
+    if home == "R{room}" { continue }
+    words = if obstacle is :drill {
+      faults.Problem.drilling("A", "Z", gap(x, bounds) - 5.0).describe()
+    } else {
+      copy first.words
+    }
+
+    expected.push(Listed { room: "R{room}", at: nearest_point(vec2(x, 0.0)), words })
+  }
+
+  expect listed.sorted_by(fault => fault.room) == expected.sorted_by(fault => fault.room)
+}
+
+fn gap(x: F64, bounds: Bounds) -> F64 {
+  bounds.distance_to(Bounds.around(vec2(x, 0.0), vec2(x, 0.0)))
+}
+
+data Step { at: Spot, gap: F64, room: Text }
+
+fn is_on(place: Point, steps: [Step]) -> Bool {
+  steps.any(step => (step.at - spot_of(place)).length() <= 1.4)
+}
+
+// The slack is for the walk's steps, the doubt on a bend, and rounding each fault's place.
+test "no room is called clear while its true pipe is too near something, whatever their shapes" (
+  heights: [u8; 4],
+  offsets: [u8; 4],
+  leans: [u8; 4],
+) {
+  obstacle = each(Obstacle.all)
+  path = List.filled_by(4, at => Point { x: 300 * at, y: (Int(heights[at]) * 97 + at * 131) % 201 })
+  ridge =
+    List.filled_by(4, at => Point { ..path[at], y: path[at].y - 1 - Int(offsets[at]) * 7 % 30 })
+  drawn = if obstacle is :drill | :cabinet { ridge + points("900,-99 0,-99") } else { copy ridge }
+  beside = if obstacle is :other_loop {
+    true_pipe.lay(grid.straighten(ridge), 80.0)
+  } else {
+    List.filled_by(3, at => {
+      Stretch.straight(Line { from: spot_of(ridge[at]), to: spot_of(ridge[at + 1]) })
+    })
+  }
+
+  // Two rooms share a sloping wall, and a smaller, pointed one overlaps them.
+  [top, bottom, tip, depth] = leans.map(lean => Int(lean) * 37 % 256) else panic("there are four")
+  wall = "{300 + top},300 {300 + bottom},-50"
+  rooms = [
+    ("Point", "{100 + 2 * tip},{depth - 50} 200,300 700,300"),
+    ("West", "50,-50 50,300 {wall}"),
+    ("East", "850,-50 850,300 {wall}"),
+  ]
+
+  outlines = rooms.map(((_, corners)) => Outline(points(corners)))
+  walls = rooms.map(((name, corners)) => "room {name}: {corners}\n").join("")
+  listed = listed_in("clearance: 16\nloop A: {written(path)}\n{obstacle.statement(drawn)}\n{walls}")
+  steps = true_pipe.lay(grid.straighten(path), 80.0).flat_map(part => part.spots(1.0)).map(at => {
+    index = outlines.find_min_by(outline => (not outline.covers(at), outline.area))
+      else panic("there are rooms")
+    is_inside = outlines[index].covers(at)
+      and outlines.all(outline => outline.edges.all(edge => edge.distance_to(at) > 0.2))
+    gaps = beside.map(part => part.distance_to(at))
+    Step {
+      at,
+      gap: gaps.min_by(length => length) else panic("a ridge has parts"),
+      room: if is_inside { rooms[index].0 } else { "" },
+    }
+  })
+
+  margin = obstacle.margin(16)
+  for index, (room, _) in rooms {
+    places = listed.filter(fault => fault.room == room).map(fault => fault.at)
+    for pass in steps.split_where(step => step.gap > margin + 1.5) {
+      within = pass.filter(step => step.room == room and step.gap <= margin)
+      least = within.min_by(step => step.gap) else continue
+      expect places.any(place => is_on(place, pass.filter(step => step.gap <= least.gap + 1.5)))
+    }
+
+    for pass in steps.split_where(step => step.gap > margin - 3.0) {
+      expect places.count(place => is_on(place, pass)) <= 1
+    }
+
+    for place in places {
+      outline = outlines[index]
+      expect is_on(place, steps.filter(step => step.gap <= margin + 1.5))
+      expect outline.covers(spot_of(place))
+        or outline.edges.any(edge => edge.distance_to(spot_of(place)) <= 0.71)
+    }
+  }
+}
