@@ -1,18 +1,5 @@
 # Notes
 
-## Open questions about the spec
-- **What is wrong with a floor joint?** The spec lists joints as input, and gives no rule. Here, pipe
-  that touches a joint is a fault, unless the plan marks a sleeve there.
-- **And with a fixed cabinet?** Here, pipe under one is a fault, and its floor is never cold.
-- **How far from a pipe is cold, and how long is too long?** The spec gives no figures, and they
-  depend on the pipe and the floor, so each plan has to state them.
-- **Is touching a crossing?** Here it is, as is running along the same line. Only the ends of loops
-  may share a point, at the manifold (the spec's distribution point).
-- **May pipe pass through a wall?** Here it may, since outlines have no doors and a loop has to reach
-  its room.
-- **Should a fault that runs through several rooms be listed in each?** Here it's listed once, so a
-  room can say "no faults" while its pipe is in a drilling zone that's listed under the room before.
-
 ## Rules that must always hold
 1. Every place where my loops cross or touch, themselves or each other, is reported, however fine
    the miss, and no crossing is reported where there's none.
@@ -23,8 +10,17 @@
 6. Pipe beyond a wall never makes cold floor look warm.
 7. A plan only passes if all of it was understood and no fault was found.
 8. Pipes that overlap a meter or more from the manifold never pass.
+9. A room never says "no faults" while pipe inside it is too near a drilling zone, a cabinet or an
+   unsleeved joint.
+10. Listing a fault in more rooms never changes whether a plan passes.
 
 ## Other rules
+- Pipe that touches a floor joint is a fault, unless the plan marks a sleeve there.
+- Pipe under a fixed cabinet is a fault, and a cabinet's floor is never cold.
+- Each plan has to state its own reach and longest loop, since they depend on the pipe and the floor.
+- Drawn lines that touch, or run along the same line, are a crossing. Only the ends of loops may
+  share a point, at the manifold (the spec's distribution point).
+- Pipe may pass through a wall, since outlines have no doors and a loop has to reach its room.
 - Pipe that exactly touches a zone, its clearance, a cabinet, a joint or another pipe is a fault. A
   bend, a length or a distance from floor to pipe that's exactly at its limit isn't.
 - Bends are followed to within 0.1 mm. Near an obstacle or another pipe the doubt counts against
@@ -47,9 +43,17 @@
 - A plan that states no patch-size gets 50 mm, even if its reach is less.
 - Cold patches that share a side are one fault, which is placed at the one that's furthest from a
   pipe. A drilling zone's floor can be cold, unless it's also marked as unheated.
-- Each unbroken part of a loop that's too near one zone, cabinet, joint or loop is one fault. It's
-  placed where it first comes nearest, so it's listed under one room even if it runs on into others.
-  A touch is followed along the loop that comes first in the plan.
+- Each unbroken part of a loop that's too near one zone, cabinet, joint or loop is a fault, which is
+  placed where it comes nearest, even outside the rooms. A touch is followed along the loop that
+  comes first in the plan. Of places that are as near it's the first, except that beside a parallel
+  joint or pipe it may be a later one.
+- Each other room that such a part runs through gets one fault too, however often the part comes
+  back. That's placed where the part first comes nearest within the room, which may be on its wall,
+  and is worded by the gap there. It's listed under that room even if another shares the wall.
+- Pipe that only reaches a room's wall, or lies along it, isn't in that room, so it neither adds a
+  fault there nor places one. Nor is it in a larger room around that one. A bend that passes a wall
+  by less than 0.1 mm may count as on either side.
+- Faults with the same room, place and words are listed once.
 - A loop that's too long is listed where it passes the limit, which may be in another room.
 - A fault that's in no room, such as in a doorway between two outlines, is listed after the rooms.
 - Printed lengths, distances and areas are rounded toward the worse side.

@@ -58,6 +58,9 @@ An outline is three or more corners in order, or two opposite corners of a recta
 | cabinet, joint | The rounded pipe's outside meets a cabinet, or a joint that has no sleeve there |
 | cold patch | No pipe is within reach of a patch's middle, in a straight line that meets no wall |
 
+A drilling, cabinet, joint or touching fault that runs on into other rooms is listed in each of them,
+and each counts in the last line.
+
 Straight runs that end at the same point of the manifold may touch while they're less than 1000 mm
 from it.
 

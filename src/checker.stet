@@ -18,7 +18,7 @@ pub fn check(plan: Plan) -> Findings {
     every at: Meeting {
       if paths_cross_at(plan.paths(), pair, at) {
         any fault: Fault {
-          is_crossing(fault, plan, pair) and is_told(fault, result.faults)
+          is_crossing(fault, plan, pair) and is_told(fault, result.faults, plan)
         }
       }
     }
@@ -36,12 +36,12 @@ pub fn check(plan: Plan) -> Findings {
 
   // Whatever else is wrong, each room's cold faults and each loop's drilling faults are listed.
   claim every measured in result.floors {
-    every fault in measured.cold_faults(plan.settings.reach) { is_told(fault, result.faults) }
+    every fault in measured.cold_faults(plan.settings.reach) { is_told(fault, result.faults, plan) }
   }
 
   claim every index, pipe in result.pipes {
     every fault in obstacles.drilling_faults(plan, plan.loops[index].name, pipe) {
-      is_told(fault, result.faults)
+      is_told(fault, result.faults, plan)
     }
   }
 
@@ -76,34 +76,38 @@ pub fn check(plan: Plan) -> Findings {
   found.append(floor_faults(plan, floors))
 
   // Several pairs of legs meet at one point if it's a corner.
-  Findings { pipes, floors, faults: without_repeats(found) }
+  Findings { pipes, floors, faults: without_repeats(found, plan) }
 }
 
-fn without_repeats(found: [Fault]) -> List<Fault> {
-  claim every fault in found { is_told(fault, result) }
+fn without_repeats(found: [Fault], plan: Plan) -> List<Fault> {
+  claim every fault in found { is_told(fault, result, plan) }
   claim result.is_empty() == found.is_empty()
   claim every kept in result {
     any fault in found { identical(fault, kept) }
   }
 
-  var seen = Set<(Point, Text)>(), kept = List<Fault>()
+  var seen = Set<(Point, Text, Size?)>(), kept = List<Fault>()
   for fault in found {
-    invariant every key: (Point, Text) {
+    invariant every key: (Point, Text, Size?) {
       if seen.has(key) {
-        any each in kept { each.at == key.0 and each.problem.describe() == key.1 }
+        any each in kept {
+          each.at == key.0 and each.problem.describe() == key.1 and each.room(plan) == key.2
+        }
       }
     }
 
-    if seen.add((fault.at, fault.problem.describe())) { kept.push(fault) }
+    if seen.add((fault.at, fault.problem.describe(), fault.room(plan))) { kept.push(fault) }
   }
 
   kept
 }
 
-// The list has this fault, or one that has the same place and the same words.
-spec fn is_told(fault: Fault, listed: [Fault]) -> Bool {
+// The list has this fault, or one that has the same place and words, under the same room.
+spec fn is_told(fault: Fault, listed: [Fault], plan: Plan) -> Bool {
   any each in listed {
-    each.at == fault.at and each.problem.describe() == fault.problem.describe()
+    each.at == fault.at
+      and each.problem.describe() == fault.problem.describe()
+      and each.room(plan) == fault.room(plan)
   }
 }
 

@@ -1,8 +1,13 @@
 // The kinds of fault, and how each is worded.
 import ./grid { Point }
-import ./plane
+import ./plan { Plan }
+import ./plane { spot_of }
 
-pub data Fault { at: Point, problem: Problem }
+// A fault that runs on into another room is added to that room too, even if it's placed on a wall.
+pub data Fault { at: Point, problem: Problem, added_to: Size? = none }
+
+// Returns the position of the room that the fault is listed under.
+pub fn Fault.room(self, plan: Plan) -> Size? { @added_to else plan.room_at(spot_of(@at)) }
 
 // Loops and zones are given by their names, and lengths are in millimeters.
 pub type Problem =

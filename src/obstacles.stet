@@ -1,9 +1,9 @@
 // Finds pipe that runs where it mustn't: in a drilling zone, under a cabinet or over a joint.
-import ./contacts { Contact }
 import ./faults { Fault }
+import ./passes { Encounter, Place }
 import ./pipe { Piece, Pipe }
 import ./plan { Area, Plan, Route }
-import ./plane { Approach, Line, nearest_point, tolerance }
+import ./plane { Line, tolerance }
 
 pub fn drilling_faults(plan: Plan, name: Str, pipe: Pipe) -> List<Fault> {
   claim every fault in result { fault.problem is :drilling(_, _, _) }
@@ -24,9 +24,8 @@ fn zone_faults(plan: Plan, name: Str, pipe: Pipe, zone: Area) -> List<Fault> {
   // This follows from the first claim, and gives the caller's proof a fault to point to.
   claim result.is_empty() or any fault in result { names(fault, name, zone) }
 
-  area_passes(pipe, zone, half_diameter(plan) + F64(plan.settings.clearance)).map(pass => {
-    gap = pass.distance - half_diameter(plan)
-    Fault { at: nearest_point(pass.at), problem: :drilling(name, zone.name, gap) }
+  area_places(plan, pipe, zone, half_diameter(plan) + F64(plan.settings.clearance)).map(place => {
+    place.fault(:drilling(name, zone.name, place.nearest.distance - half_diameter(plan)))
   })
 }
 
@@ -40,9 +39,10 @@ pub fn cabinet_faults(plan: Plan, name: Str, pipe: Pipe) -> List<Fault> {
   claim every fault in result { fault.problem is :under_cabinet(_, _) }
   claim result.is_empty() == clears_cabinets(pipe, plan)
 
-  plan.cabinets.flat_map(cabinet => area_passes(pipe, cabinet, half_diameter(plan)).map(pass => {
-    Fault { at: nearest_point(pass.at), problem: :under_cabinet(name, cabinet.name) }
-  }))
+  plan.cabinets.flat_map(cabinet => {
+    area_places(plan, pipe, cabinet, half_diameter(plan))
+      .map(place => place.fault(:under_cabinet(name, cabinet.name)))
+  })
 }
 
 pub fn joint_faults(plan: Plan, name: Str, pipe: Pipe) -> List<Fault> {
@@ -50,9 +50,8 @@ pub fn joint_faults(plan: Plan, name: Str, pipe: Pipe) -> List<Fault> {
   claim result.is_empty() == clears_joints(pipe, plan)
 
   plan.joints.flat_map(joint => {
-    line_passes(pipe, unsleeved_parts(joint, plan.sleeves), half_diameter(plan)).map(pass => {
-      Fault { at: nearest_point(pass.at), problem: :over_joint(name, joint.name) }
-    })
+    line_places(plan, pipe, unsleeved_parts(joint, plan.sleeves), half_diameter(plan))
+      .map(place => place.fault(:over_joint(name, joint.name)))
   })
 }
 
@@ -105,32 +104,32 @@ fn unsleeved_parts(joint: Route, sleeves: [Area]) -> List<Line> {
   parts
 }
 
-// Returns the nearest approach of each unbroken part of the pipe that's within the margin.
-fn area_passes(pipe: Pipe, area: Area, margin: F64) -> List<Approach> {
+// Returns where to list each unbroken part of the pipe that's within the margin.
+fn area_places(plan: Plan, pipe: Pipe, area: Area, margin: F64) -> List<Place> {
   claim result.is_empty() == clears(pipe, area, margin)
 
-  found = pipe.pieces.flat_map(piece => {
+  found = pipe.pieces.filter_map(piece => {
     limit = limit_for(piece, margin)
-    if piece.line.bounds().distance_to(area.outline.bounds) > limit { return [] }
-    contacts.with_outline(piece, area.outline, limit)
+    if piece.line.bounds().distance_to(area.outline.bounds) > limit { return none }
+    passes.near_outline(plan, piece, area.outline, limit)
   })
 
-  contacts.join(found).map(pass => pass.nearest)
+  passes.places(plan, found)
 }
 
-fn line_passes(pipe: Pipe, lines: [Line], margin: F64) -> List<Approach> {
+fn line_places(plan: Plan, pipe: Pipe, lines: [Line], margin: F64) -> List<Place> {
   claim result.is_empty() == every line in lines { clears_line(pipe, line, margin) }
 
-  contacts.join(lines.flat_map(line => line_contacts(pipe, line, margin))).map(pass => pass.nearest)
+  passes.places(plan, lines.flat_map(line => line_encounters(plan, pipe, line, margin)))
 }
 
-fn line_contacts(pipe: Pipe, line: Line, margin: F64) -> List<Contact> {
+fn line_encounters(plan: Plan, pipe: Pipe, line: Line, margin: F64) -> List<Encounter> {
   claim result.is_empty() == clears_line(pipe, line, margin)
 
   pipe.pieces.filter_map(piece => {
     limit = limit_for(piece, margin)
     if piece.line.bounds().distance_to(line.bounds()) > limit { return none }
-    contacts.with_line(piece, line, limit)
+    passes.near_line(plan, piece, line, limit)
   })
 }
 

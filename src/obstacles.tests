@@ -4,7 +4,7 @@ import ./checker
 import ./drawing { points, written }
 import ./grid { Point }
 import ./outline { Outline }
-import ./plane { spot_of }
+import ./plane { nearest_point, spot_of }
 import ./samples { bare_plan, faults_in }
 import ./true_pipe { Corner, Stretch }
 

@@ -45,6 +45,12 @@ pub fn Outline.covers(self, spot: Spot) -> Bool {
   passed % 2 == 1 or @edges.any(edge => edge.has(spot))
 }
 
+// Whether the spot is on an edge, allowing for rounding.
+pub fn Outline.is_on_edge(self, spot: Spot) -> Bool {
+  Bounds.around(spot, spot).distance_to(@bounds) <= tolerance
+    and @edges.any(edge => edge.distance_to(spot) <= tolerance)
+}
+
 // Whether any of the line is inside, or on an edge.
 pub fn Outline.touches(self, line: Line) -> Bool {
   if line.bounds().distance_to(@bounds) > tolerance { return false }

@@ -13,16 +13,83 @@ import ./true_pipe { Stretch }
 data Listed { room: Text, at: Point, words: Text }
 
 fn listed_in(text: Str, diameter: Int = 16) -> List<Listed> {
-  plan = bare_plan("unheated All: -99999,-99999 99999,99999\n{text}", diameter)
+  plan = bare_plan("unheated All: -9999,-9999 9999,9999\n{text}", diameter)
   var listed = List<Listed>(), room = ""
   for line in report.write(plan, checker.check(plan)).lines() {
     if not line.starts_with(" ") { room = line.cut(':').0 }
-    if not line.starts_with(" ") or not line.contains(": ") { continue }
+    if not line.starts_with(" ") or not line.contains(": ") or line.contains("║") { continue }
     words = line.words().list()  // The first is a label.
     listed.push(Listed { room, at: point(words[1]), words: words[2..].join(" ") })
   }
 
   listed
+}
+
+fn places_in(text: Str) -> List<Text> { listed_in(text).map(fault => "{fault.room} {fault.at}") }
+
+const two_rooms = "room Hall: 0,0 1000,400\nroom Study: 1000,0 2000,400\n"
+const through = "{two_rooms}loop A: 10,100 1990,100\n"
+
+test "a part that only reaches a wall adds no fault, and one that goes just past it does" {
+  expect places_in("{through}cabinet C: 500,50 992,150") == ["Hall 500,100"]
+  expect places_in("{through}cabinet C: 500,50 993,150") == ["Hall 500,100", "Study 1000,100"]
+
+  // Here the pipe's side just touches the cabinet.
+  expect places_in("{through}cabinet C: 500,108 1000,150") == ["Hall 500,100"]
+  expect places_in("{through}cabinet C: 500,108 {each(1001, 2500)},150")
+    == ["Hall 500,100", "Study 1000,100"]
+}
+
+test "a part that lies along a wall adds no fault, even on a slope inside another room" {
+  rooms = "room Hall: 0,10 3000,3000\nroom Bay: 0,10 2100,910 0,910\n"
+  for n in 1..=40 {
+    run = "loop A: -700,-290 {49 * n},{21 * n + 10}\n"
+    expect places_in("{rooms}{run}drill Z: -99,-99 2000,2000") == ["Outside the rooms -99,-32"]
+  }
+}
+
+test "a part that lies along a wall and then goes in is placed where it goes in" {
+  expect places_in(
+    "room L: 0,0 500,0 500,-300 900,-300 900,300 0,300\nloop A: -99,0 999,0\ndrill Z: -50,-9 950,9"
+  ) == ["L 500,0", "Outside the rooms -50,0"]
+}
+
+test "a part that comes back to a room is one fault there, and another part is another" {
+  there_and_back = "{two_rooms}loop A: -99,100 1500,100 1500,300 -99,300\n"
+  expect places_in("{there_and_back}drill Z: -50,0 2000,400")
+    == ["Hall 0,100", "Study 1000,100", "Outside the rooms -50,100"]
+  expect places_in("{there_and_back}drill Z: 900,0 1100,400")
+    == ["Hall 900,100", "Hall 1000,300", "Study 1000,100", "Study 1100,300"]
+}
+
+test "a straight run has a fault in a room for each arm of a U that reaches into it" {
+  rooms = "{two_rooms}room Den: 2000,0 3000,400\nloop A: 2990,100 10,100\n"
+  arms = "900,50 1100,50 1100,200 1995,200 1995,50 2100,50 2100,300 900,300"
+  expect places_in("{rooms}cabinet C: {arms}")
+    == ["Hall 1000,100", "Study 1100,100", "Study 2000,100", "Den 2100,100"]
+}
+
+test "a room gets no fault for pipe that's only in a smaller room inside it" {
+  plan = "room Hall: 0,0 2000,400\nroom Closet: 500,0 1000,400\nloop A: 10,100 1990,100\n"
+  expect places_in("{plan}joint J: 600,100 992,100") == ["Closet 600,100"]
+  expect places_in("{plan}joint J: 600,100 993,100") == ["Hall 1000,100", "Closet 600,100"]
+}
+
+test "an added fault is where its part is first nearest, whichever way the other line is drawn" {
+  line = each("500,105 1500,105", "1500,105 500,105")
+  found = places_in("{through}{each("joint", "loop")} Z: {line}")
+  expect found.size == 2 and found[0] == "Hall 500,100"
+}
+
+// The pipe comes nearest at 1000.3,100, which is in the study, but is listed at 1000,100.
+test "a fault whose place rounds onto the hall's wall is listed in the study too" {
+  expect places_in("{two_rooms}loop A: 700,0 1300,200\njoint J: 998,107 990,190")
+    == ["Hall 1000,100", "Study 1000,100"]
+}
+
+test "two parts that would add the same line to a room's list add it once" {
+  plan = "{two_rooms}loop A: 1000,200 1900,100 1900,350 1000,200\njoint J: 999,0 999,400"
+  expect places_in(plan) == ["Hall 1000,200", "Study 1000,200"]
 }
 
 type Obstacle = drill | cabinet | joint | other_loop
@@ -135,7 +202,10 @@ test "no room is called clear while its true pipe is too near something, whateve
   path = List.filled_by(4, at => Point { x: 300 * at, y: (Int(heights[at]) * 97 + at * 131) % 201 })
   ridge =
     List.filled_by(4, at => Point { ..path[at], y: path[at].y - 1 - Int(offsets[at]) * 7 % 30 })
-  drawn = if obstacle is :drill | :cabinet { ridge + points("900,-99 0,-99") } else { copy ridge }
+  below_ridge = ridge + points("900,-99 0,-99")
+  is_area = obstacle is :drill | :cabinet
+  drawn = if is_area { below_ridge } else { ridge }
+  shape = Outline(below_ridge)
   beside = if obstacle is :other_loop {
     true_pipe.lay(grid.straighten(ridge), 80.0)
   } else {
@@ -161,7 +231,8 @@ test "no room is called clear while its true pipe is too near something, whateve
       else panic("there are rooms")
     is_inside = outlines[index].covers(at)
       and outlines.all(outline => outline.edges.all(edge => edge.distance_to(at) > 0.2))
-    gaps = beside.map(part => part.distance_to(at))
+    var gaps = beside.map(part => part.distance_to(at))
+    if is_area and shape.covers(at) { gaps.push(0.0) }
     Step {
       at,
       gap: gaps.min_by(length => length) else panic("a ridge has parts"),

@@ -1,7 +1,7 @@
 // What the installer supplies. All lengths are in millimeters.
 import ./grid { Point }
 import ./outline { Outline }
-import ./plane { Bounds, Line, Spot, nearest_point, spot_of }
+import ./plane { Bounds, Line, Spot, nearest_point, spot_of, tolerance }
 
 pub type Length = Int where 1 <= it <= grid.max_coordinate
 pub type Margin = Int where 0 <= it <= grid.max_coordinate
@@ -50,13 +50,36 @@ pub fn Plan.paths(self) -> List<List<Point>> { @loops.map(route => route.points)
 
 // Returns the position of the smallest room that covers the spot, so that one room may be drawn
 // inside another. Of two that are as small, it's the first.
-pub fn Plan.room_at(self, spot: Spot) -> Size? {
+pub fn Plan.room_at(self, spot: Spot) -> Size? { @smallest_room(outline => outline.covers(spot)) }
+
+// As `room_at`, but it allows for rounding, and is none if the spot is on that room's wall.
+pub fn Plan.room_around(self, spot: Spot) -> Size? {
+  room = try @smallest_room(outline => outline.covers(spot) or outline.is_on_edge(spot))
+  if @rooms[room].outline.is_on_edge(spot) { none } else { room }
+}
+
+fn Plan.smallest_room(self, is_wanted: fn(Outline) -> Bool) -> Size? {
   var found: Size? = none
   for index, room in @rooms {
-    if not room.outline.covers(spot) { continue }
+    if not is_wanted(room.outline) { continue }
     if found is some(other) and @rooms[other].outline.area <= room.outline.area { continue }
     found = index
   }
 
   found
+}
+
+// Cuts the line wherever it meets or leaves a wall, and returns the parts in order.
+pub fn Plan.cut_at_walls(self, line: Line) -> List<Line> {
+  var cuts: List<F64> = [0.0, 1.0]
+  for room in @rooms {
+    if line.bounds().distance_to(room.outline.bounds) > tolerance { continue }
+    for wall in room.outline.edges {
+      share = line.passing_share(wall) else continue
+      if line.approach(wall).distance <= tolerance { cuts.push(share) }
+    }
+  }
+
+  cuts.sort_by(share => share)
+  List.filled_by(cuts.size - 1, at => Line { from: line.at(cuts[at]), to: line.at(cuts[at + 1]) })
 }

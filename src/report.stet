@@ -12,7 +12,7 @@ const letters = "ABCDEFGHIJKLMNOPQRSTUVWXYZ"
 pub fn write(plan: Plan, findings: Findings, view: View = :layout) -> Text {
   var sections: List<Text> = [settings_section(plan.settings), loops_section(plan, findings)]
   in_order = findings.faults.sorted_by(fault => (fault.at.x, fault.at.y))
-  by_room = in_order.group_by(fault => plan.room_at(spot_of(fault.at)))
+  by_room = in_order.group_by(fault => fault.room(plan))
   for index, room in plan.rooms {
     found = by_room.get(index) else []
     floor = findings.floors[index]

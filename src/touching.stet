@@ -1,12 +1,12 @@
 // Finds pipes that touch although their drawn lines don't, because a pipe has a thickness and a
 // rounded corner cuts inside the drawn one.
-import ./contacts { Contact }
 import ./crossings { Crossing, Leg }
 import ./faults { Fault }
 import ./line_tree { LineTree }
+import ./passes { Encounter }
 import ./pipe { Piece, Pipe, max_bulge }
 import ./plan { Plan }
-import ./plane { Spot, nearest_point, spot_of, tolerance }
+import ./plane { Spot, spot_of, tolerance }
 
 // Runs to the same point of the manifold may touch while they're less than this far from it.
 const excused_length = 1000.0
@@ -23,7 +23,7 @@ pub fn find(plan: Plan, pipes: [Pipe], legs: [Leg], crossed: [Crossing]) -> List
   crossed_legs = Set.of(crossed.map(crossing => (crossing.first, crossing.second)))
 
   // For each pair of loops, the parts of the first that touch the second.
-  var touches = Map<(Size, Size), List<Contact>>()
+  var touches = Map<(Size, Size), List<Encounter>>()
   for index, a in all {
     for other in tree.near(a.piece.line.bounds(), diameter + 2.0 * max_bulge + tolerance) {
       b = all[other]
@@ -31,17 +31,15 @@ pub fn find(plan: Plan, pipes: [Pipe], legs: [Leg], crossed: [Crossing]) -> List
       if is_same_stretch(a, b, diameter) { continue }
       piece = unexcused_part(a, b, legs) else continue
       limit = diameter + a.piece.bulge + b.piece.bulge + tolerance
-      contact = contacts.with_line(piece, b.piece.line, limit) else continue
-      touches.get_or_insert((a.path, b.path), []).push(contact)
+      encounter = passes.near_line(plan, piece, b.piece.line, limit) else continue
+      touches.get_or_insert((a.path, b.path), []).push(encounter)
     }
   }
 
   var found = List<Fault>()
   for (first, second), parts in touches {
     problem = faults.Problem.touching(plan.loops[first].name, plan.loops[second].name)
-    for touch in contacts.join(parts) {
-      found.push(Fault { at: nearest_point(touch.nearest.at), problem })
-    }
+    found.append(passes.places(plan, parts).map(each => each.fault(problem)))
   }
 
   found

@@ -2,6 +2,7 @@ import vectors { vec2 }
 import ./checker
 import ./drawing { points, written }
 import ./grid { Point }
+import ./plane { nearest_point }
 import ./samples { bare_plan, faults_in }
 import ./true_pipe { Corner, heading }
 

@@ -1,0 +1,114 @@
+// Places the faults for each pass of a pipe by something: one where it comes nearest, and one in
+// each other room that it runs through.
+import ./contacts { Contact }
+import ./faults { Fault, Problem }
+import ./outline { Outline }
+import ./pipe { Piece }
+import ./plan { Plan }
+import ./plane { Approach, Line, nearest_point, spot_of, tolerance }
+
+// What's too near, of one piece of pipe and one line or outline.
+pub type Encounter { contacts: List<Contact>, visits: List<Visit> }
+  claim not @contacts.is_empty()
+
+// A spot at which a room's fault could be placed. `after` says how much pipe comes before it.
+type Visit { room: Size, after: F64, approach: Approach }
+
+pub fn near_line(plan: Plan, piece: Piece, other: Line, limit: F64) -> Encounter? {
+  claim (result is none) == (piece.line.approach(other).distance > limit)
+
+  contact = try contacts.with_line(piece, other, limit)
+  visits = visits_of(plan, piece, part => {
+    if too_near(plan, part, other, limit) is some(approach) { [approach] } else { [] }
+  })
+
+  Encounter { contacts: [contact], visits }
+}
+
+pub fn near_outline(plan: Plan, piece: Piece, outline: Outline, limit: F64) -> Encounter? {
+  claim (result is none)
+    == (not outline.covers(piece.line.from)
+      and every edge in outline.edges { piece.line.approach(edge).distance > limit })
+
+  found = contacts.with_outline(piece, outline, limit)
+  if found.is_empty() { return none }
+
+  visits = visits_of(plan, piece, part => {
+    var near = outline.edges.filter_map(edge => too_near(plan, part, edge, limit))
+    if outline.covers(part.from) { near.push(Approach { at: part.from, distance: 0.0 }) }
+    near
+  })
+
+  Encounter { contacts: found, visits }
+}
+
+// Cuts the piece at the walls, and measures each part of it by itself.
+fn visits_of(plan: Plan, piece: Piece, measure: fn(Line) -> List<Approach>) -> List<Visit> {
+  plan.cut_at_walls(piece.line).flat_map(part => {
+    near = measure(part)
+    if near.is_empty() { return [] }
+    room = plan.room_around(part.at(0.5)) else return []
+    near.map(approach => {
+      Visit { room, after: piece.length_to(piece.line.nearest_share(approach.at)), approach }
+    })
+  })
+}
+
+// Returns where a part that passes no wall first comes nearest to the line. It's none if the part
+// is clear, or if what's within the limit only reaches a wall and goes no further.
+fn too_near(plan: Plan, part: Line, other: Line, limit: F64) -> Approach? {
+  passing = part.passing_share(other) else 0.0
+  (at_start, at_end) = (part.nearest_share(other.from), part.nearest_share(other.to))
+
+  // The middle is tried for pipe that's exactly at the limit, all the way from wall to wall.
+  near = [0.0, passing, at_start, at_end, 0.5, 1.0]
+    .sorted_by(share => share)
+    .map(share => Approach { at: part.at(share), distance: other.distance_to(part.at(share)) })
+    .filter(approach => approach.distance <= limit)
+
+  // The limit includes the tolerance, so a spot that only ties with the margin is just within it.
+  goes_in = near.any(approach => {
+    approach.distance < limit - 2.0 * tolerance or plan.room_around(approach.at) is not none
+  })
+
+  if goes_in { first_nearest(near) } else { none }
+}
+
+fn first_nearest(in_order: [Approach]) -> Approach {
+  nearest = in_order.min_by(approach => approach.distance) else panic("there's an approach")
+  in_order.first_where(approach => approach.distance <= nearest.distance + tolerance)
+    else panic("the nearest is as near as itself")
+}
+
+// `added_to` is as in a Fault.
+pub data Place { nearest: Approach, added_to: Size? }
+
+pub fn Place.fault(self, take problem: Problem) -> Fault {
+  Fault { at: nearest_point(@nearest.at), problem, added_to: @added_to }
+}
+
+// Takes all of one pipe's encounters with one thing, and returns the places in the pipe's order.
+pub fn places(plan: Plan, found: [Encounter]) -> List<Place> {
+  claim result.is_empty() == found.is_empty()
+
+  passes = contacts.join(found.flat_map(encounter => encounter.contacts))
+
+  // A visit belongs to the last pass that starts at or before it.
+  by_pass = found
+    .flat_map(encounter => encounter.visits)
+    .group_by(visit => passes[1..].partition_point(pass => pass.from <= visit.after))
+
+  var all = List<Place>()
+  for index, pass in passes {
+    all.push(Place { nearest: pass.nearest, added_to: none })
+    visits = by_pass.get(index) else continue
+    home = plan.room_at(spot_of(nearest_point(pass.nearest.at)))
+    for room, in_room in visits.group_by(visit => visit.room) {
+      if room == home { continue }
+      in_order = in_room.sorted_by(visit => visit.after).map(visit => visit.approach)
+      all.push(Place { nearest: first_nearest(in_order), added_to: room })
+    }
+  }
+
+  all
+}
