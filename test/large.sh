@@ -29,6 +29,16 @@ code=0
 grep -qx '  A  80010,81800  drilling: loop L399 runs in zone Safe' out
 grep -qx 'FAILED: 1 fault' out
 
+# One zone that covers everything is listed in every room, for a run through a whole row of them.
+grep -v '^drill' building.plan > covered.plan
+echo 'drill All: 0,0 82000,82000' >> covered.plan
+echo 'loop Row: 0,50 82000,50' >> covered.plan
+code=0
+"$PROGRAM" covered.plan > out || code=$?
+[ "$code" = 1 ]
+[ "$(grep -c 'drilling: loop Row runs in zone All' out)" = 20 ]
+grep -qx 'FAILED: 420 faults' out
+
 # The same loops in one hall, whose long wing is behind a partition and can't see any of them.
 grep -v -e '^room' -e '^drill' building.plan > hall.plan
 echo 'room Hall: 0,0 82000,0 82000,86000 0,86000 0,83000 81990,83000 81990,82900 0,82900' >> hall.plan
