@@ -82,6 +82,11 @@ Proved, for every input on which the check finishes:
   Deciding what's inside an outline, and which cold patches belong together, are only tested.
 - **Drilling.** If a loop wasn't measured as clear of a drilling zone, the list has a fault with both
   names, whatever else is wrong. The measuring, and that each pass has its own fault, are only tested.
+- **Rooms.** If pipe was measured as too near a drilling zone, a cabinet or an unsleeved joint inside
+  a room, the list has a fault for that room. A loop has such faults just if it wasn't measured as
+  clear of them, whatever the rooms are, so listing them in more rooms can't change whether a plan
+  passes. Cutting pipe at the walls and measuring it there, the place and words of each added fault,
+  and following a touch into other rooms, are only tested.
 - **Walls.** A patch's distance is either infinite, or is to a part of the pipe that's outside the
   shadow of each wall that touches its room. A patch is measured just if its middle is in the room,
   and isn't on such a wall, under a cabinet or unheated. Working out one wall's shadow and which
@@ -95,18 +100,19 @@ Proved, for every input on which the check finishes:
   - wasn't found to touch a pipe.
 
   The rounding, the measuring, cutting sleeves out of joints and the search for touching pipes are
-  only tested.
+  only tested. That includes the meter in which runs from one manifold point may touch.
 - **Reading.** Every room, zone, joint and loop statement of an accepted plan is in the plan that's
   checked, and it has no unknown keyword. Its loops start and end at the manifold, and its bend
-  radius is at least its diameter. Splitting the text into statements, reading numbers, settings
-  and the manifold, making an outline from its corners, and that a good plan is accepted, are only
-  tested.
+  radius is at least its diameter. If it states a patch-size, its patches are no larger than its
+  reach. Splitting the text into statements, reading numbers, settings and the manifold, making an
+  outline from its corners, and that a good plan is accepted, are only tested.
 
 So the geometry in floats is tested, and not proved. Generated plans compare it with a separate model
 of straight runs and true arcs, for tight bends, lengths, obstacles and pipes beside a bend, each pass
-and touch, and distances past walls. Crossings, straightening and what's inside an outline have plain
-models too.
+and touch and the rooms that it runs through, and distances past walls. Crossings, straightening and
+what's inside an outline have plain models too.
 
 The wording of faults, the report and its maps are only tested, including that the report lists each
-fault once. Scripts run a building of 400 rooms, which takes about 3 seconds, and a hall with a curved
-partition. Overflow, indexes and the ranges of coordinates and settings are checked at run time.
+fault once, under its room. Scripts run a building of 400 rooms, which takes about 3 seconds, and a
+hall with a curved partition. Overflow, indexes and the ranges of coordinates and settings are checked
+at run time.

@@ -1,6 +1,6 @@
 // Runs every check on a plan.
 import ./crossings { Crossing, Leg, LegPair, paths_cross_at, paths_cross_near }
-import ./faults { Fault }
+import ./faults { Fault, has_all, has_fault_in }
 import ./floor { Floor }
 import ./grid { Meeting, Point }
 import ./obstacles
@@ -44,6 +44,9 @@ pub fn check(plan: Plan) -> Findings {
       is_told(fault, result.faults, plan)
     }
   }
+
+  // No room is clear while pipe inside it was measured as too near a zone, a cabinet or a joint.
+  claim every pipe in result.pipes { flags_rooms(result.faults, pipe, plan) }
 
   // No floor is warmed by pipe that a wall hides.
   claim floor.are_floors_of(result.floors, plan, result.pipes)
@@ -111,9 +114,9 @@ spec fn is_told(fault: Fault, listed: [Fault], plan: Plan) -> Bool {
   }
 }
 
-spec fn has_all(listed: [Fault], wanted: [Fault]) -> Bool {
-  every fault in wanted {
-    any each in listed { identical(each, fault) }
+spec fn flags_rooms(listed: [Fault], pipe: Pipe, plan: Plan) -> Bool {
+  every room: Size {
+    if obstacles.nears_obstacle_in(room, pipe, plan) { has_fault_in(room, listed, plan) }
   }
 }
 
@@ -173,16 +176,28 @@ fn loop_faults(plan: Plan, pipes: [Pipe]) -> List<Fault> {
   proved require pipes.size == plan.loops.size
   claim every fault in result { fault.problem is not (:crossing(_, _) | :cold(_, _)) }
   claim if result.is_empty() { are_sound(pipes, plan) }
+  claim every pipe in pipes { flags_rooms(result, pipe, plan) }
   claim every index, pipe in pipes {
     has_all(result, obstacles.drilling_faults(plan, plan.loops[index].name, pipe))
   }
 
   var found = List<Fault>()
   for index, pipe in pipes {
-    found.append(pipe_faults(plan, plan.loops[index].name, pipe))
+    invariant every done in 0..index { flags_rooms(found, pipes[done], plan) }
+
+    more = pipe_faults(plan, plan.loops[index].name, pipe)
+    proof joining_keeps_rooms(found, more, plan)
+    found.append(more)
   }
 
   found
+}
+
+proof fn joining_keeps_rooms(first: [Fault], second: [Fault], plan: Plan) {
+  claim every room: Size {
+    has_fault_in(room, first + second, plan)
+      == (has_fault_in(room, first, plan) or has_fault_in(room, second, plan))
+  }
 }
 
 spec fn are_sound(pipes: [Pipe], plan: Plan) -> Bool {
@@ -192,6 +207,7 @@ spec fn are_sound(pipes: [Pipe], plan: Plan) -> Bool {
 fn pipe_faults(plan: Plan, name: Str, pipe: Pipe) -> List<Fault> {
   claim every fault in result { fault.problem is not (:crossing(_, _) | :cold(_, _)) }
   claim if result.is_empty() { is_sound(pipe, plan) }
+  claim flags_rooms(result, pipe, plan)
   claim has_all(result, obstacles.drilling_faults(plan, name, pipe))
 
   var found =

@@ -9,6 +9,16 @@ pub data Fault { at: Point, problem: Problem, added_to: Size? = none }
 // Returns the position of the room that the fault is listed under.
 pub fn Fault.room(self, plan: Plan) -> Size? { @added_to else plan.room_at(spot_of(@at)) }
 
+pub spec fn has_fault_in(room: Size, listed: [Fault], plan: Plan) -> Bool {
+  any fault in listed { fault.room(plan) == room }
+}
+
+pub spec fn has_all(listed: [Fault], wanted: [Fault]) -> Bool {
+  every fault in wanted {
+    any each in listed { identical(each, fault) }
+  }
+}
+
 // Loops and zones are given by their names, and lengths are in millimeters.
 pub type Problem =
   | crossing(first: Text, second: Text)

@@ -1,5 +1,5 @@
 // Finds pipe that runs where it mustn't: in a drilling zone, under a cabinet or over a joint.
-import ./faults { Fault }
+import ./faults { Fault, has_all, has_fault_in }
 import ./passes { Encounter, Place }
 import ./pipe { Piece, Pipe }
 import ./plan { Area, Plan, Route }
@@ -9,17 +9,28 @@ pub fn drilling_faults(plan: Plan, name: Str, pipe: Pipe) -> List<Fault> {
   claim every fault in result { fault.problem is :drilling(_, _, _) }
   claim result.is_empty() == clears_drilling_zones(pipe, plan)
 
+  claim every room: Size {
+    if nears_drilling_zone_in(room, pipe, plan) { has_fault_in(room, result, plan) }
+  }
+
   // Each zone that the pipe doesn't clear is named.
   claim every zone in plan.drilling_zones {
     clears(pipe, zone, drilling_margin(plan)) or any fault in result { names(fault, name, zone) }
   }
 
-  plan.drilling_zones.flat_map(zone => zone_faults(plan, name, pipe, zone))
+  found = plan.drilling_zones.flat_map(zone => zone_faults(plan, name, pipe, zone))
+  prove every zone in plan.drilling_zones { has_all(found, zone_faults(plan, name, pipe, zone)) }
+  found
 }
 
 fn zone_faults(plan: Plan, name: Str, pipe: Pipe, zone: Area) -> List<Fault> {
   claim every fault in result { names(fault, name, zone) }
   claim result.is_empty() == clears(pipe, zone, drilling_margin(plan))
+  claim every room: Size {
+    if nears_area_in(room, pipe, zone, drilling_margin(plan), plan) {
+      has_fault_in(room, result, plan)
+    }
+  }
 
   // This follows from the first claim, and gives the caller's proof a fault to point to.
   claim result.is_empty() or any fault in result { names(fault, name, zone) }
@@ -38,21 +49,45 @@ spec fn names(fault: Fault, name: Str, zone: Area) -> Bool {
 pub fn cabinet_faults(plan: Plan, name: Str, pipe: Pipe) -> List<Fault> {
   claim every fault in result { fault.problem is :under_cabinet(_, _) }
   claim result.is_empty() == clears_cabinets(pipe, plan)
+  claim every room: Size {
+    if nears_cabinet_in(room, pipe, plan) { has_fault_in(room, result, plan) }
+  }
 
-  plan.cabinets.flat_map(cabinet => {
-    area_places(plan, pipe, cabinet, half_diameter(plan))
-      .map(place => place.fault(:under_cabinet(name, cabinet.name)))
-  })
+  found = plan.cabinets.flat_map(cabinet => faults_under(plan, name, pipe, cabinet))
+  prove every cabinet in plan.cabinets { has_all(found, faults_under(plan, name, pipe, cabinet)) }
+  found
+}
+
+fn faults_under(plan: Plan, name: Str, pipe: Pipe, cabinet: Area) -> List<Fault> {
+  claim every room: Size {
+    if nears_area_in(room, pipe, cabinet, F64(plan.settings.diameter) / 2.0, plan) {
+      has_fault_in(room, result, plan)
+    }
+  }
+
+  area_places(plan, pipe, cabinet, half_diameter(plan))
+    .map(place => place.fault(:under_cabinet(name, cabinet.name)))
 }
 
 pub fn joint_faults(plan: Plan, name: Str, pipe: Pipe) -> List<Fault> {
   claim every fault in result { fault.problem is :over_joint(_, _) }
   claim result.is_empty() == clears_joints(pipe, plan)
+  claim every room: Size {
+    if nears_joint_in(room, pipe, plan) { has_fault_in(room, result, plan) }
+  }
 
-  plan.joints.flat_map(joint => {
-    line_places(plan, pipe, unsleeved_parts(joint, plan.sleeves), half_diameter(plan))
-      .map(place => place.fault(:over_joint(name, joint.name)))
-  })
+  found = plan.joints.flat_map(joint => faults_over(plan, name, pipe, joint))
+  prove every joint in plan.joints { has_all(found, faults_over(plan, name, pipe, joint)) }
+  found
+}
+
+fn faults_over(plan: Plan, name: Str, pipe: Pipe, joint: Route) -> List<Fault> {
+  claim every room: Size {
+    if nears_bare_part_in(room, pipe, joint, plan) { has_fault_in(room, result, plan) }
+  }
+
+  line_places(plan, pipe, unsleeved_parts(joint, plan.sleeves), half_diameter(plan))
+    .map(place => place.fault(:over_joint(name, joint.name)))
 }
 
 // No piece could be within the clearance of a zone, wherever in its bulge the pipe lies.
@@ -93,6 +128,51 @@ spec fn clears_line(pipe: Pipe, line: Line, margin: F64) -> Bool {
   }
 }
 
+// Some piece of the pipe was measured as too near to an obstacle, inside this room.
+pub spec fn nears_obstacle_in(room: Size, pipe: Pipe, plan: Plan) -> Bool {
+  nears_drilling_zone_in(room, pipe, plan)
+    or nears_cabinet_in(room, pipe, plan)
+    or nears_joint_in(room, pipe, plan)
+}
+
+spec fn nears_drilling_zone_in(room: Size, pipe: Pipe, plan: Plan) -> Bool {
+  any zone in plan.drilling_zones { nears_area_in(room, pipe, zone, drilling_margin(plan), plan) }
+}
+
+spec fn nears_cabinet_in(room: Size, pipe: Pipe, plan: Plan) -> Bool {
+  any cabinet in plan.cabinets {
+    nears_area_in(room, pipe, cabinet, F64(plan.settings.diameter) / 2.0, plan)
+  }
+}
+
+spec fn nears_joint_in(room: Size, pipe: Pipe, plan: Plan) -> Bool {
+  any joint in plan.joints { nears_bare_part_in(room, pipe, joint, plan) }
+}
+
+spec fn nears_bare_part_in(room: Size, pipe: Pipe, joint: Route, plan: Plan) -> Bool {
+  any part in unsleeved_parts(joint, plan.sleeves) {
+    nears_line_in(room, pipe, part, F64(plan.settings.diameter) / 2.0, plan)
+  }
+}
+
+spec fn nears_area_in(room: Size, pipe: Pipe, area: Area, margin: F64, plan: Plan) -> Bool {
+  any piece in pipe.pieces {
+    limit = margin + piece.bulge + tolerance
+    not (piece.line.bounds().distance_to(area.outline.bounds) > limit)
+      and passes.near_outline(plan, piece, area.outline, limit) is some(found)
+      and found.is_in(room)
+  }
+}
+
+spec fn nears_line_in(room: Size, pipe: Pipe, line: Line, margin: F64, plan: Plan) -> Bool {
+  any piece in pipe.pieces {
+    limit = margin + piece.bulge + tolerance
+    not (piece.line.bounds().distance_to(line.bounds()) > limit)
+      and passes.near_line(plan, piece, line, limit) is some(found)
+      and found.is_in(room)
+  }
+}
+
 fn half_diameter(plan: Plan) -> F64 { F64(plan.settings.diameter) / 2.0 }
 
 fn unsleeved_parts(joint: Route, sleeves: [Area]) -> List<Line> {
@@ -107,6 +187,9 @@ fn unsleeved_parts(joint: Route, sleeves: [Area]) -> List<Line> {
 // Returns where to list each unbroken part of the pipe that's within the margin.
 fn area_places(plan: Plan, pipe: Pipe, area: Area, margin: F64) -> List<Place> {
   claim result.is_empty() == clears(pipe, area, margin)
+  claim every room: Size {
+    if nears_area_in(room, pipe, area, margin, plan) { passes.has_room(result, plan, room) }
+  }
 
   found = pipe.pieces.filter_map(piece => {
     limit = limit_for(piece, margin)
@@ -119,12 +202,22 @@ fn area_places(plan: Plan, pipe: Pipe, area: Area, margin: F64) -> List<Place> {
 
 fn line_places(plan: Plan, pipe: Pipe, lines: [Line], margin: F64) -> List<Place> {
   claim result.is_empty() == every line in lines { clears_line(pipe, line, margin) }
+  claim every room: Size {
+    if (any line in lines { nears_line_in(room, pipe, line, margin, plan) }) {
+      passes.has_room(result, plan, room)
+    }
+  }
 
   passes.places(plan, lines.flat_map(line => line_encounters(plan, pipe, line, margin)))
 }
 
 fn line_encounters(plan: Plan, pipe: Pipe, line: Line, margin: F64) -> List<Encounter> {
   claim result.is_empty() == clears_line(pipe, line, margin)
+  claim every room: Size {
+    if nears_line_in(room, pipe, line, margin, plan) {
+      any found in result { found.is_in(room) }
+    }
+  }
 
   pipe.pieces.filter_map(piece => {
     limit = limit_for(piece, margin)

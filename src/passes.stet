@@ -14,6 +14,10 @@ pub type Encounter { contacts: List<Contact>, visits: List<Visit> }
 // A spot at which a room's fault could be placed. `after` says how much pipe comes before it.
 type Visit { room: Size, after: F64, approach: Approach }
 
+pub spec fn Encounter.is_in(self, room: Size) -> Bool {
+  any visit in @visits { visit.room == room }
+}
+
 pub fn near_line(plan: Plan, piece: Piece, other: Line, limit: F64) -> Encounter? {
   claim (result is none) == (piece.line.approach(other).distance > limit)
 
@@ -83,6 +87,14 @@ fn first_nearest(in_order: [Approach]) -> Approach {
 // `added_to` is as in a Fault.
 pub data Place { nearest: Approach, added_to: Size? }
 
+pub fn Place.room(self, plan: Plan) -> Size? {
+  @added_to else plan.room_at(spot_of(nearest_point(@nearest.at)))
+}
+
+pub spec fn has_room(listed: [Place], plan: Plan, room: Size) -> Bool {
+  any place in listed { place.room(plan) == room }
+}
+
 pub fn Place.fault(self, take problem: Problem) -> Fault {
   Fault { at: nearest_point(@nearest.at), problem, added_to: @added_to }
 }
@@ -91,23 +103,49 @@ pub fn Place.fault(self, take problem: Problem) -> Fault {
 pub fn places(plan: Plan, found: [Encounter]) -> List<Place> {
   claim result.is_empty() == found.is_empty()
 
-  passes = contacts.join(found.flat_map(encounter => encounter.contacts))
+  // No room that an encounter is in goes without a fault.
+  claim every room: Size {
+    if (any encounter in found { encounter.is_in(room) }) { has_room(result, plan, room) }
+  }
 
-  // A visit belongs to the last pass that starts at or before it.
-  by_pass = found
-    .flat_map(encounter => encounter.visits)
-    .group_by(visit => passes[1..].partition_point(pass => pass.from <= visit.after))
+  passes = contacts.join(found.flat_map(encounter => encounter.contacts))
+  visits = found.flat_map(encounter => encounter.visits)
+  by_pass = visits.group_by(visit => pass_of(visit, passes))
 
   var all = List<Place>()
   for index, pass in passes {
-    all.push(Place { nearest: pass.nearest, added_to: none })
-    visits = by_pass.get(index) else continue
-    home = plan.room_at(spot_of(nearest_point(pass.nearest.at)))
-    for room, in_room in visits.group_by(visit => visit.room) {
-      if room == home { continue }
-      in_order = in_room.sorted_by(visit => visit.after).map(visit => visit.approach)
-      all.push(Place { nearest: first_nearest(in_order), added_to: room })
+    invariant every visit in visits {
+      if pass_of(visit, passes) < index { has_room(all, plan, visit.room) }
     }
+
+    all.append(pass_places(plan, pass, by_pass.get(index) else []))
+  }
+
+  all
+}
+
+// Returns the position of the last pass that starts at or before the visit.
+fn pass_of(visit: Visit, passes: [Contact]) -> Int {
+  passes[1..].partition_point(pass => pass.from <= visit.after)
+}
+
+fn pass_places(plan: Plan, pass: Contact, visits: [Visit]) -> List<Place> {
+  claim not result.is_empty()
+  claim every visit in visits { has_room(result, plan, visit.room) }
+
+  first = Place { nearest: pass.nearest, added_to: none }
+  home = first.room(plan)
+  by_room = visits.group_by(visit => visit.room)
+  var all: List<Place> = [first]
+  for room, in_room in by_room {
+    invariant not all.is_empty() and identical(all[0], first)
+    invariant every done: Size {
+      if by_room.has(done) and not _rest.has(done) { has_room(all, plan, done) }
+    }
+
+    if room == home { continue }
+    in_order = in_room.sorted_by(visit => visit.after).map(visit => visit.approach)
+    all.push(Place { nearest: first_nearest(in_order), added_to: room })
   }
 
   all
