@@ -33,7 +33,8 @@ fn zone_faults(plan: Plan, name: Str, pipe: Pipe, zone: Area) -> List<Fault> {
   }
 
   // This follows from the first claim, and gives the caller's proof a fault to point to.
-  claim result.is_empty() or any fault in result { names(fault, name, zone) }
+  claim result.is_empty()
+    or (names(result[0], name, zone) and any fault in result { names(fault, name, zone) })
 
   area_places(plan, pipe, zone, half_diameter(plan) + F64(plan.settings.clearance)).map(place => {
     place.fault(:drilling(name, zone.name, place.nearest.distance - half_diameter(plan)))
