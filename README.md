@@ -65,8 +65,9 @@ Straight runs that end at the same point of the manifold may touch while they're
 from it.
 
 A patch is judged by its middle, so floor can pass while it's up to half a patch's diagonal beyond
-the reach, which is 36 mm at the usual size. Lower `patch-size` for a finer check. A plan that states
-one that's larger than its reach is refused.
+the reach, which is 36 mm at the usual size. A strip that's too thin to have a patch's middle in it
+isn't measured at all. Lower `patch-size` for a finer check. A plan that states one that's larger
+than its reach is refused.
 
 This is a check of geometry, and doesn't work out heat output or flow.
 
