@@ -13,6 +13,9 @@
 9. A room never says "no faults" while pipe inside it is too near a drilling zone, a cabinet or an
    unsleeved joint.
 10. Listing a fault in more rooms never changes whether a plan passes.
+11. With a wall-gap, a plan never passes while pipe goes through a wall or leaves the floor.
+12. A door is never listed as "no pipe" while pipe lies under it.
+13. Adding a wall-gap or a door never removes, moves or rewords another kind of fault.
 
 ## Other rules
 - Pipe that touches a floor joint is a fault, unless the plan marks a sleeve there.
@@ -20,12 +23,13 @@
 - Each plan has to state its own reach and longest loop, since they depend on the pipe and the floor.
 - Drawn lines that touch, or run along the same line, are a crossing. Only the ends of loops may
   share a point, at the manifold (the spec's distribution point).
-- Pipe may pass through a wall, since outlines have no doors and a loop has to reach its room.
-- Pipe that exactly touches a zone, its clearance, a cabinet, a joint or another pipe is a fault. A
-  bend, a length or a distance from floor to pipe that's exactly at its limit isn't.
-- Bends are followed to within 0.1 mm. Near an obstacle or another pipe the doubt counts against
-  the plan, so a bend that clears one by less than 0.2 mm (0.4 mm from another bend) may be a fault.
-  Floor that's within 0.1 mm of the reach from a bend may count as warm or as cold.
+- Pipe may pass through a wall or leave the floor only in a plan that states no wall-gap.
+- Pipe that exactly touches a zone, its clearance, a wall's gap, a cabinet, a joint or another pipe
+  is a fault. A bend, a length or a distance from floor to pipe that's exactly at its limit isn't.
+- Bends are followed to within 0.1 mm. Near an obstacle, a wall, the floor's edge or another pipe the
+  doubt counts against the plan, so a bend that clears one by less than 0.2 mm (0.4 mm from another
+  bend) may be a fault. Floor that's within 0.1 mm of the reach from a bend may count as warm or as
+  cold.
 - The part of a bend that's within 0.2 mm of being hidden by a wall may not warm a patch.
 - A corner that's too tight is left sharp for the other checks, so check again after mending it.
 - Repeated points, and points partway along a straight run, aren't corners.
@@ -53,6 +57,17 @@
 - Pipe that only reaches a room's wall, or lies along it, isn't in that room, so it neither adds a
   fault there nor places one. Nor is it in a larger room around that one. A bend that passes a wall
   by less than 0.1 mm may count as on either side.
+- A wall is any part of a room's edge that no door covers, including its ends beside a door, and a
+  room that's drawn inside another. The manifold counts as a door for this, and a sleeve doesn't.
+- Pipe whose center line is in no room, no door and not in the manifold has left the floor, and is as
+  near as pipe whose center is on a wall. Edges count as inside.
+- Each unbroken part of a loop that's too near walls or off the floor is one fault in each room that
+  it runs through, as above. It's placed where it first comes nearest within that room, and is worded
+  by the gap there. Only a part that runs through no room is listed by its place alone.
+- A door needs a wall-gap, and has to touch a room's edge. A joint in it still needs its sleeve.
+- A door lists a loop just if that would be a fault were the door a drilling zone. That's no fault.
+- Doors carry no heat: a room's whole outline hides pipe, and floor in a doorway isn't measured.
+- Checking walls may at most double the time for a building of 400 rooms, each with a door.
 - Faults with the same room, place and words are listed once.
 - A loop that's too long is listed where it passes the limit, which may be in another room.
 - A fault that's in no room, such as in a doorway between two outlines, is listed after the rooms.
