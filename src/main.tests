@@ -442,3 +442,16 @@ test "a fault on a shared wall is listed, lettered and mapped in both rooms" wit
       """,
   )
 }
+
+test "a door needs a wall-gap, and a room's edge to touch" with scenarios {
+  porch = "manifold: 100,100 100,300\nroom Porch: 0,0 1000,400\n"
+  route = "loop Porch: 100,100 920,100 920,300 100,300\n"
+  with_tool(() => {
+    no_gap = "{samples.settings}{porch}door Front: 1000,0 1300,400\n{route}"
+    expect run_command("", input: no_gap)
+      == refused("line 7: door Front: a 'wall-gap' line is needed in a plan that has doors")
+    adrift = "{samples.settings}wall-gap: 50\n{porch}door Front: 1001,0 1300,400\n{route}"
+    expect run_command("", input: adrift)
+      == refused("line 8: door Front: it touches no room's edge")
+  })
+}

@@ -13,6 +13,7 @@ pub data Settings {
   reach: Length,        // floor that's further than this from a pipe's center line is cold
   clearance: Margin,    // between the pipe's outside and a drilling zone
   patch_size: Length,   // the side of the squares in which floor is measured
+  wall_gap: Margin?,    // between the pipe's outside and a wall, or none if walls aren't checked
 }
 
 pub data Area { name: Text, outline: Outline }
@@ -38,6 +39,7 @@ pub data Plan {
   settings: Settings,
   manifold: Bounds,
   rooms: List<Area>,
+  doors: List<Area>,
   cabinets: List<Area>,
   drilling_zones: List<Area>,
   unheated: List<Area>,

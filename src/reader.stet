@@ -1,7 +1,7 @@
 // Turns a plan's text into a Plan. Whatever it doesn't fully understand, it refuses.
 import ./grid { Point }
 import ./outline { Outline }
-import ./plan { Area, Length, Plan, Route, Settings }
+import ./plan { Area, Length, Margin, Plan, Route, Settings }
 import ./plane { Bounds, spot_of }
 import ./statements { Invalid, Statement }
 
@@ -12,11 +12,12 @@ const max_patches = 20_000_000
 
 // These are stated once, with no name.
 const single_keywords: List<Text> = [
-  "diameter", "bend-radius", "max-length", "reach", "clearance", "patch-size", "manifold",
+  "diameter", "bend-radius", "max-length", "reach", "clearance", "wall-gap", "patch-size",
+  "manifold",
 ]
 
 const named_keywords: List<Text> = [
-  "room", "cabinet", "drill", "unheated", "sleeve", "joint", "loop",
+  "room", "door", "cabinet", "drill", "unheated", "sleeve", "joint", "loop",
 ]
 
 pub fn read(text: Str) -> Plan {
@@ -49,11 +50,13 @@ pub fn read(text: Str) -> Plan {
   check_patch_count(rooms, settings)
 
   loops = read_loops(all, manifold)
+  check_doors(all, rooms, settings)
 
   Plan {
     settings,
     manifold,
     rooms,
+    doors: read_areas(all, "door"),
     cabinets: read_areas(all, "cabinet"),
     drilling_zones: read_areas(all, "drill"),
     unheated: read_areas(all, "unheated"),
@@ -107,7 +110,13 @@ fn read_settings(all: [Statement]) -> Settings {
     reach,
     clearance: if having(all, "clearance") is [given] { given.millimeters(0) } else { 0 },
     patch_size: read_patch_size(all, reach),
+    wall_gap: read_wall_gap(all),
   }
+}
+
+fn read_wall_gap(all: [Statement]) -> Margin? {
+  given = try all.first_where(statement => statement.keyword == "wall-gap")
+  given.millimeters(0)
 }
 
 fn read_patch_size(all: [Statement], reach: Length) -> Length {
@@ -129,6 +138,19 @@ fn check_patch_count(rooms: [Area], settings: Settings) {
     if patches > max_patches {
       reason = "the rooms need over {max_patches.with_commas()} patches; give a larger patch-size"
       fail Invalid { line: none, reason }
+    }
+  }
+}
+
+fn check_doors(all: [Statement], rooms: [Area], settings: Settings) {
+  for statement in having(all, "door") {
+    if settings.wall_gap is none {
+      fail statement.invalid("a 'wall-gap' line is needed in a plan that has doors")
+    }
+
+    door = read_outline(statement)
+    if not rooms.any(room => room.outline.edges.any(edge => door.touches(edge))) {
+      fail statement.invalid("it touches no room's edge")
     }
   }
 }
@@ -221,6 +243,7 @@ spec fn is_connected(route: Route, manifold: Bounds) -> Bool {
 spec fn is_in_plan(statement: Statement, plan: Plan) -> Bool {
   match statement.keyword {
     "room" => has_area(plan.rooms, statement)
+    "door" => has_area(plan.doors, statement)
     "cabinet" => has_area(plan.cabinets, statement)
     "drill" => has_area(plan.drilling_zones, statement)
     "unheated" => has_area(plan.unheated, statement)

@@ -13,12 +13,14 @@ fn refusal(text: Str) -> Text {
 test "every kind of statement is read" {
   found = plan_of("""
     clearance: 30
+    wall-gap: 40
     manifold: 0,0
     room Back hall: 0,0 900,900
     cabinet Sink: 0,0 1,1
     drill Door stop: 0,0 2,1
     unheated Hearth: 0,0 3,1
     sleeve Door: 0,0 4,1
+    door Door: 0,0 5,1
     joint Door: 0,0 5,0
     loop One: 0,0 250,0 500,0
       500,500 0,0
@@ -31,11 +33,12 @@ test "every kind of statement is read" {
     reach: 150,
     clearance: 30,
     patch_size: 50,
+    wall_gap: 40,
   }
 
   expect found.rooms.map(room => room.name) == ["Back hall"]
-  zones = found.cabinets + found.drilling_zones + found.unheated + found.sleeves
-  expect zones.map(zone => zone.outline.area) == [1.0, 2.0, 3.0, 4.0]
+  zones = found.cabinets + found.drilling_zones + found.unheated + found.sleeves + found.doors
+  expect zones.map(zone => zone.outline.area) == [1.0, 2.0, 3.0, 4.0, 5.0]
   expect found.joints == [Route { name: "Door", points: points("0,0 5,0") }]
   expect found.loops == [Route { name: "One", points: points("0,0 500,0 500,500 0,0") }]
 }
@@ -128,4 +131,22 @@ test "only a stated patch-size is held to the reach, wherever it's stated" {
   expect settings_with("patch-size", 150).patch_size == 150
   expect settings_with("patch-size", 151) fails Invalid { line: some(1), .. }
   expect refusal("patch-size:\n151") == "7: patch-size: 151 mm is larger than the reach of 150 mm"
+}
+
+test "a wall-gap has the same range as a clearance, and 0 isn't the same as none" {
+  expect settings_with("clearance", 9).wall_gap is none
+  expect settings_with("wall-gap", 0).wall_gap == 0
+  expect settings_with("wall-gap", 1_000_000).wall_gap == 1_000_000
+  expect settings_with("wall-gap", each(-1, 1_000_001)) fails Invalid { line: some(1), .. }
+}
+
+test "a door has to touch a room's edge, if only at a corner" {
+  before = "room Bay: 2000,0 2900,0 2000,300\ndoor A: 0,0 9,9\nwall-gap: 0\ndoor B:"
+  touching = [
+    "900,0 999,99", "900,900 999,999", "800,99 900,199", "-9,-9 999,999", "2300,200 2400,400",
+  ]
+  for outline in touching { expect refusal("{before} {outline}") == "accepted" }
+  for outline in ["901,0 999,99", "1,1 899,899", "2301,200 2400,400"] {
+    expect refusal("{before} {outline}") == "10: door B: it touches no room's edge"
+  }
 }

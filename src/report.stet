@@ -33,10 +33,11 @@ pub fn write(plan: Plan, findings: Findings, view: View = :layout) -> Text {
 }
 
 fn settings_section(settings: Settings) -> Text {
+  walls = if settings.wall_gap is some(gap) { "Walls: gap {gap} mm\n" } else { "" }
   "Pipe: {settings.diameter} mm, bend radius {settings.bend_radius} mm, "
     + "loops up to {meters(F64(settings.max_length))}\n"
     + "Floor: reach {settings.reach} mm, patches {settings.patch_size} mm, "
-    + "drilling clearance {settings.clearance} mm\n"
+    + "drilling clearance {settings.clearance} mm\n{walls}"
 }
 
 fn loops_section(plan: Plan, findings: Findings) -> Text {

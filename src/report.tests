@@ -84,3 +84,10 @@ test "a map shows sloping pipe, all of a drilling zone, and faults that share a 
   twice = "loop A: 10,150 490,150\ndrill Y: 210,140 220,160\ndrill Z: 230,140 240,160"
   expect map_rows(report_on("{room}{twice}"))[1] == "----!-----"
 }
+
+test "the heading has a third line just if there's a wall-gap" {
+  gap = each(0, 50)
+  expect report_on("room A: 0,0 9,9\nwall-gap: {gap}").lines()[2..4].join("|")
+    == "Walls: gap {gap} mm|"
+  expect report_on("room A: 0,0 9,9").lines()[2] == ""
+}
