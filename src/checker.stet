@@ -5,12 +5,16 @@ import ./floor { Floor }
 import ./grid { Meeting, Point }
 import ./obstacles
 import ./pipe { Pipe }
-import ./plan { Plan }
+import ./plan { Area, Plan }
 import ./plane { nearest_point }
 import ./touching
 
-// There's a pipe for each of the plan's loops, and a floor for each of its rooms.
-pub data Findings { pipes: List<Pipe>, floors: List<Floor>, faults: List<Fault> }
+pub data Findings {
+  pipes: List<Pipe>,              // for each of the plan's loops
+  floors: List<Floor>,            // for each of its rooms
+  below_doors: List<List<Size>>,  // for each of its doors, the positions of the loops below it
+  faults: List<Fault>,
+}
 
 pub fn check(plan: Plan) -> Findings {
   // Wherever loops cross, a fault says so, with their names and the place.
@@ -72,6 +76,7 @@ pub fn check(plan: Plan) -> Findings {
   crossed = crossings.find(legs)
   pipes = plan.loops.map(route => Pipe(route.points, F64(plan.settings.bend_radius)))
   floors = floor.measure(plan, pipes)
+  below_doors = plan.doors.map(door => loops_below(plan, pipes, door))
 
   var found = crossing_faults(plan, legs, crossed)
   found.append(touching.find(plan, pipes, legs, crossed))
@@ -79,7 +84,16 @@ pub fn check(plan: Plan) -> Findings {
   found.append(floor_faults(plan, floors))
 
   // Several pairs of legs meet at one point if it's a corner.
-  Findings { pipes, floors, faults: without_repeats(found, plan) }
+  Findings { pipes, floors, below_doors, faults: without_repeats(found, plan) }
+}
+
+fn loops_below(plan: Plan, pipes: [Pipe], door: Area) -> List<Size> {
+  var below = List<Size>()
+  for index, pipe in pipes {
+    if obstacles.runs_under(plan, pipe, door) { below.push(index) }
+  }
+
+  below
 }
 
 fn without_repeats(found: [Fault], plan: Plan) -> List<Fault> {

@@ -455,3 +455,63 @@ test "a door needs a wall-gap, and a room's edge to touch" with scenarios {
       == refused("line 8: door Front: it touches no room's edge")
   })
 }
+
+test "each door is listed with the loops below it, and that's no fault" with scenarios {
+  plan = """
+    clearance: 50
+    wall-gap: 50
+    manifold: 0,0 200,800
+    room Hall: 0,0 1000,800
+    room Study: 1100,0 2100,400
+    unheated Hall: 0,0 1000,800
+    door Study: 1000,20 1100,380
+    door Front: 300,800 900,1000
+    door Garden: 1300,350 1900,600
+    door Cellar: 300,-200 900,0
+    loop Study: 100,100 2020,100 2020,300 100,300
+    loop Hall: 100,400 700,400 700,600 100,600
+    """
+
+  expect_report(
+    plan,
+    0,
+    "PASSED: no faults",
+    """
+      2 loops
+        Study  3.972 m
+        Hall   1.332 m
+
+      4 doors
+        Study   pipe below: Study
+        Front   no pipe
+        Garden  pipe below: Study
+        Cellar  no pipe
+
+      Hall: no faults
+        No heated floor was found.
+
+        ╔════════════════════╗
+        ║~~~~~~~~~~~~~~~~~~~~║
+        ║~~----------+~~~~~~~║
+        ║~~~~~~~~~~~~+++~~~~~║
+        ║~~----------+++~~~~~║
+        ║~~------------------║
+        ║~~~~~~~~~~~~~~~~~~~~║
+        ║~~------------------║
+        ║~~~~~~~~~~~~~~~~~~~~║
+        ╚════════════════════╝
+        Bottom left is 0,0. A character is 50 x 100 mm.
+
+      Study: no faults
+        0.400 m2 of heated floor, with patches up to 126 mm from a pipe.
+
+        ╔════════════════════╗
+        ║----------------+...║
+        ║................+++.║
+        ║----------------+++.║
+        ║....................║
+        ╚════════════════════╝
+        Bottom left is 1100,0. A character is 50 x 100 mm.
+      """,
+  )
+}

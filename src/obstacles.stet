@@ -1,4 +1,5 @@
 // Finds pipe that runs where it mustn't: in a drilling zone, under a cabinet or over a joint.
+import ./contacts
 import ./faults { Fault, has_all, has_fault_in }
 import ./passes { Encounter, Place }
 import ./pipe { Piece, Pipe }
@@ -89,6 +90,16 @@ fn faults_over(plan: Plan, name: Str, pipe: Pipe, joint: Route) -> List<Fault> {
 
   line_places(plan, pipe, unsleeved_parts(joint, plan.sleeves), half_diameter(plan))
     .map(place => place.fault(:over_joint(name, joint.name)))
+}
+
+// Whether the pipe would be a fault if the door were a drilling zone.
+pub fn runs_under(plan: Plan, pipe: Pipe, door: Area) -> Bool {
+  margin = half_diameter(plan) + F64(plan.settings.clearance)
+  pipe.pieces.any(piece => {
+    limit = limit_for(piece, margin)
+    if piece.line.bounds().distance_to(door.outline.bounds) > limit { return false }
+    not contacts.with_outline(piece, door.outline, limit).is_empty()
+  })
 }
 
 // No piece could be within the clearance of a zone, wherever in its bulge the pipe lies.

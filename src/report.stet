@@ -11,6 +11,7 @@ const letters = "ABCDEFGHIJKLMNOPQRSTUVWXYZ"
 
 pub fn write(plan: Plan, findings: Findings, view: View = :layout) -> Text {
   var sections: List<Text> = [settings_section(plan.settings), loops_section(plan, findings)]
+  if not plan.doors.is_empty() { sections.push(doors_section(plan, findings)) }
   in_order = findings.faults.sorted_by(fault => (fault.at.x, fault.at.y))
   by_room = in_order.group_by(fault => fault.room(plan))
   for index, room in plan.rooms {
@@ -48,6 +49,18 @@ fn loops_section(plan: Plan, findings: Findings) -> Text {
 
   heading = plan.loops.size.with_noun("loop", "loops")
   "{heading}\n{unicode.format_table(rows, [:left, :left, :right])}"
+}
+
+fn doors_section(plan: Plan, findings: Findings) -> Text {
+  var rows = List<List<Text>>()
+  for index, door in plan.doors {
+    names = findings.below_doors[index].map(position => plan.loops[position].name)
+    below = if names.is_empty() { "no pipe" } else { "pipe below: {names.join(", ")}" }
+    rows.push(["", door.name, below])
+  }
+
+  heading = plan.doors.size.with_noun("door", "doors")
+  "{heading}\n{unicode.format_table(rows, [:left, :left, :left])}"
 }
 
 fn floor_summary(floor: Floor) -> Text {
