@@ -59,21 +59,5 @@ pub fn Outline.touches(self, line: Line) -> Bool {
 
 // Returns the parts of the line that this outline doesn't cover.
 pub fn Outline.cut_out_of(self, line: Line) -> List<Line> {
-  var cuts: List<F64> = [0.0, 1.0]
-  cuts.extend(@edges.filter_map(edge => line.passing_share(edge)))
-  cuts.sort_by(share => share)
-
-  var parts = List<Line>()
-  for end in 1..cuts.size {
-    part = Line { from: line.at(cuts[end - 1]), to: line.at(cuts[end]) }
-    middle = part.at(0.5)
-    if @touches(Line { from: middle, to: middle }) { continue }
-    if edit parts.last() is some(previous) and previous.to == part.from {
-      previous.to = part.to
-    } else {
-      parts.push(part)
-    }
-  }
-
-  parts
+  line.parts_outside(@edges, spot => @touches(Line { from: spot, to: spot }))
 }

@@ -45,6 +45,19 @@ pub fn Bounds.sides(self) -> [Line; 4] {
   ]
 }
 
+// Returns the parts of the line that are outside. The bounds may have no width or height.
+pub fn Bounds.cut_out_of(self, line: Line) -> List<Line> {
+  (across, up) = (vec2(1.0, 0.0), vec2(0.0, 1.0))
+  borders = [
+    Line { from: @low, to: @low + across },
+    Line { from: @low, to: @low + up },
+    Line { from: @high, to: @high + across },
+    Line { from: @high, to: @high + up },
+  ]
+
+  line.parts_outside(borders, spot => @distance_to(Bounds.around(spot, spot)) <= tolerance)
+}
+
 // A straight stretch. A share of it runs from 0 at `from` to 1 at `to`.
 pub data Line { from: Spot, to: Spot }
 
@@ -71,6 +84,27 @@ pub fn Line.passing_share(self, other: Line) -> F64? {
   before = other.side(@from)
   after = other.side(@to)
   if before * after < 0.0 { before / (before - after) } else { none }
+}
+
+// Returns the parts of this line that a shape doesn't cover. The borders, made endless, have to
+// include all of the shape's edges.
+pub fn Line.parts_outside(self, borders: [Line], is_covered: fn(Spot) -> Bool) -> List<Line> {
+  var cuts: List<F64> = [0.0, 1.0]
+  cuts.extend(borders.filter_map(border => @passing_share(border)))
+  cuts.sort_by(share => share)
+
+  var parts = List<Line>()
+  for end in 1..cuts.size {
+    part = Line { from: @at(cuts[end - 1]), to: @at(cuts[end]) }
+    if is_covered(part.at(0.5)) { continue }
+    if edit parts.last() is some(previous) and previous.to == part.from {
+      previous.to = part.to
+    } else {
+      parts.push(part)
+    }
+  }
+
+  parts
 }
 
 // Where one line comes nearest to something, and how near.
