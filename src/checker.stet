@@ -8,6 +8,7 @@ import ./pipe { Pipe }
 import ./plan { Area, Plan }
 import ./plane { nearest_point }
 import ./touching
+import ./walls { Walls }
 
 pub data Findings {
   pipes: List<Pipe>,              // for each of the plan's loops
@@ -82,9 +83,21 @@ pub fn check(plan: Plan) -> Findings {
   found.append(touching.find(plan, pipes, legs, crossed))
   found.append(loop_faults(plan, pipes))
   found.append(floor_faults(plan, floors))
+  found.append(wall_faults(plan, pipes))
 
   // Several pairs of legs meet at one point if it's a corner.
   Findings { pipes, floors, below_doors, faults: without_repeats(found, plan) }
+}
+
+fn wall_faults(plan: Plan, pipes: [Pipe]) -> List<Fault> {
+  gap = plan.settings.wall_gap else return []
+  walls = Walls(plan)
+  var found = List<Fault>()
+  for index, pipe in pipes {
+    found.append(obstacles.wall_faults(plan, plan.loops[index].name, pipe, walls, gap))
+  }
+
+  found
 }
 
 fn loops_below(plan: Plan, pipes: [Pipe], door: Area) -> List<Size> {

@@ -28,7 +28,8 @@ pub type Problem =
   | drilling(name: Text, zone: Text, gap: F64)  // the gap is from the pipe's outside
   | under_cabinet(name: Text, cabinet: Text)
   | over_joint(name: Text, joint: Text)
-  | cold(area: Int, distance: F64)  // in square millimeters, and at the worst patch
+  | near_wall(name: Text, gap: F64)  // and so is this one
+  | cold(area: Int, distance: F64)   // in square millimeters, and at the worst patch
 
 pub fn Problem.describe(self) -> Text {
   match self {
@@ -46,6 +47,9 @@ pub fn Problem.describe(self) -> Text {
       "drilling: loop {name} is only {round_down(gap)} mm from zone {zone}"
     :under_cabinet(name, cabinet) => "cabinet: loop {name} runs under {cabinet}"
     :over_joint(name, joint) => "joint: loop {name} meets {joint} with no sleeve"
+    :near_wall(name, gap) if round_down(gap) < 1.0 =>
+      "wall: loop {name} hits a wall or leaves the floor"
+    :near_wall(name, gap) => "wall: loop {name} is only {round_down(gap)} mm from a wall"
     :cold(area, distance) if distance.is_finite() =>
       "cold patch: {square_meters(area)}, up to {round_up(distance)} mm from a pipe"
     :cold(area, _) => "cold patch: {square_meters(area)}, with no pipe in sight from here"

@@ -515,3 +515,137 @@ test "each door is listed with the loops below it, and that's no fault" with sce
       """,
   )
 }
+
+test "pipe that's within the gap of a wall, or of its end beside a door, is a fault"
+    with scenarios {
+  plan = """
+    wall-gap: 50
+    manifold: 100,58 100,941
+    room Hall: 0,0 1000,1000
+    room Study: 1100,0 2100,1000
+    unheated All: 0,0 2100,1000
+    door Study: 1000,300 1100,700
+    loop Near: 100,58 800,58 800,250 100,250
+    loop Jamb: 100,330 1800,330 1800,600 100,600
+    loop Clear: 100,750 800,750 800,941 100,941
+    """
+
+  expect_report(
+    plan,
+    1,
+    "FAILED: 3 faults",
+    """
+      3 loops
+        Near   1.524 m
+        Jamb   3.602 m
+        Clear  1.523 m
+
+      1 door
+        Study  pipe below: Jamb
+
+      Hall: 2 faults
+        No heated floor was found.
+        A  100,58    wall: loop Near is only 50 mm from a wall
+        B  1000,330  wall: loop Jamb is only 22 mm from a wall
+
+        ╔════════════════════╗
+        ║~~------------++~~~~║
+        ║~~~~~~~~~~~~~~~++~~~║
+        ║~~------------++~~~~║
+        ║~~------------------║
+        ║~~~~~~~~~~~~~~~~~~~~║
+        ║~~~~~~~~~~~~~~~~~~~~║
+        ║~~-----------------B║
+        ║~~------------++~~~~║
+        ║~~~~~~~~~~~~~~~++~~~║
+        ║~~A-----------++~~~~║
+        ╚════════════════════╝
+        Bottom left is 0,0. A character is 50 x 100 mm.
+
+      Study: 1 fault
+        No heated floor was found.
+        A  1100,330  wall: loop Jamb is only 22 mm from a wall
+
+        ╔════════════════════╗
+        ║~~~~~~~~~~~~~~~~~~~~║
+        ║~~~~~~~~~~~~~~~~~~~~║
+        ║~~~~~~~~~~~~~~~~~~~~║
+        ║------------+~~~~~~~║
+        ║~~~~~~~~~~~~+++~~~~~║
+        ║~~~~~~~~~~~~~++~~~~~║
+        ║A-----------++~~~~~~║
+        ║~~~~~~~~~~~~~~~~~~~~║
+        ║~~~~~~~~~~~~~~~~~~~~║
+        ║~~~~~~~~~~~~~~~~~~~~║
+        ╚════════════════════╝
+        Bottom left is 1100,0. A character is 50 x 100 mm.
+      """,
+  )
+}
+
+test "a door and the manifold open a wall, and a joint in a door still needs its sleeve"
+    with scenarios {
+  plan = """
+    wall-gap: 50
+    manifold: 100,-100 500,100
+    room Kitchen: 0,0 600,1000
+    room Dining: 600,0 1000,1000
+    joint Bay: 600,0 600,1000
+    door Open plan: 590,0 610,1000
+    loop A: 200,-50 200,900 800,900 800,700 400,700 400,-50
+    """
+
+  expect_report(
+    plan,
+    1,
+    "FAILED: 7 faults",
+    """
+      1 loop
+        A  2.763 m
+
+      1 door
+        Open plan  pipe below: A
+
+      Kitchen: 4 faults
+        0.600 m2 of heated floor, with patches up to 219 mm from a pipe.
+        A  25,975   cold patch: 0.055 m2, up to 219 mm from a pipe
+        B  575,25   cold patch: 0.028 m2, up to 175 mm from a pipe
+        C  600,700  joint: loop A meets Bay with no sleeve
+        D  600,900  joint: loop A meets Bay with no sleeve
+
+        ╔════════════╗
+        ║A#...+-----D║
+        ║#...++.....:║
+        ║#...|....+-C║
+        ║#...|...++.:║
+        ║#...|...|..#║
+        ║#...|...|..#║
+        ║#...|...|..#║
+        ║#...|...|..#║
+        ║#...|...|..#║
+        ║#...|...|..B║
+        ╚════════════╝
+        Bottom left is 0,0. A character is 50 x 100 mm.
+
+      Dining: 3 faults
+        0.400 m2 of heated floor, with patches up to 717 mm from a pipe.
+        A  600,700  joint: loop A meets Bay with no sleeve
+        B  600,900  joint: loop A meets Bay with no sleeve
+        C  975,25   cold patch: 0.260 m2, up to 717 mm from a pipe
+
+        ╔════════╗
+        ║B-+...##║
+        ║:.+++..#║
+        ║A-+++..#║
+        ║:.....##║
+        ║########║
+        ║########║
+        ║########║
+        ║########║
+        ║########║
+        ║#######C║
+        ╚════════╝
+        Bottom left is 600,0. A character is 50 x 100 mm.
+      """,
+  )
+}

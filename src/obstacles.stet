@@ -1,10 +1,12 @@
-// Finds pipe that runs where it mustn't: in a drilling zone, under a cabinet or over a joint.
+// Finds pipe that runs where it mustn't: in a drilling zone, under a cabinet, over a joint or too
+// near a wall.
 import ./contacts
 import ./faults { Fault, has_all, has_fault_in }
 import ./passes { Encounter, Place }
 import ./pipe { Piece, Pipe }
-import ./plan { Area, Plan, Route }
+import ./plan { Area, Margin, Plan, Route }
 import ./plane { Line, tolerance }
+import ./walls { Walls }
 
 pub fn drilling_faults(plan: Plan, name: Str, pipe: Pipe) -> List<Fault> {
   claim every fault in result { fault.problem is :drilling(_, _, _) }
@@ -90,6 +92,16 @@ fn faults_over(plan: Plan, name: Str, pipe: Pipe, joint: Route) -> List<Fault> {
 
   line_places(plan, pipe, unsleeved_parts(joint, plan.sleeves), half_diameter(plan))
     .map(place => place.fault(:over_joint(name, joint.name)))
+}
+
+// All the walls count as one obstacle, so a pass is one fault in a room however many it meets.
+pub fn wall_faults(plan: Plan, name: Str, pipe: Pipe, walls: Walls, gap: Margin) -> List<Fault> {
+  margin = half_diameter(plan) + F64(gap)
+  found =
+    pipe.pieces.filter_map(piece => passes.near_walls(plan, piece, walls, limit_for(piece, margin)))
+  passes.places(plan, found, :rooms_or_nearest).map(place => {
+    place.fault(:near_wall(name, place.nearest.distance - half_diameter(plan)))
+  })
 }
 
 // Whether the pipe would be a fault if the door were a drilling zone.

@@ -6,8 +6,9 @@ import ./outline { Outline }
 import ./pipe { Piece }
 import ./plan { Plan }
 import ./plane { Approach, Line, nearest_point, spot_of, tolerance }
+import ./walls { Walls }
 
-// What's too near, of one piece of pipe and one line or outline.
+// What's too near, of one piece of pipe and one line, one outline or the walls.
 pub type Encounter { contacts: List<Contact>, visits: List<Visit> }
   claim not @contacts.is_empty()
 
@@ -46,6 +47,28 @@ pub fn near_outline(plan: Plan, piece: Piece, outline: Outline, limit: F64) -> E
   Encounter { contacts: found, visits }
 }
 
+pub fn near_walls(plan: Plan, piece: Piece, walls: Walls, limit: F64) -> Encounter? {
+  found = walls.near(piece.line, limit).filter_map(wall => first_contact(piece, wall, limit))
+  if found.is_empty() { return none }
+
+  visits = visits_of(plan, piece, part => {
+    walls.near(part, limit).filter_map(wall => too_near(plan, part, wall, limit))
+  })
+
+  Encounter { contacts: found, visits }
+}
+
+// As `contacts.with_line`, but beside a parallel line it takes the first of the nearest spots.
+fn first_contact(piece: Piece, other: Line, limit: F64) -> Contact? {
+  contact = try contacts.with_line(piece, other, limit)
+  nearest = first_nearest(approaches(piece.line, other))
+  Contact {
+    ..contact,
+    nearest,
+    nearest_after: piece.length_to(piece.line.nearest_share(nearest.at)),
+  }
+}
+
 // Cuts the piece at the walls, and measures each part of it by itself.
 fn visits_of(plan: Plan, piece: Piece, measure: fn(Line) -> List<Approach>) -> List<Visit> {
   plan.cut_at_walls(piece.line).flat_map(part => {
@@ -61,14 +84,7 @@ fn visits_of(plan: Plan, piece: Piece, measure: fn(Line) -> List<Approach>) -> L
 // Returns where a part that passes no wall first comes nearest to the line. It's none if the part
 // is clear, or if what's within the limit only reaches a wall and goes no further.
 fn too_near(plan: Plan, part: Line, other: Line, limit: F64) -> Approach? {
-  passing = part.passing_share(other) else 0.0
-  (at_start, at_end) = (part.nearest_share(other.from), part.nearest_share(other.to))
-
-  // The middle is tried for pipe that's exactly at the limit, all the way from wall to wall.
-  near = [0.0, passing, at_start, at_end, 0.5, 1.0]
-    .sorted_by(share => share)
-    .map(share => Approach { at: part.at(share), distance: other.distance_to(part.at(share)) })
-    .filter(approach => approach.distance <= limit)
+  near = approaches(part, other).filter(approach => approach.distance <= limit)
 
   // The limit includes the tolerance, so a spot that only ties with the margin is just within it.
   goes_in = near.any(approach => {
@@ -76,6 +92,17 @@ fn too_near(plan: Plan, part: Line, other: Line, limit: F64) -> Approach? {
   })
 
   if goes_in { first_nearest(near) } else { none }
+}
+
+// Returns, in order, the spots at which the part could first come nearest to the line.
+fn approaches(part: Line, other: Line) -> List<Approach> {
+  passing = part.passing_share(other) else 0.0
+  (at_start, at_end) = (part.nearest_share(other.from), part.nearest_share(other.to))
+
+  // The middle is tried for pipe that's exactly at the limit, all the way from wall to wall.
+  [0.0, passing, at_start, at_end, 0.5, 1.0]
+    .sorted_by(share => share)
+    .map(share => Approach { at: part.at(share), distance: other.distance_to(part.at(share)) })
 }
 
 fn first_nearest(in_order: [Approach]) -> Approach {
@@ -99,8 +126,15 @@ pub fn Place.fault(self, take problem: Problem) -> Fault {
   Fault { at: nearest_point(@nearest.at), problem, added_to: @added_to }
 }
 
+// Whether a pass is always listed where it comes nearest, or only if it runs through no room.
+pub type Listing = nearest_and_rooms | rooms_or_nearest
+
 // Takes all of one pipe's encounters with one thing, and returns the places in the pipe's order.
-pub fn places(plan: Plan, found: [Encounter]) -> List<Place> {
+pub fn places(
+  plan: Plan,
+  found: [Encounter],
+  listing: Listing = :nearest_and_rooms,
+) -> List<Place> {
   claim result.is_empty() == found.is_empty()
 
   // No room that an encounter is in goes without a fault.
@@ -118,7 +152,7 @@ pub fn places(plan: Plan, found: [Encounter]) -> List<Place> {
       if pass_of(visit, passes) < index { has_room(all, plan, visit.room) }
     }
 
-    all.append(pass_places(plan, pass, by_pass.get(index) else []))
+    all.append(pass_places(plan, pass, by_pass.get(index) else [], listing))
   }
 
   all
@@ -129,21 +163,28 @@ fn pass_of(visit: Visit, passes: [Contact]) -> Int {
   passes[1..].partition_point(pass => pass.from <= visit.after)
 }
 
-fn pass_places(plan: Plan, pass: Contact, visits: [Visit]) -> List<Place> {
+fn pass_places(plan: Plan, pass: Contact, visits: [Visit], listing: Listing) -> List<Place> {
   claim not result.is_empty()
   claim every visit in visits { has_room(result, plan, visit.room) }
 
   first = Place { nearest: pass.nearest, added_to: none }
-  home = first.room(plan)
-  by_room = visits.group_by(visit => visit.room)
-  var all: List<Place> = [first]
-  for room, in_room in by_room {
-    invariant not all.is_empty() and identical(all[0], first)
-    invariant every done: Size {
-      if by_room.has(done) and not _rest.has(done) { has_room(all, plan, done) }
+  in_rooms = room_places(visits)
+  match listing {
+    :nearest_and_rooms => {
+      home = first.room(plan)
+      var all: List<Place> = [first]
+      all.append(in_rooms.filter(place => place.added_to != home))
+      all
     }
+    :rooms_or_nearest => if in_rooms.is_empty() { [first] } else { in_rooms }
+  }
+}
 
-    if room == home { continue }
+// Returns where a pass first comes nearest within each room that it runs through.
+fn room_places(visits: [Visit]) -> List<Place> {
+  by_room = visits.group_by(visit => visit.room)
+  var all = List<Place>()
+  for room, in_room in by_room {
     in_order = in_room.sorted_by(visit => visit.after).map(visit => visit.approach)
     all.push(Place { nearest: first_nearest(in_order), added_to: room })
   }

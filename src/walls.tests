@@ -1,4 +1,7 @@
-import ./drawing { line, spot }
+import ./checker
+import ./drawing { line, points, spot }
+import ./grid { Point }
+import ./plan { Route }
 import ./samples { plan_of }
 
 // Returns what's left of the hall's bottom edge.
@@ -43,4 +46,58 @@ test "the walls near a line include the nearest one to each spot on it" (
     nearest = walls.lines.min_by(wall => wall.distance_to(at)) else panic("there are walls")
     if nearest.distance_to(at) <= F64(limit) { expect near.has(nearest) }
   }
+}
+
+// Adds a loop that needn't end at the manifold.
+fn plan_with(text: Str, path: [Point]) -> Plan {
+  manifold = if text.contains("manifold") { "" } else { "manifold: -9999,-9999\n" }
+  var plan = plan_of("patch-size: 150\n{manifold}{text}")
+  plan.loops.push(Route { name: "A", points: grid.straighten(path) })
+  plan
+}
+
+// Returns each wall fault's room, its place, and its gap or else "hits".
+fn wall_faults(text: Str, path: Str) -> List<Text> {
+  plan = plan_with(text, points(path))
+  checker.check(plan).faults.filter(fault => fault.problem is :near_wall(_, _)).map(fault => {
+    room = fault.room(plan).map(index => plan.rooms[index].name) else "Outside"
+    words = fault.problem.describe().words().list()
+    "{room} {fault.at} {if words[3] == "hits" { words[3] } else { words[5] }}"
+  })
+}
+
+const hall = "room Hall: 0,0 1000,1000\n"
+
+test "the pipe's thickness and the gap count, up to and including the limit" {
+  expect wall_faults("{hall}wall-gap: 50", "200,59 800,59") == []
+  expect wall_faults("{hall}wall-gap: 50", "200,58 800,58") == ["Hall 200,58 50"]
+  expect wall_faults("{hall}wall-gap: 50", "200,9 800,9") == ["Hall 200,9 1"]
+  expect wall_faults("{hall}wall-gap: 0\nclearance: 50", "200,9 800,9") == []
+  expect wall_faults("{hall}wall-gap: 0", "200,8 800,8") == ["Hall 200,8 hits"]
+  expect wall_faults(hall, "200,8 1800,8") == []
+}
+
+test "a part is one fault however many walls it meets, and another part is another" {
+  plan = "{hall}wall-gap: 50"
+  expect wall_faults(plan, "200,30 980,30 980,800") == ["Hall 980,110 12"]
+  expect wall_faults(plan, "30,500 980,500") == ["Hall 30,500 22", "Hall 980,500 12"]
+  expect wall_faults("{hall}wall-gap: 1000000", "30,500 980,500") == ["Hall 980,500 12"]
+}
+
+test "a room inside another has walls, and pipe through one is a fault on both sides" {
+  plan = "{hall}room Closet: 400,400 600,600\nwall-gap: 0"
+  expect wall_faults(plan, "100,500 500,500") == ["Hall 400,500 hits", "Closet 400,500 hits"]
+  expect wall_faults("{plan}\ndoor Closet: 390,450 410,550", "100,500 500,500") == []
+}
+
+test "a part that runs through no room is listed where it's first nearest, in either direction" {
+  plan = "{hall}wall-gap: 50\nmanifold: -999,-999 1999,-1"
+  expect wall_faults(plan, "-500,-30 1500,-30") == ["Outside 0,-30 22"]
+  expect wall_faults(plan, "1500,-30 -500,-30") == ["Outside 1000,-30 22"]
+  expect wall_faults("{hall}wall-gap: 0", "800,0 200,0") == ["Hall 800,0 hits"]
+}
+
+test "a part that runs through a room isn't listed outside it, even if it's nearer there" {
+  plan = "{hall}room Store: 1200,0 1500,480\ndoor Out: 1000,450 1999,900\nwall-gap: 200"
+  expect wall_faults(plan, "500,500 1900,500") == ["Hall 1000,500 42"]
 }
