@@ -59,6 +59,12 @@ pub fn with_outline(piece: Piece, outline: Outline, limit: F64) -> List<Contact>
   found
 }
 
+// Returns a part of the piece as a contact that's at no distance all the way.
+pub fn all_along(piece: Piece, part: Line) -> Contact {
+  (from, to) = (piece.line.nearest_share(part.from), piece.line.nearest_share(part.to))
+  inside(piece.length_to(from), piece.length_to(to), piece.line.at(from))
+}
+
 fn inside(from: F64, to: F64, start: Spot) -> Contact {
   Contact { from, to, nearest_after: from, nearest: Approach { at: start, distance: 0.0 } }
 }

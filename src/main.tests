@@ -102,6 +102,7 @@ test "any one kind of fault fails a plan, in either view" with scenarios {
     ("drill Z: 500,90 510,110", "drilling: loop Porch runs in zone Z"),
     ("cabinet C: 500,90 510,110", "cabinet: loop Porch runs under C"),
     ("joint J: 500,90 500,110", "joint: loop Porch meets J with no sleeve"),
+    ("wall-gap: 0\ndoor D: -2000,0 0,200", "wall: loop Porch hits a wall or leaves the floor"),
     ("room Store: 0,500 100,600", "cold patch: 0.010 m2"),
   )
 
@@ -646,6 +647,130 @@ test "a door and the manifold open a wall, and a joint in a door still needs its
         ║#######C║
         ╚════════╝
         Bottom left is 600,0. A character is 50 x 100 mm.
+      """,
+  )
+}
+
+test "a loop that's mistyped into the garden is a fault where it goes through the wall"
+    with scenarios {
+  plan = """
+    wall-gap: 50
+    manifold: 100,100 100,300
+    room Porch: 0,0 1000,400
+    loop Porch: 100,100 9000,100 9000,300 100,300
+    """
+
+  expect_report(
+    plan,
+    1,
+    "FAILED: 1 fault",
+    """
+      1 loop
+        Porch  17.932 m
+
+      Porch: 1 fault
+        0.400 m2 of heated floor, with patches up to 107 mm from a pipe.
+        A  1000,100  wall: loop Porch hits a wall or leaves the floor
+
+        ╔════════════════════╗
+        ║..------------------║
+        ║....................║
+        ║..-----------------A║
+        ║....................║
+        ╚════════════════════╝
+        Bottom left is 0,0. A character is 50 x 100 mm.
+      """,
+  )
+}
+
+test "a sleeve opens no wall, and pipe through one is a fault on both sides" with scenarios {
+  plan = """
+    wall-gap: 50
+    manifold: 100,100 100,300
+    room Hall: 0,0 1000,400
+    room Study: 1100,0 2100,400
+    sleeve Study: 950,250 1150,350
+    door Study: 1000,0 1100,200
+    loop Study: 100,100 2020,100 2020,300 100,300
+    """
+
+  expect_report(
+    plan,
+    1,
+    "FAILED: 2 faults",
+    """
+      1 loop
+        Study  3.972 m
+
+      1 door
+        Study  pipe below: Study
+
+      Hall: 1 fault
+        0.400 m2 of heated floor, with patches up to 107 mm from a pipe.
+        A  1000,300  wall: loop Study hits a wall or leaves the floor
+
+        ╔════════════════════╗
+        ║..-----------------A║
+        ║....................║
+        ║..------------------║
+        ║....................║
+        ╚════════════════════╝
+        Bottom left is 0,0. A character is 50 x 100 mm.
+
+      Study: 1 fault
+        0.400 m2 of heated floor, with patches up to 126 mm from a pipe.
+        A  1100,300  wall: loop Study hits a wall or leaves the floor
+
+        ╔════════════════════╗
+        ║A---------------+...║
+        ║................+++.║
+        ║----------------+++.║
+        ║....................║
+        ╚════════════════════╝
+        Bottom left is 1100,0. A character is 50 x 100 mm.
+      """,
+  )
+}
+
+test "pipe may lie in a doorway, but may not leave the floor beyond it" with scenarios {
+  plan = """
+    wall-gap: 0
+    manifold: 100,100 100,700
+    room Porch: 0,0 1000,800
+    door Front: 1000,0 1300,800
+    loop Step: 100,500 1200,500 1200,700 100,700
+    loop Path: 100,100 3000,100 3000,300 100,300
+    """
+
+  expect_report(
+    plan,
+    1,
+    "FAILED: 1 fault",
+    """
+      2 loops
+        Step  2.332 m
+        Path  5.932 m
+
+      1 door
+        Front  pipe below: Step, Path
+
+      Porch: no faults
+        0.800 m2 of heated floor, with patches up to 107 mm from a pipe.
+
+        ╔════════════════════╗
+        ║..------------------║
+        ║....................║
+        ║..------------------║
+        ║....................║
+        ║..------------------║
+        ║....................║
+        ║..------------------║
+        ║....................║
+        ╚════════════════════╝
+        Bottom left is 0,0. A character is 50 x 100 mm.
+
+      Outside the rooms: 1 fault
+        -  1300,100  wall: loop Path hits a wall or leaves the floor
       """,
   )
 }

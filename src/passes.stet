@@ -47,8 +47,10 @@ pub fn near_outline(plan: Plan, piece: Piece, outline: Outline, limit: F64) -> E
   Encounter { contacts: found, visits }
 }
 
+// Pipe that has left the floor counts as being on a wall. It's in no room, so it has no visits.
 pub fn near_walls(plan: Plan, piece: Piece, walls: Walls, limit: F64) -> Encounter? {
-  found = walls.near(piece.line, limit).filter_map(wall => first_contact(piece, wall, limit))
+  var found = walls.near(piece.line, limit).filter_map(wall => first_contact(piece, wall, limit))
+  found.append(walls.off_floor(piece).map(part => contacts.all_along(piece, part)))
   if found.is_empty() { return none }
 
   visits = visits_of(plan, piece, part => {

@@ -9,10 +9,11 @@ pub const max_bulge = 0.1
 // A straight run, or one chord of a bend.
 pub data Piece {
   line: Line,
-  leg: Size,    // the drawn leg that it comes from; each half of a bend counts with its own leg
-  start: F64,   // how much pipe comes before it
-  length: F64,  // of the pipe, which on a bend is a little more than the chord's
-  bulge: F64,   // how far the pipe may be from the line
+  leg: Size,        // the drawn leg that it comes from; each half of a bend counts with its own leg
+  start: F64,       // how much pipe comes before it
+  length: F64,      // of the pipe, which on a bend is a little more than the chord's
+  bulge: F64,       // how far the pipe may be from the line
+  turn: F64 = 0.0,  // of the pipe along it, in radians to the left
 }
 
 // Returns how much pipe comes before this share of the piece.
@@ -21,7 +22,16 @@ pub fn Piece.length_to(self, share: F64) -> F64 { @start + @length * share }
 // Returns the part of the piece that's between two shares of it.
 pub fn Piece.part(self, from: F64, to: F64) -> Piece {
   line = Line { from: @line.at(from), to: @line.at(to) }
-  Piece { ..self, line, start: @length_to(from), length: @length * (to - from) }
+  share = to - from
+  Piece { ..self, line, start: @length_to(from), length: @length * share, turn: @turn * share }
+}
+
+// Returns the lines along the pipe's heading at the two ends, as far as where they meet. On a bend,
+// the pipe lies between these and the chord.
+pub fn Piece.tangents(self) -> [Line; 2] {
+  step = @line.step()
+  tip = @line.at(0.5) + vec2(step.y, -step.x) * ((@turn / 2.0).tan() / 2.0)
+  [Line { from: @line.from, to: tip }, Line { from: tip, to: @line.to }]
 }
 
 // A corner whose legs only have room for a smaller radius than the pipe allows.
@@ -80,6 +90,7 @@ fn Pipe.add_bend(edit self, bend: Bend, leg_before: Size) {
       start: @length(),
       length: bend.radius * bend.turn.abs() / chords,
       bulge: max_bulge,
+      turn: bend.turn / chords,
     })
   }
 }

@@ -1,8 +1,9 @@
 import ./checker
-import ./drawing { line, points, spot }
+import ./drawing { line, points, spot, written }
 import ./grid { Point }
 import ./plan { Route }
 import ./samples { plan_of }
+import ./true_pipe
 
 // Returns what's left of the hall's bottom edge.
 fn bottom_walls(text: Str, manifold: Str = "500,500") -> List<Line> {
@@ -100,4 +101,50 @@ test "a part that runs through no room is listed where it's first nearest, in ei
 test "a part that runs through a room isn't listed outside it, even if it's nearer there" {
   plan = "{hall}room Store: 1200,0 1500,480\ndoor Out: 1000,450 1999,900\nwall-gap: 200"
   expect wall_faults(plan, "500,500 1900,500") == ["Hall 1000,500 42"]
+}
+
+const doorstep = "{hall}wall-gap: 0\ndoor Out: 1000,0 1300,1000\n"
+
+test "pipe leaves the floor just where it's in no room, no door and not in the manifold" {
+  expect wall_faults(doorstep, "500,500 1300,500") == []
+  expect wall_faults(doorstep, "500,500 1301,500") == ["Outside 1300,500 hits"]
+  expect wall_faults(doorstep, "5000,500 6000,500") == ["Outside 5000,500 hits"]
+  expect wall_faults("{doorstep}manifold: 1300,500 1500,500", "500,500 1500,500") == []
+  expect wall_faults("{doorstep}manifold: 1301,0 1500,999", "500,500 1500,500")
+    == ["Outside 1300,500 hits"]
+  expect wall_faults("{doorstep}{each("sleeve", "unheated")} S: 0,0 1999,999", "500,500 1500,500")
+    == ["Outside 1300,500 hits"]
+}
+
+test "pipe may run along a door's far edge, and bend onto it either way" {
+  expect wall_faults(doorstep, "500,200 1300,200 1300,800 500,800") == []
+  expect wall_faults(doorstep, "500,800 1300,800 1300,200 500,200") == []
+}
+
+test "pipe that's off the floor joins the parts at two walls into one" {
+  plan = "{hall}wall-gap: 0"
+  expect wall_faults(plan, "500,200 3000,200 3000,800 500,800") == ["Hall 1000,200 hits"]
+
+  // Here the manifold is floor, and so it breaks the part in two.
+  expect wall_faults("{plan}\nmanifold: 1900,0 2100,1000", "500,200 2050,200 2050,800 500,800")
+    == ["Hall 1000,200 hits", "Hall 1000,800 hits"]
+}
+
+// The door's far edge is upright, and the bend's furthest spot is anywhere along a chord.
+test "a bend leaves the floor if its true arc does, and not if that's 0.2 mm inside" {
+  is_backward = each(false, true)
+  var grazes = 0
+  for rise in 100..400 {
+    path = points("500,{500 - rise} 1400,500 700,800")
+    path_text = written(if is_backward { path.reversed() } else { copy path })
+    :bent(arc) = true_pipe.lay(path, 80.0)[1] else panic("a bend comes between two runs")
+    furthest = arc.center.x + arc.radius
+    edge = furthest.round()
+    found = wall_faults("{hall}wall-gap: 0\ndoor Out: 1000,0 {edge},1000", path_text)
+    if furthest > edge + 1e-4 { expect found.size == 1 }
+    if furthest < edge - 0.2 { expect found == [] }
+    if edge < furthest < edge + 0.05 { grazes += 1 }
+  }
+
+  expect grazes >= 10
 }
