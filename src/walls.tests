@@ -1,9 +1,11 @@
+import vectors { vec2 }
 import ./checker
 import ./drawing { line, points, spot, written }
 import ./grid { Point }
-import ./plan { Route }
+import ./plan { Area, Route }
+import ./plane { Spot, nearest_point, spot_of }
 import ./samples { plan_of }
-import ./true_pipe
+import ./true_pipe { Stretch }
 
 // Returns what's left of the hall's bottom edge.
 fn bottom_walls(text: Str, manifold: Str = "500,500") -> List<Line> {
@@ -147,4 +149,220 @@ test "a bend leaves the floor if its true arc does, and not if that's 0.2 mm ins
   }
 
   expect grazes >= 10
+}
+
+// A plain model of the walls, which walks each room's edges and keeps what nothing opens.
+fn walked_walls(plan: Plan, step: F64) -> List<Stretch> {
+  var walls = List<Stretch>()
+  for edge in plan.rooms.flat_map(room => room.outline.edges) {
+    spots = Stretch.straight(edge).spots(step)
+    for run in spots.split_where(at => is_on_any(plan.doors, at) or plan.manifold.has(at)) {
+      if run is [from, .., to] { walls.push(:straight(Line { from, to })) }
+    }
+  }
+
+  walls
+}
+
+fn is_on_any(areas: [Area], at: Spot) -> Bool {
+  areas.any(area => area.outline.covers(at) or area.outline.is_on_edge(at))
+}
+
+fn is_on_floor(plan: Plan, at: Spot) -> Bool {
+  is_on_any(plan.rooms, at) or is_on_any(plan.doors, at) or plan.manifold.has(at)
+}
+
+data Step { at: Spot, gap: F64, room: Size? }
+
+// Spreads a small number over a range.
+fn spread(number: u8, low: Int, high: Int) -> Int { low + Int(number) * 97 % (high - low + 1) }
+
+// Two rooms have a sloping partition between them, with a leaning door that may not go all the way
+// through, and a pointed room overlaps them. The loop may go anywhere, and is on the floor or not.
+fn sloping_plan(numbers: [u8; 12], gap: u8) -> Plan {
+  (top, bottom) = (spread(numbers[0], 400, 500), spread(numbers[1], 400, 500))
+  (low, high) = (spread(numbers[2], -60, 60), spread(numbers[3], 140, 320))
+  right = spread(numbers[4], 500, 620)
+  tip = "{spread(numbers[5], 100, 800)},{spread(numbers[6], 100, 290)}"
+  path = List.filled_by(4, at => Point { x: 100 + 270 * at, y: spread(numbers[7 + at], 0, 180) })
+  text = """
+    wall-gap: {gap % 60}
+    manifold: 800,{spread(numbers[11], -90, 90)} 999,250
+    room West: 0,-50 0,300 {top},300 {bottom},-50
+    room East: 880,-50 880,300 {top + 40},300 {bottom + 40},-50
+    room Point: {tip} 200,300 300,300
+    door Middle: 380,{low} {right},{low + 9} {right},{high} 390,{high - 20}
+    """
+
+  plan_with(text, path)
+}
+
+// The slack is for the walks' steps, the doubt on a bend, and rounding each fault's place.
+test "each too-near part of the true pipe is one fault in each room, whatever their shapes" (
+  numbers: [u8; 12],
+  gap: u8,
+) {
+  plan = sloping_plan(numbers, gap)
+  walls = walked_walls(plan, 0.2)
+  pipe = true_pipe.lay(plan.loops[0].points, 80.0)
+  steps = pipe.flat_map(part => part.spots(1.0)).map(at => {
+    var gaps = walls.map(wall => wall.distance_to(at))
+    if not is_on_floor(plan, at) { gaps.push(0.0) }
+    is_by_edge = plan.rooms.any(room => room.outline.edges.any(edge => edge.distance_to(at) <= 0.2))
+    Step {
+      at,
+      gap: gaps.min_by(length => length) else panic("there are walls"),
+      room: if is_by_edge { none } else { plan.room_at(at) },
+    }
+  })
+
+  margin = 8.0 + F64(gap % 60)
+  found = checker.check(plan).faults.filter(fault => fault.problem is :near_wall(_, _))
+  for pass in steps.split_where(step => step.gap > margin + 1.5) {
+    if pass.any(step => step.gap <= margin) { expect found.any(fault => is_on(fault.at, pass)) }
+  }
+
+  for room in 0..plan.rooms.size {
+    places = found.filter(fault => fault.room(plan) == room).map(fault => fault.at)
+    for pass in steps.split_where(step => step.gap > margin + 1.5) {
+      within = pass.filter(step => step.room == room and step.gap <= margin)
+      least = within.min_by(step => step.gap) else continue
+      expect places.any(place => is_on(place, pass.filter(step => step.gap <= least.gap + 1.5)))
+    }
+
+    for pass in steps.split_where(step => step.gap > margin - 3.0) {
+      expect places.count(place => is_on(place, pass)) <= 1
+    }
+  }
+
+  expect found.all(fault => is_on(fault.at, steps.filter(step => step.gap <= margin + 1.5)))
+}
+
+fn is_on(place: Point, steps: [Step]) -> Bool {
+  steps.any(step => (step.at - spot_of(place)).length() <= 1.4)
+}
+
+test "a wall-gap and a door change no other fault, and no length or patch" (
+  numbers: [u8; 12],
+  gap: u8,
+) {
+  var plan = sloping_plan(numbers, gap)
+  others = plan_of("""
+    manifold: 0,0 999,0
+    room R: 0,0 9,9
+    drill Z: 300,-99 600,90
+    cabinet C: 700,0 800,50
+    joint J: 470,-50 470,300
+    loop B: 50,0 500,100 900,0
+    """)
+
+  plan.drilling_zones = others.drilling_zones
+  plan.cabinets = others.cabinets
+  plan.joints = others.joints
+  plan.loops.append(others.loops)
+  with_walls = checker.check(plan)
+  plan.doors = []
+  plan.settings.wall_gap = none
+  without = checker.check(plan)
+  expect with_walls.faults.filter(fault => fault.problem is not :near_wall(_, _)) == without.faults
+  expect (with_walls.pipes, with_walls.floors) == (without.pipes, without.floors)
+}
+
+// There are so few places that edges often meet each other, the pipe and the ends of a fault.
+type Column = Int where 0 <= it <= 6
+type Row = Int where 0 <= it <= 3
+data Block { left: Column, width: Column, bottom: Row, height: Row }
+
+// With no extra size, the block may be a line or a point.
+fn Block.corners(self, extra: Int) -> Text {
+  (x, y) = (10 * @left, 8 * (@bottom - 3))
+  "{x},{y} {x + 10 * (@width + extra)},{y + 8 * (2 * @height + extra)}"
+}
+
+// Returns each whole millimeter of a room's edge that nothing opens.
+fn unit_walls(plan: Plan) -> List<Bounds> {
+  plan.rooms.flat_map(room => room.outline.edges).flat_map(edge => {
+    length = edge.length().to_int() else panic("an edge is finite")
+    unit = edge.step() / F64(length)
+    List.filled_by(length, at => edge.from + unit * F64(at)).filter_map(from => {
+      middle = from + unit / 2.0
+      if is_on_any(plan.doors, middle) or plan.manifold.has(middle) { return none }
+      Bounds.around(from, from + unit)
+    })
+  })
+}
+
+// The pipe is at y = 0 and all else is upright, so a walk in quarter millimeters gives exact
+// answers.
+test "the wall faults are just those of a walk along the pipe, with their places and words" (
+  rooms: [Block; 3],
+  doors: [Block; 2],
+  manifold: Block,
+  ends: (Column, Column),
+  is_backward: Bool,
+) {
+  gap = each(0, 8)
+  var text = "wall-gap: {gap}\nmanifold: {manifold.corners(0)}\n"
+  for index, room in rooms { text.add("room R{index}: {room.corners(1)}\n") }
+  for index, door in doors {
+    with_door = "{text}door D{index}: {door.corners(1)}\n"
+    _ = plan_of(with_door) catch _ { continue }  // It touches no room's edge.
+    text = with_door
+  }
+
+  (left, right) = (5 * ends.0, 40 + 15 * ends.1)
+  path = if is_backward { "{right},0 {left},0" } else { "{left},0 {right},0" }
+  plan = plan_with(text, points(path))
+  walls = unit_walls(plan)
+  var xs = List.filled_by(4 * (right - left) + 1, at => F64(left) + F64(at) / 4.0)
+  if is_backward { xs.reverse() }
+  steps = xs.map(x => {
+    at = vec2(x, 0.0)
+    gaps = walls.map(wall => wall.distance_to(Bounds.around(at, at))) + [F64.infinity()]
+    Step {
+      at,
+      gap: gaps.min_by(length => length) else panic("there's a gap"),
+      room: plan.room_around(at),
+    }
+  })
+
+  // A spot at the floor's edge is as near as the pipe just beyond it, except within a room.
+  beside = steps.map(
+    step => [-0.125, 0.0, 0.125]
+      .map(offset => step.at + vec2(offset, 0.0))
+      .filter(at => F64(left) <= at.x <= F64(right))
+  )
+  gaps = List.filled_by(steps.size, at => {
+    if beside[at].all(each => is_on_floor(plan, each)) { steps[at].gap } else { 0.0 }
+  })
+
+  // Parts that are kept apart by less than the doubt on a bend may count as one.
+  margin = 8.0 + F64(gap)
+  for clear in gaps.split_where(length => length <= margin) {
+    if not clear.is_empty() and clear.all(length => length < margin + 0.4) { return }
+  }
+
+  var expected = List<Text>()
+  for pass in List.filled_by(steps.size, at => at).split_where(at => gaps[at] > margin) {
+    nearest = pass.min_by(at => gaps[at]) else continue
+    through = Set.of(pass.filter_map(at => steps[at].room))
+    for room in through {
+      within = pass.filter(at => beside[at].any(each => plan.room_around(each) == room))
+      first = within.min_by(at => steps[at].gap) else panic("it runs through the room")
+      expected.push(told(plan, room, steps[first].at, steps[first].gap))
+    }
+
+    at = steps[nearest].at
+    if through.is_empty() {
+      expected.push(told(plan, plan.room_at(at), at, gaps[nearest]))
+    }
+  }
+
+  expect wall_faults(text, path).sorted() == expected.sorted()
+}
+
+fn told(plan: Plan, room: Size?, at: Spot, distance: F64) -> Text {
+  name = room.map(index => plan.rooms[index].name) else "Outside"
+  gap = if distance < 9.0 { "hits" } else { "{(distance - 8.0).floor()}" }
+  "{name} {nearest_point(at)} {gap}"
 }
