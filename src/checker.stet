@@ -53,6 +53,21 @@ pub fn check(plan: Plan) -> Findings {
   // No room is clear while pipe inside it was measured as too near a zone, a cabinet or a joint.
   claim every pipe in result.pipes { flags_rooms(result.faults, pipe, plan) }
 
+  // With a wall-gap, a plan only passes if its pipe was measured as on the floor and clear of the
+  // walls. Without one, there are no wall faults.
+  claim if result.faults.is_empty() { are_clear_of_walls(result.pipes, plan) }
+  claim if plan.settings.wall_gap is none {
+    every fault in result.faults { fault.problem is not :near_wall(_, _) }
+  }
+
+  // No room is clear while pipe inside it was measured as too near a wall.
+  claim every pipe in result.pipes { flags_walls(result.faults, pipe, plan) }
+
+  // A door has just the loops below it that weren't measured as clear, were it a drilling zone.
+  claim result.below_doors.size == plan.doors.size and every index, below in result.below_doors {
+    are_below(below, result.pipes, plan.doors[index], plan)
+  }
+
   // No floor is warmed by pipe that a wall hides.
   claim floor.are_floors_of(result.floors, plan, result.pipes)
 
@@ -90,23 +105,57 @@ pub fn check(plan: Plan) -> Findings {
 }
 
 fn wall_faults(plan: Plan, pipes: [Pipe]) -> List<Fault> {
+  proved require pipes.size == plan.loops.size
+  claim every fault in result { fault.problem is :near_wall(_, _) }
+  claim result.is_empty() == are_clear_of_walls(pipes, plan)
+  claim every pipe in pipes { flags_walls(result, pipe, plan) }
+
   gap = plan.settings.wall_gap else return []
   walls = Walls(plan)
   var found = List<Fault>()
   for index, pipe in pipes {
-    found.append(obstacles.wall_faults(plan, plan.loops[index].name, pipe, walls, gap))
+    invariant every done in 0..index { flags_walls(found, pipes[done], plan) }
+
+    more = obstacles.wall_faults(plan, plan.loops[index].name, pipe, walls, gap)
+    proof joining_keeps_rooms(found, more, plan)
+    found.append(more)
   }
 
   found
 }
 
+spec fn are_clear_of_walls(pipes: [Pipe], plan: Plan) -> Bool {
+  gap = plan.settings.wall_gap else return true
+  every pipe in pipes { obstacles.clears_walls(pipe, Walls(plan), gap, plan) }
+}
+
+spec fn flags_walls(listed: [Fault], pipe: Pipe, plan: Plan) -> Bool {
+  gap = plan.settings.wall_gap else return true
+  every room: Size {
+    if obstacles.nears_wall_in(room, pipe, Walls(plan), gap, plan) {
+      has_fault_in(room, listed, plan)
+    }
+  }
+}
+
 fn loops_below(plan: Plan, pipes: [Pipe], door: Area) -> List<Size> {
+  claim are_below(result, pipes, door, plan)
+
   var below = List<Size>()
   for index, pipe in pipes {
     if obstacles.runs_under(plan, pipe, door) { below.push(index) }
   }
 
   below
+}
+
+// The positions are those of the pipes that don't clear the door, each once and in order.
+spec fn are_below(positions: [Size], pipes: [Pipe], door: Area, plan: Plan) -> Bool {
+  (every at in 1..positions.size { positions[at - 1] < positions[at] })
+    and (every position in positions { position < pipes.size })
+    and every index, pipe in pipes {
+      positions.has(index) == not obstacles.clears_door(pipe, door, plan)
+    }
 }
 
 fn without_repeats(found: [Fault], plan: Plan) -> List<Fault> {
@@ -201,7 +250,10 @@ spec fn are_warm(floors: [Floor], plan: Plan) -> Bool {
 
 fn loop_faults(plan: Plan, pipes: [Pipe]) -> List<Fault> {
   proved require pipes.size == plan.loops.size
-  claim every fault in result { fault.problem is not (:crossing(_, _) | :cold(_, _)) }
+  claim every fault in result {
+    fault.problem is not (:crossing(_, _) | :cold(_, _) | :near_wall(_, _))
+  }
+
   claim if result.is_empty() { are_sound(pipes, plan) }
   claim every pipe in pipes { flags_rooms(result, pipe, plan) }
   claim every index, pipe in pipes {
@@ -232,7 +284,10 @@ spec fn are_sound(pipes: [Pipe], plan: Plan) -> Bool {
 }
 
 fn pipe_faults(plan: Plan, name: Str, pipe: Pipe) -> List<Fault> {
-  claim every fault in result { fault.problem is not (:crossing(_, _) | :cold(_, _)) }
+  claim every fault in result {
+    fault.problem is not (:crossing(_, _) | :cold(_, _) | :near_wall(_, _))
+  }
+
   claim if result.is_empty() { is_sound(pipe, plan) }
   claim flags_rooms(result, pipe, plan)
   claim has_all(result, obstacles.drilling_faults(plan, name, pipe))

@@ -96,6 +96,12 @@ fn faults_over(plan: Plan, name: Str, pipe: Pipe, joint: Route) -> List<Fault> {
 
 // All the walls count as one obstacle, so a pass is one fault in a room however many it meets.
 pub fn wall_faults(plan: Plan, name: Str, pipe: Pipe, walls: Walls, gap: Margin) -> List<Fault> {
+  claim every fault in result { fault.problem is :near_wall(_, _) }
+  claim result.is_empty() == clears_walls(pipe, walls, gap, plan)
+  claim every room: Size {
+    if nears_wall_in(room, pipe, walls, gap, plan) { has_fault_in(room, result, plan) }
+  }
+
   margin = half_diameter(plan) + F64(gap)
   found =
     pipe.pieces.filter_map(piece => passes.near_walls(plan, piece, walls, limit_for(piece, margin)))
@@ -106,6 +112,8 @@ pub fn wall_faults(plan: Plan, name: Str, pipe: Pipe, walls: Walls, gap: Margin)
 
 // Whether the pipe would be a fault if the door were a drilling zone.
 pub fn runs_under(plan: Plan, pipe: Pipe, door: Area) -> Bool {
+  claim result == not clears_door(pipe, door, plan)
+
   margin = half_diameter(plan) + F64(plan.settings.clearance)
   pipe.pieces.any(piece => {
     limit = limit_for(piece, margin)
@@ -117,6 +125,10 @@ pub fn runs_under(plan: Plan, pipe: Pipe, door: Area) -> Bool {
 // No piece could be within the clearance of a zone, wherever in its bulge the pipe lies.
 pub spec fn clears_drilling_zones(pipe: Pipe, plan: Plan) -> Bool {
   every zone in plan.drilling_zones { clears(pipe, zone, drilling_margin(plan)) }
+}
+
+pub spec fn clears_door(pipe: Pipe, door: Area, plan: Plan) -> Bool {
+  clears(pipe, door, drilling_margin(plan))
 }
 
 spec fn drilling_margin(plan: Plan) -> F64 {
@@ -132,6 +144,15 @@ pub spec fn clears_joints(pipe: Pipe, plan: Plan) -> Bool {
     every part in unsleeved_parts(joint, plan.sleeves) {
       clears_line(pipe, part, F64(plan.settings.diameter) / 2.0)
     }
+  }
+}
+
+// No piece is off the floor, or could be within the gap of a wall.
+pub spec fn clears_walls(pipe: Pipe, walls: Walls, gap: Margin, plan: Plan) -> Bool {
+  every piece in pipe.pieces {
+    limit = F64(plan.settings.diameter) / 2.0 + F64(gap) + piece.bulge + tolerance
+    walls.off_floor(piece).is_empty()
+      and every wall in walls.near(piece.line, limit) { piece.line.approach(wall).distance > limit }
   }
 }
 
@@ -157,6 +178,14 @@ pub spec fn nears_obstacle_in(room: Size, pipe: Pipe, plan: Plan) -> Bool {
   nears_drilling_zone_in(room, pipe, plan)
     or nears_cabinet_in(room, pipe, plan)
     or nears_joint_in(room, pipe, plan)
+}
+
+// Some piece of the pipe was measured as too near to a wall, inside this room.
+pub spec fn nears_wall_in(room: Size, pipe: Pipe, walls: Walls, gap: Margin, plan: Plan) -> Bool {
+  any piece in pipe.pieces {
+    limit = F64(plan.settings.diameter) / 2.0 + F64(gap) + piece.bulge + tolerance
+    passes.near_walls(plan, piece, walls, limit) is some(found) and found.is_in(room)
+  }
 }
 
 spec fn nears_drilling_zone_in(room: Size, pipe: Pipe, plan: Plan) -> Bool {

@@ -49,6 +49,11 @@ pub fn near_outline(plan: Plan, piece: Piece, outline: Outline, limit: F64) -> E
 
 // Pipe that has left the floor counts as being on a wall. It's in no room, so it has no visits.
 pub fn near_walls(plan: Plan, piece: Piece, walls: Walls, limit: F64) -> Encounter? {
+  claim (result is none)
+    == (walls.off_floor(piece).is_empty() and every wall in walls.near(piece.line, limit) {
+      piece.line.approach(wall).distance > limit
+    })
+
   var found = walls.near(piece.line, limit).filter_map(wall => first_contact(piece, wall, limit))
   found.append(walls.off_floor(piece).map(part => contacts.all_along(piece, part)))
   if found.is_empty() { return none }
@@ -62,6 +67,8 @@ pub fn near_walls(plan: Plan, piece: Piece, walls: Walls, limit: F64) -> Encount
 
 // As `contacts.with_line`, but beside a parallel line it takes the first of the nearest spots.
 fn first_contact(piece: Piece, other: Line, limit: F64) -> Contact? {
+  claim (result is none) == (piece.line.approach(other).distance > limit)
+
   contact = try contacts.with_line(piece, other, limit)
   nearest = first_nearest(approaches(piece.line, other))
   Contact {
@@ -184,9 +191,19 @@ fn pass_places(plan: Plan, pass: Contact, visits: [Visit], listing: Listing) -> 
 
 // Returns where a pass first comes nearest within each room that it runs through.
 fn room_places(visits: [Visit]) -> List<Place> {
+  claim every visit in visits {
+    any place in result { place.added_to == visit.room }
+  }
+
   by_room = visits.group_by(visit => visit.room)
   var all = List<Place>()
   for room, in_room in by_room {
+    invariant every done: Size {
+      if by_room.has(done) and not _rest.has(done) {
+        any place in all { place.added_to == done }
+      }
+    }
+
     in_order = in_room.sorted_by(visit => visit.after).map(visit => visit.approach)
     all.push(Place { nearest: first_nearest(in_order), added_to: room })
   }

@@ -36,6 +36,16 @@ pub fn read(text: Str) -> Plan {
     }
   }
 
+  // Stating a wall-gap, even as 0, turns the check of walls on, and a door needs that.
+  claim if succeeds and statements.split(text) returns given {
+    (result.settings.wall_gap is not none)
+      == given.any(statement => statement.keyword == "wall-gap")
+  }
+
+  claim if succeeds and statements.split(text) returns given {
+    if given.any(statement => statement.keyword == "door") { result.settings.wall_gap is not none }
+  }
+
   // No statement is ignored.
   claim if succeeds and statements.split(text) returns given {
     every statement in given { is_in_plan(statement, result) }
@@ -143,11 +153,16 @@ fn check_patch_count(rooms: [Area], settings: Settings) {
 }
 
 fn check_doors(all: [Statement], rooms: [Area], settings: Settings) {
-  for statement in having(all, "door") {
-    if settings.wall_gap is none {
-      fail statement.invalid("a 'wall-gap' line is needed in a plan that has doors")
-    }
+  claim if succeeds and settings.wall_gap is none {
+    every statement in all { statement.keyword != "door" }
+  }
 
+  first = all.first_where(statement => statement.keyword == "door") else return
+  if settings.wall_gap is none {
+    fail first.invalid("a 'wall-gap' line is needed in a plan that has doors")
+  }
+
+  for statement in having(all, "door") {
     door = read_outline(statement)
     if not rooms.any(room => room.outline.edges.any(edge => door.touches(edge))) {
       fail statement.invalid("it touches no room's edge")
