@@ -1,5 +1,13 @@
 # Notes
 
+## Open questions
+- Should a part that leaves the floor always say so? One that passes too near a wall's end in a room,
+  and stays too near until it's off the floor beyond the door, is listed only in that room, as "only
+  22 mm from a wall". That's the ticket's rule. The plan fails, but the rest shows only once that's
+  mended.
+- Should the manifold open only the wall that it hangs on? Today it opens every edge that it covers,
+  and all of it is floor, so one that's drawn over a whole building leaves no wall to check.
+
 ## Rules that must always hold
 1. Every place where my loops cross or touch, themselves or each other, is reported, however fine
    the miss, and no crossing is reported where there's none.
@@ -64,6 +72,9 @@
 - Each unbroken part of a loop that's too near walls or off the floor is one fault in each room that
   it runs through, as above. It's placed where it first comes nearest within that room, and is worded
   by the gap there. Only a part that runs through no room is listed by its place alone.
+- A manifold that's one point opens no wall, and one that's a line along a wall opens just its own
+  length. So a loop that ends on a wall at such a point, or at that line's end, hits the wall.
+- A door's own sides aren't walls. Pipe may run along them, and bend onto them from inside.
 - A door needs a wall-gap, and has to touch a room's edge. A joint in it still needs its sleeve.
 - A door lists a loop just if that would be a fault were the door a drilling zone. That's no fault.
 - Doors carry no heat: a room's whole outline hides pipe, and floor in a doorway isn't measured.
