@@ -28,7 +28,7 @@ pub type Problem =
   | drilling(name: Text, zone: Text, gap: F64)  // the gap is from the pipe's outside
   | under_cabinet(name: Text, cabinet: Text)
   | over_joint(name: Text, joint: Text)
-  | near_wall(name: Text, gap: F64)  // and so is this one
+  | near_wall(name: Text, gap: F64)  // the gap is from the pipe's outside
   | cold(area: Int, distance: F64)   // in square millimeters, and at the worst patch
 
 pub fn Problem.describe(self) -> Text {
