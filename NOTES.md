@@ -1,12 +1,11 @@
 # Notes
 
 ## Open questions
-- Should a part that leaves the floor always say so? One that passes too near a wall's end in a room,
-  and stays too near until it's off the floor beyond the door, is listed only in that room, as "only
-  22 mm from a wall". That's the ticket's rule. The plan fails, but the rest shows only once that's
-  mended.
-- Should the manifold open only the wall that it hangs on? Today it opens every edge that it covers,
-  and all of it is floor, so one that's drawn over a whole building leaves no wall to check.
+- Should a sheet say where the faults are that it leaves out? Its verdict and exit code are the whole
+  plan's, by rule 7, so a sheet whose rooms all say "no faults" can end with "FAILED: 2 faults". Only
+  the whole report gives their places, which is how rules 1 and 2 are kept for the other rooms.
+- Should a sheet leave out the faults that are in no room? The ticket only drops the other rooms, so
+  every sheet lists them all. One may be in a doorway that's poured today, or far from it.
 
 ## Rules that must always hold
 1. Every place where my loops cross or touch, themselves or each other, is reported, however fine
@@ -24,6 +23,8 @@
 11. With a wall-gap, a plan never passes while pipe goes through a wall or leaves the floor.
 12. A door is never listed as "no pipe" while pipe lies under it.
 13. Adding a wall-gap or a door never removes, moves or rewords another kind of fault.
+14. A chosen room's section and map are just as they are in the whole report.
+15. A sheet's verdict and exit code are the whole report's, whichever rooms are chosen.
 
 ## Other rules
 - Pipe that touches a floor joint is a fault, unless the plan marks a sleeve there.
@@ -66,12 +67,14 @@
   fault there nor places one. Nor is it in a larger room around that one. A bend that passes a wall
   by less than 0.1 mm may count as on either side.
 - A wall is any part of a room's edge that no door covers, including its ends beside a door, and a
-  room that's drawn inside another. The manifold counts as a door for this, and a sleeve doesn't.
+  room that's drawn inside another. The manifold counts as a door for this, and opens every edge that
+  it covers. A sleeve opens none.
 - Pipe whose center line is in no room, no door and not in the manifold has left the floor, and is as
   near as pipe whose center is on a wall. Edges count as inside.
 - Each unbroken part of a loop that's too near walls or off the floor is one fault in each room that
   it runs through, as above. It's placed where it first comes nearest within that room, and is worded
-  by the gap there. Only a part that runs through no room is listed by its place alone.
+  by the gap there, even if it goes on to leave the floor. Only a part that runs through no room is
+  listed by its place alone.
 - A manifold that's one point opens no wall, and one that's a line along a wall opens just its own
   length. So a loop that ends on a wall at such a point, or at that line's end, hits the wall.
 - A door's own sides aren't walls. Pipe may run along them, and bend onto them from inside.
@@ -82,5 +85,10 @@
 - Faults with the same room, place and words are listed once.
 - A loop that's too long is listed where it passes the limit, which may be in another room.
 - A fault that's in no room, such as in a doorway between two outlines, is listed after the rooms.
+- A sheet lists a loop if its rounded center line is in a chosen room, as for drilling. So pipe along
+  a wall, or only in a smaller room inside the chosen one, doesn't count.
+- A sheet lists a door that touches a chosen room's edge, even at one point. Its row still names
+  every loop below it, including those that the sheet doesn't list.
+- A plan that can't be read is refused for that, before any `--room` name is looked up.
 - Printed lengths, distances and areas are rounded toward the worse side.
 - A plan whose rooms' bounds need over 20,000,000 patches is refused, so that memory doesn't run out.
