@@ -1,4 +1,4 @@
-// floorcheck [--distances] [PLAN]
+// floorcheck [--distances] [--room NAME]... [PLAN]
 //
 // Exits with 0 if the plan has no faults, 1 if it has some, 2 if it can't be checked and 3 if the
 // report couldn't be written.
@@ -8,15 +8,18 @@ import system
 import ./checker
 import ./reader
 import ./report
+import ./room_map { View }
+import ./sheet
 import ./statements { Invalid }
 
 // Checks a plan of underfloor heating loops, before the floor is poured.
 data Options {
   plan: cli.FileOrDash?,  // the plan to check, or else standard input
   distances: Bool,        // map the distance to the nearest pipe, in place of the layout
+  rooms: List<Text>,      // print a sheet for just this room, with the whole plan's verdict
 }
 
-Options is cli.Cli { plan as "PLAN" }
+Options is cli.Cli { plan as "PLAN", rooms as "--room NAME" }
 
 fn run(options: Options) -> u8 {
   // A plan only passes if it was checked and had no faults, and its report was written.
@@ -35,7 +38,7 @@ fn run(options: Options) -> u8 {
   }
 
   // What's written is the whole report, on the plan and the findings that decide the exit code.
-  claim before report.write(shown, listed, _) {
+  claim before report.write(shown, listed, _, _) {
     last checker.check(shown) returned found and identical(found, listed)
   }
 
@@ -46,8 +49,10 @@ fn run(options: Options) -> u8 {
   bytes = io.reader_or_stdin(options.plan?.path()).read_all()
   text = bytes.utf8() else fail Invalid { line: none, reason: "the plan isn't UTF-8 text" }
   plan = reader.read(text)
+  wanted = sheet.choose(plan, options.rooms)
   findings = checker.check(plan)
-  written = report.write(plan, findings, if options.distances { :distances } else { :layout })
+  view: View = if options.distances { :distances } else { :layout }
+  written = report.write(plan, findings, view, wanted)
   io.write_stdout(written) catch e { return complain(3, "the report is incomplete: {e}") }
 
   if findings.faults.is_empty() { 0 } else { 1 }

@@ -774,3 +774,49 @@ test "pipe may lie in a doorway, but may not leave the floor beyond it" with sce
       """,
   )
 }
+
+const house = samples.settings + """
+  wall-gap: 50
+  manifold: 100,100 1400,100
+  room Hall: 0,0 3200,600
+  room Study: 0,700 1000,1100
+  room Shower room: 1100,700 2100,1100
+  room Store: 2200,700 3200,1100
+  unheated Hall: 0,0 3200,600
+  unheated Store: 2200,700 3200,1100
+  door Front: 3200,100 3300,500
+  door Study: 0,600 400,700
+  door Shower: 1100,600 1500,700
+  loop Shower room: 1200,100 1200,1000 2000,1000 2000,800 1400,800 1400,100
+  loop Study: 100,100 100,1000 900,1000 900,800 300,800 300,100
+
+  """
+
+const tray = "drill Tray: 1600,950 1700,1050"
+
+test "a room that the plan doesn't have gets no sheet" with scenarios {
+  with_tool(() => {
+    expect run_command("--room Hall --room study", input: house) == refused("no room named study")
+    expect run_command("--room Hall,Study", input: house) == refused("no room named Hall,Study")
+    expect run_command("--room Hall", input: "") == refused("the plan has no 'diameter' line")
+  })
+}
+
+test "a sheet of clear rooms doesn't pass a plan that has a fault in another" with scenarios {
+  with_tool(() => {
+    ran = run_command("--room Study", input: "{house}{tray}")
+    expect (ran.exit_code, ran.stderr) == (1, "")
+    expect ran.stdout.contains("\nStudy: no faults\n") and not ran.stdout.contains("Tray")
+    expect ran.stdout.ends_with("\nFAILED: 1 fault\n")
+  })
+}
+
+test "a sheet lists a fault in a doorway, which is in no room" with scenarios {
+  with_tool(() => {
+    ran = run_command("--room Study", input: "{house}drill Sill: 90,640 110,660")
+    expect ran.exit_code == 1
+    expect ran.stdout.contains(
+      "\nOutside the rooms: 1 fault\n  -  100,640  drilling: loop Study runs in zone Sill\n"
+    )
+  })
+}

@@ -6,15 +6,22 @@ import ./floor { Floor }
 import ./plan { Plan, Settings }
 import ./plane { spot_of }
 import ./room_map { RoomMap, View }
+import ./sheet { Sheet }
 
 const letters = "ABCDEFGHIJKLMNOPQRSTUVWXYZ"
 
-pub fn write(plan: Plan, findings: Findings, view: View = :layout) -> Text {
-  var sections: List<Text> = [settings_section(plan.settings), loops_section(plan, findings)]
+// Every sheet has the faults that are in no room, and the verdict on the whole plan.
+pub fn write(plan: Plan, findings: Findings, view: View = :layout, sheet: Sheet = :whole) -> Text {
+  var sections: List<Text> = [
+    settings_section(plan.settings) + sheet_line(plan, sheet),
+    loops_section(plan, findings),
+  ]
+
   if not plan.doors.is_empty() { sections.push(doors_section(plan, findings)) }
   in_order = findings.faults.sorted_by(fault => (fault.at.x, fault.at.y))
   by_room = in_order.group_by(fault => fault.room(plan))
   for index, room in plan.rooms {
+    if not sheet.shows_room(index) { continue }
     found = by_room.get(index) else []
     floor = findings.floors[index]
     var map = RoomMap(plan, floor, findings.pipes, view)
@@ -39,6 +46,11 @@ fn settings_section(settings: Settings) -> Text {
     + "loops up to {meters(F64(settings.max_length))}\n"
     + "Floor: reach {settings.reach} mm, patches {settings.patch_size} mm, "
     + "drilling clearance {settings.clearance} mm\n{walls}"
+}
+
+fn sheet_line(plan: Plan, sheet: Sheet) -> Text {
+  :chosen(rooms) = sheet else return ""
+  "Sheet for: {rooms.map(room => plan.rooms[room].name).join(", ")}\n"
 }
 
 fn loops_section(plan: Plan, findings: Findings) -> Text {
