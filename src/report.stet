@@ -14,7 +14,7 @@ const letters = "ABCDEFGHIJKLMNOPQRSTUVWXYZ"
 pub fn write(plan: Plan, findings: Findings, view: View = :layout, sheet: Sheet = :whole) -> Text {
   var sections: List<Text> = [
     settings_section(plan.settings) + sheet_line(plan, sheet),
-    loops_section(plan, findings),
+    loops_section(plan, findings, sheet),
   ]
 
   if not plan.doors.is_empty() { sections.push(doors_section(plan, findings)) }
@@ -53,13 +53,14 @@ fn sheet_line(plan: Plan, sheet: Sheet) -> Text {
   "Sheet for: {rooms.map(room => plan.rooms[room].name).join(", ")}\n"
 }
 
-fn loops_section(plan: Plan, findings: Findings) -> Text {
+fn loops_section(plan: Plan, findings: Findings, sheet: Sheet) -> Text {
   var rows = List<List<Text>>()
   for index, route in plan.loops {
-    rows.push(["", route.name, meters(findings.pipes[index].length())])
+    pipe = findings.pipes[index]
+    if sheet.shows_loop(plan, pipe) { rows.push(["", route.name, meters(pipe.length())]) }
   }
 
-  heading = plan.loops.size.with_noun("loop", "loops")
+  heading = rows.size.with_noun("loop", "loops")
   "{heading}\n{unicode.format_table(rows, [:left, :left, :right])}"
 }
 

@@ -1,5 +1,7 @@
 // Decides what a report shows: all of the plan, or just what bears on the rooms being poured.
+import ./pipe { Pipe }
 import ./plan { Plan }
+import ./plane { Line, tolerance }
 import ./statements { Invalid }
 
 // Chosen rooms are given by their positions, in the plan's order.
@@ -23,4 +25,15 @@ pub fn choose(plan: Plan, names: [Text]) -> Sheet {
 pub fn Sheet.shows_room(self, room: Size) -> Bool {
   :chosen(rooms) = self else return true
   rooms.has(room)
+}
+
+pub fn Sheet.shows_loop(self, plan: Plan, pipe: Pipe) -> Bool {
+  :chosen(rooms) = self else return true
+  rooms.any(room => pipe.pieces.any(piece => runs_through(plan, piece.line, room)))
+}
+
+// This cuts the line and finds each part's room as passes.stet does for a drilling fault.
+fn runs_through(plan: Plan, line: Line, room: Size) -> Bool {
+  if line.bounds().distance_to(plan.rooms[room].outline.bounds) > tolerance { return false }
+  plan.cut_at_walls(line).any(part => plan.room_around(part.at(0.5)) == room)
 }

@@ -59,3 +59,64 @@ test "a sheet's rooms, faults in no room, map key and verdict are the whole repo
   expected.extend(whole[8..])
   expect paragraphs(plan, names.reversed(), view)[2..] == expected
 }
+
+const two_rooms = "room Hall: 0,0 1000,400\nroom Study: 1000,0 2000,400\n"
+
+fn lists_loop(rooms: Str, path: Str, name: Str) -> Bool {
+  paragraphs("{rooms}loop A: {path}", [name])[1] != "0 loops"
+}
+
+test "the list of loops keeps its order, and counts and aligns just the rows that it shows" {
+  loops = """
+    loop Z: 1100,100 1900,100
+    loop A long way round: 900,200 -20000,200
+    loop Both: 100,300 1900,300
+    loop Outside: 0,900 2000,900
+    """
+
+  expect paragraphs("{two_rooms}{loops}", ["Study"])[1]
+    == "2 loops\n  Z     0.800 m\n  Both  1.800 m"
+  expect paragraphs("{two_rooms}{loops}", ["Study", "Hall"])[1] == """
+    3 loops
+      Z                  0.800 m
+      A long way round  20.900 m
+      Both               1.800 m
+    """
+}
+
+test "pipe that only reaches a wall, lies along it or meets its corner isn't in the room" {
+  path = each("100,100 1000,100", "1000,-99 1000,999", "1900,500 2100,300", "1100,401 1900,401")
+  expect not lists_loop(two_rooms, path, "Study")
+}
+
+test "pipe that's just past a wall, or crosses a room with no corner there, is in it" {
+  path = each("100,100 1001,100", "1001,-99 1001,999", "1899,500 2099,300", "1500,-99 1500,9999")
+  expect lists_loop(two_rooms, path, "Study")
+}
+
+test "it's the rounded pipe that runs through a room, and not the drawn line" {
+  expect not lists_loop(two_rooms, "1300,600 1500,390 1700,600", "Study")
+  expect lists_loop(two_rooms, "1000,405 2005,405 2005,0", "Study")
+}
+
+test "pipe that's only in a smaller room, or on its wall, isn't in the one around it" {
+  rooms = "room Hall: 0,0 2000,400\nroom Closet: 500,0 1000,300\n"
+  expect lists_loop(rooms, "600,-99 600,200", "Closet")
+  expect not lists_loop(rooms, each("600,-99 600,200", "500,-99 500,200"), "Hall")
+  expect lists_loop(rooms, "600,-99 600,301", "Hall")
+}
+
+// The loop starts outside the rooms, so that's where its fault is first placed.
+test "a sheet lists a loop just if a drilling zone over everything would list it in that room" (
+  corners: [(Place, Place); 4],
+  tip: (Place, Place),
+) {
+  path = corners.map(((x, y)) => "{100 * x},{100 * y}").join(" ")
+  point = "room Point: {100 * tip.0},{100 + 100 * tip.1} 300,0 700,0"
+  plan = "{three_rooms}{point}\nloop A: -500,0 {path}\n"
+  drilled = paragraphs("{plan}drill All: -999,-999 9999,9999", [])
+  for index, name in ["West", "Mid hall", "East", "Point"] {
+    expect paragraphs(plan, [name])[1].starts_with("1 loop\n  A  ")
+      == drilled[2 + 2 * index].contains("drilling: loop A")
+  }
+}
