@@ -57,6 +57,10 @@ pub fn Outline.touches(self, line: Line) -> Bool {
   @covers(line.from) or @edges.any(edge => line.approach(edge).distance <= tolerance)
 }
 
+pub fn Outline.touches_edge_of(self, other: Outline) -> Bool {
+  other.edges.any(edge => @touches(edge))
+}
+
 // Returns the parts of the line that this outline doesn't cover.
 pub fn Outline.cut_out_of(self, line: Line) -> List<Line> {
   line.parts_outside(@edges, spot => @touches(Line { from: spot, to: spot }))

@@ -164,7 +164,7 @@ fn check_doors(all: [Statement], rooms: [Area], settings: Settings) {
 
   for statement in having(all, "door") {
     door = read_outline(statement)
-    if not rooms.any(room => room.outline.edges.any(edge => door.touches(edge))) {
+    if not rooms.any(room => door.touches_edge_of(room.outline)) {
       fail statement.invalid("it touches no room's edge")
     }
   }

@@ -17,7 +17,7 @@ pub fn write(plan: Plan, findings: Findings, view: View = :layout, sheet: Sheet 
     loops_section(plan, findings, sheet),
   ]
 
-  if not plan.doors.is_empty() { sections.push(doors_section(plan, findings)) }
+  if doors_section(plan, findings, sheet) is some(doors) { sections.push(doors) }
   in_order = findings.faults.sorted_by(fault => (fault.at.x, fault.at.y))
   by_room = in_order.group_by(fault => fault.room(plan))
   for index, room in plan.rooms {
@@ -64,15 +64,17 @@ fn loops_section(plan: Plan, findings: Findings, sheet: Sheet) -> Text {
   "{heading}\n{unicode.format_table(rows, [:left, :left, :right])}"
 }
 
-fn doors_section(plan: Plan, findings: Findings) -> Text {
+fn doors_section(plan: Plan, findings: Findings, sheet: Sheet) -> Text? {
   var rows = List<List<Text>>()
   for index, door in plan.doors {
+    if not sheet.shows_door(plan, door) { continue }
     names = findings.below_doors[index].map(position => plan.loops[position].name)
     below = if names.is_empty() { "no pipe" } else { "pipe below: {names.join(", ")}" }
     rows.push(["", door.name, below])
   }
 
-  heading = plan.doors.size.with_noun("door", "doors")
+  if rows.is_empty() { return none }
+  heading = rows.size.with_noun("door", "doors")
   "{heading}\n{unicode.format_table(rows, [:left, :left, :left])}"
 }
 

@@ -1,6 +1,6 @@
 // Decides what a report shows: all of the plan, or just what bears on the rooms being poured.
 import ./pipe { Pipe }
-import ./plan { Plan }
+import ./plan { Area, Plan }
 import ./plane { Line, tolerance }
 import ./statements { Invalid }
 
@@ -36,4 +36,9 @@ pub fn Sheet.shows_loop(self, plan: Plan, pipe: Pipe) -> Bool {
 fn runs_through(plan: Plan, line: Line, room: Size) -> Bool {
   if line.bounds().distance_to(plan.rooms[room].outline.bounds) > tolerance { return false }
   plan.cut_at_walls(line).any(part => plan.room_around(part.at(0.5)) == room)
+}
+
+pub fn Sheet.shows_door(self, plan: Plan, door: Area) -> Bool {
+  :chosen(rooms) = self else return true
+  rooms.any(room => door.outline.touches_edge_of(plan.rooms[room].outline))
 }

@@ -120,3 +120,29 @@ test "a sheet lists a loop just if a drilling zone over everything would list it
       == drilled[2 + 2 * index].contains("drilling: loop A")
   }
 }
+
+fn door_list(text: Str, names: [Text]) -> Text? {
+  paragraphs("wall-gap: 0\n{two_rooms}{text}", names)
+    .first_where(part => { part.lines()[0].contains(" door") })
+}
+
+test "the list of doors keeps its order, and counts and aligns just the rows that it shows" {
+  doors = "door Z: 2000,0 2100,400\ndoor Front porch: -99,0 0,400\ndoor Both: 990,0 1010,400"
+  expect door_list(doors, ["Study"]) == "2 doors\n  Z     no pipe\n  Both  no pipe"
+  expect door_list(doors, ["Study", "Hall"])
+    == "3 doors\n  Z            no pipe\n  Front porch  no pipe\n  Both         no pipe"
+}
+
+test "a door is listed just if it touches a chosen room's edge, even at one point" {
+  expect door_list("door D: 500,400 1000,500", ["Study"]) == "1 door\n  D  no pipe"
+  expect door_list("door D: 500,400 999,500", ["Study"]) is none
+
+  closet = "room Closet: 200,100 500,300\ndoor D: 490,150 510,250"
+  expect door_list(closet, ["Closet"]) == "1 door\n  D  no pipe"
+  expect door_list(closet, ["Hall"]) is none
+}
+
+test "a door still names a loop below it that the sheet doesn't list" {
+  plan = "wall-gap: 0\n{two_rooms}door D: 900,0 1000,400\nloop A: 100,100 950,100"
+  expect paragraphs(plan, ["Study"])[1..3].join("|") == "0 loops|1 door\n  D  pipe below: A"
+}
