@@ -820,3 +820,231 @@ test "a sheet lists a fault in a doorway, which is in no room" with scenarios {
     )
   })
 }
+
+// The body runs from the heading's third line to the map key.
+fn expect_sheet(ran: CommandResult, exit_code: u8, verdict: Str, body: Str, view: View = :layout) {
+  heading = "Pipe: 16 mm, bend radius 80 mm, loops up to 100.000 m\n"
+    + "Floor: reach 150 mm, patches 50 mm, drilling clearance 0 mm\n"
+  expect ran
+    == CommandResult { exit_code, stdout: "{heading}{body}\n\n{view.legend()}\n{verdict}\n" }
+}
+
+test "a sheet has one room, with its own loop and door" with scenarios {
+  body = """
+    Walls: gap 50 mm
+    Sheet for: Study
+
+    1 loop
+      Study  3.063 m
+
+    1 door
+      Study  pipe below: Study
+
+    Study: no faults
+      0.400 m2 of heated floor, with patches up to 140 mm from a pipe.
+
+      ╔════════════════════╗
+      ║...+------------+...║
+      ║..++............+++.║
+      ║..|....+--------+++.║
+      ║..|...++............║
+      ╚════════════════════╝
+      Bottom left is 0,700. A character is 50 x 100 mm.
+    """
+
+  with_tool(() => {
+    ran = run_command("--room Study", input: house)
+    expect_sheet(ran, 0, "PASSED: no faults", body)
+  })
+}
+
+test "a sheet for a hall has the loops that pass through it, and all its doors" with scenarios {
+  body = """
+    Walls: gap 50 mm
+    Sheet for: Hall
+
+    2 loops
+      Shower room  3.063 m
+      Study        3.063 m
+
+    3 doors
+      Front   no pipe
+      Study   pipe below: Study
+      Shower  pipe below: Shower room
+
+    Hall: no faults
+      No heated floor was found.
+
+      ╔════════════════════════════════╗
+      ║~|~|~~~~~~~~|~|~~~~~~~~~~~~~~~~~║
+      ║~|~|~~~~~~~~|~|~~~~~~~~~~~~~~~~~║
+      ║~|~|~~~~~~~~|~|~~~~~~~~~~~~~~~~~║
+      ╚════════════════════════════════╝
+      Bottom left is 0,0. A character is 100 x 200 mm.
+    """
+
+  with_tool(() => {
+    ran = run_command("--room Hall", input: house)
+    expect_sheet(ran, 0, "PASSED: no faults", body)
+  })
+}
+
+test "a sheet's rooms are in the plan's order, and one that's named twice counts once"
+    with scenarios {
+  body = """
+    Walls: gap 50 mm
+    Sheet for: Study, Shower room
+
+    2 loops
+      Shower room  3.063 m
+      Study        3.063 m
+
+    2 doors
+      Study   pipe below: Study
+      Shower  pipe below: Shower room
+
+    Study: no faults
+      0.400 m2 of heated floor, with patches up to 140 mm from a pipe.
+
+      ╔════════════════════╗
+      ║...+------------+...║
+      ║..++............+++.║
+      ║..|....+--------+++.║
+      ║..|...++............║
+      ╚════════════════════╝
+      Bottom left is 0,700. A character is 50 x 100 mm.
+
+    Shower room: no faults
+      0.400 m2 of heated floor, with patches up to 140 mm from a pipe.
+
+      ╔════════════════════╗
+      ║...+------------+...║
+      ║..++............+++.║
+      ║..|....+--------+++.║
+      ║..|...++............║
+      ╚════════════════════╝
+      Bottom left is 1100,700. A character is 50 x 100 mm.
+    """
+
+  with_tool(() => {
+    ran = run_command("--room 'Shower room' --room Study --room 'Shower room'", input: house)
+    expect_sheet(ran, 0, "PASSED: no faults", body)
+  })
+}
+
+test "a sheet for a room with no pipe and no door has 0 loops and no list of doors" with scenarios {
+  body = """
+    Walls: gap 50 mm
+    Sheet for: Store
+
+    0 loops
+
+    Store: no faults
+      No heated floor was found.
+
+      ╔════════════════════╗
+      ║~~~~~~~~~~~~~~~~~~~~║
+      ║~~~~~~~~~~~~~~~~~~~~║
+      ║~~~~~~~~~~~~~~~~~~~~║
+      ║~~~~~~~~~~~~~~~~~~~~║
+      ╚════════════════════╝
+      Bottom left is 2200,700. A character is 50 x 100 mm.
+    """
+
+  with_tool(() => {
+    ran = run_command("--room Store", input: house)
+    expect_sheet(ran, 0, "PASSED: no faults", body)
+  })
+}
+
+test "a sheet lists and maps its room's faults" with scenarios {
+  body = """
+    Walls: gap 50 mm
+    Sheet for: Shower room
+
+    1 loop
+      Shower room  3.063 m
+
+    1 door
+      Shower  pipe below: Shower room
+
+    Shower room: 1 fault
+      0.400 m2 of heated floor, with patches up to 140 mm from a pipe.
+      A  1600,1000  drilling: loop Shower room runs in zone Tray
+
+      ╔════════════════════╗
+      ║...+------Axx---+...║
+      ║..++......xxx...+++.║
+      ║..|....+--------+++.║
+      ║..|...++............║
+      ╚════════════════════╝
+      Bottom left is 1100,700. A character is 50 x 100 mm.
+    """
+
+  with_tool(() => {
+    scenarios.write_file("house.plan", "{house}{tray}")
+    ran = run_command("--room 'Shower room' house.plan")
+    expect_sheet(ran, 1, "FAILED: 1 fault", body)
+  })
+}
+
+test "a sheet can map distances" with scenarios {
+  body = """
+    Walls: gap 50 mm
+    Sheet for: Study
+
+    1 loop
+      Study  3.063 m
+
+    1 door
+      Study  pipe below: Study
+
+    Study: no faults
+      0.400 m2 of heated floor, with patches up to 140 mm from a pipe.
+
+      ╔════════════════════╗
+      ║97555555555555555579║
+      ║52145555555555554125║
+      ║51158755555555554125║
+      ║51155214555555555579║
+      ╚════════════════════╝
+      Bottom left is 0,700. A character is 50 x 100 mm.
+    """
+
+  with_tool(() => {
+    ran = run_command("--distances --room Study", input: house)
+    expect_sheet(ran, 0, "PASSED: no faults", body, :distances)
+  })
+}
+
+test "a sheet leaves out a loop that only lies along its room's wall" with scenarios {
+  plan = samples.settings + """
+    manifold: 100,100 300,100
+    room Hall: 0,0 1000,600
+    room Store: 0,600 1000,1000
+    unheated All: 0,0 1000,1000
+    loop Hall: 100,100 100,600 900,600 900,300 300,300 300,100
+    """
+
+  body = """
+    Sheet for: Store
+
+    0 loops
+
+    Store: no faults
+      No heated floor was found.
+
+      ╔════════════════════╗
+      ║~~~~~~~~~~~~~~~~~~~~║
+      ║~~~~~~~~~~~~~~~~~~~~║
+      ║~~~~~~~~~~~~~~~~~~~~║
+      ║~~~+------------+~~~║
+      ╚════════════════════╝
+      Bottom left is 0,600. A character is 50 x 100 mm.
+    """
+
+  with_tool(() => {
+    ran = run_command("--room Store", input: plan)
+    expect_sheet(ran, 0, "PASSED: no faults", body)
+  })
+}
