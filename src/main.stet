@@ -14,9 +14,9 @@ import ./statements { Invalid }
 
 // Checks a plan of underfloor heating loops, before the floor is poured.
 data Options {
-  plan: cli.FileOrDash?,  // the plan to check, or else standard input
-  distances: Bool,        // map the distance to the nearest pipe, in place of the layout
-  rooms: List<Text>,      // print a sheet for just this room, with the whole plan's verdict
+  plan: cli.FileOrDash?,     // the plan to check, or else standard input
+  distances: Bool,           // map the distance to the nearest pipe, in place of the layout
+  rooms: List<cli.AnyText>,  // print a sheet for just this room, with the whole plan's verdict
 }
 
 Options is cli.Cli { plan as "PLAN", rooms as "--room NAME" }
@@ -49,7 +49,7 @@ fn run(options: Options) -> u8 {
   bytes = io.reader_or_stdin(options.plan?.path()).read_all()
   text = bytes.utf8() else fail Invalid { line: none, reason: "the plan isn't UTF-8 text" }
   plan = reader.read(text)
-  wanted = sheet.choose(plan, options.rooms)
+  wanted = sheet.choose(plan, options.rooms.map(name => name.text()))
   findings = checker.check(plan)
   view: View = if options.distances { :distances } else { :layout }
   written = report.write(plan, findings, view, wanted)

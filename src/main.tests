@@ -802,6 +802,14 @@ test "a room that the plan doesn't have gets no sheet" with scenarios {
   })
 }
 
+test "a room can be chosen whatever its name is" with scenarios {
+  name = each("-North", "Küche", "Bed, bath")
+  with_tool(() => {
+    ran = run_command("--room '{name}'", input: "{house}room {name}: 0,0 99,99")
+    expect ran.stdout.contains("\nSheet for: {name}\n")
+  })
+}
+
 test "a sheet of clear rooms doesn't pass a plan that has a fault in another" with scenarios {
   with_tool(() => {
     ran = run_command("--room Study", input: "{house}{tray}")
