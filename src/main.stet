@@ -42,6 +42,11 @@ fn run(options: Options) -> u8 {
     last checker.check(shown) returned found and identical(found, listed)
   }
 
+  // It's for the rooms that were chosen from that plan.
+  claim before report.write(shown, _, _, printed) {
+    last sheet.choose(shown, _) returned chosen and identical(chosen, printed)
+  }
+
   claim before io.write_stdout(output) {
     last report.write returned whole and output == whole.bytes
   }

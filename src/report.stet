@@ -12,6 +12,9 @@ const letters = "ABCDEFGHIJKLMNOPQRSTUVWXYZ"
 
 // Every sheet has the faults that are in no room, and the verdict on the whole plan.
 pub fn write(plan: Plan, findings: Findings, view: View = :layout, sheet: Sheet = :whole) -> Text {
+  // Whichever rooms are shown, it never says that a plan with a fault has passed.
+  claim result.ends_with("\nPASSED: no faults\n") == findings.faults.is_empty()
+
   var sections: List<Text> = [
     settings_section(plan.settings) + sheet_line(plan, sheet),
     loops_section(plan, findings, sheet),

@@ -9,6 +9,10 @@ pub type Sheet = whole | chosen(rooms: List<Size>)
 
 // With no names, it's the whole report.
 pub fn choose(plan: Plan, names: [Text]) -> Sheet {
+  // A name that's mistyped never gets a sheet that lacks its room, and good names always get one.
+  claim succeeds == every name in names { has_room_named(plan, name) }
+  claim if succeeds { is_sheet_for(result, plan, names) }
+
   if names.is_empty() { return :whole }
   if names.first_where(name => not plan.rooms.any(room => room.name == name)) is some(unknown) {
     fail Invalid { line: none, reason: "no room named {unknown}" }
@@ -20,6 +24,19 @@ pub fn choose(plan: Plan, names: [Text]) -> Sheet {
   }
 
   :chosen(rooms)
+}
+
+spec fn has_room_named(plan: Plan, name: Text) -> Bool {
+  any room in plan.rooms { room.name == name }
+}
+
+// The sheet has just the rooms that are named, each once and in the plan's order.
+pub spec fn is_sheet_for(sheet: Sheet, plan: Plan, names: [Text]) -> Bool {
+  :chosen(rooms) = sheet else return names.is_empty()
+  not names.is_empty()
+    and (every at in 1..rooms.size { rooms[at - 1] < rooms[at] })
+    and (every room in rooms { room < plan.rooms.size })
+    and every index, room in plan.rooms { rooms.has(index) == names.has(room.name) }
 }
 
 pub fn Sheet.shows_room(self, room: Size) -> Bool {
