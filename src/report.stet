@@ -15,32 +15,46 @@ pub fn write(plan: Plan, findings: Findings, view: View = :layout, sheet: Sheet 
   // Whichever rooms are shown, it never says that a plan with a fault has passed.
   claim result.ends_with("\nPASSED: no faults\n") == findings.faults.is_empty()
 
+  // A room that's shown has its whole section and map, which don't depend on the sheet.
+  claim every index in 0..plan.rooms.size {
+    if sheet.shows_room(index) {
+      result.contains(room_section(plan, findings, faults_by_room(plan, findings), index, view))
+    }
+  }
+
   var sections: List<Text> = [
     settings_section(plan.settings) + sheet_line(plan, sheet),
     loops_section(plan, findings, sheet),
   ]
 
   if doors_section(plan, findings, sheet) is some(doors) { sections.push(doors) }
-  in_order = findings.faults.sorted_by(fault => (fault.at.x, fault.at.y))
-  by_room = in_order.group_by(fault => fault.room(plan))
-  for index, room in plan.rooms {
-    if not sheet.shows_room(index) { continue }
-    found = by_room.get(index) else []
-    floor = findings.floors[index]
-    var map = RoomMap(plan, floor, findings.pipes, view)
-    for position, fault in found { map.label(spot_of(fault.at), label(position)) }
-    heading = "{room.name}: {count(found)}\n  {floor_summary(floor)}\n"
-    sections.push("{heading}{fault_list(found, position => label(position))}\n{map.render()}")
+  by_room = faults_by_room(plan, findings)
+  for index in 0..plan.rooms.size {
+    invariant every done in 0..index {
+      if sheet.shows_room(done) {
+        sections.has(room_section(plan, findings, by_room, done, view))
+      }
+    }
+
+    if sheet.shows_room(index) {
+      sections.push(room_section(plan, findings, by_room, index, view))
+    }
   }
 
   if by_room.get(none) is some(found) {
     sections.push("Outside the rooms: {count(found)}\n{fault_list(found, _ => "-")}")
   }
 
-  verdict = if findings.faults.is_empty() { "PASSED" } else { "FAILED" }
   sections.push(view.legend())
-  sections.push("{verdict}: {count(findings.faults)}\n")
-  sections.join("\n")
+  with_verdict(sections.join("\n"), findings.faults)
+}
+
+fn with_verdict(body: Str, found: [Fault]) -> Text {
+  claim result.starts_with(body)
+  claim result.ends_with("\nPASSED: no faults\n") == found.is_empty()
+
+  verdict = if found.is_empty() { "PASSED" } else { "FAILED" }
+  "{body}\n{verdict}: {count(found)}\n"
 }
 
 fn settings_section(settings: Settings) -> Text {
@@ -79,6 +93,27 @@ fn doors_section(plan: Plan, findings: Findings, sheet: Sheet) -> Text? {
   if rows.is_empty() { return none }
   heading = rows.size.with_noun("door", "doors")
   "{heading}\n{unicode.format_table(rows, [:left, :left, :left])}"
+}
+
+type FaultsByRoom = Map<Size?, List<Fault>>
+
+fn faults_by_room(plan: Plan, findings: Findings) -> FaultsByRoom {
+  findings.faults.sorted_by(fault => (fault.at.x, fault.at.y)).group_by(fault => fault.room(plan))
+}
+
+fn room_section(
+  plan: Plan,
+  findings: Findings,
+  by_room: FaultsByRoom,
+  index: Size,
+  view: View,
+) -> Text {
+  found = by_room.get(index) else []
+  floor = findings.floors[index]
+  var map = RoomMap(plan, floor, findings.pipes, view)
+  for position, fault in found { map.label(spot_of(fault.at), label(position)) }
+  heading = "{plan.rooms[index].name}: {count(found)}\n  {floor_summary(floor)}\n"
+  "{heading}{fault_list(found, position => label(position))}\n{map.render()}"
 }
 
 fn floor_summary(floor: Floor) -> Text {
