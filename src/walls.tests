@@ -105,6 +105,16 @@ test "a part that runs through a room isn't listed outside it, even if it's near
   expect wall_faults(plan, "500,500 1900,500") == ["Hall 1000,500 42"]
 }
 
+test "a part is worded by the gap at its place, even if it goes on to leave the floor" {
+  plan = "{hall}door Out: 1000,450 1020,900\nwall-gap: 50"
+  expect wall_faults(plan, "500,480 1500,480") == ["Hall 1000,480 22"]
+}
+
+test "the manifold opens every edge that it covers" {
+  plan = "{hall}room Closet: 400,400 600,600\nwall-gap: 50\nmanifold: -999,-999 1999,1999"
+  expect wall_faults(plan, "-500,500 1500,500") == []
+}
+
 const doorstep = "{hall}wall-gap: 0\ndoor Out: 1000,0 1300,1000\n"
 
 test "pipe leaves the floor just where it's in no room, no door and not in the manifold" {
