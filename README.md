@@ -7,9 +7,11 @@ It can also keep pipe out of the walls, and say which doors it's under.
     stet release -o out/floorcheck
     out/floorcheck examples/flat.plan               # prints examples/flat.report
     out/floorcheck --distances examples/flat.plan   # maps how far the floor is from a pipe
+    out/floorcheck --room Hall examples/flat.plan   # prints a sheet for just that room
 
 With no file, it reads standard input. It exits with 0 if there are no faults, 1 if there are some,
-2 if the plan can't be checked, and 3 if the report couldn't be written.
+2 if the plan can't be checked or lacks a room that was named, and 3 if the report couldn't be
+written.
 
 ## Writing a plan
 
@@ -91,6 +93,22 @@ were a drilling zone, so the `clearance` counts. That's no fault. Doors carry no
       Study  pipe below: Study, Bath
       Front  no pipe
 
+## A sheet for the rooms being poured
+
+`--room NAME` prints a sheet for just that room. Give it once for each room, spelled as the report
+prints it, with the same capitals. It works with `--distances`. If the plan has no such room, there's
+no sheet, and it says `no room named NAME`.
+
+    out/floorcheck --room Study --room 'Shower room' house.plan
+
+The heading ends with `Sheet for: Study, Shower room`, in the plan's order. The sheet lists the loops
+that run through those rooms and the doors that touch their edges, and has each one's section and map
+just as the whole report does.
+
+**The whole plan is still checked, and the verdict and exit code are the whole plan's.** So if a
+sheet's last line counts more faults than it lists, the rest are in other rooms, and the whole report
+has them. Faults that are in no room, such as in a doorway, are on every sheet.
+
 ## What's proved, and what's tested
 
 Proved, for every input on which the check finishes:
@@ -132,6 +150,11 @@ Proved, for every input on which the check finishes:
 
   The rounding, the measuring, cutting sleeves out of joints and the search for touching pipes are
   only tested. That includes the meter in which runs from one manifold point may touch.
+- **Sheets.** Names are accepted just if each is a room's, and the rooms that are chosen are then
+  just those, each once and in the plan's order. A sheet has each chosen room's section and map, as
+  the whole report does. It ends with `PASSED: no faults` just if the whole plan has no fault. Reading
+  the command line, the heading, which loops and doors are listed, and that the other rooms are left
+  out, are only tested.
 - **Reading.** Every room, door, zone, joint and loop statement of an accepted plan is in the plan
   that's checked, and it has no unknown keyword. Its loops start and end at the manifold, and its
   bend radius is at least its diameter. If it states a patch-size, its patches are no larger than its
@@ -144,7 +167,8 @@ of straight runs and true arcs, for tight bends, lengths, obstacles and pipes be
 and touch and the rooms that it runs through, wall faults, and distances past walls. Crossings,
 straightening and what's inside an outline have plain models too.
 
-The wording of faults, the report and its maps are only tested, including that the report lists each
-fault once, under its room. Scripts run a building of 400 rooms, which takes about 3 seconds, and a
-hall with a curved partition. Another checks that walls at most double the time for 400 rooms with
-doors. Overflow, indexes and the ranges of coordinates and settings are checked at run time.
+The wording of faults, the rest of the report and its maps are only tested, including that the report
+lists each fault once, under its room. Scripts run a building of 400 rooms, which takes about 3
+seconds whole or as a sheet, and a hall with a curved partition. Another checks that walls at most
+double the time for 400 rooms with doors. Overflow, indexes and the ranges of coordinates and settings
+are checked at run time.

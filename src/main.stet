@@ -1,7 +1,7 @@
 // floorcheck [--distances] [--room NAME]... [PLAN]
 //
 // Exits with 0 if the plan has no faults, 1 if it has some, 2 if it can't be checked and 3 if the
-// report couldn't be written.
+// report couldn't be written. A sheet for some of the rooms exits as the whole report would.
 import cli
 import io
 import system
