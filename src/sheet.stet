@@ -12,6 +12,11 @@ pub fn choose(plan: Plan, names: [Text]) -> Sheet {
   // A name that's mistyped never gets a sheet that lacks its room, and good names always get one.
   claim succeeds == every name in names { has_room_named(plan, name) }
   claim if succeeds { is_sheet_for(result, plan, names) }
+  claim if succeeds {
+    every index, room in plan.rooms {
+      result.shows_room(index) == (names.is_empty() or names.has(room.name))
+    }
+  }
 
   if names.is_empty() { return :whole }
   if names.first_where(name => not plan.rooms.any(room => room.name == name)) is some(unknown) {
@@ -31,7 +36,7 @@ spec fn has_room_named(plan: Plan, name: Text) -> Bool {
 }
 
 // The sheet has just the rooms that are named, each once and in the plan's order.
-pub spec fn is_sheet_for(sheet: Sheet, plan: Plan, names: [Text]) -> Bool {
+spec fn is_sheet_for(sheet: Sheet, plan: Plan, names: [Text]) -> Bool {
   :chosen(rooms) = sheet else return names.is_empty()
   not names.is_empty()
     and (every at in 1..rooms.size { rooms[at - 1] < rooms[at] })
