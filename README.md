@@ -111,64 +111,59 @@ has them. Faults that are in no room, such as in a doorway, are on every sheet.
 
 ## What's proved, and what's tested
 
+The proofs are about what the checker does with its measurements. **The measuring itself is only
+tested:** rounding the corners, lengths, gaps, what's inside an outline, and which room a piece of pipe
+is in. So "too near", "too long", "cold" and "off the floor" below all mean as measured. It's also only
+tested that the report prints each fault that's found, once and under its room.
+
 Proved, for every input on which the check finishes:
-- **Crossings.** If two legs of the loops share a point, the list of faults has a crossing with
-  those loops' names, at the nearest millimeter to a point that they share. It has no other
-  crossing. The only points excused are the corner between two legs in a row, and one where loops'
-  ends meet. Dropping a loop's repeated and straight-on points beforehand is only tested.
-- **Unheated floor.** No cold fault is placed in an area that's marked as unheated. A room's cold
-  faults are all listed, are each at a cold patch, and add up to just the area of its cold patches.
-  Deciding what's inside an outline, and which cold patches belong together, are only tested.
-- **Drilling.** If a loop wasn't measured as clear of a drilling zone, the list has a fault with both
-  names, whatever else is wrong. The measuring, and that each pass has its own fault, are only tested.
-- **Rooms.** If pipe was measured as too near a drilling zone, a cabinet or an unsleeved joint inside
-  a room, the list has a fault for that room. A loop has such faults just if it wasn't measured as
-  clear of them, whatever the rooms are, so listing them in more rooms can't change whether a plan
-  passes. Cutting pipe at the walls and measuring it there, the place and words of each added fault,
-  and following a touch into other rooms, are only tested.
-- **Wall faults.** With a wall-gap, the list of faults is only empty if each loop was measured as on
-  the floor, and as clear of the walls that were found near it, allowing for the pipe's thickness,
-  the gap and the doubt on a bend. A room in which pipe was measured as too near a wall has a fault.
-  Without a wall-gap there are no wall faults. Cutting doors out of the walls, finding the walls near
-  a pipe, the measuring, each fault's place and words, and that a wall-gap or a door changes no other
-  fault, are only tested.
-- **Doors.** The loops that are found below a door are just those that weren't measured as clear of
-  it as a drilling zone, each once and in the plan's order. The measuring, and printing the list, are
-  only tested.
-- **Warmth past walls.** A patch's distance is either infinite, or is to a part of the pipe that's
-  outside the shadow of each wall that touches its room, doors and all. A patch is measured just if
-  its middle is in the room, and isn't on such a wall, under a cabinet or unheated. Working out one
-  wall's shadow and which walls touch a room, laying out the patches, and that the *nearest* pipe is
-  found, are only tested.
-- **Passing.** A check only exits with 0 if its list of faults is empty and its whole report was
-  written. That list is only empty if no patch is cold, and each loop, rounded to the plan's radius:
-  - has no corner that was found too tight, and wasn't measured as too long;
-  - was measured as clear of every drilling zone, allowing for the pipe's thickness, the clearance
-    and the doubt on a bend;
-  - was measured as clear of every cabinet, and of every part of a joint that has no sleeve;
-  - wasn't found to touch a pipe.
+- **Passing.** A check only exits with 0 if no fault was found and all of its report or sheet was
+  written. Some fault is found if a patch is cold, or if a loop is too long, bends too tightly, touches
+  a pipe, or is too near a drilling zone, a cabinet or a joint that has no sleeve. That allows for the
+  pipe's thickness, the clearance, and the 0.1 mm to which bends are followed. Finding the pipes that
+  touch, excusing those near the manifold, and cutting sleeves out of joints are only tested.
+- **Crossings.** Any two drawn legs that meet give a crossing, with their loops' names, at the nearest
+  millimeter to a point that they share. There's no other crossing. Only a loop's own corners, and
+  points where loops' ends meet, are excused. Dropping repeated and straight-on points beforehand is
+  only tested. **Two legs that cross give just that one fault,** so another room in which the same two
+  overlap can say "no faults".
+- **Drilling.** A loop that's too near a drilling zone has a fault that names both, whatever else is
+  wrong. That each separate pass has its own fault is only tested.
+- **Walls.** With a wall-gap, a plan never passes while pipe is off the floor or too near a wall.
+  Without one, there are no wall faults. Cutting doors out of the walls, finding the walls near a pipe,
+  and that a wall-gap or a door changes no other fault, are only tested.
+- **Rooms.** A room has a fault if pipe inside it is too near a drilling zone, a cabinet, a joint that
+  has no sleeve or, with a wall-gap, a wall. Listing such a fault in more rooms can't change whether a
+  plan passes. Following a touch into other rooms is only tested.
+- **Doors.** The loops found below a door are just those that would be too near if it were a drilling
+  zone, each once and in the plan's order.
+- **Cold floor.** A patch is measured just if its middle is in the room, and isn't on a wall, under a
+  cabinet or unheated. Each cold fault is at the middle of a cold patch, so never on unheated floor.
+  A room's cold faults are all kept, whatever else is wrong, and add up to just the area of its cold
+  patches. Laying out the patches, and which cold ones belong together, are only tested.
+- **Warmth past walls.** A patch is never warmed by pipe in the shadow of a wall that touches its room,
+  even through a door. Working out a wall's shadow and which walls touch a room, and that the *nearest*
+  pipe is found, are only tested.
+- **Sheets.** Names are accepted just if each is a room's. Just those rooms are chosen, each once and
+  in the plan's order. A sheet has their sections and maps as the whole report does, and ends with
+  `PASSED: no faults` just if no fault was found in the whole plan. Reading the command line, the
+  heading, which loops and doors are listed, and that it leaves out the other rooms but keeps the faults
+  that are in no room, are only tested.
+- **Reading.** No room, door, zone, joint or loop is left out of the plan that's checked. A plan is
+  refused if it has an unknown keyword, a loop that doesn't start and end at the manifold, a bend radius
+  below its diameter, a stated patch-size above its reach, or a door with no wall-gap. Walls are checked
+  just if it states a wall-gap. Splitting the text into statements, reading numbers, settings and the
+  manifold, making an outline from its corners, and that a door touches a room's edge, are only tested.
 
-  The rounding, the measuring, cutting sleeves out of joints and the search for touching pipes are
-  only tested. That includes the meter in which runs from one manifold point may touch.
-- **Sheets.** Names are accepted just if each is a room's, and the rooms that are chosen are then
-  just those, each once and in the plan's order. A sheet has each chosen room's section and map, as
-  the whole report does. It ends with `PASSED: no faults` just if the whole plan has no fault. Reading
-  the command line, the heading, which loops and doors are listed, and that the other rooms are left
-  out, are only tested.
-- **Reading.** Every room, door, zone, joint and loop statement of an accepted plan is in the plan
-  that's checked, and it has no unknown keyword. Its loops start and end at the manifold, and its
-  bend radius is at least its diameter. If it states a patch-size, its patches are no larger than its
-  reach. It has a wall-gap just if it states one, which it does if it has a door. Splitting the text
-  into statements, reading numbers, settings and the manifold, making an outline from its corners,
-  that a door touches a room's edge, and that a good plan is accepted, are only tested.
+That a good plan is accepted and passes is only tested. So are the faults' words, the places of those
+other than crossings and cold patches, the rest of the report and its maps. Overflow, indexes and the
+ranges of coordinates and settings are checked at run time.
 
-So the geometry in floats is tested, and not proved. Generated plans compare it with a separate model
-of straight runs and true arcs, for tight bends, lengths, obstacles and pipes beside a bend, each pass
-and touch and the rooms that it runs through, wall faults, and distances past walls. Crossings,
-straightening and what's inside an outline have plain models too.
+Tests compare the measuring with a separate model of straight runs and true arcs, on generated plans.
+It covers tight bends, lengths, obstacles and pipes beside a bend, each pass and touch and the rooms
+that it runs through, wall faults, and distances past walls. Crossings, straightening and what's inside
+an outline have plain models too.
 
-The wording of faults, the rest of the report and its maps are only tested, including that the report
-lists each fault once, under its room. Scripts run a building of 400 rooms, which takes about 3
-seconds whole or as a sheet, and a hall with a curved partition. Another checks that walls at most
-double the time for 400 rooms with doors. Overflow, indexes and the ranges of coordinates and settings
-are checked at run time.
+Scripts run a hall with a curved partition, and a building of 400 rooms, which takes about 3 seconds
+whole or as a sheet. That has no joints or sleeves, and with many of both it can take minutes. Another
+script checks that walls at most double the time for 400 rooms with doors.
