@@ -1056,3 +1056,57 @@ test "a sheet leaves out a loop that only lies along its room's wall" with scena
     expect_sheet(ran, 0, "PASSED: no faults", body)
   })
 }
+
+test "the rest of a statement that's commented out isn't given to the one above" with scenarios {
+  plan = samples.settings + """
+    manifold: 100,100 100,500
+    room Hall: 0,0 2000,400
+    loop A: 100,100 1950,100 1950,300 100,300
+    drill Bolts: 1900,0 2000,150
+    # drill Old: 1950,0 1950,20
+      2000,20 2000,0
+    """
+
+  reason = "this line could belong to the comment on line 9, which has a colon; "
+    + "comment this line out too, or move that comment"
+  with_tool(() => {
+    expect run_command("", input: plan) == refused("line 10: {reason}")
+  })
+}
+
+test "other comments are harmless, with or without a colon" with scenarios {
+  plan = """
+    manifold: 100,100 100,500
+    room Hall: 0,0 2000,400
+    # loop A: 100,100 1800,100
+    loop A: 100,100 1950,100  # flow: along the bottom
+      # and back along the top
+
+      1950,300 100,300
+    drill Bolts: 1900,0 2000,150
+    # drill Old: 1950,0 1950,20
+    #   2000,20 2000,0
+    """
+
+  expect_report(
+    plan,
+    1,
+    "FAILED: 1 fault",
+    """
+      1 loop
+        A  3.832 m
+
+      Hall: 1 fault
+        0.800 m2 of heated floor, with patches up to 108 mm from a pipe.
+        A  1900,106  drilling: loop A runs in zone Bolts
+
+        ╔════════════════════════════════════════╗
+        ║..-----------------------------------+..║
+        ║.....................................+++║
+        ║..-----------------------------------+Ax║
+        ║......................................xx║
+        ╚════════════════════════════════════════╝
+        Bottom left is 0,0. A character is 50 x 100 mm.
+      """,
+  )
+}
