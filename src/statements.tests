@@ -26,3 +26,34 @@ test "a length is one whole number in its range" {
   value = each("", "0", "1 2", "1,000", "15cm", "1000001")
   expect split("reach: {value}")[0].millimeters(1) fails Invalid { line: some(1), .. }
 }
+
+// A statement's lines, each of which may have been commented out.
+data Drafted { is_first_kept: Bool, are_rest_kept: [Bool; 2], filler: u8 }
+
+// None of these belongs to a statement. One has a no-break space before its comment.
+const fillers: List<Text> = ["", " \t", "# a note", "## 1,2", "\u{a0}# a note"]
+
+test "whichever lines are commented out, no statement gets another's words" (drafts: [Drafted; 3]) {
+  var text = "zone First: First\n", expected: List<Text> = ["First First"]
+  var is_orphaned = false, refused_line: Int? = none
+  for index, draft in drafts {
+    name = "Z{index}"
+    hidden = ["#", "  # ", "\u{a0}#"][Int(draft.filler) % 3]
+    text.add("{if draft.is_first_kept { "" } else { hidden }}zone {name}: {name} # was: 0,0\n")
+    is_orphaned = not draft.is_first_kept
+    if draft.is_first_kept { expected.push("{name} {name}") }
+    for is_kept in draft.are_rest_kept {
+      text.add("{fillers[Int(draft.filler) % fillers.size]}\n")
+      text.add(if is_kept { "  {name} # was: 0,0\n" } else { "{hidden}{name}\n" })
+      if is_kept and is_orphaned { refused_line = refused_line else text.lines().size }
+      if is_kept { expected.push("{name} {name}") }
+    }
+  }
+
+  if refused_line is some(number) {
+    expect split(text) fails Invalid { line: some(line), .. } and line == number
+  } else {
+    expect split(text).flat_map(each => each.words.map(word => "{each.name} {word.text}"))
+      == expected
+  }
+}
