@@ -30,6 +30,10 @@ loop Porch: -2000,100 950,100
 
 A line with no colon continues the one above. Coordinates run from -1000000 to 1000000.
 
+`#` starts a comment. **A statement can't continue past a line that's only a comment and has a colon
+in it,** since that may be the first line of a statement whose other lines weren't commented out. The
+plan is refused at the continuing line. Any other comment is harmless.
+
 | Statement | Meaning |
 |-|-|
 | `diameter: N` | The pipe's outside diameter |

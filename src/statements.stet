@@ -11,6 +11,9 @@ pub data Statement { line: Int, keyword: Text, name: Text, words: List<Word> }
 // A line with a colon starts a statement, and any other line continues the one above.
 pub fn split(text: Str) -> List<Statement> {
   var statements = List<Statement>()
+
+  // The line of a comment since the last statement began, if that could have begun another.
+  var commented_out: Int? = none
   for index, whole_line in text.trim_prefix("\u{feff}").lines() {
     line = index + 1
 
@@ -19,7 +22,11 @@ pub fn split(text: Str) -> List<Statement> {
       fail Invalid { line, reason: "the line has a control character in it" }
     }
 
-    (content, _) = whole_line.cut('#')
+    (content, comment) = whole_line.cut('#')
+    if unicode.words(content).is_empty() and comment is some(note) and note.has(':') {
+      commented_out = line
+    }
+
     (heading, after_colon) = content.cut(':')
     if after_colon is not none {
       [keyword, ..] = unicode.words(heading)
@@ -27,11 +34,18 @@ pub fn split(text: Str) -> List<Statement> {
 
       name = unicode.words(heading)[1..].join(" ")
       statements.push(Statement { line, keyword, name, words: [] })
+      commented_out = none
     }
 
     for word in unicode.words(after_colon else content) {
       edit statement = statements.last()
         else fail Invalid { line, reason: "expected a keyword and a colon" }
+      if commented_out is some(other) {
+        reason = "this line could belong to the comment on line {other}, which has a colon; "
+          + "comment this line out too, or move that comment"
+        fail Invalid { line, reason }
+      }
+
       statement.words.push(Word { text: word, line })
     }
   }
