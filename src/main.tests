@@ -1110,3 +1110,131 @@ test "other comments are harmless, with or without a colon" with scenarios {
       """,
   )
 }
+
+test "runs that cross in one room are listed as touching in the others that they overlap in"
+    with scenarios {
+  plan = """
+    manifold: 100,100 100,900
+    room Hall: 0,0 1000,1000
+    room Study: 1100,0 3000,1000
+    room Store: 3100,0 5500,1000
+    unheated All: 0,0 5500,1000
+    loop A: 100,500 5000,500 5000,100 100,100
+    loop B: 100,490 5100,510 5100,900 100,900
+    """
+
+  expect_report(
+    plan,
+    1,
+    "FAILED: 3 faults",
+    """
+      2 loops
+        A  10.132 m
+        B  10.322 m
+
+      Hall: 1 fault
+        No heated floor was found.
+        A  1000,500  touching: once laid, loop A touches loop B
+
+        ╔════════════════════╗
+        ║~~------------------║
+        ║~~~~~~~~~~~~~~~~~~~~║
+        ║~~~~~~~~~~~~~~~~~~~~║
+        ║~~~~~~~~~~~~~~~~~~~~║
+        ║~~-----------------A║
+        ║~~------------------║
+        ║~~~~~~~~~~~~~~~~~~~~║
+        ║~~~~~~~~~~~~~~~~~~~~║
+        ║~~------------------║
+        ║~~~~~~~~~~~~~~~~~~~~║
+        ╚════════════════════╝
+        Bottom left is 0,0. A character is 50 x 100 mm.
+
+      Study: 1 fault
+        No heated floor was found.
+        A  2600,500  crossing: loop A meets loop B
+
+        ╔══════════════════════════════════════╗
+        ║--------------------------------------║
+        ║~~~~~~~~~~~~~~~~~~~~~~~~~~~~~~~~~~~~~~║
+        ║~~~~~~~~~~~~~~~~~~~~~~~~~~~~~~~~~~~~~~║
+        ║~~~~~~~~~~~~~~~~~~~~~~~~~~~~~~~~~~~~~~║
+        ║------------------------------A-------║
+        ║------------------------------~~~~~~~~║
+        ║~~~~~~~~~~~~~~~~~~~~~~~~~~~~~~~~~~~~~~║
+        ║~~~~~~~~~~~~~~~~~~~~~~~~~~~~~~~~~~~~~~║
+        ║--------------------------------------║
+        ║~~~~~~~~~~~~~~~~~~~~~~~~~~~~~~~~~~~~~~║
+        ╚══════════════════════════════════════╝
+        Bottom left is 1100,0. A character is 50 x 100 mm.
+
+      Store: 1 fault
+        No heated floor was found.
+        A  3100,500  touching: once laid, loop A touches loop B
+
+        ╔════════════════════════════════════════════════╗
+        ║--------------------------------------+~~~~~~~~~║
+        ║~~~~~~~~~~~~~~~~~~~~~~~~~~~~~~~~~~~~~~+++~~~~~~~║
+        ║~~~~~~~~~~~~~~~~~~~~~~~~~~~~~~~~~~~~~~~~|~~~~~~~║
+        ║~~~~~~~~~~~~~~~~~~~~~~~~~~~~~~~~~~~~~~~~|~~~~~~~║
+        ║A-----------------------------------+-+++~~~~~~~║
+        ║~~~~~~~~~~~~~~~~~~~~~~~~~~~~~~~~~~~~+++~~~~~~~~~║
+        ║~~~~~~~~~~~~~~~~~~~~~~~~~~~~~~~~~~~~~~|~~~~~~~~~║
+        ║~~~~~~~~~~~~~~~~~~~~~~~~~~~~~~~~~~~~~~|~~~~~~~~~║
+        ║------------------------------------+++~~~~~~~~~║
+        ║~~~~~~~~~~~~~~~~~~~~~~~~~~~~~~~~~~~~~~~~~~~~~~~~║
+        ╚════════════════════════════════════════════════╝
+        Bottom left is 3100,0. A character is 50 x 100 mm.
+      """,
+  )
+}
+
+test "a flow and return that overlap across a hall are listed there, before a tight turn"
+    with scenarios {
+  plan = """
+    manifold: 100,100 100,500
+    room Hall: 0,0 2000,600
+    room Study: 2100,0 5000,600
+    unheated All: 0,0 5000,600
+    loop A: 100,436 4100,444 4100,450 100,450
+    """
+
+  expect_report(
+    plan,
+    1,
+    "FAILED: 3 faults",
+    """
+      1 loop
+        A  8.007 m
+
+      Hall: 1 fault
+        No heated floor was found.
+        A  2000,440  touching: once laid, loop A touches itself
+
+        ╔════════════════════════════════════════╗
+        ║~~~~~~~~~~~~~~~~~~~~~~~~~~~~~~~~~~~~~~~~║
+        ║~~-------------------------------------A║
+        ║~~~~~~~~~~~~~~~~~~~~~~~~~~~~~~~~~~~~~~~~║
+        ║~~~~~~~~~~~~~~~~~~~~~~~~~~~~~~~~~~~~~~~~║
+        ║~~~~~~~~~~~~~~~~~~~~~~~~~~~~~~~~~~~~~~~~║
+        ║~~~~~~~~~~~~~~~~~~~~~~~~~~~~~~~~~~~~~~~~║
+        ╚════════════════════════════════════════╝
+        Bottom left is 0,0. A character is 50 x 100 mm.
+
+      Study: 2 faults
+        No heated floor was found.
+        A  4100,444  tight bend: loop A only has room for a radius of 3 mm
+        B  4100,450  tight bend: loop A only has room for a radius of 3 mm
+
+        ╔══════════════════════════════════════════════════════════╗
+        ║~~~~~~~~~~~~~~~~~~~~~~~~~~~~~~~~~~~~~~~~~~~~~~~~~~~~~~~~~~║
+        ║----------------------------------------!~~~~~~~~~~~~~~~~~║
+        ║~~~~~~~~~~~~~~~~~~~~~~~~~~~~~~~~~~~~~~~~~~~~~~~~~~~~~~~~~~║
+        ║~~~~~~~~~~~~~~~~~~~~~~~~~~~~~~~~~~~~~~~~~~~~~~~~~~~~~~~~~~║
+        ║~~~~~~~~~~~~~~~~~~~~~~~~~~~~~~~~~~~~~~~~~~~~~~~~~~~~~~~~~~║
+        ║~~~~~~~~~~~~~~~~~~~~~~~~~~~~~~~~~~~~~~~~~~~~~~~~~~~~~~~~~~║
+        ╚══════════════════════════════════════════════════════════╝
+        Bottom left is 2100,0. A character is 50 x 100 mm.
+      """,
+  )
+}

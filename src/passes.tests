@@ -261,3 +261,29 @@ test "no room is called clear while its true pipe is too near something, whateve
     }
   }
 }
+
+const hall_and_study = """
+  room Hall: 0,0 2000,1000
+  room Study: 2100,0 9000,1000
+
+  """
+
+// Returns the crossings, touches and tight bends, by room and kind.
+fn told_in(text: Str) -> List<Text> {
+  listed_in(text).map(fault => "{fault.room} {fault.at} {fault.words.cut(':').0}")
+}
+
+test "a hall lists runs that overlap in it, though they cross or coincide in the next room" {
+  plan = "{hall_and_study}loop A: 100,500 8000,500 8000,900 100,900\n"
+  expect told_in("{plan}loop B: 100,490 8500,505 8500,100 100,100")
+    == ["Hall 2000,500 touching", "Study 5700,500 crossing", "Study 8000,504 crossing"]
+
+  // These two start at the same point, so their first meter is excused.
+  expect told_in("{plan}loop B: 100,500 8500,500 8500,100 100,100")
+    == ["Hall 1100,500 touching", "Study 4050,500 crossing", "Study 8000,500 crossing"]
+}
+
+test "a hall lists a loop that overlaps itself there, though it turns too tightly in the next" {
+  expect told_in("{hall_and_study}loop A: 100,490 8000,490 8000,500 100,500")
+    == ["Hall 100,490 touching", "Study 8000,490 tight bend", "Study 8000,500 tight bend"]
+}
