@@ -121,15 +121,25 @@ fn Block.bounds(self) -> Bounds {
   Bounds.around(spot_of(@corners()[0]), spot_of(@corners()[1]))
 }
 
-// The pipe is at y = 0. It's in the smallest room and then the first, unless it's on that one's
-// wall.
-fn block_around(x: F64, rooms: [Block]) -> Size? {
+// Pipe is in the smallest room and then the first, unless it's on that one's wall.
+fn block_around(at: Spot, rooms: [Block]) -> Size? {
   index = try rooms.find_min_by(room => {
-    (not room.bounds().has(vec2(x, 0.0)), (room.width + 1) * (room.height + 1))
+    (not room.bounds().has(at), (room.width + 1) * (room.height + 1))
   })
 
   bounds = rooms[index].bounds()
-  if bounds.low.x < x < bounds.high.x and bounds.low.y < 0.0 < bounds.high.y { index } else { none }
+  is_inside = bounds.low.x < at.x < bounds.high.x and bounds.low.y < at.y < bounds.high.y
+  if is_inside { index } else { none }
+}
+
+// Returns where the later run is first in the room, if the side of the pipe at y = 0 reaches into
+// it.
+fn overlap_in(room: Size, rooms: [Block], later: [Point]) -> Spot? {
+  if rooms[room].bounds().low.y >= 5.0 or rooms[room].bounds().high.y <= -5.0 { return none }
+  step = vec2(F64((later[1].x - later[0].x).sign()), 0.0)
+  List
+    .filled_by((later[1].x - later[0].x).abs(), index => spot_of(later[0]) + step * F64(index))
+    .first_where(at => block_around(at + step / 2.0, rooms) == room)
 }
 
 // Everything is on whole millimeters, so a walk of a millimeter at a time gives exact answers.
@@ -142,7 +152,6 @@ test "each other room that a too-near part runs through has one fault, where it'
   obstacle = each(Obstacle.all)
   var drawn = block.corners()
   if obstacle is :joint | :other_loop { drawn[1].y = drawn[0].y }
-  if obstacle is :other_loop and drawn[0].y == 0 { return }  // That's a crossing.
   if is_flipped { drawn.reverse() }
   bounds = Bounds.around(spot_of(drawn[0]), spot_of(drawn[1]))
 
@@ -164,19 +173,21 @@ test "each other room that a too-near part runs through has one fault, where it'
     for step in 2..99 {
       x = F64(step)
       is_near = gap(x + 0.5, bounds) <= margin or min(gap(x, bounds), gap(x + 1.0, bounds)) < margin
-      if is_near and block_around(x + 0.5, rooms) == room { near.extend([x, x + 1.0]) }
+      if is_near and block_around(vec2(x + 0.5, 0.0), rooms) == room { near.extend([x, x + 1.0]) }
     }
 
     if is_backward { near.reverse() }
-    x = near.min_by(at => gap(at, bounds)) else continue
+    var place = near.min_by(at => gap(at, bounds)).map(x => vec2(x, 0.0))
+    if obstacle is :other_loop { place = place else overlap_in(room, rooms, drawn) }
+    at = place else continue
     if home == "R{room}" { continue }
-    words = if obstacle is :drill {
-      faults.Problem.drilling("A", "Z", gap(x, bounds) - 5.0).describe()
-    } else {
-      copy first.words
+    words = match obstacle {
+      :drill => faults.Problem.drilling("A", "Z", gap(at.x, bounds) - 5.0).describe()
+      :other_loop => faults.Problem.touching("A", "Z").describe()
+      :cabinet | :joint => copy first.words
     }
 
-    expected.push(Listed { room: "R{room}", at: nearest_point(vec2(x, 0.0)), words })
+    expected.push(Listed { room: "R{room}", at: nearest_point(at), words })
   }
 
   expect listed.sorted_by(fault => fault.room) == expected.sorted_by(fault => fault.room)
@@ -255,9 +266,15 @@ test "no room is called clear while its true pipe is too near something, whateve
 
     for place in places {
       outline = outlines[index]
-      expect is_on(place, steps.filter(step => step.gap <= margin + 1.5))
       expect outline.covers(spot_of(place))
         or outline.edges.any(edge => edge.distance_to(spot_of(place)) <= 0.71)
+      if is_on(place, steps.filter(step => step.gap <= margin + 1.5)) { continue }
+
+      // It's on the later run, where that touches a part of the earlier one that's not in the room.
+      touched = steps.filter(step => (step.at - spot_of(place)).length() <= margin + 1.5)
+      expect obstacle is :other_loop and beside.any(part => part.distance_to(spot_of(place)) <= 0.9)
+      expect not touched.is_empty()
+      expect not touched.any(step => step.room == room and step.gap <= margin)
     }
   }
 }
