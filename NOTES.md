@@ -1,6 +1,12 @@
 # Notes
 
 ## Open questions
+- Should a room gain a touch that only the later run is in? The ticket places it on the earlier run,
+  which may be on the room's wall or just beyond it. Rule 16 comes first, so if that pipe's side
+  reaches into the room, the fault is placed on the later run. If neither center line is in the room,
+  as when both lie along its wall, it gains nothing, though the pipes' sides may be inside.
+- Does a third loop that crosses a stretch tell of it? It says nothing of the two that overlap, so here
+  it doesn't, and the room gains their touch as well.
 - Should a sheet say where the faults are that it leaves out? Its verdict and exit code are the whole
   plan's, by rule 7, so a sheet whose rooms all say "no faults" can end with "FAILED: 2 faults". Only
   the whole report gives their places, which is how rules 1 and 2 are kept for the other rooms.
@@ -25,6 +31,8 @@
 13. Adding a wall-gap or a door never removes, moves or rewords another kind of fault.
 14. A chosen room's section and map are just as they are in the whole report.
 15. A sheet's verdict and exit code are the whole report's, whichever rooms are chosen.
+16. A room never says "no faults" while pipes overlap inside it, except for the excused runs at the
+    manifold.
 
 ## Other rules
 - Pipe that touches a floor joint is a fault, unless the plan marks a sleeve there.
@@ -63,6 +71,13 @@
 - Each other room that such a part runs through gets one fault too, however often the part comes
   back. That's placed where the part first comes nearest within the room, which may be on its wall,
   and is worded by the gap there. It's listed under that room even if another shares the wall.
+- Where pipes touch because their legs cross, or a loop doubles back through a tight bend, that
+  crossing or bend is the fault in its own room, and the stretch gains none outside the rooms. A room
+  that lists no crossing, touch or tight bend on the stretch gains one touch, placed as above.
+- A crossing is on the stretch where its two legs touch, or the nearest if there are several. A tight
+  bend of either run is on it if that corner is within a diameter of the other run.
+- Beside a tight bend, a touch may be missed between spots that are less than an eighth of a diameter
+  over the two diameters apart along their loop.
 - Pipe that only reaches a room's wall, or lies along it, isn't in that room, so it neither adds a
   fault there nor places one. Nor is it in a larger room around that one. A bend that passes a wall
   by less than 0.1 mm may count as on either side.

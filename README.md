@@ -60,7 +60,7 @@ An outline is three or more corners in order, or two opposite corners of a recta
 | Fault | When |
 |-|-|
 | crossing | The drawn lines of two loops, or of one, cross, touch or overlap |
-| touching | The drawn lines don't meet, but the pipes do once they're rounded and have a thickness |
+| touching | The pipes meet once they're rounded and have a thickness |
 | tight bend | A leg is too short for the bends at its ends |
 | too long | A rounded loop is over `max-length`, counting its runs to and from the room |
 | drilling | The rounded pipe's outside comes within the clearance of a drilling zone |
@@ -71,8 +71,13 @@ An outline is three or more corners in order, or two opposite corners of a recta
 A drilling, cabinet, joint or touching fault that runs on into other rooms is listed in each of them,
 and each counts in the last line.
 
-Straight runs that end at the same point of the manifold may touch while they're less than 1000 mm
-from it.
+Each unbroken stretch where pipes touch is told of in every room that it runs through. If a room lists
+no crossing, touch or tight bend on that stretch, it gets one touching fault, where the run that's
+earlier in the plan first comes nearest within that room. If only the later run is in the room, and the
+earlier pipe reaches in over the wall, the fault is on the later run.
+
+Pipe that's within two diameters of itself, measured along the loop, isn't touching. Straight runs that
+end at the same point of the manifold may touch while they're less than 1000 mm from it.
 
 A patch is judged by its middle, so floor can pass while it's up to half a patch's diagonal beyond
 the reach, which is 36 mm at the usual size. A strip that's too thin to have a patch's middle in it
@@ -129,8 +134,7 @@ Proved, for every input on which the check finishes:
 - **Crossings.** Any two drawn legs that meet give a crossing, with their loops' names, at the nearest
   millimeter to a point that they share. There's no other crossing. Only a loop's own corners, and
   points where loops' ends meet, are excused. Dropping repeated and straight-on points beforehand is
-  only tested. **Two legs that cross give just that one fault,** so another room in which the same two
-  overlap can say "no faults".
+  only tested.
 - **Drilling.** A loop that's too near a drilling zone has a fault that names both, whatever else is
   wrong. That each separate pass has its own fault is only tested.
 - **Walls.** With a wall-gap, a plan never passes while pipe is off the floor or too near a wall.
@@ -138,7 +142,7 @@ Proved, for every input on which the check finishes:
   and that a wall-gap or a door changes no other fault, are only tested.
 - **Rooms.** A room has a fault if pipe inside it is too near a drilling zone, a cabinet, a joint that
   has no sleeve or, with a wall-gap, a wall. Listing such a fault in more rooms can't change whether a
-  plan passes. Following a touch into other rooms is only tested.
+  plan passes. **That each room tells of the pipes that overlap in it is only tested.**
 - **Doors.** The loops found below a door are just those that would be too near if it were a drilling
   zone, each once and in the plan's order.
 - **Cold floor.** A patch is measured just if its middle is in the room, and isn't on a wall, under a

@@ -86,6 +86,12 @@ pub fn join(contacts: [Contact]) -> List<Contact> {
   joined
 }
 
+// Makes one of all the contacts, even if there are gaps between them.
+pub fn spanning(contacts: [Contact]) -> Contact? {
+  last = try contacts.max_by(contact => contact.to)
+  join(contacts.map(contact => Contact { ..contact, to: last.to }))[0]
+}
+
 // Of two that are as near, the first along the pipe counts, such as where it enters a zone.
 fn Contact.is_nearer_than(self, other: Contact) -> Bool {
   if (@nearest.distance - other.nearest.distance).abs() <= tolerance {

@@ -9,7 +9,7 @@ import ./plane { Approach, Line, nearest_point, spot_of, tolerance }
 import ./walls { Walls }
 
 // What's too near, of one piece of pipe and one line, one outline or the walls.
-pub type Encounter { contacts: List<Contact>, visits: List<Visit> }
+pub type Encounter { pub readonly contacts: List<Contact>, visits: List<Visit> }
   claim not @contacts.is_empty()
 
 // A spot at which a room's fault could be placed. `after` says how much pipe comes before it.
@@ -153,12 +153,12 @@ pub fn places(
 
   passes = contacts.join(found.flat_map(encounter => encounter.contacts))
   visits = found.flat_map(encounter => encounter.visits)
-  by_pass = visits.group_by(visit => pass_of(visit, passes))
+  by_pass = visits.group_by(visit => pass_of(visit.after, passes))
 
   var all = List<Place>()
   for index, pass in passes {
     invariant every visit in visits {
-      if pass_of(visit, passes) < index { has_room(all, plan, visit.room) }
+      if pass_of(visit.after, passes) < index { has_room(all, plan, visit.room) }
     }
 
     all.append(pass_places(plan, pass, by_pass.get(index) else [], listing))
@@ -167,9 +167,14 @@ pub fn places(
   all
 }
 
-// Returns the position of the last pass that starts at or before the visit.
-fn pass_of(visit: Visit, passes: [Contact]) -> Int {
-  passes[1..].partition_point(pass => pass.from <= visit.after)
+// Takes the encounters of one pass, and returns where it first comes nearest within each room.
+pub fn places_in_rooms(found: [Encounter]) -> List<Place> {
+  room_places(found.flat_map(encounter => encounter.visits))
+}
+
+// Returns the position of the last pass that starts at or before this much of the pipe.
+pub fn pass_of(after: F64, passes: [Contact]) -> Int {
+  passes[1..].partition_point(pass => pass.from <= after)
 }
 
 fn pass_places(plan: Plan, pass: Contact, visits: [Visit], listing: Listing) -> List<Place> {

@@ -34,8 +34,9 @@ pub fn Piece.tangents(self) -> [Line; 2] {
   [Line { from: @line.from, to: tip }, Line { from: tip, to: @line.to }]
 }
 
-// A corner whose legs only have room for a smaller radius than the pipe allows.
-pub data TightBend { at: Point, radius: F64 }
+// A corner whose legs only have room for a smaller radius than the pipe allows. `after` says how
+// much pipe comes before it.
+pub data TightBend { at: Point, radius: F64, after: F64 }
 
 pub type Pipe { pub readonly pieces: List<Piece>, pub readonly tight_bends: List<TightBend> }
 
@@ -48,8 +49,8 @@ pub fn Pipe.new(points: [Point], radius: F64) -> Pipe {
   var pipe = Pipe { pieces: [], tight_bends: [] }, position = spot_of(points[0])
   for corner in 1..legs.size {
     if tight_radius(legs, corner, radius) is some(fitting) {
-      pipe.tight_bends.push(TightBend { at: points[corner], radius: fitting })
       pipe.add_straight(position, spot_of(points[corner]), corner - 1)
+      pipe.tight_bends.push(TightBend { at: points[corner], radius: fitting, after: pipe.length() })
       position = spot_of(points[corner])
     } else {
       bend = Bend(legs[corner - 1], legs[corner], radius)
@@ -71,6 +72,12 @@ pub fn Pipe.length(self) -> F64 {
 pub fn Pipe.spot_after(self, length: F64) -> Spot? {
   piece = try @pieces.first_where(each => each.start + each.length > length + tolerance)
   piece.line.at(((length - piece.start) / piece.length).clamp(0.0, 1.0))
+}
+
+// Returns the tight bends that come after at least `from` of the pipe, and at most `to`.
+pub fn Pipe.tight_bends_within(self, from: F64, to: F64) -> [TightBend] {
+  rest = @tight_bends[@tight_bends.partition_point(bend => bend.after < from - tolerance)..]
+  rest[..rest.partition_point(bend => bend.after <= to + tolerance)]
 }
 
 fn Pipe.add_straight(edit self, from: Spot, to: Spot, leg: Size) {

@@ -1,9 +1,12 @@
-// Finds pipes that touch although their drawn lines don't, because a pipe has a thickness and a
-// rounded corner cuts inside the drawn one.
+// Finds where pipes touch, which they do in more places than their drawn lines meet, because a pipe
+// has a thickness and a rounded corner cuts inside the drawn one.
+import ./contacts { Contact }
 import ./crossings { Crossing, Leg }
-import ./faults { Fault }
+import ./faults { Fault, Problem }
+import ./grid { Point }
 import ./line_tree { LineTree }
-import ./passes { Encounter }
+import ./outline { Outline }
+import ./passes { Encounter, Place }
 import ./pipe { Piece, Pipe, max_bulge }
 import ./plan { Plan }
 import ./plane { Spot, spot_of, tolerance }
@@ -11,35 +14,46 @@ import ./plane { Spot, spot_of, tolerance }
 // Runs to the same point of the manifold may touch while they're less than this far from it.
 const excused_length = 1000.0
 
+// Beside a tight bend, a loop is measured along itself in this many steps to two diameters.
+const steps_beside_bend = 16
+
 // A piece of any loop. `leg` is a position among the legs of all the loops.
 type Placed { piece: Piece, path: Size, leg: Size }
+
+// Two pieces that touch.
+type Touch {
+  earlier: Placed,
+  later: Placed,
+  span: Contact,               // the part of the earlier piece that touches the later
+  found: List<Encounter>,      // along the earlier piece
+  found_on_later: Encounter?,  // along the later piece
+  other_faults: List<Point>,   // where the crossings and tight bends on it are listed
+  has_other_cause: Bool,       // its legs cross, or it doubles back through a tight bend
+}
 
 pub fn find(plan: Plan, pipes: [Pipe], legs: [Leg], crossed: [Crossing]) -> List<Fault> {
   claim every fault in result { fault.problem is :touching(_, _) }
 
-  diameter = F64(plan.settings.diameter)
   all = place(plan, pipes)
   tree = LineTree(all.map(placed => placed.piece.line))
-  crossed_legs = Set.of(crossed.map(crossing => (crossing.first, crossing.second)))
-
-  // For each pair of loops, the parts of the first that touch the second.
-  var touches = Map<(Size, Size), List<Encounter>>()
+  furthest = F64(plan.settings.diameter) + 2.0 * max_bulge + tolerance
+  var touches = List<Touch>()
   for index, a in all {
-    for other in tree.near(a.piece.line.bounds(), diameter + 2.0 * max_bulge + tolerance) {
-      b = all[other]
-      if other <= index or crossed_legs.has((a.leg, b.leg)) { continue }
-      if is_same_stretch(a, b, diameter) { continue }
-      piece = unexcused_part(a, b, legs) else continue
-      limit = diameter + a.piece.bulge + b.piece.bulge + tolerance
-      encounter = passes.near_line(plan, piece, b.piece.line, limit) else continue
-      touches.get_or_insert((a.path, b.path), []).push(encounter)
+    for other in tree.near(a.piece.line.bounds(), furthest) {
+      if other > index and touch_of(plan, pipes, legs, a, all[other]) is some(touch) {
+        touches.push(touch)
+      }
     }
   }
 
+  mark_crossings(edit touches, crossed)
+
+  // Faults at one spot are printed in the order found, and touches with no other cause lead.
+  touches.sort_by(touch => touch.has_other_cause)
   var found = List<Fault>()
-  for (first, second), parts in touches {
-    problem = faults.Problem.touching(plan.loops[first].name, plan.loops[second].name)
-    found.append(passes.places(plan, parts).map(each => each.fault(problem)))
+  for (first, second), pair in touches.group_by(touch => (touch.earlier.path, touch.later.path)) {
+    problem = Problem.touching(plan.loops[first].name, plan.loops[second].name)
+    found.append(pair_places(plan, pair).map(each => each.fault(problem)))
   }
 
   found
@@ -58,22 +72,140 @@ fn place(plan: Plan, pipes: [Pipe]) -> List<Placed> {
   all
 }
 
-// A pipe is always near itself a little further on. Its radius is at least its diameter, so within
-// two diameters it has moved clear.
-fn is_same_stretch(earlier: Placed, later: Placed, diameter: F64) -> Bool {
-  between = later.piece.start - earlier.piece.start - earlier.piece.length
-  earlier.path == later.path and between <= 2.0 * diameter
+fn touch_of(plan: Plan, pipes: [Pipe], legs: [Leg], earlier: Placed, later: Placed) -> Touch? {
+  diameter = F64(plan.settings.diameter)
+  (a, b) = (earlier.piece, later.piece)
+
+  // A pipe is always near itself a little further on. Its radius is at least its diameter, so
+  // within two diameters it has moved clear, unless a corner was left sharp.
+  follows_closely = earlier.path == later.path and b.start - a.start - a.length <= 2.0 * diameter
+  if follows_closely
+      and pipes[later.path].tight_bends_within(a.length_to(1.0), b.start).is_empty() {
+    return none
+  }
+
+  limit = diameter + a.bulge + b.bulge + tolerance
+  piece = try unexcused_part(earlier, later, legs, excused_length)
+  pairs: List<(Piece, Piece)> = if follows_closely {
+    parts_apart(piece, b, 2.0 * diameter)
+  } else {
+    [(piece, b)]
+  }
+
+  found = pairs.filter_map(((part, other)) => passes.near_line(plan, part, other.line, limit))
+
+  // Two pieces can only touch in one unbroken part, whatever gaps the steps leave in it.
+  span = try contacts.spanning(found.flat_map(encounter => encounter.contacts))
+
+  // The later run is excused for a diameter more, since that much is near the earlier one's meter.
+  later_part = unexcused_part(later, earlier, legs, excused_length + diameter)
+  Touch {
+    earlier,
+    later,
+    span,
+    found,
+    found_on_later: if later_part is some(part) {
+      passes.near_line(plan, part, piece.line, limit)
+    } else {
+      none
+    },
+    other_faults: tight_ends(pipes[earlier.path], a, b, limit)
+      + tight_ends(pipes[later.path], b, a, limit),
+    has_other_cause: follows_closely,
+  }
+}
+
+// Returns parts of two pieces of one loop, in pairs that are more than this length apart along it.
+// There's a pair for each way to share out, in steps, what has to be cut from their nearer ends.
+fn parts_apart(earlier: Piece, later: Piece, length: F64) -> List<(Piece, Piece)> {
+  cut = max(length - (later.start - earlier.length_to(1.0)), 0.0) + 2.0 * tolerance
+  var pairs = List<(Piece, Piece)>()
+  for step in 0..=steps_beside_bend {
+    from_earlier = cut * F64(step) / F64(steps_beside_bend)
+    (end, start) = (1.0 - from_earlier / earlier.length, (cut - from_earlier) / later.length)
+    if end >= 0.0 and start <= 1.0 { pairs.push((earlier.part(0.0, end), later.part(start, 1.0))) }
+  }
+
+  pairs
+}
+
+// Returns the tight bends at the piece's ends that are within the limit of the other piece.
+fn tight_ends(pipe: Pipe, piece: Piece, other: Piece, limit: F64) -> List<Point> {
+  pipe.tight_bends_within(piece.start, piece.length_to(1.0))
+    .map(bend => bend.at)
+    .filter(at => other.line.distance_to(spot_of(at)) <= limit)
+}
+
+// Two legs can touch in several places, and their crossing is on the touch that's nearest to it.
+fn mark_crossings(edit touches: List<Touch>, crossed: [Crossing]) {
+  by_legs = List
+    .filled_by(touches.size, index => index)
+    .group_by(index => (touches[index].earlier.leg, touches[index].later.leg))
+  for crossing in crossed {
+    of_legs = by_legs.get((crossing.first, crossing.second)) else continue
+    for index in of_legs { touches[index].has_other_cause = true }
+
+    nearest = of_legs.min_by(index => touches[index].distance_to(spot_of(crossing.at)))
+      else panic("no group is empty")
+    touches[nearest].other_faults.push(crossing.at)
+  }
+}
+
+fn Touch.distance_to(self, spot: Spot) -> F64 {
+  @earlier.piece.line.distance_to(spot) + @later.piece.line.distance_to(spot)
+}
+
+// Takes all the touches of one pair of loops, and follows each unbroken stretch along the earlier.
+fn pair_places(plan: Plan, touches: [Touch]) -> List<Place> {
+  spans = contacts.join(touches.map(touch => touch.span))
+  stretches = touches.group_by(touch => passes.pass_of(touch.span.from, spans))
+  List
+    .filled_by(spans.size, index => index)
+    .flat_map(index => stretch_places(plan, stretches.get(index) else []))
+}
+
+// A touch with no other cause is always listed. Then each room that the stretch runs through gets
+// one fault, unless it already lists a crossing, a touch or a tight bend on the stretch.
+fn stretch_places(plan: Plan, stretch: [Touch]) -> List<Place> {
+  own = stretch.filter(touch => not touch.has_other_cause)
+  var listed = passes.places(plan, own.flat_map(touch => touch.found))
+  var told_rooms = Set.of(listed.map(each => each.room(plan)))
+  for touch in stretch {
+    told_rooms.extend(touch.other_faults.map(at => plan.room_at(spot_of(at))))
+  }
+
+  for each in passes.places_in_rooms(stretch.flat_map(touch => touch.found)) {
+    if told_rooms.add(each.room(plan)) { listed.push(each) }
+  }
+
+  // The earlier run may be on a room's wall or just beyond it, and overlap the later one inside.
+  radius = F64(plan.settings.diameter) / 2.0
+  for each in passes.places_in_rooms(stretch.filter_map(touch => touch.found_on_later)) {
+    room = each.room(plan) else panic("the place is in a room")
+    if told_rooms.has(room) { continue }
+    if stretch.any(touch => touch.reaches_into(plan.rooms[room].outline, radius)) {
+      listed.push(each)
+    }
+  }
+
+  listed
+}
+
+// Whether the earlier pipe's side is inside the outline, somewhere on the touch.
+fn Touch.reaches_into(self, outline: Outline, radius: F64) -> Bool {
+  contacts.with_outline(@earlier.piece, outline, radius - tolerance)
+    .any(part => part.from <= @span.to and @span.from <= part.to)
 }
 
 // Runs that are drawn to the same point of the manifold have to close in on each other. Returns the
-// part of the earlier piece that mustn't touch the later one, which may be just one spot.
-fn unexcused_part(earlier: Placed, later: Placed, legs: [Leg]) -> Piece? {
-  piece = earlier.piece
-  (ends, other_ends) = (loop_ends(earlier, legs), loop_ends(later, legs))
+// part of one piece that's at least this length from such a point, which may be just one spot.
+fn unexcused_part(placed: Placed, other: Placed, legs: [Leg], length: F64) -> Piece? {
+  piece = placed.piece
+  (ends, other_ends) = (loop_ends(placed, legs), loop_ends(other, legs))
   common = ends.first_where(end => other_ends.has(end)) else return piece
-  if piece.length < excused_length - tolerance { return none }
+  if piece.length < length - tolerance { return none }
 
-  excused = min(excused_length / piece.length, 1.0)
+  excused = min(length / piece.length, 1.0)
   if common == piece.line.from { piece.part(excused, 1.0) } else { piece.part(0.0, 1.0 - excused) }
 }
 
