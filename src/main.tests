@@ -1238,3 +1238,147 @@ test "a flow and return that overlap across a hall are listed there, before a ti
       """,
   )
 }
+
+test "a sheet tells of its own loop's fault that's listed in another room" with scenarios {
+  plan = """
+    diameter: 16
+    bend-radius: 80
+    max-length: 3300
+    reach: 400
+    wall-gap: 20
+    manifold: 100,100 100,900
+    room Hall: 0,0 1000,1000
+    room Study: 1100,0 2000,1000
+    unheated H: 0,0 1000,1000
+    door S: 1000,100 1100,900
+    loop Study: 100,300 1800,300 1800,700 100,700
+    """
+
+  stdout = """
+    Pipe: 16 mm, bend radius 80 mm, loops up to 3.300 m
+    Floor: reach 400 mm, patches 50 mm, drilling clearance 0 mm
+    Walls: gap 20 mm
+    Sheet for: Study
+
+    1 loop
+      Study  3.732 m
+
+    1 door
+      S  pipe below: Study
+
+    Study: no faults
+      0.900 m2 of heated floor, with patches up to 358 mm from a pipe.
+
+      ╔══════════════════╗
+      ║..................║
+      ║..................║
+      ║------------+.....║
+      ║............+++...║
+      ║..............|...║
+      ║..............|...║
+      ║------------+++...║
+      ║..................║
+      ║..................║
+      ║..................║
+      ╚══════════════════╝
+      Bottom left is 1100,0. A character is 50 x 100 mm.
+
+    In other rooms: 1 fault
+      Hall  531,700  too long: loop Study is 3.732 m, and passes the limit here
+
+    Map key:  -|/\\+ pipe   . warm   x drilling   : joint
+              # cold   ~ unheated   = cabinet   A-Z fault   ! several, or one after Z
+
+    FAILED: 1 fault
+
+    """
+
+  with_tool(() => {
+    expect run_command("--room Study", input: plan) == CommandResult { exit_code: 1, stdout }
+  })
+}
+
+test "a sheet lists the other rooms' faults in order, before those that are in no room"
+    with scenarios {
+  plan = samples.settings + """
+    manifold: 100,100 100,300
+    room Hall: 0,0 2000,400
+    room Shower room: 2100,0 3100,400
+    room Bay: 600,0 1200,400
+    drill Post: 800,50 900,150
+    drill Tray: 2500,250 2600,350
+    drill Screen: 2300,50 2350,150
+    joint Sill: 2050,0 2050,200
+    loop A: 100,100 3050,100 3050,300 100,300
+    """
+
+  body = """
+    Sheet for: Hall
+
+    1 loop
+      A  6.032 m
+
+    Hall: no faults
+      0.560 m2 of heated floor, with patches up to 107 mm from a pipe.
+
+      ╔════════════════════════════════════════╗
+      ║..----------            ----------------║
+      ║............            ................║
+      ║..----------            ----------------║
+      ║............            ................║
+      ╚════════════════════════════════════════╝
+      Bottom left is 0,0. A character is 50 x 100 mm.
+
+    In other rooms: 3 faults
+      Shower room  2300,100  drilling: loop A runs in zone Screen
+      Shower room  2600,300  drilling: loop A runs in zone Tray
+      Bay          800,100   drilling: loop A runs in zone Post
+
+    Outside the rooms: 1 fault
+      -  2050,100  joint: loop A meets Sill with no sleeve
+    """
+
+  with_tool(() => {
+    ran = run_command("--room Hall", input: plan)
+    expect_sheet(ran, 1, "FAILED: 4 faults", body)
+  })
+}
+
+test "a sheet tells of a touch that another room gained" with scenarios {
+  plan = samples.settings + """
+    manifold: 100,100 100,500
+    room Hall: 0,0 2000,600
+    room Study: 2100,0 5000,600
+    unheated All: 0,0 5000,600
+    loop A: 100,440 4100,444 100,450
+    """
+
+  body = """
+    Sheet for: Study
+
+    1 loop
+      A  8.001 m
+
+    Study: 1 fault
+      No heated floor was found.
+      A  4100,444  tight bend: loop A only has room for a radius of 5 mm
+
+      ╔══════════════════════════════════════════════════════════╗
+      ║~~~~~~~~~~~~~~~~~~~~~~~~~~~~~~~~~~~~~~~~~~~~~~~~~~~~~~~~~~║
+      ║----------------------------------------A~~~~~~~~~~~~~~~~~║
+      ║~~~~~~~~~~~~~~~~~~~~~~~~~~~~~~~~~~~~~~~~~~~~~~~~~~~~~~~~~~║
+      ║~~~~~~~~~~~~~~~~~~~~~~~~~~~~~~~~~~~~~~~~~~~~~~~~~~~~~~~~~~║
+      ║~~~~~~~~~~~~~~~~~~~~~~~~~~~~~~~~~~~~~~~~~~~~~~~~~~~~~~~~~~║
+      ║~~~~~~~~~~~~~~~~~~~~~~~~~~~~~~~~~~~~~~~~~~~~~~~~~~~~~~~~~~║
+      ╚══════════════════════════════════════════════════════════╝
+      Bottom left is 2100,0. A character is 50 x 100 mm.
+
+    In other rooms: 1 fault
+      Hall  2000,442  touching: once laid, loop A touches itself
+    """
+
+  with_tool(() => {
+    ran = run_command("--room Study", input: plan)
+    expect_sheet(ran, 1, "FAILED: 2 faults", body)
+  })
+}
