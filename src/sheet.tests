@@ -146,3 +146,44 @@ test "a door still names a loop below it that the sheet doesn't list" {
   plan = "wall-gap: 0\n{two_rooms}door D: 900,0 1000,400\nloop A: 100,100 950,100"
   expect paragraphs(plan, ["Study"])[1..3].join("|") == "0 loops|1 door\n  D  pipe below: A"
 }
+
+// Returns each row of a fault as its room, place and words, under whichever heading it's listed.
+fn faults_told(parts: [Text]) -> List<Text> {
+  parts.flat_map(part => {
+    (heading, _) = part.cut(':')
+    part.lines()[1..].filter_map(line => {
+      cells = line.split_text("  ").map(cell => cell.trim()).filter(cell => not cell.is_empty())
+      [first, at, words] = cells else return none
+      if not words.contains(": ") { return none }
+      "{if heading == "In other rooms" { first } else { heading }}|{at}|{words}"
+    })
+  })
+}
+
+test "a sheet tells of every fault that its last line counts, once each" (
+  corners: [(Place, Place); 5],
+  is_chosen: [Bool; 4],
+) {
+  path = corners.map(((x, y)) => "{100 * x},{100 * y}").join(" ")
+  plan = "{three_rooms}room Bay: 100,100 400,400\ndrill Z: 350,350 950,650\nloop A: -500,0 {path}"
+  rooms: List<Text> = ["West", "Mid hall", "East", "Bay"]
+  names = rooms.filter(name => rooms.find(name) is some(index) and is_chosen[index])
+  sheet = paragraphs(plan, names)
+  told = faults_told(sheet)
+  expect sheet.last() == "FAILED: {told.size.with_noun("fault", "faults")}\n"
+
+  // The chosen rooms lead, and the rest are as in the whole report.
+  whole = faults_told(paragraphs(plan, []))
+  expect told == whole.sorted_by(fault => not names.has("{fault.cut('|').0}"))
+
+  others =
+    whole.count(fault => rooms.has("{fault.cut('|').0}") and not names.has("{fault.cut('|').0}"))
+  heading =
+    sheet.first_where(part => part.starts_with("In other rooms")).map(part => "{part.lines()[0]}")
+  expect heading
+    == if names.is_empty() or others == 0 {
+      none
+    } else {
+      "In other rooms: {others.with_noun("fault", "faults")}"
+    }
+}
