@@ -7,11 +7,6 @@
   as when both lie along its wall, it gains nothing, though the pipes' sides may be inside.
 - Does a third loop that crosses a stretch tell of it? It says nothing of the two that overlap, so here
   it doesn't, and the room gains their touch as well.
-- Should a sheet say where the faults are that it leaves out? Its verdict and exit code are the whole
-  plan's, by rule 7, so a sheet whose rooms all say "no faults" can end with "FAILED: 2 faults". Only
-  the whole report gives their places, which is how rules 1 and 2 are kept for the other rooms.
-- Should a sheet leave out the faults that are in no room? The ticket only drops the other rooms, so
-  every sheet lists them all. One may be in a doorway that's poured today, or far from it.
 
 ## Rules that must always hold
 1. Every place where my loops cross or touch, themselves or each other, is reported, however fine
@@ -33,6 +28,7 @@
 15. A sheet's verdict and exit code are the whole report's, whichever rooms are chosen.
 16. A room never says "no faults" while pipes overlap inside it, except for the excused runs at the
     manifold.
+17. A sheet tells of every fault that its last line counts, once each.
 
 ## Other rules
 - Pipe that touches a floor joint is a fault, unless the plan marks a sleeve there.

@@ -114,9 +114,13 @@ The heading ends with `Sheet for: Study, Shower room`, in the plan's order. The 
 that run through those rooms and the doors that touch their edges, and has each one's section and map
 just as the whole report does.
 
-**The whole plan is still checked, and the verdict and exit code are the whole plan's.** So if a
-sheet's last line counts more faults than it lists, the rest are in other rooms, and the whole report
-has them. Faults that are in no room, such as in a doorway, are on every sheet.
+**The whole plan is still checked, and the verdict and exit code are the whole plan's.** So after the
+chosen rooms, a sheet lists any faults of the others, in the whole report's order and with no letters
+or map. Faults that are in no room, such as in a doorway, follow those on every sheet.
+
+    In other rooms: 2 faults
+      Shower room  2300,100  drilling: loop A runs in zone Screen
+      Bay          800,100   drilling: loop A runs in zone Post
 
 ## What's proved, and what's tested
 
@@ -155,8 +159,8 @@ Proved, for every input on which the check finishes:
 - **Sheets.** Names are accepted just if each is a room's. Just those rooms are chosen, each once and
   in the plan's order. A sheet has their sections and maps as the whole report does, and ends with
   `PASSED: no faults` just if no fault was found in the whole plan. Reading the command line, the
-  heading, which loops and doors are listed, and that it leaves out the other rooms but keeps the faults
-  that are in no room, are only tested.
+  heading, which loops and doors are listed, that it leaves out the other rooms' maps, and that it
+  tells of every fault once, are only tested.
 - **Reading.** No room, door, zone, joint or loop is left out of the plan that's checked. A plan is
   refused if it has an unknown keyword, a loop that doesn't start and end at the manifold, a bend radius
   below its diameter, a stated patch-size above its reach, or a door with no wall-gap. Walls are checked

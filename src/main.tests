@@ -814,7 +814,11 @@ test "a sheet of clear rooms doesn't pass a plan that has a fault in another" wi
   with_tool(() => {
     ran = run_command("--room Study", input: "{house}{tray}")
     expect (ran.exit_code, ran.stderr) == (1, "")
-    expect ran.stdout.contains("\nStudy: no faults\n") and not ran.stdout.contains("Tray")
+    expect ran.stdout.contains("\nStudy: no faults\n") and ran.stdout.count("Tray") == 1
+    expect ran.stdout.contains(
+      "\nIn other rooms: 1 fault\n"
+        + "  Shower room  1600,1000  drilling: loop Shower room runs in zone Tray\n"
+    )
     expect ran.stdout.ends_with("\nFAILED: 1 fault\n")
   })
 }

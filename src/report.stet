@@ -10,7 +10,7 @@ import ./sheet { Sheet }
 
 const letters = "ABCDEFGHIJKLMNOPQRSTUVWXYZ"
 
-// Every sheet has the faults that are in no room, and the verdict on the whole plan.
+// Every sheet has all of the faults, and the verdict on the whole plan.
 pub fn write(plan: Plan, findings: Findings, view: View = :layout, sheet: Sheet = :whole) -> Text {
   // Whichever rooms are shown, it never says that a plan with a fault has passed.
   claim result.ends_with("\nPASSED: no faults\n") == findings.faults.is_empty()
@@ -41,6 +41,7 @@ pub fn write(plan: Plan, findings: Findings, view: View = :layout, sheet: Sheet 
     }
   }
 
+  if other_rooms_section(plan, by_room, sheet) is some(others) { sections.push(others) }
   if by_room.get(none) is some(found) {
     sections.push("Outside the rooms: {count(found)}\n{fault_list(found, _ => "-")}")
   }
@@ -114,6 +115,20 @@ fn room_section(
   for position, fault in found { map.label(spot_of(fault.at), label(position)) }
   heading = "{plan.rooms[index].name}: {count(found)}\n  {floor_summary(floor)}\n"
   "{heading}{fault_list(found, position => label(position))}\n{map.render()}"
+}
+
+fn other_rooms_section(plan: Plan, by_room: FaultsByRoom, sheet: Sheet) -> Text? {
+  var rows = List<List<Text>>()
+  for index, room in plan.rooms {
+    if sheet.shows_room(index) { continue }
+    for fault in by_room.get(index) else [] {
+      rows.push(["", room.name, "{fault.at}", fault.problem.describe()])
+    }
+  }
+
+  if rows.is_empty() { return none }
+  heading = "In other rooms: {rows.size.with_noun("fault", "faults")}"
+  "{heading}\n{unicode.format_table(rows, [:left, :left, :left, :left])}"
 }
 
 fn floor_summary(floor: Floor) -> Text {

@@ -57,7 +57,8 @@ test "a sheet's rooms, faults in no room, map key and verdict are the whole repo
 
   if names.is_empty() { return }
   expected.extend(whole[8..])
-  expect paragraphs(plan, names.reversed(), view)[2..] == expected
+  sheet = paragraphs(plan, names.reversed(), view)
+  expect sheet[2..].filter(part => not part.starts_with("In other rooms: ")) == expected
 }
 
 const two_rooms = "room Hall: 0,0 1000,400\nroom Study: 1000,0 2000,400\n"

@@ -29,13 +29,13 @@ code=0
 grep -qx '  A  80010,81800  drilling: loop L399 runs in zone Safe' out
 grep -qx 'FAILED: 1 fault' out
 
-# A sheet for the other 399 rooms has just their loops and maps, and the plan still fails.
+# A sheet for the other 399 rooms has just their loops and maps, and one row for that fault.
 code=0
 "$PROGRAM" $(seq -f '--room R%g' 0 398) building.plan > out || code=$?
 [ "$code" = 1 ]
 grep -qx '399 loops' out
 [ "$(grep -c '^R[0-9]*: no faults$' out)" = 399 ]
-[ "$(grep -c '[LR]399' out)" = 0 ]
+[ "$(grep '[LR]399' out)" = '  R399  80010,81800  drilling: loop L399 runs in zone Safe' ]
 grep -qx 'FAILED: 1 fault' out
 
 # One zone that covers everything is listed in every room, for a run through a whole row of them.
