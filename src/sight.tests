@@ -244,3 +244,34 @@ test "pipe that's behind a partition is skipped in bulk, whatever the partition'
 ) {
   expect distance_behind_partition(heights, corners, eye) == F64.infinity()
 }
+
+// Each is a room's lowest corner and size, within its own quarter of a hall.
+type Offices = [(u8, u8, u8); 4]
+
+// Returns how many of the hall's patches were measured.
+fn measure_hall(offices: Offices, has_own_pipe: Bool) -> Int {
+  // There are at most 36 patches and 20 walls that matter, and one piece of pipe that can be seen.
+  // The work mustn't grow with the pipe that's shut in the other rooms.
+  tested claim shadow.calls.size <= 36 * 20 * 6
+
+  var text = "room Hall: 1000,1000 7000,7000\n"
+  if has_own_pipe { text.add("loop Hall: 1100,4000 6900,4000\n") }
+  for index, (across, up, more) in offices {
+    (x, y) = (1100 + index % 2 * 3000 + Int(across), 1100 + index / 2 * 3000 + Int(up))
+    outline = "{x},{y} {x + 1000 + 5 * Int(more)},{y + 1500}"
+    rows = List.filled_by(12, at => "{x + 100 + (at + 1) / 2 % 2 * 800},{y + 100 + at / 2 * 200}")
+    text.add("room R{index}: {outline}\nunheated R{index}: {outline}\n")
+    text.add("loop L{index}: {rows.join(" ")}\n")
+  }
+
+  var plan = samples.bare_plan(text)
+  plan.settings.patch_size = 1000
+  checker.check(plan).floors[1].patches.count(patch => patch is :heated(_))
+}
+
+test "a hall doesn't search the pipe that's in the rooms inside it, wherever they are" (
+  offices: Offices,
+  has_own_pipe: Bool,
+) {
+  expect measure_hall(offices, has_own_pipe) >= 12
+}
