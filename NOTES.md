@@ -93,6 +93,7 @@
 - A door lists a loop just if that would be a fault were the door a drilling zone. That's no fault.
 - Doors carry no heat: a room's whole outline hides pipe, and floor in a doorway isn't measured.
 - Checking walls may at most double the time for a building of 400 rooms, each with a door.
+- A hall with 25 rooms drawn inside it is checked in under 5 seconds.
 - Faults with the same room, place and words are listed once.
 - A loop that's too long is listed where it passes the limit, which may be in another room.
 - A fault that's in no room, such as in a doorway between two outlines, is listed after the rooms.

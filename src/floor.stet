@@ -1,6 +1,7 @@
 // Divides a room's floor into square patches, measures each, and finds the cold ones.
 import ./faults { Fault }
 import ./grid { Point }
+import ./outline { Outline }
 import ./pipe { Piece, Pipe }
 import ./plan { Plan }
 import ./plane { Line, Spot, nearest_point, spot_of, tolerance }
@@ -30,10 +31,18 @@ pub fn measure(plan: Plan, pipes: [Pipe]) -> List<Floor> {
 
   walls = plan.rooms.flat_map(room => room.outline.edges)
   pieces = pipes.flat_map(pipe => pipe.pieces)
-  List.filled_by(
-    plan.rooms.size,
-    room => Floor(plan, room, Sight(plan.rooms[room].outline, walls, pieces)),
-  )
+  List.filled_by(plan.rooms.size, room => {
+    outline = plan.rooms[room].outline
+    Floor(plan, room, Sight(outline, walls, pieces, smaller_rooms(plan, outline)))
+  })
+}
+
+// Returns the rooms that may take some of the outline's floor by being smaller.
+fn smaller_rooms(plan: Plan, outline: Outline) -> List<Outline> {
+  plan.rooms.filter_map(room => {
+    may_overlap = room.outline.bounds.distance_to(outline.bounds) <= tolerance
+    if may_overlap and room.outline.area < outline.area { room.outline } else { none }
+  })
 }
 
 // Each room is measured to the pipes, past the walls of every room that touch it.

@@ -57,6 +57,11 @@ pub fn Outline.touches(self, line: Line) -> Bool {
   @covers(line.from) or @edges.any(edge => line.approach(edge).distance <= tolerance)
 }
 
+// Whether all of the line is inside, and clear of the edges.
+pub fn Outline.encloses(self, line: Line) -> Bool {
+  @covers(line.from) and @edges.all(edge => line.approach(edge).distance > tolerance)
+}
+
 pub fn Outline.touches_edge_of(self, other: Outline) -> Bool {
   other.edges.any(edge => @touches(edge))
 }

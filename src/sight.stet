@@ -7,14 +7,23 @@ import ./plane { Bounds, Line, Spot, tolerance }
 // The walls and the pipe that matter to one room.
 pub type Sight { pub readonly walls: List<Line>, pub readonly pieces: List<Piece>, tree: LineTree }
 
-pub fn Sight.new(room: Outline, all_walls: [Line], all_pieces: [Piece]) -> Sight {
+// No spot of this room is inside a smaller one, so the pipe that those enclose is never in sight.
+pub fn Sight.new(
+  room: Outline,
+  all_walls: [Line],
+  all_pieces: [Piece],
+  smaller: [Outline] = [],
+) -> Sight {
   claim identical(result.walls, walls_touching(room, all_walls))
   claim every kept in result.pieces {
     any piece in all_pieces { identical(piece, kept) }
   }
 
   walls = all_walls.filter(wall => room.touches(wall))
-  pieces = all_pieces.filter(piece => room.touches(piece.line))
+  pieces = all_pieces.filter(piece => {
+    room.touches(piece.line) and not smaller.any(inner => inner.encloses(piece.line))
+  })
+
   Sight { walls, tree: LineTree(pieces.map(piece => piece.line)), pieces }
 }
 
@@ -25,7 +34,8 @@ pub spec fn walls_touching(room: Outline, all_walls: [Line]) -> [Line] {
 // Where rooms overlap, the wall may be another room's.
 pub fn Sight.is_on_wall(self, spot: Spot) -> Bool { @walls.any(wall => wall.has(spot)) }
 
-// The spot has to be inside the room, and not on a wall. Returns infinity if no pipe is in sight.
+// The spot has to be in the room, and not in a smaller one or on a wall. Returns infinity if no
+// pipe is in sight.
 pub fn Sight.distance_to_pipe(self, spot: Spot) -> F64 {
   claim is_to_visible_pipe(result, spot, @pieces, @walls)
 
