@@ -196,3 +196,24 @@ test "a pass that ends just before a bend is one fault" {
   expect faults_in("loop A: 230,140 480,110 520,70\njoint J: 70,130 510,120", 20, 20)
     == ["370,123 joint: loop A meets J with no sleeve"]
 }
+
+type Count = Int where 1 <= it <= 5
+
+// Each loop crosses every joint, and the first few do so in a sleeve.
+fn faults_at_joints(loops: Count, joints: Count, sleeves: Count) -> Int {
+  // The work of cutting out the sleeves mustn't grow with the loops. Each leaves one more part.
+  tested claim Outline.cut_out_of.calls.size <= joints * sleeves * (sleeves + 1) / 2
+
+  lines = List.filled_by(loops, n => "loop L{n}: 0,{100 * n} 1000,{100 * n}")
+    + List.filled_by(joints, n => "joint J{n}: {100 * n + 50},-99 {100 * n + 50},999")
+    + List.filled_by(sleeves, n => "sleeve S{n}: 0,{100 * n - 20} 1000,{100 * n + 20}")
+  faults_in(lines.join("\n")).size
+}
+
+test "sleeves are cut out of each joint once, however many loops there are" (
+  loops: Count,
+  joints: Count,
+  sleeves: Count,
+) {
+  expect faults_at_joints(loops, joints, sleeves) == joints * max(loops - sleeves, 0)
+}
