@@ -94,6 +94,7 @@
 - Doors carry no heat: a room's whole outline hides pipe, and floor in a doorway isn't measured.
 - Checking walls may at most double the time for a building of 400 rooms, each with a door.
 - A hall with 25 rooms drawn inside it is checked in under 5 seconds.
+- Sleeves may at most double the time for 400 rooms, each with two loops that cross its joint.
 - Faults with the same room, place and words are listed once.
 - A loop that's too long is listed where it passes the limit, which may be in another room.
 - A fault that's in no room, such as in a doorway between two outlines, is listed after the rooms.

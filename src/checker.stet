@@ -3,7 +3,7 @@ import ./crossings { Crossing, Leg, LegPair, paths_cross_at, paths_cross_near }
 import ./faults { Fault, has_all, has_fault_in }
 import ./floor { Floor }
 import ./grid { Meeting, Point }
-import ./obstacles
+import ./obstacles { BareJoint }
 import ./pipe { Pipe }
 import ./plan { Area, Plan }
 import ./plane { nearest_point }
@@ -260,11 +260,12 @@ fn loop_faults(plan: Plan, pipes: [Pipe]) -> List<Fault> {
     has_all(result, obstacles.drilling_faults(plan, plan.loops[index].name, pipe))
   }
 
+  joints = obstacles.bare_joints(plan)
   var found = List<Fault>()
   for index, pipe in pipes {
     invariant every done in 0..index { flags_rooms(found, pipes[done], plan) }
 
-    more = pipe_faults(plan, plan.loops[index].name, pipe)
+    more = pipe_faults(plan, plan.loops[index].name, pipe, joints)
     proof joining_keeps_rooms(found, more, plan)
     found.append(more)
   }
@@ -283,7 +284,8 @@ spec fn are_sound(pipes: [Pipe], plan: Plan) -> Bool {
   pipes.size == plan.loops.size and every pipe in pipes { is_sound(pipe, plan) }
 }
 
-fn pipe_faults(plan: Plan, name: Str, pipe: Pipe) -> List<Fault> {
+fn pipe_faults(plan: Plan, name: Str, pipe: Pipe, joints: [BareJoint]) -> List<Fault> {
+  proved require obstacles.are_bare_joints_of(joints, plan)
   claim every fault in result {
     fault.problem is not (:crossing(_, _) | :cold(_, _) | :near_wall(_, _))
   }
@@ -300,7 +302,7 @@ fn pipe_faults(plan: Plan, name: Str, pipe: Pipe) -> List<Fault> {
 
   found.append(obstacles.drilling_faults(plan, name, pipe))
   found.append(obstacles.cabinet_faults(plan, name, pipe))
-  found.append(obstacles.joint_faults(plan, name, pipe))
+  found.append(obstacles.joint_faults(plan, name, pipe, joints))
   found
 }
 

@@ -73,24 +73,44 @@ fn faults_under(plan: Plan, name: Str, pipe: Pipe, cabinet: Area) -> List<Fault>
     .map(place => place.fault(:under_cabinet(name, cabinet.name)))
 }
 
-pub fn joint_faults(plan: Plan, name: Str, pipe: Pipe) -> List<Fault> {
+// The parts of a joint that no sleeve covers.
+pub data BareJoint { name: Text, parts: List<Line> }
+
+// This tries every sleeve on every joint, so do it once for all the loops.
+pub fn bare_joints(plan: Plan) -> List<BareJoint> {
+  claim are_bare_joints_of(result, plan)
+
+  plan.joints.map(joint => BareJoint {
+    name: joint.name,
+    parts: unsleeved_parts(joint, plan.sleeves),
+  })
+}
+
+pub spec fn are_bare_joints_of(joints: [BareJoint], plan: Plan) -> Bool {
+  joints.size == plan.joints.size and every index, joint in plan.joints {
+    identical(joints[index].parts, unsleeved_parts(joint, plan.sleeves))
+  }
+}
+
+pub fn joint_faults(plan: Plan, name: Str, pipe: Pipe, joints: [BareJoint]) -> List<Fault> {
+  proved require are_bare_joints_of(joints, plan)
   claim every fault in result { fault.problem is :over_joint(_, _) }
   claim result.is_empty() == clears_joints(pipe, plan)
   claim every room: Size {
     if nears_joint_in(room, pipe, plan) { has_fault_in(room, result, plan) }
   }
 
-  found = plan.joints.flat_map(joint => faults_over(plan, name, pipe, joint))
-  prove every joint in plan.joints { has_all(found, faults_over(plan, name, pipe, joint)) }
+  found = joints.flat_map(joint => faults_over(plan, name, pipe, joint))
+  prove every joint in joints { has_all(found, faults_over(plan, name, pipe, joint)) }
   found
 }
 
-fn faults_over(plan: Plan, name: Str, pipe: Pipe, joint: Route) -> List<Fault> {
+fn faults_over(plan: Plan, name: Str, pipe: Pipe, joint: BareJoint) -> List<Fault> {
   claim every room: Size {
-    if nears_bare_part_in(room, pipe, joint, plan) { has_fault_in(room, result, plan) }
+    if nears_part_in(room, pipe, joint.parts, plan) { has_fault_in(room, result, plan) }
   }
 
-  line_places(plan, pipe, unsleeved_parts(joint, plan.sleeves), half_diameter(plan))
+  line_places(plan, pipe, joint.parts, half_diameter(plan))
     .map(place => place.fault(:over_joint(name, joint.name)))
 }
 
@@ -199,11 +219,13 @@ spec fn nears_cabinet_in(room: Size, pipe: Pipe, plan: Plan) -> Bool {
 }
 
 spec fn nears_joint_in(room: Size, pipe: Pipe, plan: Plan) -> Bool {
-  any joint in plan.joints { nears_bare_part_in(room, pipe, joint, plan) }
+  any joint in plan.joints {
+    nears_part_in(room, pipe, unsleeved_parts(joint, plan.sleeves), plan)
+  }
 }
 
-spec fn nears_bare_part_in(room: Size, pipe: Pipe, joint: Route, plan: Plan) -> Bool {
-  any part in unsleeved_parts(joint, plan.sleeves) {
+spec fn nears_part_in(room: Size, pipe: Pipe, parts: [Line], plan: Plan) -> Bool {
+  any part in parts {
     nears_line_in(room, pipe, part, F64(plan.settings.diameter) / 2.0, plan)
   }
 }
