@@ -35,7 +35,7 @@ timed() {
 
 # They run side by side, so that a busy machine slows both alike.
 timed bare &
-timed sleeved
+timed sleeved &
 wait
 
 grep -qx 'FAILED: 1,600 faults' bare.out
