@@ -24,11 +24,10 @@ type Placed { piece: Piece, path: Size, leg: Size }
 type Touch {
   earlier: Placed,
   later: Placed,
-  span: Contact,               // the part of the earlier piece that touches the later
-  found: List<Encounter>,      // along the earlier piece
-  found_on_later: Encounter?,  // along the later piece
-  other_faults: List<Point>,   // where the crossings and tight bends on it are listed
-  has_other_cause: Bool,       // its legs cross, or it doubles back through a tight bend
+  span: Contact,              // the part of the earlier piece that touches the later
+  found: List<Encounter>,     // along the earlier piece
+  other_faults: List<Point>,  // where the crossings and tight bends on it are listed
+  has_other_cause: Bool,      // its legs cross, or it doubles back through a tight bend
 }
 
 pub fn find(plan: Plan, pipes: [Pipe], legs: [Leg], crossed: [Crossing]) -> List<Fault> {
@@ -36,24 +35,25 @@ pub fn find(plan: Plan, pipes: [Pipe], legs: [Leg], crossed: [Crossing]) -> List
 
   all = place(plan, pipes)
   tree = LineTree(all.map(placed => placed.piece.line))
+  crossed_at = Map.of(crossed, crossing => ((crossing.first, crossing.second), crossing.at))
   furthest = F64(plan.settings.diameter) + 2.0 * max_bulge + tolerance
-  var touches = List<Touch>()
-  for index, a in all {
-    for other in tree.near(a.piece.line.bounds(), furthest) {
-      if other > index and touch_of(plan, pipes, legs, a, all[other]) is some(touch) {
-        touches.push(touch)
-      }
-    }
-  }
 
-  mark_crossings(edit touches, crossed)
-
-  // Faults at one spot are printed in the order found, and touches with no other cause lead.
-  touches.sort_by(touch => touch.has_other_cause)
+  // One loop's touches are kept at a time, since a loop that's drawn on another has thousands.
   var found = List<Fault>()
-  for (first, second), pair in touches.group_by(touch => (touch.earlier.path, touch.later.path)) {
-    problem = Problem.touching(plan.loops[first].name, plan.loops[second].name)
-    found.append(pair_places(plan, pair).map(each => each.fault(problem)))
+  for pieces in all.chunks_by(placed => placed.path) {
+    var touches = pieces.flat_map(earlier => {
+      tree.near(earlier.piece.line.bounds(), furthest)
+        .filter_map(other => touch_of(plan, pipes, legs, earlier, all[other]))
+    })
+
+    mark_crossings(edit touches, crossed_at)
+
+    // Faults at one spot are printed in the order found, and touches with no other cause lead.
+    touches.sort_by(touch => touch.has_other_cause)
+    for other, pair in touches.group_by(touch => touch.later.path) {
+      problem = Problem.touching(plan.loops[pieces[0].path].name, plan.loops[other].name)
+      found.append(pair_places(plan, legs, pair).map(each => each.fault(problem)))
+    }
   }
 
   found
@@ -72,9 +72,11 @@ fn place(plan: Plan, pipes: [Pipe]) -> List<Placed> {
   all
 }
 
+// It's none if the pieces are the other way around, so that each pair is only measured once.
 fn touch_of(plan: Plan, pipes: [Pipe], legs: [Leg], earlier: Placed, later: Placed) -> Touch? {
   diameter = F64(plan.settings.diameter)
   (a, b) = (earlier.piece, later.piece)
+  if (later.path, b.start) <= (earlier.path, a.start) { return none }
 
   // A pipe is always near itself a little further on. Its radius is at least its diameter, so
   // within two diameters it has moved clear, unless a corner was left sharp.
@@ -84,7 +86,7 @@ fn touch_of(plan: Plan, pipes: [Pipe], legs: [Leg], earlier: Placed, later: Plac
     return none
   }
 
-  limit = diameter + a.bulge + b.bulge + tolerance
+  limit = limit_for(plan, a, b)
   piece = try unexcused_part(earlier, later, legs, excused_length)
   pairs: List<(Piece, Piece)> = if follows_closely {
     parts_apart(piece, b, 2.0 * diameter)
@@ -97,22 +99,14 @@ fn touch_of(plan: Plan, pipes: [Pipe], legs: [Leg], earlier: Placed, later: Plac
   // Two pieces can only touch in one unbroken part, whatever gaps the steps leave in it.
   span = try contacts.spanning(found.flat_map(encounter => encounter.contacts))
 
-  // The later run is excused for a diameter more, since that much is near the earlier one's meter.
-  later_part = unexcused_part(later, earlier, legs, excused_length + diameter)
-  Touch {
-    earlier,
-    later,
-    span,
-    found,
-    found_on_later: if later_part is some(part) {
-      passes.near_line(plan, part, piece.line, limit)
-    } else {
-      none
-    },
-    other_faults: tight_ends(pipes[earlier.path], a, b, limit)
-      + tight_ends(pipes[later.path], b, a, limit),
-    has_other_cause: follows_closely,
-  }
+  other_faults =
+    tight_ends(pipes[earlier.path], a, b, limit) + tight_ends(pipes[later.path], b, a, limit)
+  Touch { earlier, later, span, found, other_faults, has_other_cause: follows_closely }
+}
+
+// A bend gets no benefit of the doubt.
+fn limit_for(plan: Plan, a: Piece, b: Piece) -> F64 {
+  F64(plan.settings.diameter) + a.bulge + b.bulge + tolerance
 }
 
 // Returns parts of two pieces of one loop, in pairs that are more than this length apart along it.
@@ -137,17 +131,17 @@ fn tight_ends(pipe: Pipe, piece: Piece, other: Piece, limit: F64) -> List<Point>
 }
 
 // Two legs can touch in several places, and their crossing is on the touch that's nearest to it.
-fn mark_crossings(edit touches: List<Touch>, crossed: [Crossing]) {
+fn mark_crossings(edit touches: List<Touch>, crossed_at: Map<(Size, Size), Point>) {
   by_legs = List
     .filled_by(touches.size, index => index)
     .group_by(index => (touches[index].earlier.leg, touches[index].later.leg))
-  for crossing in crossed {
-    of_legs = by_legs.get((crossing.first, crossing.second)) else continue
+  for legs, of_legs in by_legs {
+    crossing = crossed_at.get(legs) else continue
     for index in of_legs { touches[index].has_other_cause = true }
 
-    nearest = of_legs.min_by(index => touches[index].distance_to(spot_of(crossing.at)))
+    nearest = of_legs.min_by(index => touches[index].distance_to(spot_of(crossing)))
       else panic("no group is empty")
-    touches[nearest].other_faults.push(crossing.at)
+    touches[nearest].other_faults.push(crossing)
   }
 }
 
@@ -156,17 +150,20 @@ fn Touch.distance_to(self, spot: Spot) -> F64 {
 }
 
 // Takes all the touches of one pair of loops, and follows each unbroken stretch along the earlier.
-fn pair_places(plan: Plan, touches: [Touch]) -> List<Place> {
+fn pair_places(plan: Plan, legs: [Leg], touches: [Touch]) -> List<Place> {
   spans = contacts.join(touches.map(touch => touch.span))
   stretches = touches.group_by(touch => passes.pass_of(touch.span.from, spans))
-  List
-    .filled_by(spans.size, index => index)
-    .flat_map(index => stretch_places(plan, stretches.get(index) else []))
+  var all = List<Place>()
+  for index in 0..spans.size {
+    all.append(stretch_places(plan, legs, stretches.get(index) else []))
+  }
+
+  all
 }
 
 // A touch with no other cause is always listed. Then each room that the stretch runs through gets
 // one fault, unless it already lists a crossing, a touch or a tight bend on the stretch.
-fn stretch_places(plan: Plan, stretch: [Touch]) -> List<Place> {
+fn stretch_places(plan: Plan, legs: [Leg], stretch: [Touch]) -> List<Place> {
   own = stretch.filter(touch => not touch.has_other_cause)
   var listed = passes.places(plan, own.flat_map(touch => touch.found))
   var told_rooms = Set.of(listed.map(each => each.room(plan)))
@@ -179,16 +176,32 @@ fn stretch_places(plan: Plan, stretch: [Touch]) -> List<Place> {
   }
 
   // The earlier run may be on a room's wall or just beyond it, and overlap the later one inside.
+  reached = rooms_reached(plan, stretch).filter(room => not told_rooms.has(room))
+  if reached.is_empty() { return listed }
+  on_later = passes.places_in_rooms(stretch.filter_map(touch => touch.along_later(plan, legs)))
+  listed + on_later.filter(each => each.room(plan) is some(room) and reached.has(room))
+}
+
+// Returns the rooms whose outlines the earlier pipe reaches into, somewhere on the stretch.
+fn rooms_reached(plan: Plan, stretch: [Touch]) -> List<Size> {
   radius = F64(plan.settings.diameter) / 2.0
-  for each in passes.places_in_rooms(stretch.filter_map(touch => touch.found_on_later)) {
-    room = each.room(plan) else panic("the place is in a room")
-    if told_rooms.has(room) { continue }
-    if stretch.any(touch => touch.reaches_into(plan.rooms[room].outline, radius)) {
-      listed.push(each)
-    }
+  var bounds = stretch[0].earlier.piece.line.bounds()
+  for touch in stretch { bounds = bounds.join(touch.earlier.piece.line.bounds()) }
+
+  var reached = List<Size>()
+  for index, room in plan.rooms {
+    if bounds.distance_to(room.outline.bounds) > radius { continue }
+    if stretch.any(touch => touch.reaches_into(room.outline, radius)) { reached.push(index) }
   }
 
-  listed
+  reached
+}
+
+// The later run is excused for a diameter more, since that much is near the earlier one's meter.
+fn Touch.along_later(self, plan: Plan, legs: [Leg]) -> Encounter? {
+  a = try unexcused_part(@earlier, @later, legs, excused_length)
+  b = try unexcused_part(@later, @earlier, legs, excused_length + F64(plan.settings.diameter))
+  passes.near_line(plan, b, a.line, limit_for(plan, a, b))
 }
 
 // Whether the earlier pipe's side is inside the outline, somewhere on the touch.
