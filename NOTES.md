@@ -72,8 +72,8 @@
   that lists no crossing, touch or tight bend on the stretch gains one touch, placed as above.
 - A crossing is on the stretch where its two legs touch, or the nearest if there are several. A tight
   bend of either run is on it if that corner is within a diameter of the other run.
-- Beside a tight bend, a touch may be missed between spots that are less than an eighth of a diameter
-  over the two diameters apart along their loop.
+- Beside a tight bend, spots that are between 2 and 2.125 diameters apart along their loop may not
+  count as touching.
 - Pipe that only reaches a room's wall, or lies along it, isn't in that room, so it neither adds a
   fault there nor places one. Nor is it in a larger room around that one. A bend that passes a wall
   by less than 0.1 mm may count as on either side.

@@ -173,9 +173,10 @@ ranges of coordinates and settings are checked at run time.
 
 Tests compare the measuring with a separate model of straight runs and true arcs, on generated plans.
 It covers tight bends, lengths, obstacles and pipes beside a bend, each pass and touch and the rooms
-that it runs through, wall faults, and distances past walls. Crossings, straightening and what's inside
-an outline have plain models too.
+that it runs through, even among crossings and tight bends, wall faults, and distances past walls.
+Crossings, straightening and what's inside an outline have plain models too.
 
-Scripts run a hall with a curved partition, and a building of 400 rooms, which takes about 3 seconds
-whole or as a sheet. That has no joints or sleeves, and with many of both it can take minutes. Another
-script checks that walls at most double the time for 400 rooms with doors.
+Scripts run a hall with a curved partition, a hall with 25 rooms inside it in under 5 seconds, and a
+building of 400 rooms, which takes about 3 seconds whole or as a sheet. Two more check that walls, and
+four sleeves to a room, each at most double the time for 400 rooms. Every loop is still tried against
+each bare part of every joint, so 16 sleeves to a room do about double it.
