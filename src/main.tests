@@ -135,45 +135,48 @@ test "a patch-size that's larger than the reach is refused" with scenarios {
   })
 }
 
-// The plan gets the usual settings. The body runs from the list of loops to the map key.
-fn expect_report(plan: Str, exit_code: Int, verdict: Str, body: Str) {
+// Expects all that the tool prints for the plan, from standard input and from a file. The body is
+// what comes before the map key.
+pub fn expect_report(plan: Str, exit_code: u8, verdict: Str, body: Str, options: Str = "") {
+  view: View = if options.contains("--distances") { :distances } else { :layout }
+  expected = CommandResult { exit_code, stdout: "{body}\n\n{view.legend()}\n{verdict}\n" }
   with_tool(() => {
-    ran = run_command("", input: "{samples.settings}{plan}")
-    expect (ran.exit_code, ran.stderr) == (exit_code, "")
-    expect ran.stdout.cut_text("\n\n").1 == "{body}\n\n{View.layout.legend()}\n{verdict}\n"
+    expect run_command(options, input: plan) == expected
+    scenarios.write_file("house.plan", plan)
+    expect run_command("{options} house.plan") == expected
   })
 }
 
 test "a patch-size that's equal to the reach is accepted" with scenarios {
-  plan = """
+  plan = samples.settings + """
     patch-size: 150
     manifold: 0,100 0,300
     room Porch: 0,0 1000,400
     loop Porch: 0,100 950,100 950,300 0,300
     """
 
-  expect_report(
-    plan,
-    0,
-    "PASSED: no faults",
+  body = """
+    Pipe: 16 mm, bend radius 80 mm, loops up to 100.000 m
+    Floor: reach 150 mm, patches 150 mm, drilling clearance 0 mm
+
+    1 loop
+      Porch  2.032 m
+
+    Porch: no faults
+      0.400 m2 of heated floor, with patches up to 75 mm from a pipe.
+
+      ╔═══════╗
+      ║-----+.║
+      ║-----++║
+      ╚═══════╝
+      Bottom left is 0,0. A character is 150 x 300 mm.
     """
-      1 loop
-        Porch  2.032 m
 
-      Porch: no faults
-        0.400 m2 of heated floor, with patches up to 75 mm from a pipe.
-
-        ╔═══════╗
-        ║-----+.║
-        ║-----++║
-        ╚═══════╝
-        Bottom left is 0,0. A character is 150 x 300 mm.
-      """,
-  )
+  expect_report(plan, 0, "PASSED: no faults", body)
 }
 
 test "runs from one manifold point may not touch a meter from it" with scenarios {
-  plan = """
+  plan = samples.settings + """
     manifold: 0,200
     room Hall: 0,-1200 5200,1200
     unheated Hall: 0,-1200 5200,1200
@@ -181,40 +184,40 @@ test "runs from one manifold point may not touch a meter from it" with scenarios
     loop B: 0,200 5000,183 5000,-1000 0,200
     """
 
-  expect_report(
-    plan,
-    1,
-    "FAILED: 1 fault",
+  body = """
+    Pipe: 16 mm, bend radius 80 mm, loops up to 100.000 m
+    Floor: reach 150 mm, patches 50 mm, drilling clearance 0 mm
+
+    2 loops
+      A  10.780 m
+      B  11.233 m
+
+    Hall: 1 fault
+      No heated floor was found.
+      A  1000,200  touching: once laid, loop A touches loop B
+
+      ╔════════════════════════════════════════════════════╗
+      ║~~~~~~~~~~~~~~~~~~~~~~~~~~~~~~~~~~~~~~~~~~~~~~~~~~~~║
+      ║~~~~~~~~~~~~~~~~~~~~~~~~~~~~~~~~~~~~~------------++~║
+      ║~~~~~~~~~~~~~~~~~~~~~~~~~-------------~~~~~~~~~~~~|~║
+      ║~~~~~~~~~~~~-------------~~~~~~~~~~~~~~~~~~~~~~~~~|~║
+      ║----------A--------------------------------------++~║
+      ║-------------------------------------------------++~║
+      ║~~~~~~~~---------~~~~~~~~~~~~~~~~~~~~~~~~~~~~~~~~~|~║
+      ║~~~~~~~~~~~~~~~~---------~~~~~~~~~~~~~~~~~~~~~~~~~|~║
+      ║~~~~~~~~~~~~~~~~~~~~~~~~~---------~~~~~~~~~~~~~~~~|~║
+      ║~~~~~~~~~~~~~~~~~~~~~~~~~~~~~~~~~---------~~~~~~~~|~║
+      ║~~~~~~~~~~~~~~~~~~~~~~~~~~~~~~~~~~~~~~~~~--------++~║
+      ║~~~~~~~~~~~~~~~~~~~~~~~~~~~~~~~~~~~~~~~~~~~~~~~~~~~~║
+      ╚════════════════════════════════════════════════════╝
+      Bottom left is 0,-1200. A character is 100 x 200 mm.
     """
-      2 loops
-        A  10.780 m
-        B  11.233 m
 
-      Hall: 1 fault
-        No heated floor was found.
-        A  1000,200  touching: once laid, loop A touches loop B
-
-        ╔════════════════════════════════════════════════════╗
-        ║~~~~~~~~~~~~~~~~~~~~~~~~~~~~~~~~~~~~~~~~~~~~~~~~~~~~║
-        ║~~~~~~~~~~~~~~~~~~~~~~~~~~~~~~~~~~~~~------------++~║
-        ║~~~~~~~~~~~~~~~~~~~~~~~~~-------------~~~~~~~~~~~~|~║
-        ║~~~~~~~~~~~~-------------~~~~~~~~~~~~~~~~~~~~~~~~~|~║
-        ║----------A--------------------------------------++~║
-        ║-------------------------------------------------++~║
-        ║~~~~~~~~---------~~~~~~~~~~~~~~~~~~~~~~~~~~~~~~~~~|~║
-        ║~~~~~~~~~~~~~~~~---------~~~~~~~~~~~~~~~~~~~~~~~~~|~║
-        ║~~~~~~~~~~~~~~~~~~~~~~~~~---------~~~~~~~~~~~~~~~~|~║
-        ║~~~~~~~~~~~~~~~~~~~~~~~~~~~~~~~~~---------~~~~~~~~|~║
-        ║~~~~~~~~~~~~~~~~~~~~~~~~~~~~~~~~~~~~~~~~~--------++~║
-        ║~~~~~~~~~~~~~~~~~~~~~~~~~~~~~~~~~~~~~~~~~~~~~~~~~~~~║
-        ╚════════════════════════════════════════════════════╝
-        Bottom left is 0,-1200. A character is 100 x 200 mm.
-      """,
-  )
+  expect_report(plan, 1, "FAILED: 1 fault", body)
 }
 
 test "runs from one manifold point pass if they're apart within a meter" with scenarios {
-  plan = """
+  plan = samples.settings + """
     manifold: 0,200
     room Hall: 0,-1200 5200,1200
     unheated Hall: 0,-1200 5200,1200
@@ -222,39 +225,39 @@ test "runs from one manifold point pass if they're apart within a meter" with sc
     loop B: 0,200 5000,115 5000,-1000 0,200
     """
 
-  expect_report(
-    plan,
-    0,
-    "PASSED: no faults",
+  body = """
+    Pipe: 16 mm, bend radius 80 mm, loops up to 100.000 m
+    Floor: reach 150 mm, patches 50 mm, drilling clearance 0 mm
+
+    2 loops
+      A  10.780 m
+      B  11.167 m
+
+    Hall: no faults
+      No heated floor was found.
+
+      ╔════════════════════════════════════════════════════╗
+      ║~~~~~~~~~~~~~~~~~~~~~~~~~~~~~~~~~~~~~~~~~~~~~~~~~~~~║
+      ║~~~~~~~~~~~~~~~~~~~~~~~~~~~~~~~~~~~~~------------++~║
+      ║~~~~~~~~~~~~~~~~~~~~~~~~~-------------~~~~~~~~~~~~|~║
+      ║~~~~~~~~~~~~-------------~~~~~~~~~~~~~~~~~~~~~~~~~|~║
+      ║-------------------------------------------------++~║
+      ║-------------------------------------------------++~║
+      ║~~~~~~~~---------~~~~~~~~~~~~~~~~~~~~~~~~~~~~~~~~~|~║
+      ║~~~~~~~~~~~~~~~~---------~~~~~~~~~~~~~~~~~~~~~~~~~|~║
+      ║~~~~~~~~~~~~~~~~~~~~~~~~~---------~~~~~~~~~~~~~~~~|~║
+      ║~~~~~~~~~~~~~~~~~~~~~~~~~~~~~~~~~---------~~~~~~~~|~║
+      ║~~~~~~~~~~~~~~~~~~~~~~~~~~~~~~~~~~~~~~~~~--------++~║
+      ║~~~~~~~~~~~~~~~~~~~~~~~~~~~~~~~~~~~~~~~~~~~~~~~~~~~~║
+      ╚════════════════════════════════════════════════════╝
+      Bottom left is 0,-1200. A character is 100 x 200 mm.
     """
-      2 loops
-        A  10.780 m
-        B  11.167 m
 
-      Hall: no faults
-        No heated floor was found.
-
-        ╔════════════════════════════════════════════════════╗
-        ║~~~~~~~~~~~~~~~~~~~~~~~~~~~~~~~~~~~~~~~~~~~~~~~~~~~~║
-        ║~~~~~~~~~~~~~~~~~~~~~~~~~~~~~~~~~~~~~------------++~║
-        ║~~~~~~~~~~~~~~~~~~~~~~~~~-------------~~~~~~~~~~~~|~║
-        ║~~~~~~~~~~~~-------------~~~~~~~~~~~~~~~~~~~~~~~~~|~║
-        ║-------------------------------------------------++~║
-        ║-------------------------------------------------++~║
-        ║~~~~~~~~---------~~~~~~~~~~~~~~~~~~~~~~~~~~~~~~~~~|~║
-        ║~~~~~~~~~~~~~~~~---------~~~~~~~~~~~~~~~~~~~~~~~~~|~║
-        ║~~~~~~~~~~~~~~~~~~~~~~~~~---------~~~~~~~~~~~~~~~~|~║
-        ║~~~~~~~~~~~~~~~~~~~~~~~~~~~~~~~~~---------~~~~~~~~|~║
-        ║~~~~~~~~~~~~~~~~~~~~~~~~~~~~~~~~~~~~~~~~~--------++~║
-        ║~~~~~~~~~~~~~~~~~~~~~~~~~~~~~~~~~~~~~~~~~~~~~~~~~~~~║
-        ╚════════════════════════════════════════════════════╝
-        Bottom left is 0,-1200. A character is 100 x 200 mm.
-      """,
-  )
+  expect_report(plan, 0, "PASSED: no faults", body)
 }
 
 test "pipe that runs along a zone into the next room is listed in both" with scenarios {
-  plan = """
+  plan = samples.settings + """
     manifold: 0,100 0,300
     room Hall: 0,0 1000,400
     room Study: 1100,0 2100,400
@@ -262,44 +265,44 @@ test "pipe that runs along a zone into the next room is listed in both" with sce
     loop A: 0,100 2050,100 2050,300 0,300
     """
 
-  expect_report(
-    plan,
-    1,
-    "FAILED: 2 faults",
+  body = """
+    Pipe: 16 mm, bend radius 80 mm, loops up to 100.000 m
+    Floor: reach 150 mm, patches 50 mm, drilling clearance 0 mm
+
+    1 loop
+      A  4.232 m
+
+    Hall: 1 fault
+      0.400 m2 of heated floor, with patches up to 75 mm from a pipe.
+      A  500,100  drilling: loop A runs in zone Rail
+
+      ╔════════════════════╗
+      ║--------------------║
+      ║....................║
+      ║----------Axxxxxxxxx║
+      ║..........xxxxxxxxxx║
+      ╚════════════════════╝
+      Bottom left is 0,0. A character is 50 x 100 mm.
+
+    Study: 1 fault
+      0.400 m2 of heated floor, with patches up to 108 mm from a pipe.
+      A  1100,100  drilling: loop A runs in zone Rail
+
+      ╔════════════════════╗
+      ║-----------------+..║
+      ║.................+++║
+      ║Axxxxxxxxxx------+++║
+      ║xxxxxxxxxxx.........║
+      ╚════════════════════╝
+      Bottom left is 1100,0. A character is 50 x 100 mm.
     """
-      1 loop
-        A  4.232 m
 
-      Hall: 1 fault
-        0.400 m2 of heated floor, with patches up to 75 mm from a pipe.
-        A  500,100  drilling: loop A runs in zone Rail
-
-        ╔════════════════════╗
-        ║--------------------║
-        ║....................║
-        ║----------Axxxxxxxxx║
-        ║..........xxxxxxxxxx║
-        ╚════════════════════╝
-        Bottom left is 0,0. A character is 50 x 100 mm.
-
-      Study: 1 fault
-        0.400 m2 of heated floor, with patches up to 108 mm from a pipe.
-        A  1100,100  drilling: loop A runs in zone Rail
-
-        ╔════════════════════╗
-        ║-----------------+..║
-        ║.................+++║
-        ║Axxxxxxxxxx------+++║
-        ║xxxxxxxxxxx.........║
-        ╚════════════════════╝
-        Bottom left is 1100,0. A character is 50 x 100 mm.
-      """,
-  )
+  expect_report(plan, 1, "FAILED: 2 faults", body)
 }
 
 test "a fault between two rooms stays there, and each room gets one with its own gap"
     with scenarios {
-  plan = """
+  plan = samples.settings + """
     clearance: 60
     manifold: 0,100 0,300
     room Hall: 0,0 1000,400
@@ -308,46 +311,46 @@ test "a fault between two rooms stays there, and each room gets one with its own
     loop A: 0,100 2050,100 2050,300 0,300
     """
 
-  expect_report(
-    plan,
-    1,
-    "FAILED: 3 faults",
+  body = """
+    Pipe: 16 mm, bend radius 80 mm, loops up to 100.000 m
+    Floor: reach 150 mm, patches 50 mm, drilling clearance 60 mm
+
+    1 loop
+      A  4.232 m
+
+    Hall: 1 fault
+      0.400 m2 of heated floor, with patches up to 75 mm from a pipe.
+      A  1000,100  drilling: loop A is only 22 mm from zone Sill
+
+      ╔════════════════════╗
+      ║--------------------║
+      ║....................║
+      ║-------------------A║
+      ║....................║
+      ╚════════════════════╝
+      Bottom left is 0,0. A character is 50 x 100 mm.
+
+    Study: 1 fault
+      0.400 m2 of heated floor, with patches up to 108 mm from a pipe.
+      A  1100,100  drilling: loop A is only 22 mm from zone Sill
+
+      ╔════════════════════╗
+      ║-----------------+..║
+      ║.................+++║
+      ║A----------------+++║
+      ║....................║
+      ╚════════════════════╝
+      Bottom left is 1100,0. A character is 50 x 100 mm.
+
+    Outside the rooms: 1 fault
+      -  1030,100  drilling: loop A runs in zone Sill
     """
-      1 loop
-        A  4.232 m
 
-      Hall: 1 fault
-        0.400 m2 of heated floor, with patches up to 75 mm from a pipe.
-        A  1000,100  drilling: loop A is only 22 mm from zone Sill
-
-        ╔════════════════════╗
-        ║--------------------║
-        ║....................║
-        ║-------------------A║
-        ║....................║
-        ╚════════════════════╝
-        Bottom left is 0,0. A character is 50 x 100 mm.
-
-      Study: 1 fault
-        0.400 m2 of heated floor, with patches up to 108 mm from a pipe.
-        A  1100,100  drilling: loop A is only 22 mm from zone Sill
-
-        ╔════════════════════╗
-        ║-----------------+..║
-        ║.................+++║
-        ║A----------------+++║
-        ║....................║
-        ╚════════════════════╝
-        Bottom left is 1100,0. A character is 50 x 100 mm.
-
-      Outside the rooms: 1 fault
-        -  1030,100  drilling: loop A runs in zone Sill
-      """,
-  )
+  expect_report(plan, 1, "FAILED: 3 faults", body)
 }
 
 test "pipes that touch all the way through a hall are listed there too" with scenarios {
-  plan = """
+  plan = samples.settings + """
     manifold: 0,100 0,600
     room Hall: 0,0 1000,800
     room Study: 1100,0 2100,800
@@ -356,52 +359,52 @@ test "pipes that touch all the way through a hall are listed there too" with sce
     loop B: 0,310 1900,310 1900,600 0,600
     """
 
-  expect_report(
-    plan,
-    1,
-    "FAILED: 2 faults",
+  body = """
+    Pipe: 16 mm, bend radius 80 mm, loops up to 100.000 m
+    Floor: reach 150 mm, patches 50 mm, drilling clearance 0 mm
+
+    2 loops
+      A  4.132 m
+      B  4.022 m
+
+    Hall: 1 fault
+      No heated floor was found.
+      A  1000,300  touching: once laid, loop A touches loop B
+
+      ╔════════════════════╗
+      ║~~~~~~~~~~~~~~~~~~~~║
+      ║--------------------║
+      ║~~~~~~~~~~~~~~~~~~~~║
+      ║~~~~~~~~~~~~~~~~~~~~║
+      ║-------------------A║
+      ║~~~~~~~~~~~~~~~~~~~~║
+      ║--------------------║
+      ║~~~~~~~~~~~~~~~~~~~~║
+      ╚════════════════════╝
+      Bottom left is 0,0. A character is 50 x 100 mm.
+
+    Study: 1 fault
+      No heated floor was found.
+      A  1820,300  touching: once laid, loop A touches loop B
+
+      ╔════════════════════╗
+      ║~~~~~~~~~~~~~~~~~~~~║
+      ║--------------+~~~~~║
+      ║~~~~~~~~~~~~~~+++~~~║
+      ║~~~~~~~~~~~~~~~~|~~~║
+      ║--------------A++~~~║
+      ║~~~~~~~~~~~~~~~~+++~║
+      ║----------------+++~║
+      ║~~~~~~~~~~~~~~~~~~~~║
+      ╚════════════════════╝
+      Bottom left is 1100,0. A character is 50 x 100 mm.
     """
-      2 loops
-        A  4.132 m
-        B  4.022 m
 
-      Hall: 1 fault
-        No heated floor was found.
-        A  1000,300  touching: once laid, loop A touches loop B
-
-        ╔════════════════════╗
-        ║~~~~~~~~~~~~~~~~~~~~║
-        ║--------------------║
-        ║~~~~~~~~~~~~~~~~~~~~║
-        ║~~~~~~~~~~~~~~~~~~~~║
-        ║-------------------A║
-        ║~~~~~~~~~~~~~~~~~~~~║
-        ║--------------------║
-        ║~~~~~~~~~~~~~~~~~~~~║
-        ╚════════════════════╝
-        Bottom left is 0,0. A character is 50 x 100 mm.
-
-      Study: 1 fault
-        No heated floor was found.
-        A  1820,300  touching: once laid, loop A touches loop B
-
-        ╔════════════════════╗
-        ║~~~~~~~~~~~~~~~~~~~~║
-        ║--------------+~~~~~║
-        ║~~~~~~~~~~~~~~+++~~~║
-        ║~~~~~~~~~~~~~~~~|~~~║
-        ║--------------A++~~~║
-        ║~~~~~~~~~~~~~~~~+++~║
-        ║----------------+++~║
-        ║~~~~~~~~~~~~~~~~~~~~║
-        ╚════════════════════╝
-        Bottom left is 1100,0. A character is 50 x 100 mm.
-      """,
-  )
+  expect_report(plan, 1, "FAILED: 2 faults", body)
 }
 
 test "a fault on a shared wall is listed, lettered and mapped in both rooms" with scenarios {
-  plan = """
+  plan = samples.settings + """
     manifold: 0,100 0,300
     room Hall: 0,0 1000,400
     room Study: 1000,0 2100,400
@@ -409,39 +412,39 @@ test "a fault on a shared wall is listed, lettered and mapped in both rooms" wit
     loop A: 0,100 2050,100 2050,300 0,300
     """
 
-  expect_report(
-    plan,
-    1,
-    "FAILED: 2 faults",
+  body = """
+    Pipe: 16 mm, bend radius 80 mm, loops up to 100.000 m
+    Floor: reach 150 mm, patches 50 mm, drilling clearance 0 mm
+
+    1 loop
+      A  4.232 m
+
+    Hall: 1 fault
+      0.400 m2 of heated floor, with patches up to 75 mm from a pipe.
+      A  1000,100  joint: loop A meets Door with no sleeve
+
+      ╔════════════════════╗
+      ║--------------------║
+      ║....................║
+      ║-------------------A║
+      ║...................:║
+      ╚════════════════════╝
+      Bottom left is 0,0. A character is 50 x 100 mm.
+
+    Study: 1 fault
+      0.440 m2 of heated floor, with patches up to 108 mm from a pipe.
+      A  1000,100  joint: loop A meets Door with no sleeve
+
+      ╔══════════════════════╗
+      ║-------------------+..║
+      ║...................+++║
+      ║A------------------+++║
+      ║:.....................║
+      ╚══════════════════════╝
+      Bottom left is 1000,0. A character is 50 x 100 mm.
     """
-      1 loop
-        A  4.232 m
 
-      Hall: 1 fault
-        0.400 m2 of heated floor, with patches up to 75 mm from a pipe.
-        A  1000,100  joint: loop A meets Door with no sleeve
-
-        ╔════════════════════╗
-        ║--------------------║
-        ║....................║
-        ║-------------------A║
-        ║...................:║
-        ╚════════════════════╝
-        Bottom left is 0,0. A character is 50 x 100 mm.
-
-      Study: 1 fault
-        0.440 m2 of heated floor, with patches up to 108 mm from a pipe.
-        A  1000,100  joint: loop A meets Door with no sleeve
-
-        ╔══════════════════════╗
-        ║-------------------+..║
-        ║...................+++║
-        ║A------------------+++║
-        ║:.....................║
-        ╚══════════════════════╝
-        Bottom left is 1000,0. A character is 50 x 100 mm.
-      """,
-  )
+  expect_report(plan, 1, "FAILED: 2 faults", body)
 }
 
 test "a door needs a wall-gap, and a room's edge to touch" with scenarios {
@@ -458,7 +461,7 @@ test "a door needs a wall-gap, and a room's edge to touch" with scenarios {
 }
 
 test "each door is listed with the loops below it, and that's no fault" with scenarios {
-  plan = """
+  plan = samples.settings + """
     clearance: 50
     wall-gap: 50
     manifold: 0,0 200,800
@@ -473,53 +476,54 @@ test "each door is listed with the loops below it, and that's no fault" with sce
     loop Hall: 100,400 700,400 700,600 100,600
     """
 
-  expect_report(
-    plan,
-    0,
-    "PASSED: no faults",
+  body = """
+    Pipe: 16 mm, bend radius 80 mm, loops up to 100.000 m
+    Floor: reach 150 mm, patches 50 mm, drilling clearance 50 mm
+    Walls: gap 50 mm
+
+    2 loops
+      Study  3.972 m
+      Hall   1.332 m
+
+    4 doors
+      Study   pipe below: Study
+      Front   no pipe
+      Garden  pipe below: Study
+      Cellar  no pipe
+
+    Hall: no faults
+      No heated floor was found.
+
+      ╔════════════════════╗
+      ║~~~~~~~~~~~~~~~~~~~~║
+      ║~~----------+~~~~~~~║
+      ║~~~~~~~~~~~~+++~~~~~║
+      ║~~----------+++~~~~~║
+      ║~~------------------║
+      ║~~~~~~~~~~~~~~~~~~~~║
+      ║~~------------------║
+      ║~~~~~~~~~~~~~~~~~~~~║
+      ╚════════════════════╝
+      Bottom left is 0,0. A character is 50 x 100 mm.
+
+    Study: no faults
+      0.400 m2 of heated floor, with patches up to 126 mm from a pipe.
+
+      ╔════════════════════╗
+      ║----------------+...║
+      ║................+++.║
+      ║----------------+++.║
+      ║....................║
+      ╚════════════════════╝
+      Bottom left is 1100,0. A character is 50 x 100 mm.
     """
-      2 loops
-        Study  3.972 m
-        Hall   1.332 m
 
-      4 doors
-        Study   pipe below: Study
-        Front   no pipe
-        Garden  pipe below: Study
-        Cellar  no pipe
-
-      Hall: no faults
-        No heated floor was found.
-
-        ╔════════════════════╗
-        ║~~~~~~~~~~~~~~~~~~~~║
-        ║~~----------+~~~~~~~║
-        ║~~~~~~~~~~~~+++~~~~~║
-        ║~~----------+++~~~~~║
-        ║~~------------------║
-        ║~~~~~~~~~~~~~~~~~~~~║
-        ║~~------------------║
-        ║~~~~~~~~~~~~~~~~~~~~║
-        ╚════════════════════╝
-        Bottom left is 0,0. A character is 50 x 100 mm.
-
-      Study: no faults
-        0.400 m2 of heated floor, with patches up to 126 mm from a pipe.
-
-        ╔════════════════════╗
-        ║----------------+...║
-        ║................+++.║
-        ║----------------+++.║
-        ║....................║
-        ╚════════════════════╝
-        Bottom left is 1100,0. A character is 50 x 100 mm.
-      """,
-  )
+  expect_report(plan, 0, "PASSED: no faults", body)
 }
 
 test "pipe that's within the gap of a wall, or of its end beside a door, is a fault"
     with scenarios {
-  plan = """
+  plan = samples.settings + """
     wall-gap: 50
     manifold: 100,58 100,941
     room Hall: 0,0 1000,1000
@@ -531,62 +535,63 @@ test "pipe that's within the gap of a wall, or of its end beside a door, is a fa
     loop Clear: 100,750 800,750 800,941 100,941
     """
 
-  expect_report(
-    plan,
-    1,
-    "FAILED: 3 faults",
+  body = """
+    Pipe: 16 mm, bend radius 80 mm, loops up to 100.000 m
+    Floor: reach 150 mm, patches 50 mm, drilling clearance 0 mm
+    Walls: gap 50 mm
+
+    3 loops
+      Near   1.524 m
+      Jamb   3.602 m
+      Clear  1.523 m
+
+    1 door
+      Study  pipe below: Jamb
+
+    Hall: 2 faults
+      No heated floor was found.
+      A  100,58    wall: loop Near is only 50 mm from a wall
+      B  1000,330  wall: loop Jamb is only 22 mm from a wall
+
+      ╔════════════════════╗
+      ║~~------------++~~~~║
+      ║~~~~~~~~~~~~~~~++~~~║
+      ║~~------------++~~~~║
+      ║~~------------------║
+      ║~~~~~~~~~~~~~~~~~~~~║
+      ║~~~~~~~~~~~~~~~~~~~~║
+      ║~~-----------------B║
+      ║~~------------++~~~~║
+      ║~~~~~~~~~~~~~~~++~~~║
+      ║~~A-----------++~~~~║
+      ╚════════════════════╝
+      Bottom left is 0,0. A character is 50 x 100 mm.
+
+    Study: 1 fault
+      No heated floor was found.
+      A  1100,330  wall: loop Jamb is only 22 mm from a wall
+
+      ╔════════════════════╗
+      ║~~~~~~~~~~~~~~~~~~~~║
+      ║~~~~~~~~~~~~~~~~~~~~║
+      ║~~~~~~~~~~~~~~~~~~~~║
+      ║------------+~~~~~~~║
+      ║~~~~~~~~~~~~+++~~~~~║
+      ║~~~~~~~~~~~~~++~~~~~║
+      ║A-----------++~~~~~~║
+      ║~~~~~~~~~~~~~~~~~~~~║
+      ║~~~~~~~~~~~~~~~~~~~~║
+      ║~~~~~~~~~~~~~~~~~~~~║
+      ╚════════════════════╝
+      Bottom left is 1100,0. A character is 50 x 100 mm.
     """
-      3 loops
-        Near   1.524 m
-        Jamb   3.602 m
-        Clear  1.523 m
 
-      1 door
-        Study  pipe below: Jamb
-
-      Hall: 2 faults
-        No heated floor was found.
-        A  100,58    wall: loop Near is only 50 mm from a wall
-        B  1000,330  wall: loop Jamb is only 22 mm from a wall
-
-        ╔════════════════════╗
-        ║~~------------++~~~~║
-        ║~~~~~~~~~~~~~~~++~~~║
-        ║~~------------++~~~~║
-        ║~~------------------║
-        ║~~~~~~~~~~~~~~~~~~~~║
-        ║~~~~~~~~~~~~~~~~~~~~║
-        ║~~-----------------B║
-        ║~~------------++~~~~║
-        ║~~~~~~~~~~~~~~~++~~~║
-        ║~~A-----------++~~~~║
-        ╚════════════════════╝
-        Bottom left is 0,0. A character is 50 x 100 mm.
-
-      Study: 1 fault
-        No heated floor was found.
-        A  1100,330  wall: loop Jamb is only 22 mm from a wall
-
-        ╔════════════════════╗
-        ║~~~~~~~~~~~~~~~~~~~~║
-        ║~~~~~~~~~~~~~~~~~~~~║
-        ║~~~~~~~~~~~~~~~~~~~~║
-        ║------------+~~~~~~~║
-        ║~~~~~~~~~~~~+++~~~~~║
-        ║~~~~~~~~~~~~~++~~~~~║
-        ║A-----------++~~~~~~║
-        ║~~~~~~~~~~~~~~~~~~~~║
-        ║~~~~~~~~~~~~~~~~~~~~║
-        ║~~~~~~~~~~~~~~~~~~~~║
-        ╚════════════════════╝
-        Bottom left is 1100,0. A character is 50 x 100 mm.
-      """,
-  )
+  expect_report(plan, 1, "FAILED: 3 faults", body)
 }
 
 test "a door and the manifold open a wall, and a joint in a door still needs its sleeve"
     with scenarios {
-  plan = """
+  plan = samples.settings + """
     wall-gap: 50
     manifold: 100,-100 500,100
     room Kitchen: 0,0 600,1000
@@ -596,95 +601,97 @@ test "a door and the manifold open a wall, and a joint in a door still needs its
     loop A: 200,-50 200,900 800,900 800,700 400,700 400,-50
     """
 
-  expect_report(
-    plan,
-    1,
-    "FAILED: 7 faults",
+  body = """
+    Pipe: 16 mm, bend radius 80 mm, loops up to 100.000 m
+    Floor: reach 150 mm, patches 50 mm, drilling clearance 0 mm
+    Walls: gap 50 mm
+
+    1 loop
+      A  2.763 m
+
+    1 door
+      Open plan  pipe below: A
+
+    Kitchen: 4 faults
+      0.600 m2 of heated floor, with patches up to 219 mm from a pipe.
+      A  25,975   cold patch: 0.055 m2, up to 219 mm from a pipe
+      B  575,25   cold patch: 0.028 m2, up to 175 mm from a pipe
+      C  600,700  joint: loop A meets Bay with no sleeve
+      D  600,900  joint: loop A meets Bay with no sleeve
+
+      ╔════════════╗
+      ║A#...+-----D║
+      ║#...++.....:║
+      ║#...|....+-C║
+      ║#...|...++.:║
+      ║#...|...|..#║
+      ║#...|...|..#║
+      ║#...|...|..#║
+      ║#...|...|..#║
+      ║#...|...|..#║
+      ║#...|...|..B║
+      ╚════════════╝
+      Bottom left is 0,0. A character is 50 x 100 mm.
+
+    Dining: 3 faults
+      0.400 m2 of heated floor, with patches up to 717 mm from a pipe.
+      A  600,700  joint: loop A meets Bay with no sleeve
+      B  600,900  joint: loop A meets Bay with no sleeve
+      C  975,25   cold patch: 0.260 m2, up to 717 mm from a pipe
+
+      ╔════════╗
+      ║B-+...##║
+      ║:.+++..#║
+      ║A-+++..#║
+      ║:.....##║
+      ║########║
+      ║########║
+      ║########║
+      ║########║
+      ║########║
+      ║#######C║
+      ╚════════╝
+      Bottom left is 600,0. A character is 50 x 100 mm.
     """
-      1 loop
-        A  2.763 m
 
-      1 door
-        Open plan  pipe below: A
-
-      Kitchen: 4 faults
-        0.600 m2 of heated floor, with patches up to 219 mm from a pipe.
-        A  25,975   cold patch: 0.055 m2, up to 219 mm from a pipe
-        B  575,25   cold patch: 0.028 m2, up to 175 mm from a pipe
-        C  600,700  joint: loop A meets Bay with no sleeve
-        D  600,900  joint: loop A meets Bay with no sleeve
-
-        ╔════════════╗
-        ║A#...+-----D║
-        ║#...++.....:║
-        ║#...|....+-C║
-        ║#...|...++.:║
-        ║#...|...|..#║
-        ║#...|...|..#║
-        ║#...|...|..#║
-        ║#...|...|..#║
-        ║#...|...|..#║
-        ║#...|...|..B║
-        ╚════════════╝
-        Bottom left is 0,0. A character is 50 x 100 mm.
-
-      Dining: 3 faults
-        0.400 m2 of heated floor, with patches up to 717 mm from a pipe.
-        A  600,700  joint: loop A meets Bay with no sleeve
-        B  600,900  joint: loop A meets Bay with no sleeve
-        C  975,25   cold patch: 0.260 m2, up to 717 mm from a pipe
-
-        ╔════════╗
-        ║B-+...##║
-        ║:.+++..#║
-        ║A-+++..#║
-        ║:.....##║
-        ║########║
-        ║########║
-        ║########║
-        ║########║
-        ║########║
-        ║#######C║
-        ╚════════╝
-        Bottom left is 600,0. A character is 50 x 100 mm.
-      """,
-  )
+  expect_report(plan, 1, "FAILED: 7 faults", body)
 }
 
 test "a loop that's mistyped into the garden is a fault where it goes through the wall"
     with scenarios {
-  plan = """
+  plan = samples.settings + """
     wall-gap: 50
     manifold: 100,100 100,300
     room Porch: 0,0 1000,400
     loop Porch: 100,100 9000,100 9000,300 100,300
     """
 
-  expect_report(
-    plan,
-    1,
-    "FAILED: 1 fault",
+  body = """
+    Pipe: 16 mm, bend radius 80 mm, loops up to 100.000 m
+    Floor: reach 150 mm, patches 50 mm, drilling clearance 0 mm
+    Walls: gap 50 mm
+
+    1 loop
+      Porch  17.932 m
+
+    Porch: 1 fault
+      0.400 m2 of heated floor, with patches up to 107 mm from a pipe.
+      A  1000,100  wall: loop Porch hits a wall or leaves the floor
+
+      ╔════════════════════╗
+      ║..------------------║
+      ║....................║
+      ║..-----------------A║
+      ║....................║
+      ╚════════════════════╝
+      Bottom left is 0,0. A character is 50 x 100 mm.
     """
-      1 loop
-        Porch  17.932 m
 
-      Porch: 1 fault
-        0.400 m2 of heated floor, with patches up to 107 mm from a pipe.
-        A  1000,100  wall: loop Porch hits a wall or leaves the floor
-
-        ╔════════════════════╗
-        ║..------------------║
-        ║....................║
-        ║..-----------------A║
-        ║....................║
-        ╚════════════════════╝
-        Bottom left is 0,0. A character is 50 x 100 mm.
-      """,
-  )
+  expect_report(plan, 1, "FAILED: 1 fault", body)
 }
 
 test "a sleeve opens no wall, and pipe through one is a fault on both sides" with scenarios {
-  plan = """
+  plan = samples.settings + """
     wall-gap: 50
     manifold: 100,100 100,300
     room Hall: 0,0 1000,400
@@ -694,46 +701,47 @@ test "a sleeve opens no wall, and pipe through one is a fault on both sides" wit
     loop Study: 100,100 2020,100 2020,300 100,300
     """
 
-  expect_report(
-    plan,
-    1,
-    "FAILED: 2 faults",
+  body = """
+    Pipe: 16 mm, bend radius 80 mm, loops up to 100.000 m
+    Floor: reach 150 mm, patches 50 mm, drilling clearance 0 mm
+    Walls: gap 50 mm
+
+    1 loop
+      Study  3.972 m
+
+    1 door
+      Study  pipe below: Study
+
+    Hall: 1 fault
+      0.400 m2 of heated floor, with patches up to 107 mm from a pipe.
+      A  1000,300  wall: loop Study hits a wall or leaves the floor
+
+      ╔════════════════════╗
+      ║..-----------------A║
+      ║....................║
+      ║..------------------║
+      ║....................║
+      ╚════════════════════╝
+      Bottom left is 0,0. A character is 50 x 100 mm.
+
+    Study: 1 fault
+      0.400 m2 of heated floor, with patches up to 126 mm from a pipe.
+      A  1100,300  wall: loop Study hits a wall or leaves the floor
+
+      ╔════════════════════╗
+      ║A---------------+...║
+      ║................+++.║
+      ║----------------+++.║
+      ║....................║
+      ╚════════════════════╝
+      Bottom left is 1100,0. A character is 50 x 100 mm.
     """
-      1 loop
-        Study  3.972 m
 
-      1 door
-        Study  pipe below: Study
-
-      Hall: 1 fault
-        0.400 m2 of heated floor, with patches up to 107 mm from a pipe.
-        A  1000,300  wall: loop Study hits a wall or leaves the floor
-
-        ╔════════════════════╗
-        ║..-----------------A║
-        ║....................║
-        ║..------------------║
-        ║....................║
-        ╚════════════════════╝
-        Bottom left is 0,0. A character is 50 x 100 mm.
-
-      Study: 1 fault
-        0.400 m2 of heated floor, with patches up to 126 mm from a pipe.
-        A  1100,300  wall: loop Study hits a wall or leaves the floor
-
-        ╔════════════════════╗
-        ║A---------------+...║
-        ║................+++.║
-        ║----------------+++.║
-        ║....................║
-        ╚════════════════════╝
-        Bottom left is 1100,0. A character is 50 x 100 mm.
-      """,
-  )
+  expect_report(plan, 1, "FAILED: 2 faults", body)
 }
 
 test "pipe may lie in a doorway, but may not leave the floor beyond it" with scenarios {
-  plan = """
+  plan = samples.settings + """
     wall-gap: 0
     manifold: 100,100 100,700
     room Porch: 0,0 1000,800
@@ -742,37 +750,38 @@ test "pipe may lie in a doorway, but may not leave the floor beyond it" with sce
     loop Path: 100,100 3000,100 3000,300 100,300
     """
 
-  expect_report(
-    plan,
-    1,
-    "FAILED: 1 fault",
+  body = """
+    Pipe: 16 mm, bend radius 80 mm, loops up to 100.000 m
+    Floor: reach 150 mm, patches 50 mm, drilling clearance 0 mm
+    Walls: gap 0 mm
+
+    2 loops
+      Step  2.332 m
+      Path  5.932 m
+
+    1 door
+      Front  pipe below: Step, Path
+
+    Porch: no faults
+      0.800 m2 of heated floor, with patches up to 107 mm from a pipe.
+
+      ╔════════════════════╗
+      ║..------------------║
+      ║....................║
+      ║..------------------║
+      ║....................║
+      ║..------------------║
+      ║....................║
+      ║..------------------║
+      ║....................║
+      ╚════════════════════╝
+      Bottom left is 0,0. A character is 50 x 100 mm.
+
+    Outside the rooms: 1 fault
+      -  1300,100  wall: loop Path hits a wall or leaves the floor
     """
-      2 loops
-        Step  2.332 m
-        Path  5.932 m
 
-      1 door
-        Front  pipe below: Step, Path
-
-      Porch: no faults
-        0.800 m2 of heated floor, with patches up to 107 mm from a pipe.
-
-        ╔════════════════════╗
-        ║..------------------║
-        ║....................║
-        ║..------------------║
-        ║....................║
-        ║..------------------║
-        ║....................║
-        ║..------------------║
-        ║....................║
-        ╚════════════════════╝
-        Bottom left is 0,0. A character is 50 x 100 mm.
-
-      Outside the rooms: 1 fault
-        -  1300,100  wall: loop Path hits a wall or leaves the floor
-      """,
-  )
+  expect_report(plan, 1, "FAILED: 1 fault", body)
 }
 
 const house = samples.settings + """
@@ -833,16 +842,10 @@ test "a sheet lists a fault in a doorway, which is in no room" with scenarios {
   })
 }
 
-// The body runs from the heading's third line to the map key.
-fn expect_sheet(ran: CommandResult, exit_code: u8, verdict: Str, body: Str, view: View = :layout) {
-  heading = "Pipe: 16 mm, bend radius 80 mm, loops up to 100.000 m\n"
-    + "Floor: reach 150 mm, patches 50 mm, drilling clearance 0 mm\n"
-  expect ran
-    == CommandResult { exit_code, stdout: "{heading}{body}\n\n{view.legend()}\n{verdict}\n" }
-}
-
 test "a sheet has one room, with its own loop and door" with scenarios {
   body = """
+    Pipe: 16 mm, bend radius 80 mm, loops up to 100.000 m
+    Floor: reach 150 mm, patches 50 mm, drilling clearance 0 mm
     Walls: gap 50 mm
     Sheet for: Study
 
@@ -864,14 +867,13 @@ test "a sheet has one room, with its own loop and door" with scenarios {
       Bottom left is 0,700. A character is 50 x 100 mm.
     """
 
-  with_tool(() => {
-    ran = run_command("--room Study", input: house)
-    expect_sheet(ran, 0, "PASSED: no faults", body)
-  })
+  expect_report(house, 0, "PASSED: no faults", body, "--room Study")
 }
 
 test "a sheet for a hall has the loops that pass through it, and all its doors" with scenarios {
   body = """
+    Pipe: 16 mm, bend radius 80 mm, loops up to 100.000 m
+    Floor: reach 150 mm, patches 50 mm, drilling clearance 0 mm
     Walls: gap 50 mm
     Sheet for: Hall
 
@@ -895,15 +897,14 @@ test "a sheet for a hall has the loops that pass through it, and all its doors" 
       Bottom left is 0,0. A character is 100 x 200 mm.
     """
 
-  with_tool(() => {
-    ran = run_command("--room Hall", input: house)
-    expect_sheet(ran, 0, "PASSED: no faults", body)
-  })
+  expect_report(house, 0, "PASSED: no faults", body, "--room Hall")
 }
 
 test "a sheet's rooms are in the plan's order, and one that's named twice counts once"
     with scenarios {
   body = """
+    Pipe: 16 mm, bend radius 80 mm, loops up to 100.000 m
+    Floor: reach 150 mm, patches 50 mm, drilling clearance 0 mm
     Walls: gap 50 mm
     Sheet for: Study, Shower room
 
@@ -938,14 +939,19 @@ test "a sheet's rooms are in the plan's order, and one that's named twice counts
       Bottom left is 1100,700. A character is 50 x 100 mm.
     """
 
-  with_tool(() => {
-    ran = run_command("--room 'Shower room' --room Study --room 'Shower room'", input: house)
-    expect_sheet(ran, 0, "PASSED: no faults", body)
-  })
+  expect_report(
+    house,
+    0,
+    "PASSED: no faults",
+    body,
+    "--room 'Shower room' --room Study --room 'Shower room'",
+  )
 }
 
 test "a sheet for a room with no pipe and no door has 0 loops and no list of doors" with scenarios {
   body = """
+    Pipe: 16 mm, bend radius 80 mm, loops up to 100.000 m
+    Floor: reach 150 mm, patches 50 mm, drilling clearance 0 mm
     Walls: gap 50 mm
     Sheet for: Store
 
@@ -963,14 +969,13 @@ test "a sheet for a room with no pipe and no door has 0 loops and no list of doo
       Bottom left is 2200,700. A character is 50 x 100 mm.
     """
 
-  with_tool(() => {
-    ran = run_command("--room Store", input: house)
-    expect_sheet(ran, 0, "PASSED: no faults", body)
-  })
+  expect_report(house, 0, "PASSED: no faults", body, "--room Store")
 }
 
 test "a sheet lists and maps its room's faults" with scenarios {
   body = """
+    Pipe: 16 mm, bend radius 80 mm, loops up to 100.000 m
+    Floor: reach 150 mm, patches 50 mm, drilling clearance 0 mm
     Walls: gap 50 mm
     Sheet for: Shower room
 
@@ -993,15 +998,13 @@ test "a sheet lists and maps its room's faults" with scenarios {
       Bottom left is 1100,700. A character is 50 x 100 mm.
     """
 
-  with_tool(() => {
-    scenarios.write_file("house.plan", "{house}{tray}")
-    ran = run_command("--room 'Shower room' house.plan")
-    expect_sheet(ran, 1, "FAILED: 1 fault", body)
-  })
+  expect_report("{house}{tray}", 1, "FAILED: 1 fault", body, "--room 'Shower room'")
 }
 
 test "a sheet can map distances" with scenarios {
   body = """
+    Pipe: 16 mm, bend radius 80 mm, loops up to 100.000 m
+    Floor: reach 150 mm, patches 50 mm, drilling clearance 0 mm
     Walls: gap 50 mm
     Sheet for: Study
 
@@ -1023,10 +1026,7 @@ test "a sheet can map distances" with scenarios {
       Bottom left is 0,700. A character is 50 x 100 mm.
     """
 
-  with_tool(() => {
-    ran = run_command("--distances --room Study", input: house)
-    expect_sheet(ran, 0, "PASSED: no faults", body, :distances)
-  })
+  expect_report(house, 0, "PASSED: no faults", body, "--distances --room Study")
 }
 
 test "a sheet leaves out a loop that only lies along its room's wall" with scenarios {
@@ -1039,6 +1039,8 @@ test "a sheet leaves out a loop that only lies along its room's wall" with scena
     """
 
   body = """
+    Pipe: 16 mm, bend radius 80 mm, loops up to 100.000 m
+    Floor: reach 150 mm, patches 50 mm, drilling clearance 0 mm
     Sheet for: Store
 
     0 loops
@@ -1055,10 +1057,7 @@ test "a sheet leaves out a loop that only lies along its room's wall" with scena
       Bottom left is 0,600. A character is 50 x 100 mm.
     """
 
-  with_tool(() => {
-    ran = run_command("--room Store", input: plan)
-    expect_sheet(ran, 0, "PASSED: no faults", body)
-  })
+  expect_report(plan, 0, "PASSED: no faults", body, "--room Store")
 }
 
 test "the rest of a statement that's commented out isn't given to the one above" with scenarios {
@@ -1079,7 +1078,7 @@ test "the rest of a statement that's commented out isn't given to the one above"
 }
 
 test "other comments are harmless, with or without a colon" with scenarios {
-  plan = """
+  plan = samples.settings + """
     manifold: 100,100 100,500
     room Hall: 0,0 2000,400
     # loop A: 100,100 1800,100
@@ -1092,32 +1091,32 @@ test "other comments are harmless, with or without a colon" with scenarios {
     #   2000,20 2000,0
     """
 
-  expect_report(
-    plan,
-    1,
-    "FAILED: 1 fault",
+  body = """
+    Pipe: 16 mm, bend radius 80 mm, loops up to 100.000 m
+    Floor: reach 150 mm, patches 50 mm, drilling clearance 0 mm
+
+    1 loop
+      A  3.832 m
+
+    Hall: 1 fault
+      0.800 m2 of heated floor, with patches up to 108 mm from a pipe.
+      A  1900,106  drilling: loop A runs in zone Bolts
+
+      ╔════════════════════════════════════════╗
+      ║..-----------------------------------+..║
+      ║.....................................+++║
+      ║..-----------------------------------+Ax║
+      ║......................................xx║
+      ╚════════════════════════════════════════╝
+      Bottom left is 0,0. A character is 50 x 100 mm.
     """
-      1 loop
-        A  3.832 m
 
-      Hall: 1 fault
-        0.800 m2 of heated floor, with patches up to 108 mm from a pipe.
-        A  1900,106  drilling: loop A runs in zone Bolts
-
-        ╔════════════════════════════════════════╗
-        ║..-----------------------------------+..║
-        ║.....................................+++║
-        ║..-----------------------------------+Ax║
-        ║......................................xx║
-        ╚════════════════════════════════════════╝
-        Bottom left is 0,0. A character is 50 x 100 mm.
-      """,
-  )
+  expect_report(plan, 1, "FAILED: 1 fault", body)
 }
 
 test "runs that cross in one room are listed as touching in the others that they overlap in"
     with scenarios {
-  plan = """
+  plan = samples.settings + """
     manifold: 100,100 100,900
     room Hall: 0,0 1000,1000
     room Study: 1100,0 3000,1000
@@ -1127,75 +1126,75 @@ test "runs that cross in one room are listed as touching in the others that they
     loop B: 100,490 5100,510 5100,900 100,900
     """
 
-  expect_report(
-    plan,
-    1,
-    "FAILED: 3 faults",
+  body = """
+    Pipe: 16 mm, bend radius 80 mm, loops up to 100.000 m
+    Floor: reach 150 mm, patches 50 mm, drilling clearance 0 mm
+
+    2 loops
+      A  10.132 m
+      B  10.322 m
+
+    Hall: 1 fault
+      No heated floor was found.
+      A  1000,500  touching: once laid, loop A touches loop B
+
+      ╔════════════════════╗
+      ║~~------------------║
+      ║~~~~~~~~~~~~~~~~~~~~║
+      ║~~~~~~~~~~~~~~~~~~~~║
+      ║~~~~~~~~~~~~~~~~~~~~║
+      ║~~-----------------A║
+      ║~~------------------║
+      ║~~~~~~~~~~~~~~~~~~~~║
+      ║~~~~~~~~~~~~~~~~~~~~║
+      ║~~------------------║
+      ║~~~~~~~~~~~~~~~~~~~~║
+      ╚════════════════════╝
+      Bottom left is 0,0. A character is 50 x 100 mm.
+
+    Study: 1 fault
+      No heated floor was found.
+      A  2600,500  crossing: loop A meets loop B
+
+      ╔══════════════════════════════════════╗
+      ║--------------------------------------║
+      ║~~~~~~~~~~~~~~~~~~~~~~~~~~~~~~~~~~~~~~║
+      ║~~~~~~~~~~~~~~~~~~~~~~~~~~~~~~~~~~~~~~║
+      ║~~~~~~~~~~~~~~~~~~~~~~~~~~~~~~~~~~~~~~║
+      ║------------------------------A-------║
+      ║------------------------------~~~~~~~~║
+      ║~~~~~~~~~~~~~~~~~~~~~~~~~~~~~~~~~~~~~~║
+      ║~~~~~~~~~~~~~~~~~~~~~~~~~~~~~~~~~~~~~~║
+      ║--------------------------------------║
+      ║~~~~~~~~~~~~~~~~~~~~~~~~~~~~~~~~~~~~~~║
+      ╚══════════════════════════════════════╝
+      Bottom left is 1100,0. A character is 50 x 100 mm.
+
+    Store: 1 fault
+      No heated floor was found.
+      A  3100,500  touching: once laid, loop A touches loop B
+
+      ╔════════════════════════════════════════════════╗
+      ║--------------------------------------+~~~~~~~~~║
+      ║~~~~~~~~~~~~~~~~~~~~~~~~~~~~~~~~~~~~~~+++~~~~~~~║
+      ║~~~~~~~~~~~~~~~~~~~~~~~~~~~~~~~~~~~~~~~~|~~~~~~~║
+      ║~~~~~~~~~~~~~~~~~~~~~~~~~~~~~~~~~~~~~~~~|~~~~~~~║
+      ║A-----------------------------------+-+++~~~~~~~║
+      ║~~~~~~~~~~~~~~~~~~~~~~~~~~~~~~~~~~~~+++~~~~~~~~~║
+      ║~~~~~~~~~~~~~~~~~~~~~~~~~~~~~~~~~~~~~~|~~~~~~~~~║
+      ║~~~~~~~~~~~~~~~~~~~~~~~~~~~~~~~~~~~~~~|~~~~~~~~~║
+      ║------------------------------------+++~~~~~~~~~║
+      ║~~~~~~~~~~~~~~~~~~~~~~~~~~~~~~~~~~~~~~~~~~~~~~~~║
+      ╚════════════════════════════════════════════════╝
+      Bottom left is 3100,0. A character is 50 x 100 mm.
     """
-      2 loops
-        A  10.132 m
-        B  10.322 m
 
-      Hall: 1 fault
-        No heated floor was found.
-        A  1000,500  touching: once laid, loop A touches loop B
-
-        ╔════════════════════╗
-        ║~~------------------║
-        ║~~~~~~~~~~~~~~~~~~~~║
-        ║~~~~~~~~~~~~~~~~~~~~║
-        ║~~~~~~~~~~~~~~~~~~~~║
-        ║~~-----------------A║
-        ║~~------------------║
-        ║~~~~~~~~~~~~~~~~~~~~║
-        ║~~~~~~~~~~~~~~~~~~~~║
-        ║~~------------------║
-        ║~~~~~~~~~~~~~~~~~~~~║
-        ╚════════════════════╝
-        Bottom left is 0,0. A character is 50 x 100 mm.
-
-      Study: 1 fault
-        No heated floor was found.
-        A  2600,500  crossing: loop A meets loop B
-
-        ╔══════════════════════════════════════╗
-        ║--------------------------------------║
-        ║~~~~~~~~~~~~~~~~~~~~~~~~~~~~~~~~~~~~~~║
-        ║~~~~~~~~~~~~~~~~~~~~~~~~~~~~~~~~~~~~~~║
-        ║~~~~~~~~~~~~~~~~~~~~~~~~~~~~~~~~~~~~~~║
-        ║------------------------------A-------║
-        ║------------------------------~~~~~~~~║
-        ║~~~~~~~~~~~~~~~~~~~~~~~~~~~~~~~~~~~~~~║
-        ║~~~~~~~~~~~~~~~~~~~~~~~~~~~~~~~~~~~~~~║
-        ║--------------------------------------║
-        ║~~~~~~~~~~~~~~~~~~~~~~~~~~~~~~~~~~~~~~║
-        ╚══════════════════════════════════════╝
-        Bottom left is 1100,0. A character is 50 x 100 mm.
-
-      Store: 1 fault
-        No heated floor was found.
-        A  3100,500  touching: once laid, loop A touches loop B
-
-        ╔════════════════════════════════════════════════╗
-        ║--------------------------------------+~~~~~~~~~║
-        ║~~~~~~~~~~~~~~~~~~~~~~~~~~~~~~~~~~~~~~+++~~~~~~~║
-        ║~~~~~~~~~~~~~~~~~~~~~~~~~~~~~~~~~~~~~~~~|~~~~~~~║
-        ║~~~~~~~~~~~~~~~~~~~~~~~~~~~~~~~~~~~~~~~~|~~~~~~~║
-        ║A-----------------------------------+-+++~~~~~~~║
-        ║~~~~~~~~~~~~~~~~~~~~~~~~~~~~~~~~~~~~+++~~~~~~~~~║
-        ║~~~~~~~~~~~~~~~~~~~~~~~~~~~~~~~~~~~~~~|~~~~~~~~~║
-        ║~~~~~~~~~~~~~~~~~~~~~~~~~~~~~~~~~~~~~~|~~~~~~~~~║
-        ║------------------------------------+++~~~~~~~~~║
-        ║~~~~~~~~~~~~~~~~~~~~~~~~~~~~~~~~~~~~~~~~~~~~~~~~║
-        ╚════════════════════════════════════════════════╝
-        Bottom left is 3100,0. A character is 50 x 100 mm.
-      """,
-  )
+  expect_report(plan, 1, "FAILED: 3 faults", body)
 }
 
 test "a flow and return that overlap across a hall are listed there, before a tight turn"
     with scenarios {
-  plan = """
+  plan = samples.settings + """
     manifold: 100,100 100,500
     room Hall: 0,0 2000,600
     room Study: 2100,0 5000,600
@@ -1203,44 +1202,44 @@ test "a flow and return that overlap across a hall are listed there, before a ti
     loop A: 100,436 4100,444 4100,450 100,450
     """
 
-  expect_report(
-    plan,
-    1,
-    "FAILED: 3 faults",
+  body = """
+    Pipe: 16 mm, bend radius 80 mm, loops up to 100.000 m
+    Floor: reach 150 mm, patches 50 mm, drilling clearance 0 mm
+
+    1 loop
+      A  8.007 m
+
+    Hall: 1 fault
+      No heated floor was found.
+      A  2000,440  touching: once laid, loop A touches itself
+
+      ╔════════════════════════════════════════╗
+      ║~~~~~~~~~~~~~~~~~~~~~~~~~~~~~~~~~~~~~~~~║
+      ║~~-------------------------------------A║
+      ║~~~~~~~~~~~~~~~~~~~~~~~~~~~~~~~~~~~~~~~~║
+      ║~~~~~~~~~~~~~~~~~~~~~~~~~~~~~~~~~~~~~~~~║
+      ║~~~~~~~~~~~~~~~~~~~~~~~~~~~~~~~~~~~~~~~~║
+      ║~~~~~~~~~~~~~~~~~~~~~~~~~~~~~~~~~~~~~~~~║
+      ╚════════════════════════════════════════╝
+      Bottom left is 0,0. A character is 50 x 100 mm.
+
+    Study: 2 faults
+      No heated floor was found.
+      A  4100,444  tight bend: loop A only has room for a radius of 3 mm
+      B  4100,450  tight bend: loop A only has room for a radius of 3 mm
+
+      ╔══════════════════════════════════════════════════════════╗
+      ║~~~~~~~~~~~~~~~~~~~~~~~~~~~~~~~~~~~~~~~~~~~~~~~~~~~~~~~~~~║
+      ║----------------------------------------!~~~~~~~~~~~~~~~~~║
+      ║~~~~~~~~~~~~~~~~~~~~~~~~~~~~~~~~~~~~~~~~~~~~~~~~~~~~~~~~~~║
+      ║~~~~~~~~~~~~~~~~~~~~~~~~~~~~~~~~~~~~~~~~~~~~~~~~~~~~~~~~~~║
+      ║~~~~~~~~~~~~~~~~~~~~~~~~~~~~~~~~~~~~~~~~~~~~~~~~~~~~~~~~~~║
+      ║~~~~~~~~~~~~~~~~~~~~~~~~~~~~~~~~~~~~~~~~~~~~~~~~~~~~~~~~~~║
+      ╚══════════════════════════════════════════════════════════╝
+      Bottom left is 2100,0. A character is 50 x 100 mm.
     """
-      1 loop
-        A  8.007 m
 
-      Hall: 1 fault
-        No heated floor was found.
-        A  2000,440  touching: once laid, loop A touches itself
-
-        ╔════════════════════════════════════════╗
-        ║~~~~~~~~~~~~~~~~~~~~~~~~~~~~~~~~~~~~~~~~║
-        ║~~-------------------------------------A║
-        ║~~~~~~~~~~~~~~~~~~~~~~~~~~~~~~~~~~~~~~~~║
-        ║~~~~~~~~~~~~~~~~~~~~~~~~~~~~~~~~~~~~~~~~║
-        ║~~~~~~~~~~~~~~~~~~~~~~~~~~~~~~~~~~~~~~~~║
-        ║~~~~~~~~~~~~~~~~~~~~~~~~~~~~~~~~~~~~~~~~║
-        ╚════════════════════════════════════════╝
-        Bottom left is 0,0. A character is 50 x 100 mm.
-
-      Study: 2 faults
-        No heated floor was found.
-        A  4100,444  tight bend: loop A only has room for a radius of 3 mm
-        B  4100,450  tight bend: loop A only has room for a radius of 3 mm
-
-        ╔══════════════════════════════════════════════════════════╗
-        ║~~~~~~~~~~~~~~~~~~~~~~~~~~~~~~~~~~~~~~~~~~~~~~~~~~~~~~~~~~║
-        ║----------------------------------------!~~~~~~~~~~~~~~~~~║
-        ║~~~~~~~~~~~~~~~~~~~~~~~~~~~~~~~~~~~~~~~~~~~~~~~~~~~~~~~~~~║
-        ║~~~~~~~~~~~~~~~~~~~~~~~~~~~~~~~~~~~~~~~~~~~~~~~~~~~~~~~~~~║
-        ║~~~~~~~~~~~~~~~~~~~~~~~~~~~~~~~~~~~~~~~~~~~~~~~~~~~~~~~~~~║
-        ║~~~~~~~~~~~~~~~~~~~~~~~~~~~~~~~~~~~~~~~~~~~~~~~~~~~~~~~~~~║
-        ╚══════════════════════════════════════════════════════════╝
-        Bottom left is 2100,0. A character is 50 x 100 mm.
-      """,
-  )
+  expect_report(plan, 1, "FAILED: 3 faults", body)
 }
 
 test "a sheet tells of its own loop's fault that's listed in another room" with scenarios {
@@ -1258,7 +1257,7 @@ test "a sheet tells of its own loop's fault that's listed in another room" with 
     loop Study: 100,300 1800,300 1800,700 100,700
     """
 
-  stdout = """
+  body = """
     Pipe: 16 mm, bend radius 80 mm, loops up to 3.300 m
     Floor: reach 400 mm, patches 50 mm, drilling clearance 0 mm
     Walls: gap 20 mm
@@ -1289,17 +1288,9 @@ test "a sheet tells of its own loop's fault that's listed in another room" with 
 
     In other rooms: 1 fault
       Hall  531,700  too long: loop Study is 3.732 m, and passes the limit here
-
-    Map key:  -|/\\+ pipe   . warm   x drilling   : joint
-              # cold   ~ unheated   = cabinet   A-Z fault   ! several, or one after Z
-
-    FAILED: 1 fault
-
     """
 
-  with_tool(() => {
-    expect run_command("--room Study", input: plan) == CommandResult { exit_code: 1, stdout }
-  })
+  expect_report(plan, 1, "FAILED: 1 fault", body, "--room Study")
 }
 
 test "a sheet lists the other rooms' faults in order, before those that are in no room"
@@ -1317,6 +1308,8 @@ test "a sheet lists the other rooms' faults in order, before those that are in n
     """
 
   body = """
+    Pipe: 16 mm, bend radius 80 mm, loops up to 100.000 m
+    Floor: reach 150 mm, patches 50 mm, drilling clearance 0 mm
     Sheet for: Hall
 
     1 loop
@@ -1342,10 +1335,7 @@ test "a sheet lists the other rooms' faults in order, before those that are in n
       -  2050,100  joint: loop A meets Sill with no sleeve
     """
 
-  with_tool(() => {
-    ran = run_command("--room Hall", input: plan)
-    expect_sheet(ran, 1, "FAILED: 4 faults", body)
-  })
+  expect_report(plan, 1, "FAILED: 4 faults", body, "--room Hall")
 }
 
 test "a sheet tells of a touch that another room gained" with scenarios {
@@ -1358,6 +1348,8 @@ test "a sheet tells of a touch that another room gained" with scenarios {
     """
 
   body = """
+    Pipe: 16 mm, bend radius 80 mm, loops up to 100.000 m
+    Floor: reach 150 mm, patches 50 mm, drilling clearance 0 mm
     Sheet for: Study
 
     1 loop
@@ -1381,8 +1373,5 @@ test "a sheet tells of a touch that another room gained" with scenarios {
       Hall  2000,442  touching: once laid, loop A touches itself
     """
 
-  with_tool(() => {
-    ran = run_command("--room Study", input: plan)
-    expect_sheet(ran, 1, "FAILED: 2 faults", body)
-  })
+  expect_report(plan, 1, "FAILED: 2 faults", body, "--room Study")
 }
