@@ -1,4 +1,5 @@
-// These tests run the real main on a simulated machine.
+// Tests the command line and the exit codes, by running the real main on a simulated machine. Each
+// rule's own tests are beside its module, and use the pub helpers here to run the command.
 import server/scenarios { CommandResult, run_command, start_command }
 import ./room_map { View }
 import ./samples
@@ -9,7 +10,7 @@ const sound_plan = samples.settings + """
   loop Porch: -2000,100 950,100 950,300 -2000,300
   """
 
-fn with_tool(scene: fn()) {
+pub fn with_tool(scene: fn()) {
   scenarios.run(main, autostart: false, files: [("sound.plan", sound_plan)], scene)
 }
 
@@ -50,7 +51,7 @@ test "faults are listed by room and coordinate" with scenarios {
   })
 }
 
-fn refused(message: Str) -> CommandResult {
+pub fn refused(message: Str) -> CommandResult {
   CommandResult { exit_code: 2, stderr: "floorcheck: {message}\n" }
 }
 
@@ -784,282 +785,6 @@ test "pipe may lie in a doorway, but may not leave the floor beyond it" with sce
   expect_report(plan, 1, "FAILED: 1 fault", body)
 }
 
-const house = samples.settings + """
-  wall-gap: 50
-  manifold: 100,100 1400,100
-  room Hall: 0,0 3200,600
-  room Study: 0,700 1000,1100
-  room Shower room: 1100,700 2100,1100
-  room Store: 2200,700 3200,1100
-  unheated Hall: 0,0 3200,600
-  unheated Store: 2200,700 3200,1100
-  door Front: 3200,100 3300,500
-  door Study: 0,600 400,700
-  door Shower: 1100,600 1500,700
-  loop Shower room: 1200,100 1200,1000 2000,1000 2000,800 1400,800 1400,100
-  loop Study: 100,100 100,1000 900,1000 900,800 300,800 300,100
-
-  """
-
-const tray = "drill Tray: 1600,950 1700,1050"
-
-test "a room that the plan doesn't have gets no sheet" with scenarios {
-  with_tool(() => {
-    expect run_command("--room Hall --room study", input: house) == refused("no room named study")
-    expect run_command("--room Hall,Study", input: house) == refused("no room named Hall,Study")
-    expect run_command("--room Hall", input: "") == refused("the plan has no 'diameter' line")
-  })
-}
-
-test "a room can be chosen whatever its name is" with scenarios {
-  name = each("-North", "Küche", "Bed, bath")
-  with_tool(() => {
-    ran = run_command("--room '{name}'", input: "{house}room {name}: 0,0 99,99")
-    expect ran.stdout.contains("\nSheet for: {name}\n")
-  })
-}
-
-test "a sheet of clear rooms doesn't pass a plan that has a fault in another" with scenarios {
-  with_tool(() => {
-    ran = run_command("--room Study", input: "{house}{tray}")
-    expect (ran.exit_code, ran.stderr) == (1, "")
-    expect ran.stdout.contains("\nStudy: no faults\n") and ran.stdout.count("Tray") == 1
-    expect ran.stdout.contains(
-      "\nIn other rooms: 1 fault\n"
-        + "  Shower room  1600,1000  drilling: loop Shower room runs in zone Tray\n"
-    )
-    expect ran.stdout.ends_with("\nFAILED: 1 fault\n")
-  })
-}
-
-test "a sheet lists a fault in a doorway, which is in no room" with scenarios {
-  with_tool(() => {
-    ran = run_command("--room Study", input: "{house}drill Sill: 90,640 110,660")
-    expect ran.exit_code == 1
-    expect ran.stdout.contains(
-      "\nOutside the rooms: 1 fault\n  -  100,640  drilling: loop Study runs in zone Sill\n"
-    )
-  })
-}
-
-test "a sheet has one room, with its own loop and door" with scenarios {
-  body = """
-    Pipe: 16 mm, bend radius 80 mm, loops up to 100.000 m
-    Floor: reach 150 mm, patches 50 mm, drilling clearance 0 mm
-    Walls: gap 50 mm
-    Sheet for: Study
-
-    1 loop
-      Study  3.063 m
-
-    1 door
-      Study  pipe below: Study
-
-    Study: no faults
-      0.400 m2 of heated floor, with patches up to 140 mm from a pipe.
-
-      ╔════════════════════╗
-      ║...+------------+...║
-      ║..++............+++.║
-      ║..|....+--------+++.║
-      ║..|...++............║
-      ╚════════════════════╝
-      Bottom left is 0,700. A character is 50 x 100 mm.
-    """
-
-  expect_report(house, 0, "PASSED: no faults", body, "--room Study")
-}
-
-test "a sheet for a hall has the loops that pass through it, and all its doors" with scenarios {
-  body = """
-    Pipe: 16 mm, bend radius 80 mm, loops up to 100.000 m
-    Floor: reach 150 mm, patches 50 mm, drilling clearance 0 mm
-    Walls: gap 50 mm
-    Sheet for: Hall
-
-    2 loops
-      Shower room  3.063 m
-      Study        3.063 m
-
-    3 doors
-      Front   no pipe
-      Study   pipe below: Study
-      Shower  pipe below: Shower room
-
-    Hall: no faults
-      No heated floor was found.
-
-      ╔════════════════════════════════╗
-      ║~|~|~~~~~~~~|~|~~~~~~~~~~~~~~~~~║
-      ║~|~|~~~~~~~~|~|~~~~~~~~~~~~~~~~~║
-      ║~|~|~~~~~~~~|~|~~~~~~~~~~~~~~~~~║
-      ╚════════════════════════════════╝
-      Bottom left is 0,0. A character is 100 x 200 mm.
-    """
-
-  expect_report(house, 0, "PASSED: no faults", body, "--room Hall")
-}
-
-test "a sheet's rooms are in the plan's order, and one that's named twice counts once"
-    with scenarios {
-  body = """
-    Pipe: 16 mm, bend radius 80 mm, loops up to 100.000 m
-    Floor: reach 150 mm, patches 50 mm, drilling clearance 0 mm
-    Walls: gap 50 mm
-    Sheet for: Study, Shower room
-
-    2 loops
-      Shower room  3.063 m
-      Study        3.063 m
-
-    2 doors
-      Study   pipe below: Study
-      Shower  pipe below: Shower room
-
-    Study: no faults
-      0.400 m2 of heated floor, with patches up to 140 mm from a pipe.
-
-      ╔════════════════════╗
-      ║...+------------+...║
-      ║..++............+++.║
-      ║..|....+--------+++.║
-      ║..|...++............║
-      ╚════════════════════╝
-      Bottom left is 0,700. A character is 50 x 100 mm.
-
-    Shower room: no faults
-      0.400 m2 of heated floor, with patches up to 140 mm from a pipe.
-
-      ╔════════════════════╗
-      ║...+------------+...║
-      ║..++............+++.║
-      ║..|....+--------+++.║
-      ║..|...++............║
-      ╚════════════════════╝
-      Bottom left is 1100,700. A character is 50 x 100 mm.
-    """
-
-  expect_report(
-    house,
-    0,
-    "PASSED: no faults",
-    body,
-    "--room 'Shower room' --room Study --room 'Shower room'",
-  )
-}
-
-test "a sheet for a room with no pipe and no door has 0 loops and no list of doors" with scenarios {
-  body = """
-    Pipe: 16 mm, bend radius 80 mm, loops up to 100.000 m
-    Floor: reach 150 mm, patches 50 mm, drilling clearance 0 mm
-    Walls: gap 50 mm
-    Sheet for: Store
-
-    0 loops
-
-    Store: no faults
-      No heated floor was found.
-
-      ╔════════════════════╗
-      ║~~~~~~~~~~~~~~~~~~~~║
-      ║~~~~~~~~~~~~~~~~~~~~║
-      ║~~~~~~~~~~~~~~~~~~~~║
-      ║~~~~~~~~~~~~~~~~~~~~║
-      ╚════════════════════╝
-      Bottom left is 2200,700. A character is 50 x 100 mm.
-    """
-
-  expect_report(house, 0, "PASSED: no faults", body, "--room Store")
-}
-
-test "a sheet lists and maps its room's faults" with scenarios {
-  body = """
-    Pipe: 16 mm, bend radius 80 mm, loops up to 100.000 m
-    Floor: reach 150 mm, patches 50 mm, drilling clearance 0 mm
-    Walls: gap 50 mm
-    Sheet for: Shower room
-
-    1 loop
-      Shower room  3.063 m
-
-    1 door
-      Shower  pipe below: Shower room
-
-    Shower room: 1 fault
-      0.400 m2 of heated floor, with patches up to 140 mm from a pipe.
-      A  1600,1000  drilling: loop Shower room runs in zone Tray
-
-      ╔════════════════════╗
-      ║...+------Axx---+...║
-      ║..++......xxx...+++.║
-      ║..|....+--------+++.║
-      ║..|...++............║
-      ╚════════════════════╝
-      Bottom left is 1100,700. A character is 50 x 100 mm.
-    """
-
-  expect_report("{house}{tray}", 1, "FAILED: 1 fault", body, "--room 'Shower room'")
-}
-
-test "a sheet can map distances" with scenarios {
-  body = """
-    Pipe: 16 mm, bend radius 80 mm, loops up to 100.000 m
-    Floor: reach 150 mm, patches 50 mm, drilling clearance 0 mm
-    Walls: gap 50 mm
-    Sheet for: Study
-
-    1 loop
-      Study  3.063 m
-
-    1 door
-      Study  pipe below: Study
-
-    Study: no faults
-      0.400 m2 of heated floor, with patches up to 140 mm from a pipe.
-
-      ╔════════════════════╗
-      ║97555555555555555579║
-      ║52145555555555554125║
-      ║51158755555555554125║
-      ║51155214555555555579║
-      ╚════════════════════╝
-      Bottom left is 0,700. A character is 50 x 100 mm.
-    """
-
-  expect_report(house, 0, "PASSED: no faults", body, "--distances --room Study")
-}
-
-test "a sheet leaves out a loop that only lies along its room's wall" with scenarios {
-  plan = samples.settings + """
-    manifold: 100,100 300,100
-    room Hall: 0,0 1000,600
-    room Store: 0,600 1000,1000
-    unheated All: 0,0 1000,1000
-    loop Hall: 100,100 100,600 900,600 900,300 300,300 300,100
-    """
-
-  body = """
-    Pipe: 16 mm, bend radius 80 mm, loops up to 100.000 m
-    Floor: reach 150 mm, patches 50 mm, drilling clearance 0 mm
-    Sheet for: Store
-
-    0 loops
-
-    Store: no faults
-      No heated floor was found.
-
-      ╔════════════════════╗
-      ║~~~~~~~~~~~~~~~~~~~~║
-      ║~~~~~~~~~~~~~~~~~~~~║
-      ║~~~~~~~~~~~~~~~~~~~~║
-      ║~~~+------------+~~~║
-      ╚════════════════════╝
-      Bottom left is 0,600. A character is 50 x 100 mm.
-    """
-
-  expect_report(plan, 0, "PASSED: no faults", body, "--room Store")
-}
-
 test "the rest of a statement that's commented out isn't given to the one above" with scenarios {
   plan = samples.settings + """
     manifold: 100,100 100,500
@@ -1240,138 +965,4 @@ test "a flow and return that overlap across a hall are listed there, before a ti
     """
 
   expect_report(plan, 1, "FAILED: 3 faults", body)
-}
-
-test "a sheet tells of its own loop's fault that's listed in another room" with scenarios {
-  plan = """
-    diameter: 16
-    bend-radius: 80
-    max-length: 3300
-    reach: 400
-    wall-gap: 20
-    manifold: 100,100 100,900
-    room Hall: 0,0 1000,1000
-    room Study: 1100,0 2000,1000
-    unheated H: 0,0 1000,1000
-    door S: 1000,100 1100,900
-    loop Study: 100,300 1800,300 1800,700 100,700
-    """
-
-  body = """
-    Pipe: 16 mm, bend radius 80 mm, loops up to 3.300 m
-    Floor: reach 400 mm, patches 50 mm, drilling clearance 0 mm
-    Walls: gap 20 mm
-    Sheet for: Study
-
-    1 loop
-      Study  3.732 m
-
-    1 door
-      S  pipe below: Study
-
-    Study: no faults
-      0.900 m2 of heated floor, with patches up to 358 mm from a pipe.
-
-      ╔══════════════════╗
-      ║..................║
-      ║..................║
-      ║------------+.....║
-      ║............+++...║
-      ║..............|...║
-      ║..............|...║
-      ║------------+++...║
-      ║..................║
-      ║..................║
-      ║..................║
-      ╚══════════════════╝
-      Bottom left is 1100,0. A character is 50 x 100 mm.
-
-    In other rooms: 1 fault
-      Hall  531,700  too long: loop Study is 3.732 m, and passes the limit here
-    """
-
-  expect_report(plan, 1, "FAILED: 1 fault", body, "--room Study")
-}
-
-test "a sheet lists the other rooms' faults in order, before those that are in no room"
-    with scenarios {
-  plan = samples.settings + """
-    manifold: 100,100 100,300
-    room Hall: 0,0 2000,400
-    room Shower room: 2100,0 3100,400
-    room Bay: 600,0 1200,400
-    drill Post: 800,50 900,150
-    drill Tray: 2500,250 2600,350
-    drill Screen: 2300,50 2350,150
-    joint Sill: 2050,0 2050,200
-    loop A: 100,100 3050,100 3050,300 100,300
-    """
-
-  body = """
-    Pipe: 16 mm, bend radius 80 mm, loops up to 100.000 m
-    Floor: reach 150 mm, patches 50 mm, drilling clearance 0 mm
-    Sheet for: Hall
-
-    1 loop
-      A  6.032 m
-
-    Hall: no faults
-      0.560 m2 of heated floor, with patches up to 107 mm from a pipe.
-
-      ╔════════════════════════════════════════╗
-      ║..----------            ----------------║
-      ║............            ................║
-      ║..----------            ----------------║
-      ║............            ................║
-      ╚════════════════════════════════════════╝
-      Bottom left is 0,0. A character is 50 x 100 mm.
-
-    In other rooms: 3 faults
-      Shower room  2300,100  drilling: loop A runs in zone Screen
-      Shower room  2600,300  drilling: loop A runs in zone Tray
-      Bay          800,100   drilling: loop A runs in zone Post
-
-    Outside the rooms: 1 fault
-      -  2050,100  joint: loop A meets Sill with no sleeve
-    """
-
-  expect_report(plan, 1, "FAILED: 4 faults", body, "--room Hall")
-}
-
-test "a sheet tells of a touch that another room gained" with scenarios {
-  plan = samples.settings + """
-    manifold: 100,100 100,500
-    room Hall: 0,0 2000,600
-    room Study: 2100,0 5000,600
-    unheated All: 0,0 5000,600
-    loop A: 100,440 4100,444 100,450
-    """
-
-  body = """
-    Pipe: 16 mm, bend radius 80 mm, loops up to 100.000 m
-    Floor: reach 150 mm, patches 50 mm, drilling clearance 0 mm
-    Sheet for: Study
-
-    1 loop
-      A  8.001 m
-
-    Study: 1 fault
-      No heated floor was found.
-      A  4100,444  tight bend: loop A only has room for a radius of 5 mm
-
-      ╔══════════════════════════════════════════════════════════╗
-      ║~~~~~~~~~~~~~~~~~~~~~~~~~~~~~~~~~~~~~~~~~~~~~~~~~~~~~~~~~~║
-      ║----------------------------------------A~~~~~~~~~~~~~~~~~║
-      ║~~~~~~~~~~~~~~~~~~~~~~~~~~~~~~~~~~~~~~~~~~~~~~~~~~~~~~~~~~║
-      ║~~~~~~~~~~~~~~~~~~~~~~~~~~~~~~~~~~~~~~~~~~~~~~~~~~~~~~~~~~║
-      ║~~~~~~~~~~~~~~~~~~~~~~~~~~~~~~~~~~~~~~~~~~~~~~~~~~~~~~~~~~║
-      ║~~~~~~~~~~~~~~~~~~~~~~~~~~~~~~~~~~~~~~~~~~~~~~~~~~~~~~~~~~║
-      ╚══════════════════════════════════════════════════════════╝
-      Bottom left is 2100,0. A character is 50 x 100 mm.
-
-    In other rooms: 1 fault
-      Hall  2000,442  touching: once laid, loop A touches itself
-    """
-
-  expect_report(plan, 1, "FAILED: 2 faults", body, "--room Study")
 }
