@@ -19,3 +19,6 @@ pub fn segment(text: Str) -> Segment { Segment { from: points(text)[0], to: poin
 pub fn spot(text: Str) -> Spot { spot_of(point(text)) }
 
 pub fn line(text: Str) -> Line { Line { from: spot(text), to: spot_of(points(text)[1]) } }
+
+// A coordinate in hundreds of millimeters. There are so few that generated lines often meet.
+pub type Hundreds = Int where 0 <= it <= 12

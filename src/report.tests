@@ -1,11 +1,5 @@
-import ./drawing { written }
-import ./grid { Point }
-import ./samples { plan_of }
-
-fn report_on(text: Str) -> Text {
-  plan = plan_of("manifold: -99999,-99999 99999,99999\n{text}")
-  write(plan, checker.check(plan))
-}
+import ./drawing { Hundreds }
+import ./samples { plan_of, report_on }
 
 fn map_rows(report: Str) -> List<Text> {
   report.lines().filter_map(line => line.strip_prefix("  ║")?.strip_suffix("║").map(row => "{row}"))
@@ -43,9 +37,9 @@ test "a room says so if none of its floor was measured" {
     .contains("No heated floor was found.")
 }
 
-type Place = Int where 0 <= it <= 12
-
-test "every fault is listed once, under the room that it's in" (corners: [(Place, Place); 6]) {
+test "every fault is listed once, under the room that it's in" (
+  corners: [(Hundreds, Hundreds); 6],
+) {
   path = corners.map(((x, y)) => "{100 * x},{100 * y}").join(" ")
   plan = plan_of("""
     manifold: -99999,-99999 99999,99999
@@ -92,36 +86,4 @@ test "the heading has a third line just if there's a wall-gap" {
   expect report_on("room A: 0,0 9,9\nwall-gap: {gap}").lines()[2..4].join("|")
     == "Walls: gap {gap} mm|"
   expect report_on("room A: 0,0 9,9").lines()[2] == ""
-}
-
-fn door_line(report: Str) -> Text {
-  report.lines().first_where(line => line.starts_with("  Front  ")) else panic("{report}")
-}
-
-test "a door names each loop once, in the plan's order, up to and including the clearance" {
-  plan = """
-    wall-gap: 0
-    clearance: 30
-    room A: 0,0 500,500
-    door Front: 500,100 600,400
-    loop Twice: 0,150 900,150 900,350 0,350
-    loop Clear: 0,61 900,61
-    loop Inside: 540,250 560,250
-    loop Beside: 0,438 900,438
-    """
-
-  expect door_line(report_on(plan)) == "  Front  pipe below: Twice, Inside, Beside"
-}
-
-test "a door names a loop just if it would be a fault in a drilling zone of that shape" (
-  corners: [(Place, Place); 4],
-  tip: (Place, Place),
-  clearance: u8,
-) {
-  path = corners.map(((x, y)) => Point { x: 100 * x, y: 100 * y })
-  plan = "room A: 0,0 9,9\nclearance: {clearance}\nloop A: 1300,0 {written(path)}\n"
-  outline = "0,0 {20 + 70 * tip.0},{70 * tip.1} 0,300"
-  is_fault = report_on("{plan}drill Front: {outline}").contains("drilling: loop A")
-  expect door_line(report_on("{plan}wall-gap: 0\ndoor Front: {outline}"))
-    == if is_fault { "  Front  pipe below: A" } else { "  Front  no pipe" }
 }

@@ -2,6 +2,7 @@
 import ./checker
 import ./plan { Plan }
 import ./reader
+import ./report
 
 pub const settings = "diameter: 16\nbend-radius: 80\nmax-length: 100000\nreach: 150\n"
 
@@ -26,4 +27,10 @@ pub fn bare_plan(text: Str, diameter: Int = 16, radius: Int = 80, limit: Int = 1
 pub fn faults_in(text: Str, diameter: Int = 16, radius: Int = 80) -> List<Text> {
   found = checker.check(bare_plan(text, diameter, radius)).faults
   found.map(fault => "{fault.at} {fault.problem.describe()}")
+}
+
+// Returns the report on a plan whose loops may end anywhere.
+pub fn report_on(text: Str) -> Text {
+  plan = plan_of("manifold: -99999,-99999 99999,99999\n{text}")
+  report.write(plan, checker.check(plan))
 }

@@ -1,6 +1,7 @@
 // These tests read the printed sheet, since that's what the crew acts on.
 import server/scenarios { run_command }
 import ./checker
+import ./drawing { Hundreds }
 import ./main { expect_report, refused, with_tool }
 import ./report
 import ./room_map { View }
@@ -38,10 +39,8 @@ test "a name is spelled as the report prints it, and the first unknown one is re
   }
 }
 
-type Place = Int where 0 <= it <= 12
-
 test "a sheet's rooms, faults in no room, map key and verdict are the whole report's" (
-  corners: [(Place, Place); 5],
+  corners: [(Hundreds, Hundreds); 5],
   is_chosen: [Bool; 3],
   view: View,
 ) {
@@ -111,8 +110,8 @@ test "pipe that's only in a smaller room, or on its wall, isn't in the one aroun
 
 // The loop starts outside the rooms, so that's where its fault is first placed.
 test "a sheet lists a loop just if a drilling zone over everything would list it in that room" (
-  corners: [(Place, Place); 4],
-  tip: (Place, Place),
+  corners: [(Hundreds, Hundreds); 4],
+  tip: (Hundreds, Hundreds),
 ) {
   path = corners.map(((x, y)) => "{100 * x},{100 * y}").join(" ")
   point = "room Point: {100 * tip.0},{100 + 100 * tip.1} 300,0 700,0"
@@ -164,7 +163,7 @@ fn faults_told(parts: [Text]) -> List<Text> {
 }
 
 test "a sheet tells of every fault that its last line counts, once each" (
-  corners: [(Place, Place); 5],
+  corners: [(Hundreds, Hundreds); 5],
   is_chosen: [Bool; 4],
 ) {
   path = corners.map(((x, y)) => "{100 * x},{100 * y}").join(" ")

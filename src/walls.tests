@@ -1,7 +1,9 @@
 import vectors { vec2 }
+import server/scenarios
 import ./checker
 import ./drawing { line, points, spot, written }
 import ./grid { Point }
+import ./main { expect_report }
 import ./plan { Area, Route }
 import ./plane { Spot, nearest_point, spot_of }
 import ./samples { plan_of }
@@ -375,4 +377,269 @@ fn told(plan: Plan, room: Size?, at: Spot, distance: F64) -> Text {
   name = room.map(index => plan.rooms[index].name) else "Outside"
   gap = if distance < 9.0 { "hits" } else { "{(distance - 8.0).floor()}" }
   "{name} {nearest_point(at)} {gap}"
+}
+
+// The rest run the whole command.
+
+test "pipe that's within the gap of a wall, or of its end beside a door, is a fault"
+    with scenarios {
+  plan = samples.settings + """
+    wall-gap: 50
+    manifold: 100,58 100,941
+    room Hall: 0,0 1000,1000
+    room Study: 1100,0 2100,1000
+    unheated All: 0,0 2100,1000
+    door Study: 1000,300 1100,700
+    loop Near: 100,58 800,58 800,250 100,250
+    loop Jamb: 100,330 1800,330 1800,600 100,600
+    loop Clear: 100,750 800,750 800,941 100,941
+    """
+
+  body = """
+    Pipe: 16 mm, bend radius 80 mm, loops up to 100.000 m
+    Floor: reach 150 mm, patches 50 mm, drilling clearance 0 mm
+    Walls: gap 50 mm
+
+    3 loops
+      Near   1.524 m
+      Jamb   3.602 m
+      Clear  1.523 m
+
+    1 door
+      Study  pipe below: Jamb
+
+    Hall: 2 faults
+      No heated floor was found.
+      A  100,58    wall: loop Near is only 50 mm from a wall
+      B  1000,330  wall: loop Jamb is only 22 mm from a wall
+
+      ╔════════════════════╗
+      ║~~------------++~~~~║
+      ║~~~~~~~~~~~~~~~++~~~║
+      ║~~------------++~~~~║
+      ║~~------------------║
+      ║~~~~~~~~~~~~~~~~~~~~║
+      ║~~~~~~~~~~~~~~~~~~~~║
+      ║~~-----------------B║
+      ║~~------------++~~~~║
+      ║~~~~~~~~~~~~~~~++~~~║
+      ║~~A-----------++~~~~║
+      ╚════════════════════╝
+      Bottom left is 0,0. A character is 50 x 100 mm.
+
+    Study: 1 fault
+      No heated floor was found.
+      A  1100,330  wall: loop Jamb is only 22 mm from a wall
+
+      ╔════════════════════╗
+      ║~~~~~~~~~~~~~~~~~~~~║
+      ║~~~~~~~~~~~~~~~~~~~~║
+      ║~~~~~~~~~~~~~~~~~~~~║
+      ║------------+~~~~~~~║
+      ║~~~~~~~~~~~~+++~~~~~║
+      ║~~~~~~~~~~~~~++~~~~~║
+      ║A-----------++~~~~~~║
+      ║~~~~~~~~~~~~~~~~~~~~║
+      ║~~~~~~~~~~~~~~~~~~~~║
+      ║~~~~~~~~~~~~~~~~~~~~║
+      ╚════════════════════╝
+      Bottom left is 1100,0. A character is 50 x 100 mm.
+    """
+
+  expect_report(plan, 1, "FAILED: 3 faults", body)
+}
+
+test "a door and the manifold open a wall, and a joint in a door still needs its sleeve"
+    with scenarios {
+  plan = samples.settings + """
+    wall-gap: 50
+    manifold: 100,-100 500,100
+    room Kitchen: 0,0 600,1000
+    room Dining: 600,0 1000,1000
+    joint Bay: 600,0 600,1000
+    door Open plan: 590,0 610,1000
+    loop A: 200,-50 200,900 800,900 800,700 400,700 400,-50
+    """
+
+  body = """
+    Pipe: 16 mm, bend radius 80 mm, loops up to 100.000 m
+    Floor: reach 150 mm, patches 50 mm, drilling clearance 0 mm
+    Walls: gap 50 mm
+
+    1 loop
+      A  2.763 m
+
+    1 door
+      Open plan  pipe below: A
+
+    Kitchen: 4 faults
+      0.600 m2 of heated floor, with patches up to 219 mm from a pipe.
+      A  25,975   cold patch: 0.055 m2, up to 219 mm from a pipe
+      B  575,25   cold patch: 0.028 m2, up to 175 mm from a pipe
+      C  600,700  joint: loop A meets Bay with no sleeve
+      D  600,900  joint: loop A meets Bay with no sleeve
+
+      ╔════════════╗
+      ║A#...+-----D║
+      ║#...++.....:║
+      ║#...|....+-C║
+      ║#...|...++.:║
+      ║#...|...|..#║
+      ║#...|...|..#║
+      ║#...|...|..#║
+      ║#...|...|..#║
+      ║#...|...|..#║
+      ║#...|...|..B║
+      ╚════════════╝
+      Bottom left is 0,0. A character is 50 x 100 mm.
+
+    Dining: 3 faults
+      0.400 m2 of heated floor, with patches up to 717 mm from a pipe.
+      A  600,700  joint: loop A meets Bay with no sleeve
+      B  600,900  joint: loop A meets Bay with no sleeve
+      C  975,25   cold patch: 0.260 m2, up to 717 mm from a pipe
+
+      ╔════════╗
+      ║B-+...##║
+      ║:.+++..#║
+      ║A-+++..#║
+      ║:.....##║
+      ║########║
+      ║########║
+      ║########║
+      ║########║
+      ║########║
+      ║#######C║
+      ╚════════╝
+      Bottom left is 600,0. A character is 50 x 100 mm.
+    """
+
+  expect_report(plan, 1, "FAILED: 7 faults", body)
+}
+
+test "a loop that's mistyped into the garden is a fault where it goes through the wall"
+    with scenarios {
+  plan = samples.settings + """
+    wall-gap: 50
+    manifold: 100,100 100,300
+    room Porch: 0,0 1000,400
+    loop Porch: 100,100 9000,100 9000,300 100,300
+    """
+
+  body = """
+    Pipe: 16 mm, bend radius 80 mm, loops up to 100.000 m
+    Floor: reach 150 mm, patches 50 mm, drilling clearance 0 mm
+    Walls: gap 50 mm
+
+    1 loop
+      Porch  17.932 m
+
+    Porch: 1 fault
+      0.400 m2 of heated floor, with patches up to 107 mm from a pipe.
+      A  1000,100  wall: loop Porch hits a wall or leaves the floor
+
+      ╔════════════════════╗
+      ║..------------------║
+      ║....................║
+      ║..-----------------A║
+      ║....................║
+      ╚════════════════════╝
+      Bottom left is 0,0. A character is 50 x 100 mm.
+    """
+
+  expect_report(plan, 1, "FAILED: 1 fault", body)
+}
+
+test "a sleeve opens no wall, and pipe through one is a fault on both sides" with scenarios {
+  plan = samples.settings + """
+    wall-gap: 50
+    manifold: 100,100 100,300
+    room Hall: 0,0 1000,400
+    room Study: 1100,0 2100,400
+    sleeve Study: 950,250 1150,350
+    door Study: 1000,0 1100,200
+    loop Study: 100,100 2020,100 2020,300 100,300
+    """
+
+  body = """
+    Pipe: 16 mm, bend radius 80 mm, loops up to 100.000 m
+    Floor: reach 150 mm, patches 50 mm, drilling clearance 0 mm
+    Walls: gap 50 mm
+
+    1 loop
+      Study  3.972 m
+
+    1 door
+      Study  pipe below: Study
+
+    Hall: 1 fault
+      0.400 m2 of heated floor, with patches up to 107 mm from a pipe.
+      A  1000,300  wall: loop Study hits a wall or leaves the floor
+
+      ╔════════════════════╗
+      ║..-----------------A║
+      ║....................║
+      ║..------------------║
+      ║....................║
+      ╚════════════════════╝
+      Bottom left is 0,0. A character is 50 x 100 mm.
+
+    Study: 1 fault
+      0.400 m2 of heated floor, with patches up to 126 mm from a pipe.
+      A  1100,300  wall: loop Study hits a wall or leaves the floor
+
+      ╔════════════════════╗
+      ║A---------------+...║
+      ║................+++.║
+      ║----------------+++.║
+      ║....................║
+      ╚════════════════════╝
+      Bottom left is 1100,0. A character is 50 x 100 mm.
+    """
+
+  expect_report(plan, 1, "FAILED: 2 faults", body)
+}
+
+test "pipe may lie in a doorway, but may not leave the floor beyond it" with scenarios {
+  plan = samples.settings + """
+    wall-gap: 0
+    manifold: 100,100 100,700
+    room Porch: 0,0 1000,800
+    door Front: 1000,0 1300,800
+    loop Step: 100,500 1200,500 1200,700 100,700
+    loop Path: 100,100 3000,100 3000,300 100,300
+    """
+
+  body = """
+    Pipe: 16 mm, bend radius 80 mm, loops up to 100.000 m
+    Floor: reach 150 mm, patches 50 mm, drilling clearance 0 mm
+    Walls: gap 0 mm
+
+    2 loops
+      Step  2.332 m
+      Path  5.932 m
+
+    1 door
+      Front  pipe below: Step, Path
+
+    Porch: no faults
+      0.800 m2 of heated floor, with patches up to 107 mm from a pipe.
+
+      ╔════════════════════╗
+      ║..------------------║
+      ║....................║
+      ║..------------------║
+      ║....................║
+      ║..------------------║
+      ║....................║
+      ║..------------------║
+      ║....................║
+      ╚════════════════════╝
+      Bottom left is 0,0. A character is 50 x 100 mm.
+
+    Outside the rooms: 1 fault
+      -  1300,100  wall: loop Path hits a wall or leaves the floor
+    """
+
+  expect_report(plan, 1, "FAILED: 1 fault", body)
 }
