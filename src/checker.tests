@@ -152,8 +152,3 @@ test "a crossing on a later leg doesn't hide a touch before a tight corner" {
   plan = "loop A: 0,0 1000,0 1000,100 0,100\nloop B: 500,500 500,10"
   expect faults_in(plan).has("500,0 touching: once laid, loop A touches loop B")
 }
-
-test "a gap of a millimeter is still given" {
-  expect faults_in("loop A: 0,0 1000,0\nclearance: 5\ndrill Z: 400,9 500,50")
-    == ["400,0 drilling: loop A is only 1 mm from zone Z"]
-}

@@ -14,6 +14,22 @@ pub fn with_tool(scene: fn()) {
   scenarios.run(main, autostart: false, files: [("sound.plan", sound_plan)], scene)
 }
 
+// Expects all that the tool prints for the plan, from standard input and from a file. The body is
+// what comes before the map key.
+pub fn expect_report(plan: Str, exit_code: u8, verdict: Str, body: Str, options: Str = "") {
+  view: View = if options.contains("--distances") { :distances } else { :layout }
+  expected = CommandResult { exit_code, stdout: "{body}\n\n{view.legend()}\n{verdict}\n" }
+  with_tool(() => {
+    expect run_command(options, input: plan) == expected
+    scenarios.write_file("house.plan", plan)
+    expect run_command("{options} house.plan") == expected
+  })
+}
+
+pub fn refused(message: Str) -> CommandResult {
+  CommandResult { exit_code: 2, stderr: "floorcheck: {message}\n" }
+}
+
 test "a sound plan passes, and its length includes the runs to the room" with scenarios {
   with_tool(() => {
     ran = run_command("sound.plan")
@@ -49,10 +65,6 @@ test "faults are listed by room and coordinate" with scenarios {
     expect outside.contains("  -1000,300  crossing: loop Porch meets loop Stray\n")
     expect outside.ends_with("\nFAILED: 2 faults\n")
   })
-}
-
-pub fn refused(message: Str) -> CommandResult {
-  CommandResult { exit_code: 2, stderr: "floorcheck: {message}\n" }
 }
 
 test "a plan that can't be read gets no report" with scenarios {
@@ -120,60 +132,6 @@ test "a wrong option, or a second plan that would go unchecked, is refused" with
     ran = run_command(each("--distance sound.plan", "sound.plan sound.plan"))
     expect (ran.exit_code, ran.stdout) == (2, "")
   })
-}
-
-test "a patch-size that's larger than the reach is refused" with scenarios {
-  (size, drawing) = each(
-    (1000, "room Den: 0,0 2000,2000\nloop Den: 0,500 1700,500 1700,1500 0,1500"),
-    (5000, "room L: 0,0 4000,0 4000,1500 1500,1500 1500,4000 0,4000"),
-    (151, "room Den: 0,0 2000,2000"),
-  )
-
-  plan = "{samples.settings}patch-size: {size}\nmanifold: 0,500 0,1500\n{drawing}"
-  with_tool(() => {
-    expect run_command("", input: plan)
-      == refused("line 5: patch-size: {size} mm is larger than the reach of 150 mm")
-  })
-}
-
-// Expects all that the tool prints for the plan, from standard input and from a file. The body is
-// what comes before the map key.
-pub fn expect_report(plan: Str, exit_code: u8, verdict: Str, body: Str, options: Str = "") {
-  view: View = if options.contains("--distances") { :distances } else { :layout }
-  expected = CommandResult { exit_code, stdout: "{body}\n\n{view.legend()}\n{verdict}\n" }
-  with_tool(() => {
-    expect run_command(options, input: plan) == expected
-    scenarios.write_file("house.plan", plan)
-    expect run_command("{options} house.plan") == expected
-  })
-}
-
-test "a patch-size that's equal to the reach is accepted" with scenarios {
-  plan = samples.settings + """
-    patch-size: 150
-    manifold: 0,100 0,300
-    room Porch: 0,0 1000,400
-    loop Porch: 0,100 950,100 950,300 0,300
-    """
-
-  body = """
-    Pipe: 16 mm, bend radius 80 mm, loops up to 100.000 m
-    Floor: reach 150 mm, patches 150 mm, drilling clearance 0 mm
-
-    1 loop
-      Porch  2.032 m
-
-    Porch: no faults
-      0.400 m2 of heated floor, with patches up to 75 mm from a pipe.
-
-      ╔═══════╗
-      ║-----+.║
-      ║-----++║
-      ╚═══════╝
-      Bottom left is 0,0. A character is 150 x 300 mm.
-    """
-
-  expect_report(plan, 0, "PASSED: no faults", body)
 }
 
 test "runs from one manifold point may not touch a meter from it" with scenarios {
@@ -257,99 +215,6 @@ test "runs from one manifold point pass if they're apart within a meter" with sc
   expect_report(plan, 0, "PASSED: no faults", body)
 }
 
-test "pipe that runs along a zone into the next room is listed in both" with scenarios {
-  plan = samples.settings + """
-    manifold: 0,100 0,300
-    room Hall: 0,0 1000,400
-    room Study: 1100,0 2100,400
-    drill Rail: 500,80 1600,120
-    loop A: 0,100 2050,100 2050,300 0,300
-    """
-
-  body = """
-    Pipe: 16 mm, bend radius 80 mm, loops up to 100.000 m
-    Floor: reach 150 mm, patches 50 mm, drilling clearance 0 mm
-
-    1 loop
-      A  4.232 m
-
-    Hall: 1 fault
-      0.400 m2 of heated floor, with patches up to 75 mm from a pipe.
-      A  500,100  drilling: loop A runs in zone Rail
-
-      ╔════════════════════╗
-      ║--------------------║
-      ║....................║
-      ║----------Axxxxxxxxx║
-      ║..........xxxxxxxxxx║
-      ╚════════════════════╝
-      Bottom left is 0,0. A character is 50 x 100 mm.
-
-    Study: 1 fault
-      0.400 m2 of heated floor, with patches up to 108 mm from a pipe.
-      A  1100,100  drilling: loop A runs in zone Rail
-
-      ╔════════════════════╗
-      ║-----------------+..║
-      ║.................+++║
-      ║Axxxxxxxxxx------+++║
-      ║xxxxxxxxxxx.........║
-      ╚════════════════════╝
-      Bottom left is 1100,0. A character is 50 x 100 mm.
-    """
-
-  expect_report(plan, 1, "FAILED: 2 faults", body)
-}
-
-test "a fault between two rooms stays there, and each room gets one with its own gap"
-    with scenarios {
-  plan = samples.settings + """
-    clearance: 60
-    manifold: 0,100 0,300
-    room Hall: 0,0 1000,400
-    room Study: 1100,0 2100,400
-    drill Sill: 1030,80 1070,120
-    loop A: 0,100 2050,100 2050,300 0,300
-    """
-
-  body = """
-    Pipe: 16 mm, bend radius 80 mm, loops up to 100.000 m
-    Floor: reach 150 mm, patches 50 mm, drilling clearance 60 mm
-
-    1 loop
-      A  4.232 m
-
-    Hall: 1 fault
-      0.400 m2 of heated floor, with patches up to 75 mm from a pipe.
-      A  1000,100  drilling: loop A is only 22 mm from zone Sill
-
-      ╔════════════════════╗
-      ║--------------------║
-      ║....................║
-      ║-------------------A║
-      ║....................║
-      ╚════════════════════╝
-      Bottom left is 0,0. A character is 50 x 100 mm.
-
-    Study: 1 fault
-      0.400 m2 of heated floor, with patches up to 108 mm from a pipe.
-      A  1100,100  drilling: loop A is only 22 mm from zone Sill
-
-      ╔════════════════════╗
-      ║-----------------+..║
-      ║.................+++║
-      ║A----------------+++║
-      ║....................║
-      ╚════════════════════╝
-      Bottom left is 1100,0. A character is 50 x 100 mm.
-
-    Outside the rooms: 1 fault
-      -  1030,100  drilling: loop A runs in zone Sill
-    """
-
-  expect_report(plan, 1, "FAILED: 3 faults", body)
-}
-
 test "pipes that touch all the way through a hall are listed there too" with scenarios {
   plan = samples.settings + """
     manifold: 0,100 0,600
@@ -402,117 +267,6 @@ test "pipes that touch all the way through a hall are listed there too" with sce
     """
 
   expect_report(plan, 1, "FAILED: 2 faults", body)
-}
-
-test "a fault on a shared wall is listed, lettered and mapped in both rooms" with scenarios {
-  plan = samples.settings + """
-    manifold: 0,100 0,300
-    room Hall: 0,0 1000,400
-    room Study: 1000,0 2100,400
-    joint Door: 1000,0 1000,150
-    loop A: 0,100 2050,100 2050,300 0,300
-    """
-
-  body = """
-    Pipe: 16 mm, bend radius 80 mm, loops up to 100.000 m
-    Floor: reach 150 mm, patches 50 mm, drilling clearance 0 mm
-
-    1 loop
-      A  4.232 m
-
-    Hall: 1 fault
-      0.400 m2 of heated floor, with patches up to 75 mm from a pipe.
-      A  1000,100  joint: loop A meets Door with no sleeve
-
-      ╔════════════════════╗
-      ║--------------------║
-      ║....................║
-      ║-------------------A║
-      ║...................:║
-      ╚════════════════════╝
-      Bottom left is 0,0. A character is 50 x 100 mm.
-
-    Study: 1 fault
-      0.440 m2 of heated floor, with patches up to 108 mm from a pipe.
-      A  1000,100  joint: loop A meets Door with no sleeve
-
-      ╔══════════════════════╗
-      ║-------------------+..║
-      ║...................+++║
-      ║A------------------+++║
-      ║:.....................║
-      ╚══════════════════════╝
-      Bottom left is 1000,0. A character is 50 x 100 mm.
-    """
-
-  expect_report(plan, 1, "FAILED: 2 faults", body)
-}
-
-test "a door needs a wall-gap, and a room's edge to touch" with scenarios {
-  porch = "manifold: 100,100 100,300\nroom Porch: 0,0 1000,400\n"
-  route = "loop Porch: 100,100 920,100 920,300 100,300\n"
-  with_tool(() => {
-    no_gap = "{samples.settings}{porch}door Front: 1000,0 1300,400\n{route}"
-    expect run_command("", input: no_gap)
-      == refused("line 7: door Front: a 'wall-gap' line is needed in a plan that has doors")
-    adrift = "{samples.settings}wall-gap: 50\n{porch}door Front: 1001,0 1300,400\n{route}"
-    expect run_command("", input: adrift)
-      == refused("line 8: door Front: it touches no room's edge")
-  })
-}
-
-test "the rest of a statement that's commented out isn't given to the one above" with scenarios {
-  plan = samples.settings + """
-    manifold: 100,100 100,500
-    room Hall: 0,0 2000,400
-    loop A: 100,100 1950,100 1950,300 100,300
-    drill Bolts: 1900,0 2000,150
-    # drill Old: 1950,0 1950,20
-      2000,20 2000,0
-    """
-
-  reason = "this line could belong to the comment on line 9, which has a colon; "
-    + "comment this line out too, or move that comment"
-  with_tool(() => {
-    expect run_command("", input: plan) == refused("line 10: {reason}")
-  })
-}
-
-test "other comments are harmless, with or without a colon" with scenarios {
-  plan = samples.settings + """
-    manifold: 100,100 100,500
-    room Hall: 0,0 2000,400
-    # loop A: 100,100 1800,100
-    loop A: 100,100 1950,100  # flow: along the bottom
-      # and back along the top
-
-      1950,300 100,300
-    drill Bolts: 1900,0 2000,150
-    # drill Old: 1950,0 1950,20
-    #   2000,20 2000,0
-    """
-
-  body = """
-    Pipe: 16 mm, bend radius 80 mm, loops up to 100.000 m
-    Floor: reach 150 mm, patches 50 mm, drilling clearance 0 mm
-
-    1 loop
-      A  3.832 m
-
-    Hall: 1 fault
-      0.800 m2 of heated floor, with patches up to 108 mm from a pipe.
-      A  1900,106  drilling: loop A runs in zone Bolts
-
-      ╔════════════════════════════════════════╗
-      ║..-----------------------------------+..║
-      ║.....................................+++║
-      ║..-----------------------------------+Ax║
-      ║......................................xx║
-      ╚════════════════════════════════════════╝
-      Bottom left is 0,0. A character is 50 x 100 mm.
-    """
-
-  expect_report(plan, 1, "FAILED: 1 fault", body)
 }
 
 test "runs that cross in one room are listed as touching in the others that they overlap in"

@@ -24,6 +24,11 @@ test "the pipe's thickness and the clearance count, up to and including the limi
   expect faults_in("{straight}clearance: 30\ndrill Z: 400,39 500,50") == []
 }
 
+test "a gap of a millimeter is still given" {
+  expect faults_in("loop A: 0,0 1000,0\nclearance: 5\ndrill Z: 400,9 500,50")
+    == ["400,0 drilling: loop A is only 1 mm from zone Z"]
+}
+
 test "it's the rounded corner that counts, and not the drawn one" {
   expect faults_in("{corner}drill Inside: 900,20 980,100").size == 1
   expect faults_in("{corner}drill Tip: 995,-50 1050,5") == []

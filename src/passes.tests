@@ -1,9 +1,11 @@
 // These tests read the report, since a room's heading and list are what an installer acts on.
 import vectors { vec2 }
+import server/scenarios
 import ./checker
 import ./drawing { point, points, written }
 import ./faults
 import ./grid { Point }
+import ./main { expect_report }
 import ./outline { Outline }
 import ./plane { Bounds, Line, Spot, nearest_point, spot_of }
 import ./report
@@ -277,6 +279,145 @@ test "no room is called clear while its true pipe is too near something, whateve
       expect not touched.any(step => step.room == room and step.gap <= margin)
     }
   }
+}
+
+// These run the whole command.
+
+test "pipe that runs along a zone into the next room is listed in both" with scenarios {
+  plan = samples.settings + """
+    manifold: 0,100 0,300
+    room Hall: 0,0 1000,400
+    room Study: 1100,0 2100,400
+    drill Rail: 500,80 1600,120
+    loop A: 0,100 2050,100 2050,300 0,300
+    """
+
+  body = """
+    Pipe: 16 mm, bend radius 80 mm, loops up to 100.000 m
+    Floor: reach 150 mm, patches 50 mm, drilling clearance 0 mm
+
+    1 loop
+      A  4.232 m
+
+    Hall: 1 fault
+      0.400 m2 of heated floor, with patches up to 75 mm from a pipe.
+      A  500,100  drilling: loop A runs in zone Rail
+
+      ╔════════════════════╗
+      ║--------------------║
+      ║....................║
+      ║----------Axxxxxxxxx║
+      ║..........xxxxxxxxxx║
+      ╚════════════════════╝
+      Bottom left is 0,0. A character is 50 x 100 mm.
+
+    Study: 1 fault
+      0.400 m2 of heated floor, with patches up to 108 mm from a pipe.
+      A  1100,100  drilling: loop A runs in zone Rail
+
+      ╔════════════════════╗
+      ║-----------------+..║
+      ║.................+++║
+      ║Axxxxxxxxxx------+++║
+      ║xxxxxxxxxxx.........║
+      ╚════════════════════╝
+      Bottom left is 1100,0. A character is 50 x 100 mm.
+    """
+
+  expect_report(plan, 1, "FAILED: 2 faults", body)
+}
+
+test "a fault between two rooms stays there, and each room gets one with its own gap"
+    with scenarios {
+  plan = samples.settings + """
+    clearance: 60
+    manifold: 0,100 0,300
+    room Hall: 0,0 1000,400
+    room Study: 1100,0 2100,400
+    drill Sill: 1030,80 1070,120
+    loop A: 0,100 2050,100 2050,300 0,300
+    """
+
+  body = """
+    Pipe: 16 mm, bend radius 80 mm, loops up to 100.000 m
+    Floor: reach 150 mm, patches 50 mm, drilling clearance 60 mm
+
+    1 loop
+      A  4.232 m
+
+    Hall: 1 fault
+      0.400 m2 of heated floor, with patches up to 75 mm from a pipe.
+      A  1000,100  drilling: loop A is only 22 mm from zone Sill
+
+      ╔════════════════════╗
+      ║--------------------║
+      ║....................║
+      ║-------------------A║
+      ║....................║
+      ╚════════════════════╝
+      Bottom left is 0,0. A character is 50 x 100 mm.
+
+    Study: 1 fault
+      0.400 m2 of heated floor, with patches up to 108 mm from a pipe.
+      A  1100,100  drilling: loop A is only 22 mm from zone Sill
+
+      ╔════════════════════╗
+      ║-----------------+..║
+      ║.................+++║
+      ║A----------------+++║
+      ║....................║
+      ╚════════════════════╝
+      Bottom left is 1100,0. A character is 50 x 100 mm.
+
+    Outside the rooms: 1 fault
+      -  1030,100  drilling: loop A runs in zone Sill
+    """
+
+  expect_report(plan, 1, "FAILED: 3 faults", body)
+}
+
+test "a fault on a shared wall is listed, lettered and mapped in both rooms" with scenarios {
+  plan = samples.settings + """
+    manifold: 0,100 0,300
+    room Hall: 0,0 1000,400
+    room Study: 1000,0 2100,400
+    joint Door: 1000,0 1000,150
+    loop A: 0,100 2050,100 2050,300 0,300
+    """
+
+  body = """
+    Pipe: 16 mm, bend radius 80 mm, loops up to 100.000 m
+    Floor: reach 150 mm, patches 50 mm, drilling clearance 0 mm
+
+    1 loop
+      A  4.232 m
+
+    Hall: 1 fault
+      0.400 m2 of heated floor, with patches up to 75 mm from a pipe.
+      A  1000,100  joint: loop A meets Door with no sleeve
+
+      ╔════════════════════╗
+      ║--------------------║
+      ║....................║
+      ║-------------------A║
+      ║...................:║
+      ╚════════════════════╝
+      Bottom left is 0,0. A character is 50 x 100 mm.
+
+    Study: 1 fault
+      0.440 m2 of heated floor, with patches up to 108 mm from a pipe.
+      A  1000,100  joint: loop A meets Door with no sleeve
+
+      ╔══════════════════════╗
+      ║-------------------+..║
+      ║...................+++║
+      ║A------------------+++║
+      ║:.....................║
+      ╚══════════════════════╝
+      Bottom left is 1000,0. A character is 50 x 100 mm.
+    """
+
+  expect_report(plan, 1, "FAILED: 2 faults", body)
 }
 
 const hall_and_study = """

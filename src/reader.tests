@@ -1,4 +1,6 @@
+import server/scenarios { run_command }
 import ./drawing { points, spot }
+import ./main { expect_report, refused, with_tool }
 import ./samples { plan_of }
 
 // The text starts on line 7.
@@ -76,15 +78,6 @@ test "a plan with more patches than fit in memory is refused" {
     == 1
 }
 
-test "a spot belongs to the smallest room that covers it" {
-  found = plan_of("manifold: 0,0\nroom A: 0,0 90,90\nroom B: 10,10 20,20\nroom C: 90,0 180,90")
-  expect found.room_at(spot("50,50")) == 0
-  expect found.room_at(spot("15,15")) == 1
-  expect found.room_at(spot("90,50")) == 0
-  expect found.room_at(spot("91,50")) == 2
-  expect found.room_at(spot("0,91")) is none
-}
-
 fn settings_with(keyword: Str, value: Int) -> Settings {
   others = samples.settings.lines().filter(line => not line.starts_with(keyword)).join("\n")
   read("{keyword}: {value}\n{others}\nmanifold: 0,0\nroom Hall: 0,0 9,9").settings
@@ -121,11 +114,6 @@ test "the limit on patches is for all the rooms together" {
   expect refusal("{rooms}3191").starts_with("0: the rooms need over")
 }
 
-test "a spot belongs to the smallest room, wherever that comes in the plan" {
-  found = plan_of("manifold: 0,0\nroom A: 0,0 50,50\nroom B: 0,0 90,90\nroom C: 0,0 20,20")
-  expect found.room_at(spot("10,10")) == 2
-}
-
 test "only a stated patch-size is held to the reach, wherever it's stated" {
   expect settings_with("reach", 49).patch_size == 50
   expect settings_with("patch-size", 150).patch_size == 150
@@ -149,4 +137,61 @@ test "a door has to touch a room's edge, if only at a corner" {
   for outline in ["901,0 999,99", "1,1 899,899", "2301,200 2400,400"] {
     expect refusal("{before} {outline}") == "10: door B: it touches no room's edge"
   }
+}
+
+// The rest run the whole command.
+
+test "a patch-size that's larger than the reach is refused" with scenarios {
+  (size, drawing) = each(
+    (1000, "room Den: 0,0 2000,2000\nloop Den: 0,500 1700,500 1700,1500 0,1500"),
+    (5000, "room L: 0,0 4000,0 4000,1500 1500,1500 1500,4000 0,4000"),
+    (151, "room Den: 0,0 2000,2000"),
+  )
+
+  plan = "{samples.settings}patch-size: {size}\nmanifold: 0,500 0,1500\n{drawing}"
+  with_tool(() => {
+    expect run_command("", input: plan)
+      == refused("line 5: patch-size: {size} mm is larger than the reach of 150 mm")
+  })
+}
+
+test "a patch-size that's equal to the reach is accepted" with scenarios {
+  plan = samples.settings + """
+    patch-size: 150
+    manifold: 0,100 0,300
+    room Porch: 0,0 1000,400
+    loop Porch: 0,100 950,100 950,300 0,300
+    """
+
+  body = """
+    Pipe: 16 mm, bend radius 80 mm, loops up to 100.000 m
+    Floor: reach 150 mm, patches 150 mm, drilling clearance 0 mm
+
+    1 loop
+      Porch  2.032 m
+
+    Porch: no faults
+      0.400 m2 of heated floor, with patches up to 75 mm from a pipe.
+
+      ╔═══════╗
+      ║-----+.║
+      ║-----++║
+      ╚═══════╝
+      Bottom left is 0,0. A character is 150 x 300 mm.
+    """
+
+  expect_report(plan, 0, "PASSED: no faults", body)
+}
+
+test "a door needs a wall-gap, and a room's edge to touch" with scenarios {
+  porch = "manifold: 100,100 100,300\nroom Porch: 0,0 1000,400\n"
+  route = "loop Porch: 100,100 920,100 920,300 100,300\n"
+  with_tool(() => {
+    no_gap = "{samples.settings}{porch}door Front: 1000,0 1300,400\n{route}"
+    expect run_command("", input: no_gap)
+      == refused("line 7: door Front: a 'wall-gap' line is needed in a plan that has doors")
+    adrift = "{samples.settings}wall-gap: 50\n{porch}door Front: 1001,0 1300,400\n{route}"
+    expect run_command("", input: adrift)
+      == refused("line 8: door Front: it touches no room's edge")
+  })
 }

@@ -1,4 +1,7 @@
+import server/scenarios { run_command }
 import ./drawing
+import ./main { expect_report, refused, with_tool }
+import ./samples
 
 test "a statement has a keyword, a name and words, which may run over several lines" {
   text = "\u{feff}# note: this is a comment\r\nroom  Bedroom 2 : 0,0 # here too\r\n\r\n\t5,-5\r\n"
@@ -56,4 +59,60 @@ test "whichever lines are commented out, no statement gets another's words" (dra
     expect split(text).flat_map(each => each.words.map(word => "{each.name} {word.text}"))
       == expected
   }
+}
+
+// The rest run the whole command.
+
+test "the rest of a statement that's commented out isn't given to the one above" with scenarios {
+  plan = samples.settings + """
+    manifold: 100,100 100,500
+    room Hall: 0,0 2000,400
+    loop A: 100,100 1950,100 1950,300 100,300
+    drill Bolts: 1900,0 2000,150
+    # drill Old: 1950,0 1950,20
+      2000,20 2000,0
+    """
+
+  reason = "this line could belong to the comment on line 9, which has a colon; "
+    + "comment this line out too, or move that comment"
+  with_tool(() => {
+    expect run_command("", input: plan) == refused("line 10: {reason}")
+  })
+}
+
+test "other comments are harmless, with or without a colon" with scenarios {
+  plan = samples.settings + """
+    manifold: 100,100 100,500
+    room Hall: 0,0 2000,400
+    # loop A: 100,100 1800,100
+    loop A: 100,100 1950,100  # flow: along the bottom
+      # and back along the top
+
+      1950,300 100,300
+    drill Bolts: 1900,0 2000,150
+    # drill Old: 1950,0 1950,20
+    #   2000,20 2000,0
+    """
+
+  body = """
+    Pipe: 16 mm, bend radius 80 mm, loops up to 100.000 m
+    Floor: reach 150 mm, patches 50 mm, drilling clearance 0 mm
+
+    1 loop
+      A  3.832 m
+
+    Hall: 1 fault
+      0.800 m2 of heated floor, with patches up to 108 mm from a pipe.
+      A  1900,106  drilling: loop A runs in zone Bolts
+
+      ╔════════════════════════════════════════╗
+      ║..-----------------------------------+..║
+      ║.....................................+++║
+      ║..-----------------------------------+Ax║
+      ║......................................xx║
+      ╚════════════════════════════════════════╝
+      Bottom left is 0,0. A character is 50 x 100 mm.
+    """
+
+  expect_report(plan, 1, "FAILED: 1 fault", body)
 }
