@@ -1,31 +1,15 @@
 // These tests read the report, since a room's heading and list are what an installer acts on.
 import vectors { vec2 }
 import server/scenarios
-import ./checker
 import ./drawing { point, points, written }
 import ./faults
 import ./grid { Point }
+import ./listed { Listed, listed_in }
 import ./main { expect_report }
 import ./outline { Outline }
 import ./plane { Bounds, Line, Spot, nearest_point, spot_of }
-import ./report
 import ./samples { bare_plan }
 import ./true_pipe { Stretch }
-
-data Listed { room: Text, at: Point, words: Text }
-
-fn listed_in(text: Str, diameter: Int = 16) -> List<Listed> {
-  plan = bare_plan("unheated All: -9999,-9999 9999,9999\n{text}", diameter)
-  var listed = List<Listed>(), room = ""
-  for line in report.write(plan, checker.check(plan)).lines() {
-    if not line.starts_with(" ") { room = line.cut(':').0 }
-    if not line.starts_with(" ") or not line.contains(": ") or line.contains("║") { continue }
-    words = line.words().list()  // The first is a label.
-    listed.push(Listed { room, at: point(words[1]), words: words[2..].join(" ") })
-  }
-
-  listed
-}
 
 fn places_in(text: Str) -> List<Text> { listed_in(text).map(fault => "{fault.room} {fault.at}") }
 

@@ -1,4 +1,5 @@
 import ./drawing { Hundreds }
+import ./listed { Listed, read_faults }
 import ./samples { plan_of, report_on }
 
 fn map_rows(report: Str) -> List<Text> {
@@ -37,6 +38,10 @@ test "a room says so if none of its floor was measured" {
     .contains("No heated floor was found.")
 }
 
+fn in_order(found: [Listed]) -> List<Listed> {
+  found.sorted_by(fault => (fault.room[..], fault.at.x, fault.at.y, fault.words[..]))
+}
+
 test "every fault is listed once, under the room that it's in" (
   corners: [(Hundreds, Hundreds); 6],
 ) {
@@ -50,14 +55,6 @@ test "every fault is listed once, under the room that it's in" (
     """)
 
   findings = checker.check(plan)
-  var listed = List<Text>(), heading = ""
-  for line in write(plan, findings).lines() {
-    if not line.starts_with(" ") { heading = line.cut(':').0 }
-    if line.starts_with(" ") and line.contains(": ") {
-      listed.push("{heading} {line.words().list()[1..].join(" ")}")  // The first word is a label.
-    }
-  }
-
   expected = findings.faults.map(fault => {
     room = match (fault.at.x, fault.at.y) {
       (0..=500, 0..=1000) => "West"
@@ -65,10 +62,10 @@ test "every fault is listed once, under the room that it's in" (
       else => "Outside the rooms"
     }
 
-    "{room} {fault.at} {fault.problem.describe()}"
+    Listed { room, at: fault.at, words: fault.problem.describe() }
   })
 
-  expect listed.sorted() == expected.sorted()
+  expect in_order(read_faults(write(plan, findings))) == in_order(expected)
 }
 
 test "a map shows sloping pipe, all of a drilling zone, and faults that share a cell" {

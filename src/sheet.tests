@@ -2,6 +2,7 @@
 import server/scenarios { run_command }
 import ./checker
 import ./drawing { Hundreds }
+import ./listed { read_faults }
 import ./main { expect_report, refused, with_tool }
 import ./report
 import ./room_map { View }
@@ -149,19 +150,6 @@ test "a door still names a loop below it that the sheet doesn't list" {
   expect paragraphs(plan, ["Study"])[1..3].join("|") == "0 loops|1 door\n  D  pipe below: A"
 }
 
-// Returns each row of a fault as its room, place and words, under whichever heading it's listed.
-fn faults_told(parts: [Text]) -> List<Text> {
-  parts.flat_map(part => {
-    (heading, _) = part.cut(':')
-    part.lines()[1..].filter_map(line => {
-      cells = line.split_text("  ").map(cell => cell.trim()).filter(cell => not cell.is_empty())
-      [first, at, words] = cells else return none
-      if not words.contains(": ") { return none }
-      "{if heading == "In other rooms" { first } else { heading }}|{at}|{words}"
-    })
-  })
-}
-
 test "a sheet tells of every fault that its last line counts, once each" (
   corners: [(Hundreds, Hundreds); 5],
   is_chosen: [Bool; 4],
@@ -171,15 +159,14 @@ test "a sheet tells of every fault that its last line counts, once each" (
   rooms: List<Text> = ["West", "Mid hall", "East", "Bay"]
   names = rooms.filter(name => rooms.find(name) is some(index) and is_chosen[index])
   sheet = paragraphs(plan, names)
-  told = faults_told(sheet)
+  told = read_faults(sheet.join("\n\n"))
   expect sheet.last() == "FAILED: {told.size.with_noun("fault", "faults")}\n"
 
   // The chosen rooms lead, and the rest are as in the whole report.
-  whole = faults_told(paragraphs(plan, []))
-  expect told == whole.sorted_by(fault => not names.has("{fault.cut('|').0}"))
+  whole = read_faults(paragraphs(plan, []).join("\n\n"))
+  expect told == whole.sorted_by(fault => not names.has(fault.room))
 
-  others =
-    whole.count(fault => rooms.has("{fault.cut('|').0}") and not names.has("{fault.cut('|').0}"))
+  others = whole.count(fault => rooms.has(fault.room) and not names.has(fault.room))
   heading =
     sheet.first_where(part => part.starts_with("In other rooms")).map(part => "{part.lines()[0]}")
   expect heading
