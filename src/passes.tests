@@ -1,20 +1,17 @@
 // These tests read the report, since a room's heading and list are what an installer acts on.
 import vectors { vec2 }
 import server/scenarios
-import ./drawing { point, points, written }
+import ./drawing { Block, points, written }
 import ./faults
 import ./grid { Point }
 import ./listed { Listed, listed_in }
 import ./main { expect_report }
 import ./outline { Outline }
 import ./plane { Bounds, Line, Spot, nearest_point, spot_of }
-import ./samples { bare_plan }
+import ./samples { bare_plan, through, two_rooms }
 import ./true_pipe { Stretch }
 
 fn places_in(text: Str) -> List<Text> { listed_in(text).map(fault => "{fault.room} {fault.at}") }
-
-const two_rooms = "room Hall: 0,0 1000,400\nroom Study: 1000,0 2000,400\n"
-const through = "{two_rooms}loop A: 10,100 1990,100\n"
 
 test "a part that only reaches a wall adds no fault, and one that goes just past it does" {
   expect places_in("{through}cabinet C: 500,50 992,150") == ["Hall 500,100"]
@@ -93,18 +90,8 @@ fn Obstacle.margin(self, diameter: Int) -> F64 {
   }
 }
 
-// There are so few places that walls often meet each other, the pipe and the ends of a fault.
-type Column = Int where 0 <= it <= 6
-type Row = Int where 0 <= it <= 3
-data Block { left: Column, width: Column, bottom: Row, height: Row }
-
-fn Block.corners(self) -> List<Point> {
-  low = Point { x: 10 + 5 * @left, y: 5 * (@bottom - 2) }
-  [low, Point { x: low.x + 5 * (@width + 1), y: low.y + 5 * (@height + 1) }]
-}
-
 fn Block.bounds(self) -> Bounds {
-  Bounds.around(spot_of(@corners()[0]), spot_of(@corners()[1]))
+  Bounds.around(spot_of(@fine_corners()[0]), spot_of(@fine_corners()[1]))
 }
 
 // Pipe is in the smallest room and then the first, unless it's on that one's wall.
@@ -136,14 +123,15 @@ test "each other room that a too-near part runs through has one fault, where it'
   is_flipped: Bool,
 ) {
   obstacle = each(Obstacle.all)
-  var drawn = block.corners()
+  var drawn = block.fine_corners()
   if obstacle is :joint | :other_loop { drawn[1].y = drawn[0].y }
   if is_flipped { drawn.reverse() }
   bounds = Bounds.around(spot_of(drawn[0]), spot_of(drawn[1]))
 
   path = if is_backward { "99,0 2,0" } else { "2,0 99,0" }
   plan = "clearance: 10\nloop A: {path}\n{obstacle.statement(drawn)}\n"
-  walls = List.filled_by(3, index => "room R{index}: {written(rooms[index].corners())}\n").join("")
+  walls =
+    List.filled_by(3, index => "room R{index}: {written(rooms[index].fine_corners())}\n").join("")
   listed = listed_in("{plan}{walls}", 10)
 
   // The fault that a plan without those rooms has is still there, and decides whether this passes.

@@ -6,6 +6,10 @@ import ./report
 
 pub const settings = "diameter: 16\nbend-radius: 80\nmax-length: 100000\nreach: 150\n"
 
+// A hall and a study that share a wall, and then the same with a loop that runs through both.
+pub const two_rooms = "room Hall: 0,0 1000,400\nroom Study: 1000,0 2000,400\n"
+pub const through = "{two_rooms}loop A: 10,100 1990,100\n"
+
 // Puts four lines of usual settings before the text.
 pub fn plan_of(text: Str) -> Plan { reader.read("{settings}{text}") }
 

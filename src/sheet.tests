@@ -6,7 +6,7 @@ import ./listed { read_faults }
 import ./main { expect_report, refused, with_tool }
 import ./report
 import ./room_map { View }
-import ./samples { plan_of }
+import ./samples { plan_of, two_rooms }
 
 // Returns the parts between blank lines. A room has two: its list of faults, and its map.
 fn paragraphs(text: Str, names: [Text], view: View = :layout) -> List<Text> {
@@ -62,8 +62,6 @@ test "a sheet's rooms, faults in no room, map key and verdict are the whole repo
   sheet = paragraphs(plan, names.reversed(), view)
   expect sheet[2..].filter(part => not part.starts_with("In other rooms: ")) == expected
 }
-
-const two_rooms = "room Hall: 0,0 1000,400\nroom Study: 1000,0 2000,400\n"
 
 fn lists_loop(rooms: Str, path: Str, name: Str) -> Bool {
   paragraphs("{rooms}loop A: {path}", [name])[1] != "0 loops"

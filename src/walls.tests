@@ -1,7 +1,7 @@
 import vectors { vec2 }
 import server/scenarios
 import ./checker
-import ./drawing { line, points, spot, written }
+import ./drawing { Block, Column, line, points, spot, written }
 import ./grid { Point }
 import ./main { expect_report }
 import ./plan { Area, Route }
@@ -280,17 +280,6 @@ test "a wall-gap and a door change no other fault, and no length or patch" (
   expect (with_walls.pipes, with_walls.floors) == (without.pipes, without.floors)
 }
 
-// There are so few places that edges often meet each other, the pipe and the ends of a fault.
-type Column = Int where 0 <= it <= 6
-type Row = Int where 0 <= it <= 3
-data Block { left: Column, width: Column, bottom: Row, height: Row }
-
-// With no extra size, the block may be a line or a point.
-fn Block.corners(self, extra: Int) -> Text {
-  (x, y) = (10 * @left, 8 * (@bottom - 3))
-  "{x},{y} {x + 10 * (@width + extra)},{y + 8 * (2 * @height + extra)}"
-}
-
 // Returns each whole millimeter of a room's edge that nothing opens.
 fn unit_walls(plan: Plan) -> List<Bounds> {
   plan.rooms.flat_map(room => room.outline.edges).flat_map(edge => {
@@ -314,10 +303,13 @@ test "the wall faults are just those of a walk along the pipe, with their places
   is_backward: Bool,
 ) {
   gap = each(0, 8)
-  var text = "wall-gap: {gap}\nmanifold: {manifold.corners(0)}\n"
-  for index, room in rooms { text.add("room R{index}: {room.corners(1)}\n") }
+  var text = "wall-gap: {gap}\nmanifold: {written(manifold.coarse_corners(0))}\n"
+  for index, room in rooms {
+    text.add("room R{index}: {written(room.coarse_corners(1))}\n")
+  }
+
   for index, door in doors {
-    with_door = "{text}door D{index}: {door.corners(1)}\n"
+    with_door = "{text}door D{index}: {written(door.coarse_corners(1))}\n"
     _ = plan_of(with_door) catch _ { continue }  // It touches no room's edge.
     text = with_door
   }
