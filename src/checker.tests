@@ -57,7 +57,7 @@ test "a loop is too long just if its runs and true arcs add up to more than the 
 ) {
   path = wandering(start, steps)
   if not true_pipe.tight_corners(path, F64(radius)).is_empty() { return }
-  length = true_pipe.lay(path, F64(radius)).sum(stretch => stretch.length())
+  length = true_pipe.lay(path, F64(radius)).sum(curve => curve.length())
   enough = (length - 1e-6).ceil().to_int() else panic("a length is finite")
   for limit in [enough - 1, enough] {
     findings = check(bare_plan("loop A: {written(path)}", radius: radius, limit: limit))
@@ -73,11 +73,11 @@ test "every piece is within its bulge of the true pipe" (
 ) {
   path = wandering(start, steps)
   if not true_pipe.tight_corners(path, F64(radius)).is_empty() { return }
-  stretches = true_pipe.lay(path, F64(radius))
+  curves = true_pipe.lay(path, F64(radius))
   for piece in check(bare_plan("loop A: {written(path)}", radius: radius)).pipes[0].pieces {
     expect piece.bulge <= 0.1
     for share in [0.0, 0.25, 0.5, 1.0] {
-      spot = true_pipe.spot_after(stretches, piece.start + share * piece.length)
+      spot = true_pipe.spot_after(curves, piece.start + share * piece.length)
       expect piece.line.distance_to(spot) <= piece.bulge + 1e-6
     }
   }

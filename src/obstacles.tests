@@ -6,7 +6,7 @@ import ./grid { Point }
 import ./outline { Outline }
 import ./plane { nearest_point, spot_of }
 import ./samples { bare_plan, faults_in }
-import ./true_pipe { Corner, Stretch }
+import ./true_pipe { Corner, Curve }
 
 const straight = "loop A: 0,0 1000,0\n"
 const corner = "loop A: 0,0 1000,0 1000,1000\n"
@@ -96,7 +96,7 @@ test "an obstacle is reported if the true arc comes within its margin, and not i
 ) {
   obstacle = each(Obstacle.all)
   margin = F64(diameter) / 2.0 + if obstacle is :drill { F64(clearance) } else { 0.0 }
-  arc = bend.stretches()[1]
+  arc = bend.curves()[1]
   for tip in bend.points_beside(along, each(margin, -margin)) {
     // The obstacle is a spike that points at the bend, so its tip is its nearest part.
     away = (spot_of(tip) - arc.at(arc.nearest_share(spot_of(tip)))).normalize() else continue
@@ -183,7 +183,7 @@ test "each pass of the true pipe by an obstacle is one fault, whatever their sha
   below_ridge = ridge + points("1200,-900 0,-900")
   drawn = if obstacle is :joint { ridge } else { below_ridge }
   edges = List.filled_by(ridge.size - 1, at => {
-    Stretch.straight(Line { from: spot_of(ridge[at]), to: spot_of(ridge[at + 1]) })
+    Curve.straight(Line { from: spot_of(ridge[at]), to: spot_of(ridge[at + 1]) })
   })
 
   shape = Outline(below_ridge)

@@ -9,7 +9,7 @@ import ./main { expect_report }
 import ./outline { Outline }
 import ./plane { Bounds, Line, Spot, nearest_point, spot_of }
 import ./samples { bare_plan, through, two_rooms }
-import ./true_pipe { Stretch }
+import ./true_pipe { Curve }
 
 fn places_in(text: Str) -> List<Text> { listed_in(text).map(fault => "{fault.room} {fault.at}") }
 
@@ -195,7 +195,7 @@ test "no room is called clear while its true pipe is too near something, whateve
     true_pipe.lay(grid.straighten(ridge), 80.0)
   } else {
     List.filled_by(3, at => {
-      Stretch.straight(Line { from: spot_of(ridge[at]), to: spot_of(ridge[at + 1]) })
+      Curve.straight(Line { from: spot_of(ridge[at]), to: spot_of(ridge[at + 1]) })
     })
   }
 

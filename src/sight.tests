@@ -4,7 +4,7 @@ import ./drawing { line, points, spot, written }
 import ./grid { Point, Segment }
 import ./plane { spot_of }
 import ./samples
-import ./true_pipe { Corner, Stretch }
+import ./true_pipe { Corner, Curve }
 
 const square = "0,0 1000,1000"
 
@@ -148,15 +148,15 @@ fn boundaries(eye: Spot, walls: [Line]) -> List<Line> {
 }
 
 // Cuts the true pipe at every boundary, and tries a line of sight to the middle of each part.
-fn true_distance(eye: Spot, stretches: [Stretch], walls: [Line]) -> F64 {
+fn true_distance(eye: Spot, curves: [Curve], walls: [Line]) -> F64 {
   var best = F64.infinity()
-  for stretch in stretches {
-    var cuts = boundaries(eye, walls).flat_map(boundary => stretch.shares_on(boundary))
-    cuts.extend([0.0, stretch.nearest_share(eye), 1.0])
+  for curve in curves {
+    var cuts = boundaries(eye, walls).flat_map(boundary => curve.shares_on(boundary))
+    cuts.extend([0.0, curve.nearest_share(eye), 1.0])
     cuts.sort_by(share => share)
     for end in 1..cuts.size {
-      if not is_in_sight(eye, stretch.at((cuts[end - 1] + cuts[end]) / 2.0), walls) { continue }
-      for share in cuts[end - 1..end + 1] { best = min(best, (stretch.at(share) - eye).length()) }
+      if not is_in_sight(eye, curve.at((cuts[end - 1] + cuts[end]) / 2.0), walls) { continue }
+      for share in cuts[end - 1..end + 1] { best = min(best, (curve.at(share) - eye).length()) }
     }
   }
 
@@ -168,8 +168,8 @@ fn expect_true_distances(rooms: Str, path: [Point], radius: Int) {
   var plan = samples.bare_plan("{rooms}\nloop A: {written(path)}", radius: radius)
   plan.settings.patch_size = 200
   walls = plan.rooms.flat_map(room => room.outline.edges)
-  stretches = true_pipe.lay(path, F64(radius))
-  along = stretches.flat_map(stretch => stretch.spots(20.0))
+  curves = true_pipe.lay(path, F64(radius))
+  along = curves.flat_map(curve => curve.spots(20.0))
   for floor in checker.check(plan).floors {
     for index, patch in floor.patches {
       :heated(found) = patch else continue
@@ -177,7 +177,7 @@ fn expect_true_distances(rooms: Str, path: [Point], radius: Int) {
       eye = spot_of(floor.low) + (place + 0.5) * 200.0
 
       // Hidden pipe never makes floor look warmer, and pipe that's plainly in sight always counts.
-      expect found >= true_distance(eye, stretches, walls) - 0.101
+      expect found >= true_distance(eye, curves, walls) - 0.101
       for to in along.filter(spot => (spot - eye).length() < found - 0.101) {
         expect not is_in_sight(eye, to, walls)
           or boundaries(eye, walls).any(edge => distance_from_endless(edge, to).abs() <= 0.201)

@@ -21,13 +21,13 @@ fn walk(path: [Point], pipe: Pipe) -> List<Step> {
   var steps = List<Step>(), start = 0, after = 0.0
   for end in 1..path.size {
     if end + 1 < path.size and not pipe.tight_bends.any(bend => bend.at == path[end]) { continue }
-    for stretch in true_pipe.lay(path[start..end + 1], diameter) {
-      spots = stretch.spots(step_length)
+    for curve in true_pipe.lay(path[start..end + 1], diameter) {
+      spots = curve.spots(step_length)
       for index, at in spots {
-        steps.push(Step { at, after: after + stretch.length() * F64(index) / F64(spots.size - 1) })
+        steps.push(Step { at, after: after + curve.length() * F64(index) / F64(spots.size - 1) })
       }
 
-      after += stretch.length()
+      after += curve.length()
     }
 
     start = end

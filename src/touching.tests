@@ -100,7 +100,7 @@ test "bends that are back to back touch if their true arcs do, and not if they'r
     turned = bend.points().map(at => Point { x: 2 * pivot.x - at.x, y: 2 * pivot.y - at.y })
     plan = "loop A: {written(bend.points())}\nloop B: {written(turned)}"
     found = faults_in(plan, diameter, bend.radius)
-    distance = 2.0 * bend.stretches()[1].distance_to(spot_of(pivot))
+    distance = 2.0 * bend.curves()[1].distance_to(spot_of(pivot))
     if distance <= F64(diameter) { expect found.any(line => line.ends_with("A touches loop B")) }
     if distance > F64(diameter) + 0.401 { expect found == [] }
   }
@@ -184,7 +184,7 @@ test "pipes from one point never pass if they overlap a meter or more from it" (
   found = faults_in("loop A: {each(out, back)}\nloop B: {other}", diameter)
 
   for (one, rest) in [(first, second), (second, first)] {
-    for at in one.flat_map(stretch => stretch.spots(20.0)) + [true_pipe.spot_after(one, 1000.0)] {
+    for at in one.flat_map(curve => curve.spots(20.0)) + [true_pipe.spot_after(one, 1000.0)] {
       is_far = (at - spot_of(a[0])).length() >= 1000.0 - 1e-9
       if is_far and rest.any(part => part.distance_to(at) <= F64(diameter)) { expect found != [] }
     }

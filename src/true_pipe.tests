@@ -7,17 +7,19 @@ import ./plane { Line, Spot, nearest_point, spot_of }
 
 // Angles are in radians to the left.
 pub data Arc { center: Spot, radius: F64, start: F64, turn: F64 }
-pub type Stretch = straight(Line) | bent(Arc)
+
+// A pipe is a list of these, laid end to end.
+pub type Curve = straight(Line) | bent(Arc)
 
 // A share runs from 0 to 1.
-pub fn Stretch.at(self, share: F64) -> Spot {
+pub fn Curve.at(self, share: F64) -> Spot {
   match self {
     :straight(line) => line.from * (1.0 - share) + line.to * share
     :bent(arc) => arc.center + heading(arc.start + arc.turn * share) * arc.radius
   }
 }
 
-pub fn Stretch.length(self) -> F64 {
+pub fn Curve.length(self) -> F64 {
   match self {
     :straight(line) => (line.to - line.from).length()
     :bent(arc) => arc.radius * arc.turn.abs()
@@ -25,13 +27,13 @@ pub fn Stretch.length(self) -> F64 {
 }
 
 // Returns spots from one end to the other, no further apart than the step.
-pub fn Stretch.spots(self, step: F64) -> List<Spot> {
-  steps = 1 + ((@length() / step).to_int() else panic("a stretch is finite"))
+pub fn Curve.spots(self, step: F64) -> List<Spot> {
+  steps = 1 + ((@length() / step).to_int() else panic("a curve is finite"))
   List.filled_by(steps + 1, index => @at(F64(index) / F64(steps)))
 }
 
 // Returns the share that's nearest to the spot.
-pub fn Stretch.nearest_share(self, spot: Spot) -> F64 {
+pub fn Curve.nearest_share(self, spot: Spot) -> F64 {
   foot = match self {
     :straight(line) => (spot - line.from).dot(line.to - line.from) / (@length() * @length())
     :bent(arc) => arc.share_toward(spot)
@@ -43,7 +45,7 @@ pub fn Stretch.nearest_share(self, spot: Spot) -> F64 {
     else panic("there are two ends")
 }
 
-pub fn Stretch.distance_to(self, spot: Spot) -> F64 { (@at(@nearest_share(spot)) - spot).length() }
+pub fn Curve.distance_to(self, spot: Spot) -> F64 { (@at(@nearest_share(spot)) - spot).length() }
 
 // This is outside 0 to 1 if the arc doesn't reach that direction.
 fn Arc.share_toward(self, spot: Spot) -> F64 {
@@ -83,32 +85,32 @@ pub fn tight_corners(points: [Point], radius: F64) -> List<Point> {
 }
 
 // The path mustn't have a tight corner.
-pub fn lay(points: [Point], radius: F64) -> List<Stretch> {
+pub fn lay(points: [Point], radius: F64) -> List<Curve> {
   path = points.map(point => spot_of(point))
-  var stretches = List<Stretch>(), position = path[0]
+  var curves = List<Curve>(), position = path[0]
   for corner in 1..path.size - 1 {
     turn = turn_at(path, corner)
     start = bearing(path[corner - 1], path[corner]) - turn.sign() * pi / 2.0
     center = path[corner] - heading(start + turn / 2.0) * (radius / (turn / 2.0).cos())
-    bend = Stretch.bent(Arc { center, radius, start, turn })
-    stretches.push(:straight(Line { from: position, to: bend.at(0.0) }))
-    stretches.push(bend)
+    bend = Curve.bent(Arc { center, radius, start, turn })
+    curves.push(:straight(Line { from: position, to: bend.at(0.0) }))
+    curves.push(bend)
     position = bend.at(1.0)
   }
 
-  stretches.push(:straight(Line { from: position, to: path[path.size - 1] }))
-  stretches
+  curves.push(:straight(Line { from: position, to: path[path.size - 1] }))
+  curves
 }
 
 // Returns where the pipe is after this much of it.
-pub fn spot_after(stretches: [Stretch], length: F64) -> Spot {
+pub fn spot_after(curves: [Curve], length: F64) -> Spot {
   var left = length
-  for stretch in stretches {
-    if left < stretch.length() { return stretch.at(left / stretch.length()) }
-    left -= stretch.length()
+  for curve in curves {
+    if left < curve.length() { return curve.at(left / curve.length()) }
+    left -= curve.length()
   }
 
-  stretches[stretches.size - 1].at(1.0)
+  curves[curves.size - 1].at(1.0)
 }
 
 type Turn = Int where 20 <= it <= 150
@@ -126,19 +128,19 @@ pub fn Corner.points(self) -> List<Point> {
   ends.map(spot => nearest_point(spot))
 }
 
-pub fn Corner.stretches(self) -> List<Stretch> { lay(@points(), F64(@radius)) }
+pub fn Corner.curves(self) -> List<Curve> { lay(@points(), F64(@radius)) }
 
 // Returns the whole-millimeter points around the spot that's this far outside the bend, or inside
 // it for a negative offset. `along` chooses where.
 pub fn Corner.points_beside(self, along: u8, offset: F64) -> List<Point> {
-  :bent(arc) = @stretches()[1] else panic("a bend comes between two runs")
-  beside = Stretch.bent(Arc { ..arc, radius: arc.radius + offset })
+  :bent(arc) = @curves()[1] else panic("a bend comes between two runs")
+  beside = Curve.bent(Arc { ..arc, radius: arc.radius + offset })
   middle = nearest_point(beside.at(0.2 + 0.6 * F64(along) / 255.0))
   List.filled_by(25, index => Point { x: middle.x + index % 5 - 2, y: middle.y + index / 5 - 2 })
 }
 
-// Returns the shares at which the stretch passes the line, made endless.
-pub fn Stretch.shares_on(self, other: Line) -> List<F64> {
+// Returns the shares at which the curve passes the line, made endless.
+pub fn Curve.shares_on(self, other: Line) -> List<F64> {
   direction = (other.to - other.from).normalize() else panic("a line has a length")
   shares: List<F64> = match self {
     :straight(line) => [
@@ -158,13 +160,12 @@ pub fn Stretch.shares_on(self, other: Line) -> List<F64> {
 // within the margin of something, and none elsewhere. The slack is for those steps, the doubt on a
 // bend, and rounding each fault's place. The pipe mustn't cross itself.
 pub fn expect_one_fault_per_pass(
-  stretches: [Stretch],
+  curves: [Curve],
   places: [Point],
   margin: F64,
   distance: fn(Spot) -> F64,
 ) {
-  steps =
-    stretches.flat_map(stretch => stretch.spots(1.0)).map(at => Step { at, gap: distance(at) })
+  steps = curves.flat_map(curve => curve.spots(1.0)).map(at => Step { at, gap: distance(at) })
   for pass in steps.split_where(step => step.gap > margin + 1.5) {
     if pass.any(step => step.gap <= margin) { expect places.any(place => is_on(place, pass)) }
   }

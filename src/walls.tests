@@ -7,7 +7,7 @@ import ./main { expect_report }
 import ./plan { Area, Route }
 import ./plane { Spot, nearest_point, spot_of }
 import ./samples { plan_of }
-import ./true_pipe { Stretch }
+import ./true_pipe { Curve }
 
 // Returns what's left of the hall's bottom edge.
 fn bottom_walls(text: Str, manifold: Str = "500,500") -> List<Line> {
@@ -164,10 +164,10 @@ test "a bend leaves the floor if its true arc does, and not if that's 0.2 mm ins
 }
 
 // A plain model of the walls, which walks each room's edges and keeps what nothing opens.
-fn walked_walls(plan: Plan, step: F64) -> List<Stretch> {
-  var walls = List<Stretch>()
+fn walked_walls(plan: Plan, step: F64) -> List<Curve> {
+  var walls = List<Curve>()
   for edge in plan.rooms.flat_map(room => room.outline.edges) {
-    spots = Stretch.straight(edge).spots(step)
+    spots = Curve.straight(edge).spots(step)
     for run in spots.split_where(at => is_on_any(plan.doors, at) or plan.manifold.has(at)) {
       if run is [from, .., to] { walls.push(:straight(Line { from, to })) }
     }
