@@ -7,6 +7,7 @@ import ./outline { Outline }
 import ./plane { nearest_point, spot_of }
 import ./samples { bare_plan, faults_in }
 import ./true_pipe { Corner, Curve }
+import ./walks { Sighting, Step }
 
 const straight = "loop A: 0,0 1000,0\n"
 const corner = "loop A: 0,0 1000,0 1000,1000\n"
@@ -188,12 +189,14 @@ test "each pass of the true pipe by an obstacle is one fault, whatever their sha
 
   shape = Outline(below_ridge)
   plan = bare_plan("clearance: 20\nloop A: {written(path)}\n{obstacle.name} Z: {written(drawn)}")
-  places = checker.check(plan).faults.map(fault => fault.at)
-  margin = if obstacle is :drill { 28.0 } else { 8.0 }
-  true_pipe.expect_one_fault_per_pass(true_pipe.lay(path, 80.0), places, margin, at => {
-    if obstacle is not :joint and shape.covers(at) { return 0.0 }
-    edges.map(edge => edge.distance_to(at)).min_by(gap => gap) else panic("a ridge has edges")
+  steps = walks.walk(true_pipe.lay(path, 80.0), at => {
+    if obstacle is not :joint and shape.covers(at) { return Step { at, gap: 0.0 } }
+    gaps = edges.map(edge => edge.distance_to(at))
+    Step { at, gap: gaps.min_by(gap => gap) else panic("a ridge has edges") }
   })
+
+  found = checker.check(plan).faults.map(fault => Sighting { at: fault.at })
+  walks.expect_one_fault_per_pass(steps, found, if obstacle is :drill { 28.0 } else { 8.0 })
 }
 
 // The straight run ends 10.01 mm from the joint, which is clear of it, but in doubt for a bend.

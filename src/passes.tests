@@ -10,6 +10,7 @@ import ./outline { Outline }
 import ./plane { Bounds, Line, Spot, nearest_point, spot_of }
 import ./samples { bare_plan, through, two_rooms }
 import ./true_pipe { Curve }
+import ./walks { Sighting, Step }
 
 fn places_in(text: Str) -> List<Text> { listed_in(text).map(fault => "{fault.room} {fault.at}") }
 
@@ -171,13 +172,6 @@ fn gap(x: F64, bounds: Bounds) -> F64 {
   bounds.distance_to(Bounds.around(vec2(x, 0.0), vec2(x, 0.0)))
 }
 
-data Step { at: Spot, gap: F64, room: Text }
-
-fn is_on(place: Point, steps: [Step]) -> Bool {
-  steps.any(step => (step.at - spot_of(place)).length() <= 1.4)
-}
-
-// The slack is for the walk's steps, the doubt on a bend, and rounding each fault's place.
 test "no room is called clear while its true pipe is too near something, whatever their shapes" (
   heights: [u8; 4],
   offsets: [u8; 4],
@@ -211,7 +205,7 @@ test "no room is called clear while its true pipe is too near something, whateve
   outlines = rooms.map(((_, corners)) => Outline(points(corners)))
   walls = rooms.map(((name, corners)) => "room {name}: {corners}\n").join("")
   listed = listed_in("clearance: 16\nloop A: {written(path)}\n{obstacle.statement(drawn)}\n{walls}")
-  steps = true_pipe.lay(grid.straighten(path), 80.0).flat_map(part => part.spots(1.0)).map(at => {
+  steps = walks.walk(true_pipe.lay(grid.straighten(path), 80.0), at => {
     index = outlines.find_min_by(outline => (not outline.covers(at), outline.area))
       else panic("there are rooms")
     is_inside = outlines[index].covers(at)
@@ -221,34 +215,28 @@ test "no room is called clear while its true pipe is too near something, whateve
     Step {
       at,
       gap: gaps.min_by(length => length) else panic("a ridge has parts"),
-      room: if is_inside { rooms[index].0 } else { "" },
+      room: if is_inside { index } else { none },
     }
   })
 
+  // A bare plan has a room of its own too.
+  names = rooms.map(((name, _)) => "{name}") + ["R"]
+  found = listed.map(fault => Sighting { at: fault.at, room: names.find(fault.room) })
   margin = obstacle.margin(16)
-  for index, (room, _) in rooms {
-    places = listed.filter(fault => fault.room == room).map(fault => fault.at)
-    for pass in steps.split_where(step => step.gap > margin + 1.5) {
-      within = pass.filter(step => step.room == room and step.gap <= margin)
-      least = within.min_by(step => step.gap) else continue
-      expect places.any(place => is_on(place, pass.filter(step => step.gap <= least.gap + 1.5)))
-    }
+  on_pipe = found.filter(fault => walks.is_on_a_pass(fault.at, steps, margin))
+  walks.expect_one_fault_per_pass(steps, on_pipe, margin)
 
-    for pass in steps.split_where(step => step.gap > margin - 3.0) {
-      expect places.count(place => is_on(place, pass)) <= 1
-    }
-
-    for place in places {
-      outline = outlines[index]
-      expect outline.covers(spot_of(place))
-        or outline.edges.any(edge => edge.distance_to(spot_of(place)) <= 0.71)
-      if is_on(place, steps.filter(step => step.gap <= margin + 1.5)) { continue }
+  for index, outline in outlines {
+    for fault in found.filter(each => each.room == index) {
+      at = spot_of(fault.at)
+      expect outline.covers(at) or outline.edges.any(edge => edge.distance_to(at) <= 0.71)
+      if on_pipe.has(fault) { continue }
 
       // It's on the later run, where that touches a part of the earlier one that's not in the room.
-      touched = steps.filter(step => (step.at - spot_of(place)).length() <= margin + 1.5)
-      expect obstacle is :other_loop and beside.any(part => part.distance_to(spot_of(place)) <= 0.9)
+      touched = steps.filter(step => (step.at - at).length() <= margin + 1.5)
+      expect obstacle is :other_loop and beside.any(part => part.distance_to(at) <= 0.9)
       expect not touched.is_empty()
-      expect not touched.any(step => step.room == room and step.gap <= margin)
+      expect not touched.any(step => step.room == index and step.gap <= margin)
     }
   }
 }

@@ -5,6 +5,7 @@ import ./grid { Point }
 import ./plane { nearest_point }
 import ./samples { bare_plan, faults_in }
 import ./true_pipe { Corner, heading }
+import ./walks { Sighting, Step }
 
 test "pipes touch if their centers are no more than a diameter apart" {
   expect faults_in("loop A: 0,0 1000,0\nloop B: 300,16 900,16")
@@ -148,15 +149,12 @@ test "each unbroken touch of the true pipes is one fault, whatever their shapes"
   (a, b) = (straying(lower, 0, -1), straying(upper, gap, 1))
   found = checker.check(bare_plan("loop A: {written(a)}\nloop B: {written(b)}")).faults
   other = true_pipe.lay(b, 80.0)
-  true_pipe.expect_one_fault_per_pass(
-    true_pipe.lay(a, 80.0),
-    found.map(fault => fault.at),
-    16.0,
-    at => {
-      other.map(part => part.distance_to(at)).min_by(length => length)
-        else panic("a pipe has parts")
-    },
-  )
+  steps = walks.walk(true_pipe.lay(a, 80.0), at => {
+    gaps = other.map(part => part.distance_to(at))
+    Step { at, gap: gaps.min_by(length => length) else panic("a pipe has parts") }
+  })
+
+  walks.expect_one_fault_per_pass(steps, found.map(fault => Sighting { at: fault.at }), 16.0)
 }
 
 type RunLength = Int where 200 <= it <= 20_000

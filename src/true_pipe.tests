@@ -155,31 +155,3 @@ pub fn Curve.shares_on(self, other: Line) -> List<F64> {
 
   shares.filter(share => 0.0 < share < 1.0)  // A miss gives a NaN or an infinity.
 }
-
-// Walks the pipe a millimeter at a time, and expects one fault on each unbroken part of it that's
-// within the margin of something, and none elsewhere. The slack is for those steps, the doubt on a
-// bend, and rounding each fault's place. The pipe mustn't cross itself.
-pub fn expect_one_fault_per_pass(
-  curves: [Curve],
-  places: [Point],
-  margin: F64,
-  distance: fn(Spot) -> F64,
-) {
-  steps = curves.flat_map(curve => curve.spots(1.0)).map(at => Step { at, gap: distance(at) })
-  for pass in steps.split_where(step => step.gap > margin + 1.5) {
-    if pass.any(step => step.gap <= margin) { expect places.any(place => is_on(place, pass)) }
-  }
-
-  for pass in steps.split_where(step => step.gap > margin - 3.0) {
-    expect places.count(place => is_on(place, pass)) <= 1
-  }
-
-  near = steps.filter(step => step.gap <= margin + 1.5)
-  expect places.all(place => is_on(place, near))
-}
-
-data Step { at: Spot, gap: F64 }
-
-fn is_on(place: Point, steps: [Step]) -> Bool {
-  steps.any(step => (step.at - spot_of(place)).length() <= 1.4)
-}

@@ -8,6 +8,7 @@ import ./plan { Area, Route }
 import ./plane { Spot, nearest_point, spot_of }
 import ./samples { plan_of }
 import ./true_pipe { Curve }
+import ./walks { Sighting, Step }
 
 // Returns what's left of the hall's bottom edge.
 fn bottom_walls(text: Str, manifold: Str = "500,500") -> List<Line> {
@@ -184,8 +185,6 @@ fn is_on_floor(plan: Plan, at: Spot) -> Bool {
   is_on_any(plan.rooms, at) or is_on_any(plan.doors, at) or plan.manifold.has(at)
 }
 
-data Step { at: Spot, gap: F64, room: Size? }
-
 // Spreads a small number over a range.
 fn spread(number: u8, low: Int, high: Int) -> Int { low + Int(number) * 97 % (high - low + 1) }
 
@@ -209,15 +208,13 @@ fn sloping_plan(numbers: [u8; 12], gap: u8) -> Plan {
   plan_with(text, path)
 }
 
-// The slack is for the walks' steps, the doubt on a bend, and rounding each fault's place.
 test "each too-near part of the true pipe is one fault in each room, whatever their shapes" (
   numbers: [u8; 12],
   gap: u8,
 ) {
   plan = sloping_plan(numbers, gap)
   walls = walked_walls(plan, 0.2)
-  pipe = true_pipe.lay(plan.loops[0].points, 80.0)
-  steps = pipe.flat_map(part => part.spots(1.0)).map(at => {
+  steps = walks.walk(true_pipe.lay(plan.loops[0].points, 80.0), at => {
     var gaps = walls.map(wall => wall.distance_to(at))
     if not is_on_floor(plan, at) { gaps.push(0.0) }
     is_by_edge = plan.rooms.any(room => room.outline.edges.any(edge => edge.distance_to(at) <= 0.2))
@@ -228,30 +225,10 @@ test "each too-near part of the true pipe is one fault in each room, whatever th
     }
   })
 
-  margin = 8.0 + F64(gap % 60)
-  found = checker.check(plan).faults.filter(fault => fault.problem is :near_wall(_, _))
-  for pass in steps.split_where(step => step.gap > margin + 1.5) {
-    if pass.any(step => step.gap <= margin) { expect found.any(fault => is_on(fault.at, pass)) }
-  }
-
-  for room in 0..plan.rooms.size {
-    places = found.filter(fault => fault.room(plan) == room).map(fault => fault.at)
-    for pass in steps.split_where(step => step.gap > margin + 1.5) {
-      within = pass.filter(step => step.room == room and step.gap <= margin)
-      least = within.min_by(step => step.gap) else continue
-      expect places.any(place => is_on(place, pass.filter(step => step.gap <= least.gap + 1.5)))
-    }
-
-    for pass in steps.split_where(step => step.gap > margin - 3.0) {
-      expect places.count(place => is_on(place, pass)) <= 1
-    }
-  }
-
-  expect found.all(fault => is_on(fault.at, steps.filter(step => step.gap <= margin + 1.5)))
-}
-
-fn is_on(place: Point, steps: [Step]) -> Bool {
-  steps.any(step => (step.at - spot_of(place)).length() <= 1.4)
+  found = checker.check(plan).faults
+    .filter(fault => fault.problem is :near_wall(_, _))
+    .map(fault => Sighting { at: fault.at, room: fault.room(plan) })
+  walks.expect_one_fault_per_pass(steps, found, 8.0 + F64(gap % 60))
 }
 
 test "a wall-gap and a door change no other fault, and no length or patch" (
