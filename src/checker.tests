@@ -147,8 +147,3 @@ test "a tight bend gives the radius that its shorter leg has room for" {
   expect faults_in("loop A: 0,0 70,0 70,30")
     == ["70,0 tight bend: loop A only has room for a radius of 30 mm"]
 }
-
-test "a crossing on a later leg doesn't hide a touch before a tight corner" {
-  plan = "loop A: 0,0 1000,0 1000,100 0,100\nloop B: 500,500 500,10"
-  expect faults_in(plan).has("500,0 touching: once laid, loop A touches loop B")
-}

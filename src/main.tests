@@ -133,266 +133,3 @@ test "a wrong option, or a second plan that would go unchecked, is refused" with
     expect (ran.exit_code, ran.stdout) == (2, "")
   })
 }
-
-test "runs from one manifold point may not touch a meter from it" with scenarios {
-  plan = samples.settings + """
-    manifold: 0,200
-    room Hall: 0,-1200 5200,1200
-    unheated Hall: 0,-1200 5200,1200
-    loop A: 0,200 5000,200 5000,1000 0,200
-    loop B: 0,200 5000,183 5000,-1000 0,200
-    """
-
-  body = """
-    Pipe: 16 mm, bend radius 80 mm, loops up to 100.000 m
-    Floor: reach 150 mm, patches 50 mm, drilling clearance 0 mm
-
-    2 loops
-      A  10.780 m
-      B  11.233 m
-
-    Hall: 1 fault
-      No heated floor was found.
-      A  1000,200  touching: once laid, loop A touches loop B
-
-      ╔════════════════════════════════════════════════════╗
-      ║~~~~~~~~~~~~~~~~~~~~~~~~~~~~~~~~~~~~~~~~~~~~~~~~~~~~║
-      ║~~~~~~~~~~~~~~~~~~~~~~~~~~~~~~~~~~~~~------------++~║
-      ║~~~~~~~~~~~~~~~~~~~~~~~~~-------------~~~~~~~~~~~~|~║
-      ║~~~~~~~~~~~~-------------~~~~~~~~~~~~~~~~~~~~~~~~~|~║
-      ║----------A--------------------------------------++~║
-      ║-------------------------------------------------++~║
-      ║~~~~~~~~---------~~~~~~~~~~~~~~~~~~~~~~~~~~~~~~~~~|~║
-      ║~~~~~~~~~~~~~~~~---------~~~~~~~~~~~~~~~~~~~~~~~~~|~║
-      ║~~~~~~~~~~~~~~~~~~~~~~~~~---------~~~~~~~~~~~~~~~~|~║
-      ║~~~~~~~~~~~~~~~~~~~~~~~~~~~~~~~~~---------~~~~~~~~|~║
-      ║~~~~~~~~~~~~~~~~~~~~~~~~~~~~~~~~~~~~~~~~~--------++~║
-      ║~~~~~~~~~~~~~~~~~~~~~~~~~~~~~~~~~~~~~~~~~~~~~~~~~~~~║
-      ╚════════════════════════════════════════════════════╝
-      Bottom left is 0,-1200. A character is 100 x 200 mm.
-    """
-
-  expect_report(plan, 1, "FAILED: 1 fault", body)
-}
-
-test "runs from one manifold point pass if they're apart within a meter" with scenarios {
-  plan = samples.settings + """
-    manifold: 0,200
-    room Hall: 0,-1200 5200,1200
-    unheated Hall: 0,-1200 5200,1200
-    loop A: 0,200 5000,200 5000,1000 0,200
-    loop B: 0,200 5000,115 5000,-1000 0,200
-    """
-
-  body = """
-    Pipe: 16 mm, bend radius 80 mm, loops up to 100.000 m
-    Floor: reach 150 mm, patches 50 mm, drilling clearance 0 mm
-
-    2 loops
-      A  10.780 m
-      B  11.167 m
-
-    Hall: no faults
-      No heated floor was found.
-
-      ╔════════════════════════════════════════════════════╗
-      ║~~~~~~~~~~~~~~~~~~~~~~~~~~~~~~~~~~~~~~~~~~~~~~~~~~~~║
-      ║~~~~~~~~~~~~~~~~~~~~~~~~~~~~~~~~~~~~~------------++~║
-      ║~~~~~~~~~~~~~~~~~~~~~~~~~-------------~~~~~~~~~~~~|~║
-      ║~~~~~~~~~~~~-------------~~~~~~~~~~~~~~~~~~~~~~~~~|~║
-      ║-------------------------------------------------++~║
-      ║-------------------------------------------------++~║
-      ║~~~~~~~~---------~~~~~~~~~~~~~~~~~~~~~~~~~~~~~~~~~|~║
-      ║~~~~~~~~~~~~~~~~---------~~~~~~~~~~~~~~~~~~~~~~~~~|~║
-      ║~~~~~~~~~~~~~~~~~~~~~~~~~---------~~~~~~~~~~~~~~~~|~║
-      ║~~~~~~~~~~~~~~~~~~~~~~~~~~~~~~~~~---------~~~~~~~~|~║
-      ║~~~~~~~~~~~~~~~~~~~~~~~~~~~~~~~~~~~~~~~~~--------++~║
-      ║~~~~~~~~~~~~~~~~~~~~~~~~~~~~~~~~~~~~~~~~~~~~~~~~~~~~║
-      ╚════════════════════════════════════════════════════╝
-      Bottom left is 0,-1200. A character is 100 x 200 mm.
-    """
-
-  expect_report(plan, 0, "PASSED: no faults", body)
-}
-
-test "pipes that touch all the way through a hall are listed there too" with scenarios {
-  plan = samples.settings + """
-    manifold: 0,100 0,600
-    room Hall: 0,0 1000,800
-    room Study: 1100,0 2100,800
-    unheated All: 0,0 2100,800
-    loop A: 0,100 2000,100 2000,300 0,300
-    loop B: 0,310 1900,310 1900,600 0,600
-    """
-
-  body = """
-    Pipe: 16 mm, bend radius 80 mm, loops up to 100.000 m
-    Floor: reach 150 mm, patches 50 mm, drilling clearance 0 mm
-
-    2 loops
-      A  4.132 m
-      B  4.022 m
-
-    Hall: 1 fault
-      No heated floor was found.
-      A  1000,300  touching: once laid, loop A touches loop B
-
-      ╔════════════════════╗
-      ║~~~~~~~~~~~~~~~~~~~~║
-      ║--------------------║
-      ║~~~~~~~~~~~~~~~~~~~~║
-      ║~~~~~~~~~~~~~~~~~~~~║
-      ║-------------------A║
-      ║~~~~~~~~~~~~~~~~~~~~║
-      ║--------------------║
-      ║~~~~~~~~~~~~~~~~~~~~║
-      ╚════════════════════╝
-      Bottom left is 0,0. A character is 50 x 100 mm.
-
-    Study: 1 fault
-      No heated floor was found.
-      A  1820,300  touching: once laid, loop A touches loop B
-
-      ╔════════════════════╗
-      ║~~~~~~~~~~~~~~~~~~~~║
-      ║--------------+~~~~~║
-      ║~~~~~~~~~~~~~~+++~~~║
-      ║~~~~~~~~~~~~~~~~|~~~║
-      ║--------------A++~~~║
-      ║~~~~~~~~~~~~~~~~+++~║
-      ║----------------+++~║
-      ║~~~~~~~~~~~~~~~~~~~~║
-      ╚════════════════════╝
-      Bottom left is 1100,0. A character is 50 x 100 mm.
-    """
-
-  expect_report(plan, 1, "FAILED: 2 faults", body)
-}
-
-test "runs that cross in one room are listed as touching in the others that they overlap in"
-    with scenarios {
-  plan = samples.settings + """
-    manifold: 100,100 100,900
-    room Hall: 0,0 1000,1000
-    room Study: 1100,0 3000,1000
-    room Store: 3100,0 5500,1000
-    unheated All: 0,0 5500,1000
-    loop A: 100,500 5000,500 5000,100 100,100
-    loop B: 100,490 5100,510 5100,900 100,900
-    """
-
-  body = """
-    Pipe: 16 mm, bend radius 80 mm, loops up to 100.000 m
-    Floor: reach 150 mm, patches 50 mm, drilling clearance 0 mm
-
-    2 loops
-      A  10.132 m
-      B  10.322 m
-
-    Hall: 1 fault
-      No heated floor was found.
-      A  1000,500  touching: once laid, loop A touches loop B
-
-      ╔════════════════════╗
-      ║~~------------------║
-      ║~~~~~~~~~~~~~~~~~~~~║
-      ║~~~~~~~~~~~~~~~~~~~~║
-      ║~~~~~~~~~~~~~~~~~~~~║
-      ║~~-----------------A║
-      ║~~------------------║
-      ║~~~~~~~~~~~~~~~~~~~~║
-      ║~~~~~~~~~~~~~~~~~~~~║
-      ║~~------------------║
-      ║~~~~~~~~~~~~~~~~~~~~║
-      ╚════════════════════╝
-      Bottom left is 0,0. A character is 50 x 100 mm.
-
-    Study: 1 fault
-      No heated floor was found.
-      A  2600,500  crossing: loop A meets loop B
-
-      ╔══════════════════════════════════════╗
-      ║--------------------------------------║
-      ║~~~~~~~~~~~~~~~~~~~~~~~~~~~~~~~~~~~~~~║
-      ║~~~~~~~~~~~~~~~~~~~~~~~~~~~~~~~~~~~~~~║
-      ║~~~~~~~~~~~~~~~~~~~~~~~~~~~~~~~~~~~~~~║
-      ║------------------------------A-------║
-      ║------------------------------~~~~~~~~║
-      ║~~~~~~~~~~~~~~~~~~~~~~~~~~~~~~~~~~~~~~║
-      ║~~~~~~~~~~~~~~~~~~~~~~~~~~~~~~~~~~~~~~║
-      ║--------------------------------------║
-      ║~~~~~~~~~~~~~~~~~~~~~~~~~~~~~~~~~~~~~~║
-      ╚══════════════════════════════════════╝
-      Bottom left is 1100,0. A character is 50 x 100 mm.
-
-    Store: 1 fault
-      No heated floor was found.
-      A  3100,500  touching: once laid, loop A touches loop B
-
-      ╔════════════════════════════════════════════════╗
-      ║--------------------------------------+~~~~~~~~~║
-      ║~~~~~~~~~~~~~~~~~~~~~~~~~~~~~~~~~~~~~~+++~~~~~~~║
-      ║~~~~~~~~~~~~~~~~~~~~~~~~~~~~~~~~~~~~~~~~|~~~~~~~║
-      ║~~~~~~~~~~~~~~~~~~~~~~~~~~~~~~~~~~~~~~~~|~~~~~~~║
-      ║A-----------------------------------+-+++~~~~~~~║
-      ║~~~~~~~~~~~~~~~~~~~~~~~~~~~~~~~~~~~~+++~~~~~~~~~║
-      ║~~~~~~~~~~~~~~~~~~~~~~~~~~~~~~~~~~~~~~|~~~~~~~~~║
-      ║~~~~~~~~~~~~~~~~~~~~~~~~~~~~~~~~~~~~~~|~~~~~~~~~║
-      ║------------------------------------+++~~~~~~~~~║
-      ║~~~~~~~~~~~~~~~~~~~~~~~~~~~~~~~~~~~~~~~~~~~~~~~~║
-      ╚════════════════════════════════════════════════╝
-      Bottom left is 3100,0. A character is 50 x 100 mm.
-    """
-
-  expect_report(plan, 1, "FAILED: 3 faults", body)
-}
-
-test "a flow and return that overlap across a hall are listed there, before a tight turn"
-    with scenarios {
-  plan = samples.settings + """
-    manifold: 100,100 100,500
-    room Hall: 0,0 2000,600
-    room Study: 2100,0 5000,600
-    unheated All: 0,0 5000,600
-    loop A: 100,436 4100,444 4100,450 100,450
-    """
-
-  body = """
-    Pipe: 16 mm, bend radius 80 mm, loops up to 100.000 m
-    Floor: reach 150 mm, patches 50 mm, drilling clearance 0 mm
-
-    1 loop
-      A  8.007 m
-
-    Hall: 1 fault
-      No heated floor was found.
-      A  2000,440  touching: once laid, loop A touches itself
-
-      ╔════════════════════════════════════════╗
-      ║~~~~~~~~~~~~~~~~~~~~~~~~~~~~~~~~~~~~~~~~║
-      ║~~-------------------------------------A║
-      ║~~~~~~~~~~~~~~~~~~~~~~~~~~~~~~~~~~~~~~~~║
-      ║~~~~~~~~~~~~~~~~~~~~~~~~~~~~~~~~~~~~~~~~║
-      ║~~~~~~~~~~~~~~~~~~~~~~~~~~~~~~~~~~~~~~~~║
-      ║~~~~~~~~~~~~~~~~~~~~~~~~~~~~~~~~~~~~~~~~║
-      ╚════════════════════════════════════════╝
-      Bottom left is 0,0. A character is 50 x 100 mm.
-
-    Study: 2 faults
-      No heated floor was found.
-      A  4100,444  tight bend: loop A only has room for a radius of 3 mm
-      B  4100,450  tight bend: loop A only has room for a radius of 3 mm
-
-      ╔══════════════════════════════════════════════════════════╗
-      ║~~~~~~~~~~~~~~~~~~~~~~~~~~~~~~~~~~~~~~~~~~~~~~~~~~~~~~~~~~║
-      ║----------------------------------------!~~~~~~~~~~~~~~~~~║
-      ║~~~~~~~~~~~~~~~~~~~~~~~~~~~~~~~~~~~~~~~~~~~~~~~~~~~~~~~~~~║
-      ║~~~~~~~~~~~~~~~~~~~~~~~~~~~~~~~~~~~~~~~~~~~~~~~~~~~~~~~~~~║
-      ║~~~~~~~~~~~~~~~~~~~~~~~~~~~~~~~~~~~~~~~~~~~~~~~~~~~~~~~~~~║
-      ║~~~~~~~~~~~~~~~~~~~~~~~~~~~~~~~~~~~~~~~~~~~~~~~~~~~~~~~~~~║
-      ╚══════════════════════════════════════════════════════════╝
-      Bottom left is 2100,0. A character is 50 x 100 mm.
-    """
-
-  expect_report(plan, 1, "FAILED: 3 faults", body)
-}

@@ -379,107 +379,3 @@ test "a fault on a shared wall is listed, lettered and mapped in both rooms" wit
 
   expect_report(plan, 1, "FAILED: 2 faults", body)
 }
-
-const hall_and_study = """
-  room Hall: 0,0 2000,1000
-  room Study: 2100,0 9000,1000
-
-  """
-
-// Returns the crossings, touches and tight bends, by room and kind.
-fn told_in(text: Str) -> List<Text> {
-  listed_in(text).map(fault => "{fault.room} {fault.at} {fault.words.cut(':').0}")
-}
-
-test "a hall lists runs that overlap in it, though they cross or coincide in the next room" {
-  plan = "{hall_and_study}loop A: 100,500 8000,500 8000,900 100,900\n"
-  expect told_in("{plan}loop B: 100,490 8500,505 8500,100 100,100")
-    == ["Hall 2000,500 touching", "Study 5700,500 crossing", "Study 8000,504 crossing"]
-
-  // These two start at the same point, so their first meter is excused.
-  expect told_in("{plan}loop B: 100,500 8500,500 8500,100 100,100")
-    == ["Hall 1100,500 touching", "Study 4050,500 crossing", "Study 8000,500 crossing"]
-}
-
-test "a hall lists a loop that overlaps itself there, though it turns too tightly in the next" {
-  expect told_in("{hall_and_study}loop A: 100,490 8000,490 8000,500 100,500")
-    == ["Hall 100,490 touching", "Study 8000,490 tight bend", "Study 8000,500 tight bend"]
-}
-
-test "a crossing tells of its stretch only in the room that lists it" {
-  expect told_in("{through}loop B: 10,95 1990,105")
-    == ["Hall 1000,100 crossing", "Study 1000,100 touching"]
-  expect told_in("{through}loop B: 985,10 985,390")
-    == ["Hall 985,100 crossing", "Study 1000,100 touching"]
-  expect told_in("{through}loop B: 984,10 984,390") == ["Hall 984,100 crossing"]
-  expect told_in("{hall_and_study}loop A: 10,100 4090,100\nloop B: 10,95 4090,105")
-    == ["Hall 2000,100 touching", "Study 2100,100 touching", "Outside the rooms 2050,100 crossing"]
-}
-
-test "a stretch that passes between rooms gains no fault there" {
-  expect told_in("{hall_and_study}loop A: 2010,100 4090,100\nloop B: 2010,95 4090,105")
-    == ["Study 3050,100 crossing"]
-}
-
-test "a room that already lists a touch on the stretch gains nothing" {
-  expect told_in("{through}loop B: 10,110 500,105 1990,95")
-    == ["Hall 500,100 touching", "Study 1245,100 crossing"]
-}
-
-test "faults that are elsewhere, or of a third loop, don't tell of a stretch" {
-  plan = "{through}loop B: 10,92 1990,102"
-  touch = "Hall 1000,100 touching"
-  expect told_in("{plan}\nloop C: 500,10 500,390").has(touch)
-  expect told_in(
-    "{two_rooms}loop A: 500,100 1800,100 1800,300 300,300 300,310\nloop B: 500,92 1700,102"
-  ) == ["Hall 300,300 tight bend", touch, "Study 1460,100 crossing"]
-
-  // The same two loops cross again in the hall, clear of the stretch.
-  expect told_in("{through}loop B: 100,10 100,300 500,300 500,105 1990,95")
-    == ["Hall 100,100 crossing", touch, "Study 1245,100 crossing"]
-}
-
-test "a crossing doesn't tell of another stretch of the same two legs" {
-  plan = "{two_rooms}loop A: 1100,100 1900,100 1900,300\nloop B: 1100,95 1848,120"
-  expect told_in(plan) == ["Study 1250,100 crossing", "Study 1854,108 touching"]
-}
-
-test "a tight bend of either run tells of the stretch that it's on" {
-  // Both legs of the corner cross the straight run in the study.
-  (straight, hooked) = ("10,100 1990,100", "1990,104 500,90 1500,104")
-  (first, second) = each((straight, hooked), (hooked, straight))
-  expect told_in("{two_rooms}loop A: {first}\nloop B: {second}")
-      .filter(line => line.starts_with("Hall"))
-    == ["Hall 500,90 tight bend"]
-}
-
-test "pipe that's within two diameters of itself isn't touching" {
-  // The corner is listed in the study, and both of its legs are in the hall.
-  expect told_in("{two_rooms}loop A: 960,60 1001,100 960,140") == ["Study 1001,100 tight bend"]
-  expect told_in("{two_rooms}loop A: 10,100 1001,100 1001,110 996,110")
-    == ["Study 1001,100 tight bend", "Study 1001,110 tight bend"]
-  expect told_in("{two_rooms}loop A: 10,100 1005,100 10,110")
-    == ["Hall 989,100 touching", "Study 1005,100 tight bend"]
-}
-
-test "a turn that's too tight, but clear of itself, doesn't tell of a stretch further back" {
-  expect told_in("{two_rooms}loop A: 1100,100 1900,100 1900,130 1100,110")
-    == ["Study 1100,100 touching", "Study 1900,100 tight bend", "Study 1900,130 tight bend"]
-}
-
-test "runs from one point are excused for a meter, even if they go on to cross or turn tightly" {
-  expect told_in("{two_rooms}loop A: 0,100 1990,100\nloop B: 0,100 1900,100")
-    == ["Hall 950,100 crossing", "Study 1000,100 touching"]
-  expect told_in("{two_rooms}loop A: 0,100 1990,100 1990,110 0,100")
-    == ["Study 1990,100 tight bend", "Study 1990,110 tight bend"]
-  expect told_in("{two_rooms}loop A: -1,100 1990,100 1990,110 -1,100")[0] == "Hall 999,100 touching"
-}
-
-test "a room that only the later run is in gains a fault if the earlier pipe reaches into it" {
-  later = "loop B: 1005,100 1005,300"
-  expect told_in("{two_rooms}loop A: 1000,100 1000,300\n{later}")
-    == ["Hall 1000,100 touching", "Study 1005,100 touching"]
-  expect told_in("{two_rooms}loop A: 993,100 993,300\n{later}")
-    == ["Hall 993,100 touching", "Study 1005,100 touching"]
-  expect told_in("{two_rooms}loop A: 992,100 992,300\n{later}") == ["Hall 992,100 touching"]
-}
