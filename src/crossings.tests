@@ -1,4 +1,5 @@
 import ./drawing { points }
+import ./samples { faults_in }
 
 fn places(paths: [Str]) -> Text {
   found = find(legs_of(paths.map(path => points(path))))
@@ -67,4 +68,11 @@ test "a path's crossings match a search of every fraction" (corners: [(Small, Sm
   }
 
   expect find(legs_of([path])).map(found => (Int(found.first), Int(found.second))) == expected
+}
+
+test "a crossing names its loops, and is listed once even at a corner" {
+  expect faults_in("loop A: 0,0 1000,1000 1000,0 0,1000")
+    == ["500,500 crossing: loop A meets itself"]
+  expect faults_in("loop A: 0,0 500,500 1000,0\nloop B: 0,1000 500,500 1000,1000")
+    == ["500,500 crossing: loop A meets loop B"]
 }
