@@ -1,4 +1,6 @@
 // Tests what the kinds of fault share, and how they are put together.
+import server/scenarios
+import ./main { expect_report }
 import ./samples { faults_in }
 
 test "each loop is checked, under its own name" {
@@ -41,4 +43,48 @@ test "a tie goes the same way on a slope" {
     s_bend = "loop A: -9000,0 0,0 {3 * n},{4 * n} 9000,{4 * n}"
     expect faults_in(s_bend, diameter: 1, radius: 5 * n) == []
   }
+}
+
+test "faults of different kinds at one point keep their order" with scenarios {
+  plan = """
+    diameter: 16
+    bend-radius: 80
+    max-length: 900
+    reach: 150
+    wall-gap: 0
+    manifold: 100,100 100,300
+    room Hall: 0,0 1000,400
+    cabinet Sink: 1000,50 1100,150
+    drill Bolts: 1000,50 1100,150
+    unheated All: 0,0 1000,400
+    joint Sill: 1000,50 1000,150
+    loop A: 100,100 1500,100 1500,300 100,300
+    """
+
+  body = """
+    Pipe: 16 mm, bend radius 80 mm, loops up to 0.900 m
+    Floor: reach 150 mm, patches 50 mm, drilling clearance 0 mm
+    Walls: gap 0 mm
+
+    1 loop
+      A  2.932 m
+
+    Hall: 5 faults
+      No heated floor was found.
+      A  1000,100  too long: loop A is 2.932 m, and passes the limit here
+      B  1000,100  drilling: loop A runs in zone Bolts
+      C  1000,100  cabinet: loop A runs under Sink
+      D  1000,100  joint: loop A meets Sill with no sleeve
+      E  1000,100  wall: loop A hits a wall or leaves the floor
+
+      ╔════════════════════╗
+      ║~~------------------║
+      ║~~~~~~~~~~~~~~~~~~~~║
+      ║~~-----------------!║
+      ║~~~~~~~~~~~~~~~~~~~x║
+      ╚════════════════════╝
+      Bottom left is 0,0. A character is 50 x 100 mm.
+    """
+
+  expect_report(plan, 1, "FAILED: 5 faults", body)
 }

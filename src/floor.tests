@@ -1,4 +1,6 @@
+import server/scenarios
 import ./checker
+import ./main { expect_report }
 import ./reader
 import ./samples { plan_of }
 
@@ -155,4 +157,41 @@ test "no patch-size lets floor pass that's far beyond the reach" (reach: Side, s
 
     if checker.check(plan).faults.is_empty() { expect furthest <= 1.71 * F64(reach) + 1.0 }
   }
+}
+
+// Along the cabinet's front, the floor is 199 mm from the pipe.
+test "floor beside a cabinet passes if its patch's middle is under the cabinet" with scenarios {
+  plan = samples.settings + """
+    manifold: 100,100 100,500
+    room Hall: 100,0 1900,1000
+    cabinet Units: 100,574 1900,1000
+    loop A: 100,100 2100,100 2100,375 100,375
+    """
+
+  body = """
+    Pipe: 16 mm, bend radius 80 mm, loops up to 100.000 m
+    Floor: reach 150 mm, patches 50 mm, drilling clearance 0 mm
+
+    1 loop
+      A  4.207 m
+
+    Hall: no faults
+      0.990 m2 of heated floor, with patches up to 150 mm from a pipe.
+
+      ╔════════════════════════════════════╗
+      ║====================================║
+      ║====================================║
+      ║====================================║
+      ║====================================║
+      ║====================================║
+      ║....................................║
+      ║------------------------------------║
+      ║....................................║
+      ║------------------------------------║
+      ║....................................║
+      ╚════════════════════════════════════╝
+      Bottom left is 100,0. A character is 50 x 100 mm.
+    """
+
+  expect_report(plan, 0, "PASSED: no faults", body)
 }

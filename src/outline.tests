@@ -30,6 +30,12 @@ test "a line touches an outline from inside, through it or at an edge" {
   expect not shape.touches(line(each("25,30 50,30", "21,30 50,30")))
 }
 
+test "an outline encloses a line only if all of it is inside, and clear of the edges" {
+  shape = Outline(points(l_shape))
+  expect shape.encloses(line("5,30 30,5"))
+  expect not shape.encloses(line(each("15,35 35,15", "10,30 30,10", "5,5 40,5", "25,25 30,30")))
+}
+
 test "cutting an outline out of a line leaves what's outside" {
   shape = Outline(points(l_shape))
   expect shape.cut_out_of(line("-20,30 60,30")) == [line("-20,30 0,30"), line("20,30 60,30")]

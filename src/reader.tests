@@ -195,3 +195,19 @@ test "a door needs a wall-gap, and a room's edge to touch" with scenarios {
       == refused("line 8: door Front: it touches no room's edge")
   })
 }
+
+test "each door is read and tried against the rooms before the next, and before any cabinet"
+    with scenarios {
+  plan = samples.settings + """
+    wall-gap: 50
+    manifold: 100,100 100,300
+    room Hall: 0,0 1000,400
+    cabinet Sink: 500,0 500,100
+    door Back: 1001,0 1100,400
+    door Front: 0,0 -100,400 -100,0 0,400
+    """
+
+  with_tool(() => {
+    expect run_command("", input: plan) == refused("line 9: door Back: it touches no room's edge")
+  })
+}

@@ -586,3 +586,40 @@ test "a sheet tells of a touch that another room gained" with scenarios {
 
   expect_report(plan, 1, "FAILED: 2 faults", body, "--room Study")
 }
+
+test "a sheet of distances tells of a joint on its wall under the other room" with scenarios {
+  plan = samples.settings + """
+    manifold: 100,100 100,300
+    room Hall: 0,0 1000,400
+    room Study: 1000,0 2100,400
+    sleeve Flow: 950,91 1050,109
+    sleeve Return: 950,292 1050,350
+    joint Door: 1000,0 1000,400
+    loop A: 100,100 2050,100 2050,300 100,300
+    """
+
+  body = """
+    Pipe: 16 mm, bend radius 80 mm, loops up to 100.000 m
+    Floor: reach 150 mm, patches 50 mm, drilling clearance 0 mm
+    Sheet for: Study
+
+    1 loop
+      A  4.032 m
+
+    Study: no faults
+      0.440 m2 of heated floor, with patches up to 108 mm from a pipe.
+
+      ╔══════════════════════╗
+      ║5555555555555555555557║
+      ║5555555555555555555412║
+      ║5555555555555555555412║
+      ║5555555555555555555557║
+      ╚══════════════════════╝
+      Bottom left is 1000,0. A character is 50 x 100 mm.
+
+    In other rooms: 1 fault
+      Hall  1000,300  joint: loop A meets Door with no sleeve
+    """
+
+  expect_report(plan, 1, "FAILED: 1 fault", body, "--distances --room Study")
+}

@@ -1,7 +1,9 @@
 import vectors { vec2 }
+import server/scenarios
 import ./checker
 import ./drawing { line, points, spot, written }
 import ./grid { Point, Segment }
+import ./main { expect_report }
 import ./plane { spot_of }
 import ./samples
 import ./true_pipe { Corner, Curve }
@@ -274,4 +276,51 @@ test "a hall doesn't search the pipe that's in the rooms inside it, wherever the
   has_own_pipe: Bool,
 ) {
   expect measure_hall(offices, has_own_pipe) >= 12
+}
+
+// Both ends of the upper run are in the store, so only its middle shows that it isn't enclosed.
+test "pipe that leaves a smaller room and comes back warms the hall between" with scenarios {
+  plan = samples.settings + """
+    manifold: 100,100 100,400
+    room Hall: 0,0 1400,550
+    room Store: 0,0 1400,0 1400,550 1000,550 1000,250 400,250 400,550 0,550
+    unheated Store: 0,0 1400,0 1400,550 1000,550 1000,250 400,250 400,550 0,550
+    loop A: 100,100 1200,100 1200,400 100,400
+    """
+
+  body = """
+    Pipe: 16 mm, bend radius 80 mm, loops up to 100.000 m
+    Floor: reach 150 mm, patches 50 mm, drilling clearance 0 mm
+
+    1 loop
+      A  2.432 m
+
+    Hall: no faults
+      0.180 m2 of heated floor, with patches up to 125 mm from a pipe.
+
+      ╔════════════════════════════╗
+      ║        ............        ║
+      ║        ------------        ║
+      ║        ............        ║
+      ║        ............        ║
+      ║                            ║
+      ║                            ║
+      ╚════════════════════════════╝
+      Bottom left is 0,0. A character is 50 x 100 mm.
+
+    Store: no faults
+      No heated floor was found.
+
+      ╔════════════════════════════╗
+      ║~~~~~~~~            ~~~~~~~~║
+      ║~~------            --+~~~~~║
+      ║~~~~~~~~            ~~+++~~~║
+      ║~~~~~~~~~~~~~~~~~~~~~~~~|~~~║
+      ║~~--------------------+++~~~║
+      ║~~~~~~~~~~~~~~~~~~~~~~~~~~~~║
+      ╚════════════════════════════╝
+      Bottom left is 0,0. A character is 50 x 100 mm.
+    """
+
+  expect_report(plan, 0, "PASSED: no faults", body)
 }

@@ -633,3 +633,101 @@ test "a flow and return that overlap across a hall are listed there, before a ti
 
   expect_report(plan, 1, "FAILED: 3 faults", body)
 }
+
+test "a room that only the later run is in has its touch, and the other has none" with scenarios {
+  plan = samples.settings + """
+    manifold: 700,-100 1300,-100
+    room Hall: 0,0 1000,400
+    room Study: 1000,0 2000,400
+    unheated All: 0,0 2000,400
+    loop A: 1000,-100 1000,700 700,700 700,-100
+    loop B: 1005,-100 1005,700 1300,700 1300,-100
+    """
+
+  body = """
+    Pipe: 16 mm, bend radius 80 mm, loops up to 100.000 m
+    Floor: reach 150 mm, patches 50 mm, drilling clearance 0 mm
+
+    2 loops
+      A  1.832 m
+      B  1.827 m
+
+    Hall: no faults
+      No heated floor was found.
+
+      ╔════════════════════╗
+      ║~~~~~~~~~~~~~~|~~~~|║
+      ║~~~~~~~~~~~~~~|~~~~|║
+      ║~~~~~~~~~~~~~~|~~~~|║
+      ║~~~~~~~~~~~~~~|~~~~|║
+      ╚════════════════════╝
+      Bottom left is 0,0. A character is 50 x 100 mm.
+
+    Study: 1 fault
+      No heated floor was found.
+      A  1005,0  touching: once laid, loop A touches loop B
+
+      ╔════════════════════╗
+      ║|~~~~~|~~~~~~~~~~~~~║
+      ║|~~~~~|~~~~~~~~~~~~~║
+      ║|~~~~~|~~~~~~~~~~~~~║
+      ║A~~~~~|~~~~~~~~~~~~~║
+      ╚════════════════════╝
+      Bottom left is 1000,0. A character is 50 x 100 mm.
+
+    Outside the rooms: 1 fault
+      -  1000,-100  touching: once laid, loop A touches loop B
+    """
+
+  expect_report(plan, 1, "FAILED: 2 faults", body)
+}
+
+test "a third loop's crossing doesn't tell of a stretch" with scenarios {
+  plan = samples.settings + """
+    manifold: 100,-100 600,500
+    room Hall: 0,0 1000,400
+    room Study: 1100,0 3000,400
+    unheated All: 0,0 3000,400
+    loop A: 100,200 2800,200 2800,20 100,20
+    loop B: 100,190 2900,204 2900,380 100,380
+    loop C: 600,100 900,100 900,300 600,300
+    """
+
+  body = """
+    Pipe: 16 mm, bend radius 80 mm, loops up to 100.000 m
+    Floor: reach 150 mm, patches 50 mm, drilling clearance 0 mm
+
+    3 loops
+      A  5.512 m
+      B  5.708 m
+      C  0.732 m
+
+    Hall: 3 faults
+      No heated floor was found.
+      A  900,194   crossing: loop B meets loop C
+      B  900,200   crossing: loop A meets loop C
+      C  1000,200  touching: once laid, loop A touches loop B
+
+      ╔════════════════════╗
+      ║~~--------------+---║
+      ║~~--------------++BC║
+      ║~~--------------++A-║
+      ║~~------------------║
+      ╚════════════════════╝
+      Bottom left is 0,0. A character is 50 x 100 mm.
+
+    Study: 1 fault
+      No heated floor was found.
+      A  2100,200  crossing: loop A meets loop B
+
+      ╔══════════════════════════════════════╗
+      ║----------------------------------+++~║
+      ║--------------------A-----------+-+++~║
+      ║--------------------~~~~~~~~~~~~+++~~~║
+      ║--------------------------------++~~~~║
+      ╚══════════════════════════════════════╝
+      Bottom left is 1100,0. A character is 50 x 100 mm.
+    """
+
+  expect_report(plan, 1, "FAILED: 4 faults", body)
+}
