@@ -8,7 +8,7 @@ import ./pipe { Pipe }
 import ./plan { Area, Plan }
 import ./plane { nearest_point }
 import ./touching
-import ./walls { Walls }
+import ./walls
 
 pub data Findings {
   pipes: List<Pipe>,              // for each of the plan's loops
@@ -55,13 +55,13 @@ pub fn check(plan: Plan) -> Findings {
 
   // With a wall-gap, a plan only passes if its pipe was measured as on the floor and clear of the
   // walls. Without one, there are no wall faults.
-  claim if result.faults.is_empty() { are_clear_of_walls(result.pipes, plan) }
+  claim if result.faults.is_empty() { walls.are_clear_of_walls(result.pipes, plan) }
   claim if plan.settings.wall_gap is none {
     every fault in result.faults { fault.problem is not :near_wall(_, _) }
   }
 
   // No room is clear while pipe inside it was measured as too near a wall.
-  claim every pipe in result.pipes { flags_walls(result.faults, pipe, plan) }
+  claim every pipe in result.pipes { walls.flags_walls(result.faults, pipe, plan) }
 
   // A door has just the loops below it that weren't measured as clear, were it a drilling zone.
   claim result.below_doors.size == plan.doors.size and every index, below in result.below_doors {
@@ -98,44 +98,10 @@ pub fn check(plan: Plan) -> Findings {
   found.append(touching.find(plan, pipes, legs, crossed))
   found.append(loop_faults(plan, pipes))
   found.append(floor_faults(plan, floors))
-  found.append(wall_faults(plan, pipes))
+  found.append(walls.find(plan, pipes))
 
   // Several pairs of legs meet at one point if it's a corner.
   Findings { pipes, floors, below_doors, faults: without_repeats(found, plan) }
-}
-
-fn wall_faults(plan: Plan, pipes: [Pipe]) -> List<Fault> {
-  proved require pipes.size == plan.loops.size
-  claim every fault in result { fault.problem is :near_wall(_, _) }
-  claim result.is_empty() == are_clear_of_walls(pipes, plan)
-  claim every pipe in pipes { flags_walls(result, pipe, plan) }
-
-  gap = plan.settings.wall_gap else return []
-  walls = Walls(plan)
-  var found = List<Fault>()
-  for index, pipe in pipes {
-    invariant every done in 0..index { flags_walls(found, pipes[done], plan) }
-
-    more = obstacles.wall_faults(plan, plan.loops[index].name, pipe, walls, gap)
-    proof joining_keeps_rooms(found, more, plan)
-    found.append(more)
-  }
-
-  found
-}
-
-spec fn are_clear_of_walls(pipes: [Pipe], plan: Plan) -> Bool {
-  gap = plan.settings.wall_gap else return true
-  every pipe in pipes { obstacles.clears_walls(pipe, Walls(plan), gap, plan) }
-}
-
-spec fn flags_walls(listed: [Fault], pipe: Pipe, plan: Plan) -> Bool {
-  gap = plan.settings.wall_gap else return true
-  every room: Size {
-    if obstacles.nears_wall_in(room, pipe, Walls(plan), gap, plan) {
-      has_fault_in(room, listed, plan)
-    }
-  }
 }
 
 fn loops_below(plan: Plan, pipes: [Pipe], door: Area) -> List<Size> {
@@ -266,18 +232,11 @@ fn loop_faults(plan: Plan, pipes: [Pipe]) -> List<Fault> {
     invariant every done in 0..index { flags_rooms(found, pipes[done], plan) }
 
     more = pipe_faults(plan, plan.loops[index].name, pipe, joints)
-    proof joining_keeps_rooms(found, more, plan)
+    proof faults.joining_keeps_rooms(found, more, plan)
     found.append(more)
   }
 
   found
-}
-
-proof fn joining_keeps_rooms(first: [Fault], second: [Fault], plan: Plan) {
-  claim every room: Size {
-    has_fault_in(room, first + second, plan)
-      == (has_fault_in(room, first, plan) or has_fault_in(room, second, plan))
-  }
 }
 
 spec fn are_sound(pipes: [Pipe], plan: Plan) -> Bool {

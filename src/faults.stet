@@ -19,6 +19,13 @@ pub spec fn has_all(listed: [Fault], wanted: [Fault]) -> Bool {
   }
 }
 
+pub proof fn joining_keeps_rooms(first: [Fault], second: [Fault], plan: Plan) {
+  claim every room: Size {
+    has_fault_in(room, first + second, plan)
+      == (has_fault_in(room, first, plan) or has_fault_in(room, second, plan))
+  }
+}
+
 // Loops and zones are given by their names, and lengths are in millimeters.
 pub type Problem =
   | crossing(first: Text, second: Text)

@@ -1,12 +1,10 @@
-// Finds pipe that runs where it mustn't: in a drilling zone, under a cabinet, over a joint or too
-// near a wall.
+// Finds pipe that runs where it mustn't: in a drilling zone, under a cabinet or over a joint.
 import ./contacts
 import ./faults { Fault, has_all, has_fault_in }
 import ./passes { Encounter, Place }
 import ./pipe { Piece, Pipe }
 import ./plan { Area, Margin, Plan, Route }
 import ./plane { Line, tolerance }
-import ./walls { Walls }
 
 pub fn drilling_faults(plan: Plan, name: Str, pipe: Pipe) -> List<Fault> {
   claim every fault in result { fault.problem is :drilling(_, _, _) }
@@ -39,9 +37,12 @@ fn zone_faults(plan: Plan, name: Str, pipe: Pipe, zone: Area) -> List<Fault> {
   claim result.is_empty()
     or (names(result[0], name, zone) and any fault in result { names(fault, name, zone) })
 
-  area_places(plan, pipe, zone, half_diameter(plan) + F64(plan.settings.clearance)).map(place => {
-    place.fault(:drilling(name, zone.name, place.nearest.distance - half_diameter(plan)))
-  })
+  area_places(plan, pipe, zone, plan.settings.half_diameter() + F64(plan.settings.clearance))
+    .map(place => {
+      place.fault(
+        :drilling(name, zone.name, place.nearest.distance - plan.settings.half_diameter())
+      )
+    })
 }
 
 spec fn names(fault: Fault, name: Str, zone: Area) -> Bool {
@@ -69,7 +70,7 @@ fn faults_under(plan: Plan, name: Str, pipe: Pipe, cabinet: Area) -> List<Fault>
     }
   }
 
-  area_places(plan, pipe, cabinet, half_diameter(plan))
+  area_places(plan, pipe, cabinet, plan.settings.half_diameter())
     .map(place => place.fault(:under_cabinet(name, cabinet.name)))
 }
 
@@ -110,33 +111,17 @@ fn faults_over(plan: Plan, name: Str, pipe: Pipe, joint: BareJoint) -> List<Faul
     if nears_part_in(room, pipe, joint.parts, plan) { has_fault_in(room, result, plan) }
   }
 
-  line_places(plan, pipe, joint.parts, half_diameter(plan))
+  line_places(plan, pipe, joint.parts, plan.settings.half_diameter())
     .map(place => place.fault(:over_joint(name, joint.name)))
-}
-
-// All the walls count as one obstacle, so a pass is one fault in a room however many it meets.
-pub fn wall_faults(plan: Plan, name: Str, pipe: Pipe, walls: Walls, gap: Margin) -> List<Fault> {
-  claim every fault in result { fault.problem is :near_wall(_, _) }
-  claim result.is_empty() == clears_walls(pipe, walls, gap, plan)
-  claim every room: Size {
-    if nears_wall_in(room, pipe, walls, gap, plan) { has_fault_in(room, result, plan) }
-  }
-
-  margin = half_diameter(plan) + F64(gap)
-  found =
-    pipe.pieces.filter_map(piece => passes.near_walls(plan, piece, walls, limit_for(piece, margin)))
-  passes.places(plan, found, :rooms_or_nearest).map(place => {
-    place.fault(:near_wall(name, place.nearest.distance - half_diameter(plan)))
-  })
 }
 
 // Whether the pipe would be a fault if the door were a drilling zone.
 pub fn runs_under(plan: Plan, pipe: Pipe, door: Area) -> Bool {
   claim result == not clears_door(pipe, door, plan)
 
-  margin = half_diameter(plan) + F64(plan.settings.clearance)
+  margin = plan.settings.half_diameter() + F64(plan.settings.clearance)
   pipe.pieces.any(piece => {
-    limit = limit_for(piece, margin)
+    limit = piece.with_doubt(margin)
     if piece.line.bounds().distance_to(door.outline.bounds) > limit { return false }
     not contacts.with_outline(piece, door.outline, limit).is_empty()
   })
@@ -167,15 +152,6 @@ pub spec fn clears_joints(pipe: Pipe, plan: Plan) -> Bool {
   }
 }
 
-// No piece is off the floor, or could be within the gap of a wall.
-pub spec fn clears_walls(pipe: Pipe, walls: Walls, gap: Margin, plan: Plan) -> Bool {
-  every piece in pipe.pieces {
-    limit = F64(plan.settings.diameter) / 2.0 + F64(gap) + piece.bulge + tolerance
-    walls.off_floor(piece).is_empty()
-      and every wall in walls.near(piece.line, limit) { piece.line.approach(wall).distance > limit }
-  }
-}
-
 spec fn clears(pipe: Pipe, area: Area, margin: F64) -> Bool {
   every piece in pipe.pieces {
     limit = margin + piece.bulge + tolerance
@@ -198,14 +174,6 @@ pub spec fn nears_obstacle_in(room: Size, pipe: Pipe, plan: Plan) -> Bool {
   nears_drilling_zone_in(room, pipe, plan)
     or nears_cabinet_in(room, pipe, plan)
     or nears_joint_in(room, pipe, plan)
-}
-
-// Some piece of the pipe was measured as too near to a wall, inside this room.
-pub spec fn nears_wall_in(room: Size, pipe: Pipe, walls: Walls, gap: Margin, plan: Plan) -> Bool {
-  any piece in pipe.pieces {
-    limit = F64(plan.settings.diameter) / 2.0 + F64(gap) + piece.bulge + tolerance
-    passes.near_walls(plan, piece, walls, limit) is some(found) and found.is_in(room)
-  }
 }
 
 spec fn nears_drilling_zone_in(room: Size, pipe: Pipe, plan: Plan) -> Bool {
@@ -248,8 +216,6 @@ spec fn nears_line_in(room: Size, pipe: Pipe, line: Line, margin: F64, plan: Pla
   }
 }
 
-fn half_diameter(plan: Plan) -> F64 { F64(plan.settings.diameter) / 2.0 }
-
 fn unsleeved_parts(joint: Route, sleeves: [Area]) -> List<Line> {
   var parts = joint.lines()
   for sleeve in sleeves {
@@ -267,7 +233,7 @@ fn area_places(plan: Plan, pipe: Pipe, area: Area, margin: F64) -> List<Place> {
   }
 
   found = pipe.pieces.filter_map(piece => {
-    limit = limit_for(piece, margin)
+    limit = piece.with_doubt(margin)
     if piece.line.bounds().distance_to(area.outline.bounds) > limit { return none }
     passes.near_outline(plan, piece, area.outline, limit)
   })
@@ -295,11 +261,8 @@ fn line_encounters(plan: Plan, pipe: Pipe, line: Line, margin: F64) -> List<Enco
   }
 
   pipe.pieces.filter_map(piece => {
-    limit = limit_for(piece, margin)
+    limit = piece.with_doubt(margin)
     if piece.line.bounds().distance_to(line.bounds()) > limit { return none }
     passes.near_line(plan, piece, line, limit)
   })
 }
-
-// A bend gets no benefit of the doubt: it counts as being as near as it could be.
-fn limit_for(piece: Piece, margin: F64) -> F64 { margin + piece.bulge + tolerance }

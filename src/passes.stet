@@ -6,7 +6,6 @@ import ./outline { Outline }
 import ./pipe { Piece }
 import ./plan { Plan }
 import ./plane { Approach, Line, nearest_point, spot_of, tolerance }
-import ./walls { Walls }
 
 // What's too near, of one piece of pipe and one line, one outline or the walls.
 pub type Encounter { pub readonly contacts: List<Contact>, visits: List<Visit> }
@@ -19,15 +18,27 @@ pub spec fn Encounter.is_in(self, room: Size) -> Bool {
   any visit in @visits { visit.room == room }
 }
 
+// Takes the parts of the piece that are too near to something, and is none if there aren't any.
+// `measure` gives the spots where a part that passes no wall is too near to it.
+pub fn encounter_of(
+  plan: Plan,
+  piece: Piece,
+  take found: List<Contact>,
+  measure: fn(Line) -> List<Approach>,
+) -> Encounter? {
+  claim (result is none) == found.is_empty()
+
+  if found.is_empty() { return none }
+  Encounter { contacts: found, visits: visits_of(plan, piece, measure) }
+}
+
 pub fn near_line(plan: Plan, piece: Piece, other: Line, limit: F64) -> Encounter? {
   claim (result is none) == (piece.line.approach(other).distance > limit)
 
   contact = try contacts.with_line(piece, other, limit)
-  visits = visits_of(plan, piece, part => {
+  encounter_of(plan, piece, [contact], part => {
     if too_near(plan, part, other, limit) is some(approach) { [approach] } else { [] }
   })
-
-  Encounter { contacts: [contact], visits }
 }
 
 pub fn near_outline(plan: Plan, piece: Piece, outline: Outline, limit: F64) -> Encounter? {
@@ -35,38 +46,15 @@ pub fn near_outline(plan: Plan, piece: Piece, outline: Outline, limit: F64) -> E
     == (not outline.covers(piece.line.from)
       and every edge in outline.edges { piece.line.approach(edge).distance > limit })
 
-  found = contacts.with_outline(piece, outline, limit)
-  if found.is_empty() { return none }
-
-  visits = visits_of(plan, piece, part => {
+  encounter_of(plan, piece, contacts.with_outline(piece, outline, limit), part => {
     var near = outline.edges.filter_map(edge => too_near(plan, part, edge, limit))
     if outline.covers(part.from) { near.push(Approach { at: part.from, distance: 0.0 }) }
     near
   })
-
-  Encounter { contacts: found, visits }
-}
-
-// Pipe that has left the floor counts as being on a wall. It's in no room, so it has no visits.
-pub fn near_walls(plan: Plan, piece: Piece, walls: Walls, limit: F64) -> Encounter? {
-  claim (result is none)
-    == (walls.off_floor(piece).is_empty() and every wall in walls.near(piece.line, limit) {
-      piece.line.approach(wall).distance > limit
-    })
-
-  var found = walls.near(piece.line, limit).filter_map(wall => first_contact(piece, wall, limit))
-  found.append(walls.off_floor(piece).map(part => contacts.all_along(piece, part)))
-  if found.is_empty() { return none }
-
-  visits = visits_of(plan, piece, part => {
-    walls.near(part, limit).filter_map(wall => too_near(plan, part, wall, limit))
-  })
-
-  Encounter { contacts: found, visits }
 }
 
 // As `contacts.with_line`, but beside a parallel line it takes the first of the nearest spots.
-fn first_contact(piece: Piece, other: Line, limit: F64) -> Contact? {
+pub fn first_contact(piece: Piece, other: Line, limit: F64) -> Contact? {
   claim (result is none) == (piece.line.approach(other).distance > limit)
 
   contact = try contacts.with_line(piece, other, limit)
@@ -92,7 +80,7 @@ fn visits_of(plan: Plan, piece: Piece, measure: fn(Line) -> List<Approach>) -> L
 
 // Returns where a part that passes no wall first comes nearest to the line. It's none if the part
 // is clear, or if what's within the limit only reaches a wall and goes no further.
-fn too_near(plan: Plan, part: Line, other: Line, limit: F64) -> Approach? {
+pub fn too_near(plan: Plan, part: Line, other: Line, limit: F64) -> Approach? {
   near = approaches(part, other).filter(approach => approach.distance <= limit)
 
   // The limit includes the tolerance, so a spot that only ties with the margin is just within it.

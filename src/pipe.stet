@@ -19,6 +19,10 @@ pub data Piece {
 // Returns how much pipe comes before this share of the piece.
 pub fn Piece.length_to(self, share: F64) -> F64 { @start + @length * share }
 
+// Returns how near the piece's line has to be to something, for the pipe to count as within the
+// margin of it. A bend gets no benefit of the doubt, and counts as being as near as it could be.
+pub fn Piece.with_doubt(self, margin: F64) -> F64 { margin + @bulge + tolerance }
+
 // Returns the part of the piece that's between two shares of it.
 pub fn Piece.part(self, from: F64, to: F64) -> Piece {
   line = Line { from: @line.at(from), to: @line.at(to) }

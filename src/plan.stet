@@ -16,6 +16,9 @@ pub data Settings {
   wall_gap: Margin?,    // between the pipe's outside and a wall, or none if walls aren't checked
 }
 
+// Gaps are stated from the pipe's outside, which is this far from its center line.
+pub fn Settings.half_diameter(self) -> F64 { F64(@diameter) / 2.0 }
+
 pub data Area { name: Text, outline: Outline }
 
 // Returns how many columns and rows of patches it takes to cover the area's bounds.

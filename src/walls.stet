@@ -1,11 +1,14 @@
-// Works out which parts of the rooms' edges are walls, and where pipe leaves the floor.
+// Finds pipe that comes too near a wall, or leaves the floor.
+import ./contacts
+import ./faults { Fault, has_fault_in }
 import ./line_tree { LineTree }
 import ./outline { Outline }
-import ./pipe { Piece }
-import ./plan { Plan }
+import ./passes { Encounter }
+import ./pipe { Piece, Pipe }
+import ./plan { Margin, Plan }
 import ./plane { Bounds, Line, tolerance }
 
-pub type Walls {
+type Walls {
   lines: List<Line>,
   tree: LineTree,
   floors: List<Outline>,  // the rooms and the doors
@@ -13,8 +16,58 @@ pub type Walls {
   manifold: Bounds,
 }
 
+// Walls are only checked if the plan states a wall-gap.
+pub fn find(plan: Plan, pipes: [Pipe]) -> List<Fault> {
+  proved require pipes.size == plan.loops.size
+  claim every fault in result { fault.problem is :near_wall(_, _) }
+  claim result.is_empty() == are_clear_of_walls(pipes, plan)
+  claim every pipe in pipes { flags_walls(result, pipe, plan) }
+
+  gap = plan.settings.wall_gap else return []
+  walls = Walls(plan)
+  var found = List<Fault>()
+  for index, pipe in pipes {
+    invariant every done in 0..index { flags_walls(found, pipes[done], plan) }
+
+    more = walls.faults_of(plan, plan.loops[index].name, pipe, gap)
+    proof faults.joining_keeps_rooms(found, more, plan)
+    found.append(more)
+  }
+
+  found
+}
+
+// All the walls count as one obstacle, so a pass is one fault in a room however many it meets.
+fn Walls.faults_of(self, plan: Plan, name: Str, pipe: Pipe, gap: Margin) -> List<Fault> {
+  claim every fault in result { fault.problem is :near_wall(_, _) }
+  claim result.is_empty() == clears_walls(pipe, self, gap, plan)
+  claim every room: Size {
+    if nears_wall_in(room, pipe, self, gap, plan) { has_fault_in(room, result, plan) }
+  }
+
+  half_diameter = plan.settings.half_diameter()
+  margin = half_diameter + F64(gap)
+  found = pipe.pieces.filter_map(piece => @encounter(plan, piece, piece.with_doubt(margin)))
+  passes.places(plan, found, :rooms_or_nearest).map(place => {
+    place.fault(:near_wall(name, place.nearest.distance - half_diameter))
+  })
+}
+
+// Pipe that has left the floor counts as being on a wall.
+fn Walls.encounter(self, plan: Plan, piece: Piece, limit: F64) -> Encounter? {
+  claim (result is none)
+    == (@off_floor(piece).is_empty()
+      and every wall in @near(piece.line, limit) { piece.line.approach(wall).distance > limit })
+
+  var found = @near(piece.line, limit).filter_map(wall => passes.first_contact(piece, wall, limit))
+  found.append(@off_floor(piece).map(part => contacts.all_along(piece, part)))
+  passes.encounter_of(plan, piece, found, part => {
+    @near(part, limit).filter_map(wall => passes.too_near(plan, part, wall, limit))
+  })
+}
+
 // A wall is any part of a room's edge that neither a door nor the manifold covers.
-pub fn Walls.new(plan: Plan) -> Walls {
+fn Walls.new(plan: Plan) -> Walls {
   lines = plan.rooms
     .flat_map(room => room.outline.edges)
     .flat_map(edge => plan.manifold.cut_out_of(edge))
@@ -44,7 +97,7 @@ fn uncovered_parts(edge: Line, plan: Plan) -> List<Line> {
 
 // Returns the walls that may be the nearest one to some spot on the line, and within the limit of
 // it. However wide the limit is, that's only a few.
-pub fn Walls.near(self, line: Line, limit: F64) -> List<Line> {
+fn Walls.near(self, line: Line, limit: F64) -> List<Line> {
   nearest =
     @tree.nearest(line.from, _ => false, wall => @lines[wall].distance_to(line.from)) else return []
 
@@ -55,7 +108,7 @@ pub fn Walls.near(self, line: Line, limit: F64) -> List<Line> {
 
 // Returns the parts of the piece where the center line is in no room, no door and not in the
 // manifold.
-pub fn Walls.off_floor(self, piece: Piece) -> List<Line> {
+fn Walls.off_floor(self, piece: Piece) -> List<Line> {
   parts = @outside_floors(piece.line)
   if not parts.is_empty() or piece.turn == 0.0 { return parts }
 
@@ -70,4 +123,35 @@ fn Walls.outside_floors(self, line: Line) -> List<Line> {
   }
 
   parts
+}
+
+// ---- What the claims mean. These spell out each limit again, so that a slip above fails. ----
+
+pub spec fn are_clear_of_walls(pipes: [Pipe], plan: Plan) -> Bool {
+  gap = plan.settings.wall_gap else return true
+  every pipe in pipes { clears_walls(pipe, Walls(plan), gap, plan) }
+}
+
+pub spec fn flags_walls(listed: [Fault], pipe: Pipe, plan: Plan) -> Bool {
+  gap = plan.settings.wall_gap else return true
+  every room: Size {
+    if nears_wall_in(room, pipe, Walls(plan), gap, plan) { has_fault_in(room, listed, plan) }
+  }
+}
+
+// No piece is off the floor, or could be within the gap of a wall.
+spec fn clears_walls(pipe: Pipe, walls: Walls, gap: Margin, plan: Plan) -> Bool {
+  every piece in pipe.pieces {
+    limit = F64(plan.settings.diameter) / 2.0 + F64(gap) + piece.bulge + tolerance
+    walls.off_floor(piece).is_empty()
+      and every wall in walls.near(piece.line, limit) { piece.line.approach(wall).distance > limit }
+  }
+}
+
+// Some piece of the pipe was measured as too near to a wall, inside this room.
+spec fn nears_wall_in(room: Size, pipe: Pipe, walls: Walls, gap: Margin, plan: Plan) -> Bool {
+  any piece in pipe.pieces {
+    limit = F64(plan.settings.diameter) / 2.0 + F64(gap) + piece.bulge + tolerance
+    walls.encounter(plan, piece, limit) is some(found) and found.is_in(room)
+  }
 }
