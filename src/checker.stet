@@ -1,5 +1,6 @@
 // Runs every check on a plan.
 import ./crossings { Crossing, Leg, LegPair, paths_cross_at, paths_cross_near }
+import ./doors
 import ./faults { Fault, has_all, has_fault_in }
 import ./floor { Floor }
 import ./grid { Meeting, Point }
@@ -65,7 +66,7 @@ pub fn check(plan: Plan) -> Findings {
 
   // A door has just the loops below it that weren't measured as clear, were it a drilling zone.
   claim result.below_doors.size == plan.doors.size and every index, below in result.below_doors {
-    are_below(below, result.pipes, plan.doors[index], plan)
+    doors.are_below(below, result.pipes, plan.doors[index], plan)
   }
 
   // No floor is warmed by pipe that a wall hides.
@@ -92,7 +93,7 @@ pub fn check(plan: Plan) -> Findings {
   crossed = crossings.find(legs)
   pipes = plan.loops.map(route => Pipe(route.points, F64(plan.settings.bend_radius)))
   floors = floor.measure(plan, pipes)
-  below_doors = plan.doors.map(door => loops_below(plan, pipes, door))
+  below_doors = plan.doors.map(door => doors.loops_below(plan, pipes, door))
 
   var found = crossing_faults(plan, legs, crossed)
   found.append(touching.find(plan, pipes, legs, crossed))
@@ -102,26 +103,6 @@ pub fn check(plan: Plan) -> Findings {
 
   // Several pairs of legs meet at one point if it's a corner.
   Findings { pipes, floors, below_doors, faults: without_repeats(found, plan) }
-}
-
-fn loops_below(plan: Plan, pipes: [Pipe], door: Area) -> List<Size> {
-  claim are_below(result, pipes, door, plan)
-
-  var below = List<Size>()
-  for index, pipe in pipes {
-    if obstacles.runs_under(plan, pipe, door) { below.push(index) }
-  }
-
-  below
-}
-
-// The positions are those of the pipes that don't clear the door, each once and in order.
-spec fn are_below(positions: [Size], pipes: [Pipe], door: Area, plan: Plan) -> Bool {
-  (every at in 1..positions.size { positions[at - 1] < positions[at] })
-    and (every position in positions { position < pipes.size })
-    and every index, pipe in pipes {
-      positions.has(index) == not obstacles.clears_door(pipe, door, plan)
-    }
 }
 
 fn without_repeats(found: [Fault], plan: Plan) -> List<Fault> {

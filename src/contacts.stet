@@ -42,9 +42,11 @@ fn last_share_within(line: Line, other: Line, limit: F64, nearest: F64, end: F64
 // Returns the parts of the piece that are inside the outline, or within the limit of it.
 pub fn with_outline(piece: Piece, outline: Outline, limit: F64) -> List<Contact> {
   claim result.is_empty()
-    == (not outline.covers(piece.line.from)
-      and every edge in outline.edges { piece.line.approach(edge).distance > limit })
+    == (piece.line.bounds().distance_to(outline.bounds) > limit
+      or (not outline.covers(piece.line.from)
+        and every edge in outline.edges { piece.line.approach(edge).distance > limit }))
 
+  if piece.line.bounds().distance_to(outline.bounds) > limit { return [] }
   at_edges = join(outline.edges.filter_map(edge => with_line(piece, edge, limit)))
 
   // Each part that's clear of the edges is all inside or all outside, so its start decides.

@@ -1,5 +1,4 @@
 // Finds pipe that runs where it mustn't: in a drilling zone, under a cabinet or over a joint.
-import ./contacts
 import ./faults { Fault, has_all, has_fault_in }
 import ./passes { Encounter, Place }
 import ./pipe { Piece, Pipe }
@@ -37,12 +36,9 @@ fn zone_faults(plan: Plan, name: Str, pipe: Pipe, zone: Area) -> List<Fault> {
   claim result.is_empty()
     or (names(result[0], name, zone) and any fault in result { names(fault, name, zone) })
 
-  area_places(plan, pipe, zone, plan.settings.half_diameter() + F64(plan.settings.clearance))
-    .map(place => {
-      place.fault(
-        :drilling(name, zone.name, place.nearest.distance - plan.settings.half_diameter())
-      )
-    })
+  area_places(plan, pipe, zone, plan.settings.zone_margin()).map(place => {
+    place.fault(:drilling(name, zone.name, place.nearest.distance - plan.settings.half_diameter()))
+  })
 }
 
 spec fn names(fault: Fault, name: Str, zone: Area) -> Bool {
@@ -115,25 +111,13 @@ fn faults_over(plan: Plan, name: Str, pipe: Pipe, joint: BareJoint) -> List<Faul
     .map(place => place.fault(:over_joint(name, joint.name)))
 }
 
-// Whether the pipe would be a fault if the door were a drilling zone.
-pub fn runs_under(plan: Plan, pipe: Pipe, door: Area) -> Bool {
-  claim result == not clears_door(pipe, door, plan)
-
-  margin = plan.settings.half_diameter() + F64(plan.settings.clearance)
-  pipe.pieces.any(piece => {
-    limit = piece.with_doubt(margin)
-    if piece.line.bounds().distance_to(door.outline.bounds) > limit { return false }
-    not contacts.with_outline(piece, door.outline, limit).is_empty()
-  })
-}
-
 // No piece could be within the clearance of a zone, wherever in its bulge the pipe lies.
 pub spec fn clears_drilling_zones(pipe: Pipe, plan: Plan) -> Bool {
   every zone in plan.drilling_zones { clears(pipe, zone, drilling_margin(plan)) }
 }
 
-pub spec fn clears_door(pipe: Pipe, door: Area, plan: Plan) -> Bool {
-  clears(pipe, door, drilling_margin(plan))
+pub spec fn clears_zone(pipe: Pipe, zone: Area, plan: Plan) -> Bool {
+  clears(pipe, zone, drilling_margin(plan))
 }
 
 spec fn drilling_margin(plan: Plan) -> F64 {
@@ -233,9 +217,7 @@ fn area_places(plan: Plan, pipe: Pipe, area: Area, margin: F64) -> List<Place> {
   }
 
   found = pipe.pieces.filter_map(piece => {
-    limit = piece.with_doubt(margin)
-    if piece.line.bounds().distance_to(area.outline.bounds) > limit { return none }
-    passes.near_outline(plan, piece, area.outline, limit)
+    passes.near_outline(plan, piece, area.outline, piece.with_doubt(margin))
   })
 
   passes.places(plan, found)

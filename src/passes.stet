@@ -43,8 +43,9 @@ pub fn near_line(plan: Plan, piece: Piece, other: Line, limit: F64) -> Encounter
 
 pub fn near_outline(plan: Plan, piece: Piece, outline: Outline, limit: F64) -> Encounter? {
   claim (result is none)
-    == (not outline.covers(piece.line.from)
-      and every edge in outline.edges { piece.line.approach(edge).distance > limit })
+    == (piece.line.bounds().distance_to(outline.bounds) > limit
+      or (not outline.covers(piece.line.from)
+        and every edge in outline.edges { piece.line.approach(edge).distance > limit }))
 
   encounter_of(plan, piece, contacts.with_outline(piece, outline, limit), part => {
     var near = outline.edges.filter_map(edge => too_near(plan, part, edge, limit))

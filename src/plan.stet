@@ -19,6 +19,9 @@ pub data Settings {
 // Gaps are stated from the pipe's outside, which is this far from its center line.
 pub fn Settings.half_diameter(self) -> F64 { F64(@diameter) / 2.0 }
 
+// Pipe whose center line is within this of a drilling zone is too near it.
+pub fn Settings.zone_margin(self) -> F64 { @half_diameter() + F64(@clearance) }
+
 pub data Area { name: Text, outline: Outline }
 
 // Returns how many columns and rows of patches it takes to cover the area's bounds.
