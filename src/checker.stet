@@ -4,7 +4,7 @@ import ./doors
 import ./faults { Fault, has_all, has_fault_in }
 import ./floor { Floor }
 import ./grid { Meeting, Point }
-import ./obstacles { BareJoint }
+import ./obstacles { Obstacle }
 import ./pipe { Pipe }
 import ./plan { Area, Plan }
 import ./plane { nearest_point }
@@ -40,13 +40,13 @@ pub fn check(plan: Plan) -> Findings {
     if fault.problem is :cold(_, _) { not floor.is_unheated(plan, fault.at) }
   }
 
-  // Whatever else is wrong, each room's cold faults and each loop's drilling faults are listed.
+  // Whatever else is wrong, each room's cold faults and each loop's faults at obstacles are listed.
   claim every measured in result.floors {
     every fault in measured.cold_faults(plan.settings.reach) { is_told(fault, result.faults, plan) }
   }
 
   claim every index, pipe in result.pipes {
-    every fault in obstacles.drilling_faults(plan, plan.loops[index].name, pipe) {
+    every fault in obstacles.find(plan, plan.loops[index].name, pipe, obstacles.all_in(plan)) {
       is_told(fault, result.faults, plan)
     }
   }
@@ -204,15 +204,15 @@ fn loop_faults(plan: Plan, pipes: [Pipe]) -> List<Fault> {
   claim if result.is_empty() { are_sound(pipes, plan) }
   claim every pipe in pipes { flags_rooms(result, pipe, plan) }
   claim every index, pipe in pipes {
-    has_all(result, obstacles.drilling_faults(plan, plan.loops[index].name, pipe))
+    has_all(result, obstacles.find(plan, plan.loops[index].name, pipe, obstacles.all_in(plan)))
   }
 
-  joints = obstacles.bare_joints(plan)
+  all = obstacles.all_in(plan)
   var found = List<Fault>()
   for index, pipe in pipes {
     invariant every done in 0..index { flags_rooms(found, pipes[done], plan) }
 
-    more = pipe_faults(plan, plan.loops[index].name, pipe, joints)
+    more = pipe_faults(plan, plan.loops[index].name, pipe, all)
     proof faults.joining_keeps_rooms(found, more, plan)
     found.append(more)
   }
@@ -224,15 +224,15 @@ spec fn are_sound(pipes: [Pipe], plan: Plan) -> Bool {
   pipes.size == plan.loops.size and every pipe in pipes { is_sound(pipe, plan) }
 }
 
-fn pipe_faults(plan: Plan, name: Str, pipe: Pipe, joints: [BareJoint]) -> List<Fault> {
-  proved require obstacles.are_bare_joints_of(joints, plan)
+fn pipe_faults(plan: Plan, name: Str, pipe: Pipe, all: [Obstacle]) -> List<Fault> {
+  proved require obstacles.are_obstacles_of(all, plan)
   claim every fault in result {
     fault.problem is not (:crossing(_, _) | :cold(_, _) | :near_wall(_, _))
   }
 
   claim if result.is_empty() { is_sound(pipe, plan) }
   claim flags_rooms(result, pipe, plan)
-  claim has_all(result, obstacles.drilling_faults(plan, name, pipe))
+  claim has_all(result, obstacles.find(plan, name, pipe, all))
 
   var found =
     pipe.tight_bends.map(bend => Fault { at: bend.at, problem: :tight_bend(name, bend.radius) })
@@ -240,9 +240,7 @@ fn pipe_faults(plan: Plan, name: Str, pipe: Pipe, joints: [BareJoint]) -> List<F
     found.push(Fault { at: nearest_point(end), problem: :too_long(name, pipe.length()) })
   }
 
-  found.append(obstacles.drilling_faults(plan, name, pipe))
-  found.append(obstacles.cabinet_faults(plan, name, pipe))
-  found.append(obstacles.joint_faults(plan, name, pipe, joints))
+  found.append(obstacles.find(plan, name, pipe, all))
   found
 }
 

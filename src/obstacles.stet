@@ -1,114 +1,210 @@
 // Finds pipe that runs where it mustn't: in a drilling zone, under a cabinet or over a joint.
-import ./faults { Fault, has_all, has_fault_in }
-import ./passes { Encounter, Place }
-import ./pipe { Piece, Pipe }
-import ./plan { Area, Margin, Plan, Route }
+import ./faults { Fault, Problem, has_all, has_fault_in }
+import ./passes { Encounter }
+import ./pipe { Pipe }
+import ./plan { Area, Plan, Route, Settings }
 import ./plane { Line, tolerance }
 
-pub fn drilling_faults(plan: Plan, name: Str, pipe: Pipe) -> List<Fault> {
-  claim every fault in result { fault.problem is :drilling(_, _, _) }
-  claim result.is_empty() == clears_drilling_zones(pipe, plan)
+// A joint's lines are the parts of it that no sleeve covers.
+pub type Obstacle = zone(Area) | cabinet(Area) | joint(name: Text, lines: List<Line>)
+
+// A loop's faults are listed in this order. It tries every sleeve on every joint, so call it once
+// for all the loops.
+pub fn all_in(plan: Plan) -> List<Obstacle> {
+  claim are_obstacles_of(result, plan)
+
+  plan.drilling_zones.map(zone => Obstacle.zone(zone))
+    + plan.cabinets.map(cabinet => Obstacle.cabinet(cabinet))
+    + plan.joints.map(joint => Obstacle.joint(joint.name, unsleeved_parts(joint, plan.sleeves)))
+}
+
+fn unsleeved_parts(joint: Route, sleeves: [Area]) -> List<Line> {
+  var parts = joint.lines()
+  for sleeve in sleeves {
+    parts = parts.flat_map(part => sleeve.outline.cut_out_of(part))
+  }
+
+  parts
+}
+
+// Returns the faults of the loop that has this name and pipe.
+pub fn find(plan: Plan, name: Str, pipe: Pipe, all: [Obstacle]) -> List<Fault> {
+  proved require are_obstacles_of(all, plan)
+  claim every fault in result {
+    fault.problem is :drilling(_, _, _) | :under_cabinet(_, _) | :over_joint(_, _)
+  }
+
+  claim result.is_empty()
+    == (clears_drilling_zones(pipe, plan)
+      and clears_cabinets(pipe, plan)
+      and clears_joints(pipe, plan))
 
   claim every room: Size {
-    if nears_drilling_zone_in(room, pipe, plan) { has_fault_in(room, result, plan) }
+    if nears_obstacle_in(room, pipe, plan) { has_fault_in(room, result, plan) }
   }
 
   // Each zone that the pipe doesn't clear is named.
   claim every zone in plan.drilling_zones {
-    clears(pipe, zone, drilling_margin(plan)) or any fault in result { names(fault, name, zone) }
+    clears_zone(pipe, zone, plan) or any fault in result { names(fault, name, :zone(zone)) }
   }
 
-  found = plan.drilling_zones.flat_map(zone => zone_faults(plan, name, pipe, zone))
-  prove every zone in plan.drilling_zones { has_all(found, zone_faults(plan, name, pipe, zone)) }
+  proof none_is_missed(all, pipe, plan)
+  found = all.flat_map(obstacle => obstacle.faults_of(plan, name, pipe))
+  prove every obstacle in all { has_all(found, obstacle.faults_of(plan, name, pipe)) }
+  prove every obstacle in all {
+    every room: Size {
+      if nears_in(room, pipe, obstacle, plan) { has_fault_in(room, found, plan) }
+    }
+  }
+
+  prove every obstacle in all {
+    clears_obstacle(pipe, obstacle, plan) or any fault in found { names(fault, name, obstacle) }
+  }
+
   found
 }
 
-fn zone_faults(plan: Plan, name: Str, pipe: Pipe, zone: Area) -> List<Fault> {
-  claim every fault in result { names(fault, name, zone) }
-  claim result.is_empty() == clears(pipe, zone, drilling_margin(plan))
+fn Obstacle.faults_of(self, plan: Plan, name: Str, pipe: Pipe) -> List<Fault> {
+  claim every fault in result { names(fault, name, self) }
+  claim result.is_empty() == clears_obstacle(pipe, self, plan)
   claim every room: Size {
-    if nears_area_in(room, pipe, zone, drilling_margin(plan), plan) {
-      has_fault_in(room, result, plan)
-    }
+    if nears_in(room, pipe, self, plan) { has_fault_in(room, result, plan) }
   }
 
   // This follows from the first claim, and gives the caller's proof a fault to point to.
   claim result.is_empty()
-    or (names(result[0], name, zone) and any fault in result { names(fault, name, zone) })
+    or (names(result[0], name, self) and any fault in result { names(fault, name, self) })
 
-  area_places(plan, pipe, zone, plan.settings.zone_margin()).map(place => {
-    place.fault(:drilling(name, zone.name, place.nearest.distance - plan.settings.half_diameter()))
+  half_diameter = plan.settings.half_diameter()
+  found = match self {
+    :zone(zone) => area_encounters(plan, pipe, zone, plan.settings.zone_margin())
+    :cabinet(cabinet) => area_encounters(plan, pipe, cabinet, half_diameter)
+    :joint(_, lines) => lines.flat_map(line => line_encounters(plan, pipe, line, half_diameter))
+  }
+
+  passes.places(plan, found).map(place => {
+    place.fault(@problem(name, place.nearest.distance - half_diameter))
   })
 }
 
-spec fn names(fault: Fault, name: Str, zone: Area) -> Bool {
-  fault.problem is :drilling(told_loop, told_zone, _)
-    and told_loop == name
-    and told_zone == zone.name
-}
-
-pub fn cabinet_faults(plan: Plan, name: Str, pipe: Pipe) -> List<Fault> {
-  claim every fault in result { fault.problem is :under_cabinet(_, _) }
-  claim result.is_empty() == clears_cabinets(pipe, plan)
-  claim every room: Size {
-    if nears_cabinet_in(room, pipe, plan) { has_fault_in(room, result, plan) }
+// The gap is from the pipe's outside.
+fn Obstacle.problem(self, name: Str, gap: F64) -> Problem {
+  match self {
+    :zone(zone) => :drilling(name, zone.name, gap)
+    :cabinet(cabinet) => :under_cabinet(name, cabinet.name)
+    :joint(joint, _) => :over_joint(name, joint)
   }
-
-  found = plan.cabinets.flat_map(cabinet => faults_under(plan, name, pipe, cabinet))
-  prove every cabinet in plan.cabinets { has_all(found, faults_under(plan, name, pipe, cabinet)) }
-  found
 }
 
-fn faults_under(plan: Plan, name: Str, pipe: Pipe, cabinet: Area) -> List<Fault> {
+fn area_encounters(plan: Plan, pipe: Pipe, area: Area, margin: F64) -> List<Encounter> {
+  claim result.is_empty() == clears(pipe, area, margin)
   claim every room: Size {
-    if nears_area_in(room, pipe, cabinet, F64(plan.settings.diameter) / 2.0, plan) {
-      has_fault_in(room, result, plan)
+    if nears_area_in(room, pipe, area, margin, plan) {
+      any found in result { found.is_in(room) }
     }
   }
 
-  area_places(plan, pipe, cabinet, plan.settings.half_diameter())
-    .map(place => place.fault(:under_cabinet(name, cabinet.name)))
-}
-
-// The parts of a joint that no sleeve covers.
-pub data BareJoint { name: Text, parts: List<Line> }
-
-// This tries every sleeve on every joint, so do it once for all the loops.
-pub fn bare_joints(plan: Plan) -> List<BareJoint> {
-  claim are_bare_joints_of(result, plan)
-
-  plan.joints.map(joint => BareJoint {
-    name: joint.name,
-    parts: unsleeved_parts(joint, plan.sleeves),
+  pipe.pieces.filter_map(piece => {
+    passes.near_outline(plan, piece, area.outline, piece.with_doubt(margin))
   })
 }
 
-pub spec fn are_bare_joints_of(joints: [BareJoint], plan: Plan) -> Bool {
-  joints.size == plan.joints.size and every index, joint in plan.joints {
-    identical(joints[index].parts, unsleeved_parts(joint, plan.sleeves))
+fn line_encounters(plan: Plan, pipe: Pipe, line: Line, margin: F64) -> List<Encounter> {
+  claim result.is_empty() == clears_line(pipe, line, margin)
+  claim every room: Size {
+    if nears_line_in(room, pipe, line, margin, plan) {
+      any found in result { found.is_in(room) }
+    }
+  }
+
+  pipe.pieces.filter_map(piece => {
+    limit = piece.with_doubt(margin)
+    if piece.line.bounds().distance_to(line.bounds()) > limit { return none }
+    passes.near_line(plan, piece, line, limit)
+  })
+}
+
+// ---- What the claims mean. These spell out each limit again, so that a slip above fails. ----
+
+// The list has each of the plan's zones, cabinets and joints, and nothing else.
+pub spec fn are_obstacles_of(all: [Obstacle], plan: Plan) -> Bool {
+  (every zone in plan.drilling_zones {
+    any each in all { identical(each, :zone(zone)) }
+  })
+    and (every cabinet in plan.cabinets {
+      any each in all { identical(each, :cabinet(cabinet)) }
+    })
+    and (every joint in plan.joints {
+      any each in all { is_bare_joint(each, joint, plan) }
+    })
+    and every each in all {
+      match each {
+        :zone(area) => any zone in plan.drilling_zones { identical(area, zone) }
+        :cabinet(area) => any cabinet in plan.cabinets { identical(area, cabinet) }
+        :joint(_, _) => any joint in plan.joints { is_bare_joint(each, joint, plan) }
+      }
+    }
+}
+
+proof fn none_is_missed(all: [Obstacle], pipe: Pipe, plan: Plan) {
+  require are_obstacles_of(all, plan)
+  claim every room: Size {
+    if nears_obstacle_in(room, pipe, plan) {
+      any obstacle in all { nears_in(room, pipe, obstacle, plan) }
+    }
+  }
+
+  prove every room: Size {
+    if nears_drilling_zone_in(room, pipe, plan) {
+      any obstacle in all { nears_in(room, pipe, obstacle, plan) }
+    }
+  }
+
+  prove every room: Size {
+    if nears_cabinet_in(room, pipe, plan) {
+      any obstacle in all { nears_in(room, pipe, obstacle, plan) }
+    }
+  }
+
+  prove every room: Size {
+    if nears_joint_in(room, pipe, plan) {
+      any obstacle in all { nears_in(room, pipe, obstacle, plan) }
+    }
   }
 }
 
-pub fn joint_faults(plan: Plan, name: Str, pipe: Pipe, joints: [BareJoint]) -> List<Fault> {
-  proved require are_bare_joints_of(joints, plan)
-  claim every fault in result { fault.problem is :over_joint(_, _) }
-  claim result.is_empty() == clears_joints(pipe, plan)
-  claim every room: Size {
-    if nears_joint_in(room, pipe, plan) { has_fault_in(room, result, plan) }
-  }
-
-  found = joints.flat_map(joint => faults_over(plan, name, pipe, joint))
-  prove every joint in joints { has_all(found, faults_over(plan, name, pipe, joint)) }
-  found
+spec fn is_bare_joint(obstacle: Obstacle, joint: Route, plan: Plan) -> Bool {
+  obstacle is :joint(_, lines) and identical(lines, unsleeved_parts(joint, plan.sleeves))
 }
 
-fn faults_over(plan: Plan, name: Str, pipe: Pipe, joint: BareJoint) -> List<Fault> {
-  claim every room: Size {
-    if nears_part_in(room, pipe, joint.parts, plan) { has_fault_in(room, result, plan) }
+// The fault is of the obstacle's kind, and names it and the loop.
+spec fn names(fault: Fault, name: Str, obstacle: Obstacle) -> Bool {
+  match obstacle {
+    :zone(zone) =>
+      fault.problem is :drilling(told_loop, told, _) and told_loop == name and told == zone.name
+    :cabinet(cabinet) => fault.problem is :under_cabinet(told_loop, told)
+      and told_loop == name
+      and told == cabinet.name
+    :joint(joint, _) =>
+      fault.problem is :over_joint(told_loop, told) and told_loop == name and told == joint
   }
+}
 
-  line_places(plan, pipe, joint.parts, plan.settings.half_diameter())
-    .map(place => place.fault(:over_joint(name, joint.name)))
+spec fn clears_obstacle(pipe: Pipe, obstacle: Obstacle, plan: Plan) -> Bool {
+  radius = F64(plan.settings.diameter) / 2.0
+  match obstacle {
+    :zone(zone) => clears_zone(pipe, zone, plan)
+    :cabinet(cabinet) => clears(pipe, cabinet, radius)
+    :joint(_, lines) => every line in lines { clears_line(pipe, line, radius) }
+  }
+}
+
+spec fn nears_in(room: Size, pipe: Pipe, obstacle: Obstacle, plan: Plan) -> Bool {
+  match obstacle {
+    :zone(zone) => nears_area_in(room, pipe, zone, drilling_margin(plan), plan)
+    :cabinet(cabinet) => nears_area_in(room, pipe, cabinet, F64(plan.settings.diameter) / 2.0, plan)
+    :joint(_, lines) => nears_part_in(room, pipe, lines, plan)
+  }
 }
 
 // No piece could be within the clearance of a zone, wherever in its bulge the pipe lies.
@@ -198,53 +294,4 @@ spec fn nears_line_in(room: Size, pipe: Pipe, line: Line, margin: F64, plan: Pla
       and passes.near_line(plan, piece, line, limit) is some(found)
       and found.is_in(room)
   }
-}
-
-fn unsleeved_parts(joint: Route, sleeves: [Area]) -> List<Line> {
-  var parts = joint.lines()
-  for sleeve in sleeves {
-    parts = parts.flat_map(part => sleeve.outline.cut_out_of(part))
-  }
-
-  parts
-}
-
-// Returns where to list each unbroken part of the pipe that's within the margin.
-fn area_places(plan: Plan, pipe: Pipe, area: Area, margin: F64) -> List<Place> {
-  claim result.is_empty() == clears(pipe, area, margin)
-  claim every room: Size {
-    if nears_area_in(room, pipe, area, margin, plan) { passes.has_room(result, plan, room) }
-  }
-
-  found = pipe.pieces.filter_map(piece => {
-    passes.near_outline(plan, piece, area.outline, piece.with_doubt(margin))
-  })
-
-  passes.places(plan, found)
-}
-
-fn line_places(plan: Plan, pipe: Pipe, lines: [Line], margin: F64) -> List<Place> {
-  claim result.is_empty() == every line in lines { clears_line(pipe, line, margin) }
-  claim every room: Size {
-    if (any line in lines { nears_line_in(room, pipe, line, margin, plan) }) {
-      passes.has_room(result, plan, room)
-    }
-  }
-
-  passes.places(plan, lines.flat_map(line => line_encounters(plan, pipe, line, margin)))
-}
-
-fn line_encounters(plan: Plan, pipe: Pipe, line: Line, margin: F64) -> List<Encounter> {
-  claim result.is_empty() == clears_line(pipe, line, margin)
-  claim every room: Size {
-    if nears_line_in(room, pipe, line, margin, plan) {
-      any found in result { found.is_in(room) }
-    }
-  }
-
-  pipe.pieces.filter_map(piece => {
-    limit = piece.with_doubt(margin)
-    if piece.line.bounds().distance_to(line.bounds()) > limit { return none }
-    passes.near_line(plan, piece, line, limit)
-  })
 }

@@ -85,7 +85,7 @@ test "a bend gets no benefit of the doubt" {
   expect faults_in("{corner}drill Z: 987,0 1000,23").size == 1
 }
 
-type Obstacle = drill | cabinet | joint
+type Keyword = drill | cabinet | joint
 type Diameter = Int where 1 <= it <= 25
 type Clearance = Int where 0 <= it <= 20
 
@@ -95,7 +95,7 @@ test "an obstacle is reported if the true arc comes within its margin, and not i
   diameter: Diameter,
   clearance: Clearance,
 ) {
-  obstacle = each(Obstacle.all)
+  obstacle = each(Keyword.all)
   margin = F64(diameter) / 2.0 + if obstacle is :drill { F64(clearance) } else { 0.0 }
   arc = bend.curves()[1]
   for tip in bend.points_beside(along, each(margin, -margin)) {
@@ -178,7 +178,7 @@ test "each pass of the true pipe by an obstacle is one fault, whatever their sha
   pipe_heights: [u8; 4],
   obstacle_heights: [u8; 9],
 ) {
-  obstacle = each(Obstacle.all)
+  obstacle = each(Keyword.all)
   path = grid.straighten(zigzag(pipe_heights, 400))
   ridge = zigzag(obstacle_heights, 150)
   below_ridge = ridge + points("1200,-900 0,-900")
