@@ -7,7 +7,9 @@ import ./plane { spot_of }
 pub data Fault { at: Point, problem: Problem, added_to: Size? = none }
 
 // Returns the position of the room that the fault is listed under.
-pub fn Fault.room(self, plan: Plan) -> Size? { @added_to else plan.room_at(spot_of(@at)) }
+pub fn Fault.room(self, plan: Plan) -> Size? {
+  @added_to else plan.room_including_walls(spot_of(@at))
+}
 
 pub spec fn has_fault_in(room: Size, listed: [Fault], plan: Plan) -> Bool {
   any fault in listed { fault.room(plan) == room }

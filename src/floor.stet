@@ -64,7 +64,7 @@ spec fn is_measured(floor: Floor, plan: Plan, room: Int, pieces: [Piece], walls:
 }
 
 spec fn is_heated(spot: Spot, plan: Plan, room: Int, walls: [Line]) -> Bool {
-  (plan.room_at(spot) is some(found) and found == room)
+  (plan.room_including_walls(spot) is some(found) and found == room)
     and (every wall in walls { not wall.has(spot) })
     and (every area in plan.cabinets { not area.outline.covers(spot) })
     and (every area in plan.unheated { not area.outline.covers(spot) })
@@ -112,7 +112,7 @@ fn patch_at(plan: Plan, room: Size, sight: Sight, spot: Spot) -> Patch {
     is_to_visible_pipe(distance, spot, sight.pieces, sight.walls)
   }
 
-  if plan.room_at(spot) != room or sight.is_on_wall(spot) { return :outside }
+  if plan.room_including_walls(spot) != room or sight.is_on_wall(spot) { return :outside }
   if plan.cabinets.any(area => area.outline.covers(spot)) { return :cabinet }
   if plan.unheated.any(area => area.outline.covers(spot)) { return :unheated }
   :heated(sight.distance_to_pipe(spot))

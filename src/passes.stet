@@ -72,7 +72,7 @@ fn visits_of(plan: Plan, piece: Piece, measure: fn(Line) -> List<Approach>) -> L
   plan.cut_at_walls(piece.line).flat_map(part => {
     near = measure(part)
     if near.is_empty() { return [] }
-    room = plan.room_around(part.at(0.5)) else return []
+    room = plan.room_of_part(part) else return []
     near.map(approach => {
       Visit { room, after: piece.length_to(piece.line.nearest_share(approach.at)), approach }
     })
@@ -86,7 +86,8 @@ pub fn too_near(plan: Plan, part: Line, other: Line, limit: F64) -> Approach? {
 
   // The limit includes the tolerance, so a spot that only ties with the margin is just within it.
   goes_in = near.any(approach => {
-    approach.distance < limit - 2.0 * tolerance or plan.room_around(approach.at) is not none
+    approach.distance < limit - 2.0 * tolerance
+      or plan.room_excluding_walls(approach.at) is not none
   })
 
   if goes_in { first_nearest(near) } else { none }
@@ -113,7 +114,7 @@ fn first_nearest(in_order: [Approach]) -> Approach {
 pub data Place { nearest: Approach, added_to: Size? }
 
 pub fn Place.room(self, plan: Plan) -> Size? {
-  @added_to else plan.room_at(spot_of(nearest_point(@nearest.at)))
+  @added_to else plan.room_including_walls(spot_of(nearest_point(@nearest.at)))
 }
 
 pub spec fn has_room(listed: [Place], plan: Plan, room: Size) -> Bool {

@@ -139,7 +139,7 @@ test "each other room that a too-near part runs through has one fault, where it'
   alone = listed_in(plan, 10)
   expect listed.is_empty() == alone.is_empty()
   [first] = alone else return
-  home = bare_plan(walls).room_at(spot_of(first.at)).map(index => "R{index - 1}")
+  home = bare_plan(walls).room_including_walls(spot_of(first.at)).map(index => "R{index - 1}")
   var expected: List<Listed> = [Listed { ..first, room: home else first.room }]
 
   margin = obstacle.margin(10)

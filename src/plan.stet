@@ -57,11 +57,13 @@ pub data Plan {
 pub fn Plan.paths(self) -> List<List<Point>> { @loops.map(route => route.points) }
 
 // Returns the position of the smallest room that covers the spot, so that one room may be drawn
-// inside another. Of two that are as small, it's the first.
-pub fn Plan.room_at(self, spot: Spot) -> Size? { @smallest_room(outline => outline.covers(spot)) }
+// inside another. Of two that are as small, it's the first. Faults and patches go by this.
+pub fn Plan.room_including_walls(self, spot: Spot) -> Size? {
+  @smallest_room(outline => outline.covers(spot))
+}
 
-// As `room_at`, but it allows for rounding, and is none if the spot is on that room's wall.
-pub fn Plan.room_around(self, spot: Spot) -> Size? {
+// The same room, but none if the spot is on that room's wall, allowing for rounding.
+pub fn Plan.room_excluding_walls(self, spot: Spot) -> Size? {
   room = try @smallest_room(outline => outline.covers(spot) or outline.is_on_edge(spot))
   if @rooms[room].outline.is_on_edge(spot) { none } else { room }
 }
@@ -91,3 +93,7 @@ pub fn Plan.cut_at_walls(self, line: Line) -> List<Line> {
   cuts.sort_by(share => share)
   List.filled_by(cuts.size - 1, at => Line { from: line.at(cuts[at]), to: line.at(cuts[at + 1]) })
 }
+
+// Takes a part that `cut_at_walls` returned, and returns the room that it runs through. It's all in
+// one room, or along one wall, so its middle decides. This tries every room, so ask it last.
+pub fn Plan.room_of_part(self, part: Line) -> Size? { @room_excluding_walls(part.at(0.5)) }

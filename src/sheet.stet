@@ -54,15 +54,12 @@ pub fn Sheet.shows_loop(self, plan: Plan, pipe: Pipe) -> Bool {
   pipe.pieces.any(piece => runs_through(plan, piece.line, rooms))
 }
 
-// This cuts the line and finds each part's room as passes.stet does for a drilling fault.
 fn runs_through(plan: Plan, line: Line, rooms: [Size]) -> Bool {
   if rooms.all(room => line.bounds().distance_to(plan.rooms[room].outline.bounds) > tolerance) {
     return false
   }
 
-  plan.cut_at_walls(line).any(part => {
-    plan.room_around(part.at(0.5)) is some(room) and rooms.has(room)
-  })
+  plan.cut_at_walls(line).any(part => plan.room_of_part(part) is some(room) and rooms.has(room))
 }
 
 pub fn Sheet.shows_door(self, plan: Plan, door: Area) -> Bool {

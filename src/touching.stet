@@ -168,7 +168,7 @@ fn stretch_places(plan: Plan, legs: [Leg], stretch: [Touch]) -> List<Place> {
   var listed = passes.places(plan, own.flat_map(touch => touch.found))
   var told_rooms = Set.of(listed.map(each => each.room(plan)))
   for touch in stretch {
-    told_rooms.extend(touch.other_faults.map(at => plan.room_at(spot_of(at))))
+    told_rooms.extend(touch.other_faults.map(at => plan.room_including_walls(spot_of(at))))
   }
 
   for each in passes.places_in_rooms(stretch.flat_map(touch => touch.found)) {

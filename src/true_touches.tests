@@ -56,7 +56,7 @@ pub fn compare(earlier: [Waypoint], later: [Waypoint], is_same_loop: Bool) -> Li
 
 // Returns the room that the spot is plainly inside.
 fn room_with(plan: Plan, at: Spot) -> Size? {
-  room = try plan.room_at(at)
+  room = try plan.room_including_walls(at)
   is_clear = plan.rooms.all(area => area.outline.edges.all(edge => edge.distance_to(at) > 0.3))
   if is_clear { room } else { none }
 }

@@ -221,7 +221,7 @@ test "each too-near part of the true pipe is one fault in each room, whatever th
     Step {
       at,
       gap: gaps.min_by(length => length) else panic("there are walls"),
-      room: if is_by_edge { none } else { plan.room_at(at) },
+      room: if is_by_edge { none } else { plan.room_including_walls(at) },
     }
   })
 
@@ -303,7 +303,7 @@ test "the wall faults are just those of a walk along the pipe, with their places
     Step {
       at,
       gap: gaps.min_by(length => length) else panic("there's a gap"),
-      room: plan.room_around(at),
+      room: plan.room_excluding_walls(at),
     }
   })
 
@@ -328,14 +328,14 @@ test "the wall faults are just those of a walk along the pipe, with their places
     nearest = pass.min_by(at => gaps[at]) else continue
     through = Set.of(pass.filter_map(at => steps[at].room))
     for room in through {
-      within = pass.filter(at => beside[at].any(each => plan.room_around(each) == room))
+      within = pass.filter(at => beside[at].any(each => plan.room_excluding_walls(each) == room))
       first = within.min_by(at => steps[at].gap) else panic("it runs through the room")
       expected.push(told(plan, room, steps[first].at, steps[first].gap))
     }
 
     at = steps[nearest].at
     if through.is_empty() {
-      expected.push(told(plan, plan.room_at(at), at, gaps[nearest]))
+      expected.push(told(plan, plan.room_including_walls(at), at, gaps[nearest]))
     }
   }
 
