@@ -1,36 +1,35 @@
 // Finds the parts of a pipe that are too near to something. One piece of pipe may have several, and
 // one may run on over many pieces, so they're measured along the pipe.
+import ./nearest { NearSpot, Tie }
 import ./outline { Outline }
 import ./pipe { Piece, max_bulge }
 import ./plane { Approach, Line, Spot, tolerance }
 
-// An unbroken part of a pipe. `from`, `to` and `nearest_after` say how much pipe comes before its
-// two ends, and before the spot that's nearest.
-pub data Contact { from: F64, to: F64, nearest_after: F64, nearest: Approach }
+// An unbroken part of a pipe. `from` and `to` say how much pipe comes before its two ends.
+pub data Contact { from: F64, to: F64, nearest: NearSpot }
 
 // Returns the part of the piece that's within the limit of the line. There can only be one.
-pub fn with_line(piece: Piece, other: Line, limit: F64) -> Contact? {
+pub fn with_line(piece: Piece, other: Line, limit: F64, tie: Tie = :as_line_is_drawn) -> Contact? {
   claim (result is none) == (piece.line.approach(other).distance > limit)
 
-  nearest = piece.line.approach(other)
-  if nearest.distance > limit { return none }
+  approach = piece.line.approach(other)
+  if approach.distance > limit { return none }
 
   // A contact only ends where a bend would be clear too, or the doubt on a bend could split it.
   clear = limit + 2.0 * max_bulge
-  share = piece.line.nearest_share(nearest.at)
+  share = piece.line.nearest_share(approach.at)
   Contact {
     from: piece.length_to(last_share_within(piece.line, other, clear, share, 0.0)),
     to: piece.length_to(last_share_within(piece.line, other, clear, share, 1.0)),
-    nearest_after: piece.length_to(share),
-    nearest,
+    nearest: nearest.on_piece(piece, other, approach, tie),
   }
 }
 
 // Goes from the nearest share toward an end. The distance only grows on the way, so halving works.
-fn last_share_within(line: Line, other: Line, limit: F64, nearest: F64, end: F64) -> F64 {
+fn last_share_within(line: Line, other: Line, limit: F64, start: F64, end: F64) -> F64 {
   if other.distance_to(line.at(end)) <= limit { return end }
 
-  var within = nearest, beyond = end
+  var within = start, beyond = end
   while (beyond - within).abs() * line.length() > tolerance {
     middle = (within + beyond) / 2.0
     if other.distance_to(line.at(middle)) <= limit { within = middle } else { beyond = middle }
@@ -68,7 +67,11 @@ pub fn all_along(piece: Piece, part: Line) -> Contact {
 }
 
 fn inside(from: F64, to: F64, start: Spot) -> Contact {
-  Contact { from, to, nearest_after: from, nearest: Approach { at: start, distance: 0.0 } }
+  Contact {
+    from,
+    to,
+    nearest: NearSpot { approach: Approach { at: start, distance: 0.0 }, after: from },
+  }
 }
 
 // Makes one of each run of contacts that meet or overlap, and returns them in the pipe's order.
@@ -78,8 +81,8 @@ pub fn join(contacts: [Contact]) -> List<Contact> {
   var joined = List<Contact>()
   for contact in contacts.sorted_by(each => each.from) {
     if edit joined.last() is some(run) and contact.from <= run.to + tolerance {
-      nearer = if contact.is_nearer_than(run) { contact } else { copy run }
-      run = Contact { ..nearer, from: run.from, to: max(run.to, contact.to) }
+      run.to = max(run.to, contact.to)
+      run.nearest = nearest.nearer(run.nearest, contact.nearest)
     } else {
       joined.push(contact)
     }
@@ -92,13 +95,4 @@ pub fn join(contacts: [Contact]) -> List<Contact> {
 pub fn spanning(contacts: [Contact]) -> Contact? {
   last = try contacts.max_by(contact => contact.to)
   join(contacts.map(contact => Contact { ..contact, to: last.to }))[0]
-}
-
-// Of two that are as near, the first along the pipe counts, such as where it enters a zone.
-fn Contact.is_nearer_than(self, other: Contact) -> Bool {
-  if (@nearest.distance - other.nearest.distance).abs() <= tolerance {
-    @nearest_after < other.nearest_after
-  } else {
-    @nearest.distance < other.nearest.distance
-  }
 }

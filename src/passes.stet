@@ -2,6 +2,7 @@
 // each other room that it runs through.
 import ./contacts { Contact }
 import ./faults { Fault, Problem }
+import ./nearest { NearSpot }
 import ./outline { Outline }
 import ./pipe { Piece }
 import ./plan { Plan }
@@ -11,8 +12,8 @@ import ./plane { Approach, Line, nearest_point, spot_of, tolerance }
 pub type Encounter { pub readonly contacts: List<Contact>, visits: List<Visit> }
   claim not @contacts.is_empty()
 
-// A spot at which a room's fault could be placed. `after` says how much pipe comes before it.
-type Visit { room: Size, after: F64, approach: Approach }
+// A spot at which a room's fault could be placed.
+type Visit { room: Size, spot: NearSpot }
 
 pub spec fn Encounter.is_in(self, room: Size) -> Bool {
   any visit in @visits { visit.room == room }
@@ -54,35 +55,20 @@ pub fn near_outline(plan: Plan, piece: Piece, outline: Outline, limit: F64) -> E
   })
 }
 
-// As `contacts.with_line`, but beside a parallel line it takes the first of the nearest spots.
-pub fn first_contact(piece: Piece, other: Line, limit: F64) -> Contact? {
-  claim (result is none) == (piece.line.approach(other).distance > limit)
-
-  contact = try contacts.with_line(piece, other, limit)
-  nearest = first_nearest(approaches(piece.line, other))
-  Contact {
-    ..contact,
-    nearest,
-    nearest_after: piece.length_to(piece.line.nearest_share(nearest.at)),
-  }
-}
-
 // Cuts the piece at the walls, and measures each part of it by itself.
 fn visits_of(plan: Plan, piece: Piece, measure: fn(Line) -> List<Approach>) -> List<Visit> {
   plan.cut_at_walls(piece.line).flat_map(part => {
     near = measure(part)
     if near.is_empty() { return [] }
     room = plan.room_of_part(part) else return []
-    near.map(approach => {
-      Visit { room, after: piece.length_to(piece.line.nearest_share(approach.at)), approach }
-    })
+    near.map(approach => Visit { room, spot: NearSpot(piece, approach) })
   })
 }
 
 // Returns where a part that passes no wall first comes nearest to the line. It's none if the part
 // is clear, or if what's within the limit only reaches a wall and goes no further.
 pub fn too_near(plan: Plan, part: Line, other: Line, limit: F64) -> Approach? {
-  near = approaches(part, other).filter(approach => approach.distance <= limit)
+  near = nearest.candidates(part, other).filter(approach => approach.distance <= limit)
 
   // The limit includes the tolerance, so a spot that only ties with the margin is just within it.
   goes_in = near.any(approach => {
@@ -90,24 +76,7 @@ pub fn too_near(plan: Plan, part: Line, other: Line, limit: F64) -> Approach? {
       or plan.room_excluding_walls(approach.at) is not none
   })
 
-  if goes_in { first_nearest(near) } else { none }
-}
-
-// Returns, in order, the spots at which the part could first come nearest to the line.
-fn approaches(part: Line, other: Line) -> List<Approach> {
-  passing = part.passing_share(other) else 0.0
-  (at_start, at_end) = (part.nearest_share(other.from), part.nearest_share(other.to))
-
-  // The middle is tried for pipe that's exactly at the limit, all the way from wall to wall.
-  [0.0, passing, at_start, at_end, 0.5, 1.0]
-    .sorted_by(share => share)
-    .map(share => Approach { at: part.at(share), distance: other.distance_to(part.at(share)) })
-}
-
-fn first_nearest(in_order: [Approach]) -> Approach {
-  nearest = in_order.min_by(approach => approach.distance) else panic("there's an approach")
-  in_order.first_where(approach => approach.distance <= nearest.distance + tolerance)
-    else panic("the nearest is as near as itself")
+  if goes_in { nearest.first_of(near) } else { none }
 }
 
 // `added_to` is as in a Fault.
@@ -143,12 +112,12 @@ pub fn places(
 
   passes = contacts.join(found.flat_map(encounter => encounter.contacts))
   visits = found.flat_map(encounter => encounter.visits)
-  by_pass = visits.group_by(visit => pass_of(visit.after, passes))
+  by_pass = visits.group_by(visit => pass_of(visit.spot.after, passes))
 
   var all = List<Place>()
   for index, pass in passes {
     invariant every visit in visits {
-      if pass_of(visit.after, passes) < index { has_room(all, plan, visit.room) }
+      if pass_of(visit.spot.after, passes) < index { has_room(all, plan, visit.room) }
     }
 
     all.append(pass_places(plan, pass, by_pass.get(index) else [], listing))
@@ -171,7 +140,7 @@ fn pass_places(plan: Plan, pass: Contact, visits: [Visit], listing: Listing) -> 
   claim not result.is_empty()
   claim every visit in visits { has_room(result, plan, visit.room) }
 
-  first = Place { nearest: pass.nearest, added_to: none }
+  first = Place { nearest: pass.nearest.approach, added_to: none }
   in_rooms = room_places(visits)
   match listing {
     :nearest_and_rooms => {
@@ -199,8 +168,8 @@ fn room_places(visits: [Visit]) -> List<Place> {
       }
     }
 
-    in_order = in_room.sorted_by(visit => visit.after).map(visit => visit.approach)
-    all.push(Place { nearest: first_nearest(in_order), added_to: room })
+    in_order = in_room.sorted_by(visit => visit.spot.after).map(visit => visit.spot.approach)
+    all.push(Place { nearest: nearest.first_of(in_order), added_to: room })
   }
 
   all

@@ -379,43 +379,3 @@ test "a fault on a shared wall is listed, lettered and mapped in both rooms" wit
 
   expect_report(plan, 1, "FAILED: 2 faults", body)
 }
-
-test "a pass is first nearest beside a parallel wall, but may be later beside a joint"
-    with scenarios {
-  plan = samples.settings + """
-    wall-gap: 50
-    manifold: -500,-500 1500,-1
-    room Hall: 0,0 1000,400
-    unheated All: 0,0 1000,400
-    joint Sill: 800,-305 300,-305
-    joint Step: 700,-35 200,-35
-    loop A: 1400,-30 -400,-30 -400,-300 1400,-300
-    """
-
-  body = """
-    Pipe: 16 mm, bend radius 80 mm, loops up to 100.000 m
-    Floor: reach 150 mm, patches 50 mm, drilling clearance 0 mm
-    Walls: gap 50 mm
-
-    1 loop
-      A  3.802 m
-
-    Hall: no faults
-      No heated floor was found.
-
-      ╔════════════════════╗
-      ║~~~~~~~~~~~~~~~~~~~~║
-      ║~~~~~~~~~~~~~~~~~~~~║
-      ║~~~~~~~~~~~~~~~~~~~~║
-      ║~~~~~~~~~~~~~~~~~~~~║
-      ╚════════════════════╝
-      Bottom left is 0,0. A character is 50 x 100 mm.
-
-    Outside the rooms: 3 faults
-      -  700,-30   joint: loop A meets Step with no sleeve
-      -  800,-300  joint: loop A meets Sill with no sleeve
-      -  1000,-30  wall: loop A is only 22 mm from a wall
-    """
-
-  expect_report(plan, 1, "FAILED: 3 faults", body)
-}

@@ -110,6 +110,8 @@ pub fn Line.parts_outside(self, borders: [Line], is_covered: fn(Spot) -> Bool) -
 // Where one line comes nearest to something, and how near.
 pub data Approach { at: Spot, distance: F64 }
 
+// Of spots that are exactly as near, it takes the first that it tries, which needn't be the first
+// along the line. nearest.stet says when that places a fault.
 pub fn Line.approach(self, other: Line) -> Approach {
   var best = Approach { at: @from, distance: other.distance_to(@from) }
   passing = @passing_share(other) else 0.0

@@ -59,7 +59,8 @@ fn Walls.encounter(self, plan: Plan, piece: Piece, limit: F64) -> Encounter? {
     == (@off_floor(piece).is_empty()
       and every wall in @near(piece.line, limit) { piece.line.approach(wall).distance > limit })
 
-  var found = @near(piece.line, limit).filter_map(wall => passes.first_contact(piece, wall, limit))
+  var found = @near(piece.line, limit)
+    .filter_map(wall => contacts.with_line(piece, wall, limit, :first_along_pipe))
   found.append(@off_floor(piece).map(part => contacts.all_along(piece, part)))
   passes.encounter_of(plan, piece, found, part => {
     @near(part, limit).filter_map(wall => passes.too_near(plan, part, wall, limit))
