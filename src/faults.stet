@@ -3,12 +3,13 @@ import ./grid { Point }
 import ./plan { Plan }
 import ./plane { spot_of }
 
-// A fault that runs on into another room is added to that room too, even if it's placed on a wall.
-pub data Fault { at: Point, problem: Problem, added_to: Size? = none }
+// `for_room` is set if the fault was placed for one room. It's then listed there, even if its point
+// is on a wall that another room shares.
+pub data Fault { at: Point, problem: Problem, for_room: Size? = none }
 
 // Returns the position of the room that the fault is listed under.
 pub fn Fault.room(self, plan: Plan) -> Size? {
-  @added_to else plan.room_including_walls(spot_of(@at))
+  @for_room else plan.room_including_walls(spot_of(@at))
 }
 
 pub spec fn has_fault_in(room: Size, listed: [Fault], plan: Plan) -> Bool {

@@ -82,9 +82,7 @@ fn Obstacle.faults_of(self, plan: Plan, name: Str, pipe: Pipe) -> List<Fault> {
     :joint(_, lines) => lines.flat_map(line => line_encounters(plan, pipe, line, half_diameter))
   }
 
-  passes.places(plan, found).map(place => {
-    place.fault(@problem(name, place.nearest.distance - half_diameter))
-  })
+  passes.list(plan, found, :nearest_and_rooms, distance => @problem(name, distance - half_diameter))
 }
 
 // The gap is from the pipe's outside.

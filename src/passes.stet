@@ -1,12 +1,12 @@
 // Places the faults for each pass of a pipe by something: one where it comes nearest, and one in
 // each other room that it runs through.
 import ./contacts { Contact }
-import ./faults { Fault, Problem }
+import ./faults { Fault, Problem, has_fault_in }
 import ./nearest { NearSpot }
 import ./outline { Outline }
 import ./pipe { Piece }
 import ./plan { Plan }
-import ./plane { Approach, Line, nearest_point, spot_of, tolerance }
+import ./plane { Approach, Line, nearest_point, tolerance }
 
 // What's too near, of one piece of pipe and one line, one outline or the walls.
 pub type Encounter { pub readonly contacts: List<Contact>, visits: List<Visit> }
@@ -79,56 +79,44 @@ pub fn too_near(plan: Plan, part: Line, other: Line, limit: F64) -> Approach? {
   if goes_in { nearest.first_of(near) } else { none }
 }
 
-// `added_to` is as in a Fault.
-pub data Place { nearest: Approach, added_to: Size? }
-
-pub fn Place.room(self, plan: Plan) -> Size? {
-  @added_to else plan.room_including_walls(spot_of(nearest_point(@nearest.at)))
-}
-
-pub spec fn has_room(listed: [Place], plan: Plan, room: Size) -> Bool {
-  any place in listed { place.room(plan) == room }
-}
-
-pub fn Place.fault(self, take problem: Problem) -> Fault {
-  Fault { at: nearest_point(@nearest.at), problem, added_to: @added_to }
-}
-
 // Whether a pass is always listed where it comes nearest, or only if it runs through no room.
 pub type Listing = nearest_and_rooms | rooms_or_nearest
 
-// Takes all of one pipe's encounters with one thing, and returns the places in the pipe's order.
-pub fn places(
+// Takes all of one pipe's encounters with one thing, and returns the faults in the pipe's order.
+// `problem_at` words a fault by the distance from the center line at its place.
+pub fn list(
   plan: Plan,
   found: [Encounter],
-  listing: Listing = :nearest_and_rooms,
-) -> List<Place> {
+  listing: Listing,
+  problem_at: fn(F64) -> Problem,
+) -> List<Fault> {
   claim result.is_empty() == found.is_empty()
+  claim every fault in result { is_worded_by(fault, problem_at) }
 
   // No room that an encounter is in goes without a fault.
   claim every room: Size {
-    if (any encounter in found { encounter.is_in(room) }) { has_room(result, plan, room) }
+    if (any encounter in found { encounter.is_in(room) }) { has_fault_in(room, result, plan) }
   }
 
   passes = contacts.join(found.flat_map(encounter => encounter.contacts))
   visits = found.flat_map(encounter => encounter.visits)
   by_pass = visits.group_by(visit => pass_of(visit.spot.after, passes))
 
-  var all = List<Place>()
+  var all = List<Fault>()
   for index, pass in passes {
     invariant every visit in visits {
-      if pass_of(visit.spot.after, passes) < index { has_room(all, plan, visit.room) }
+      if pass_of(visit.spot.after, passes) < index { has_fault_in(visit.room, all, plan) }
     }
 
-    all.append(pass_places(plan, pass, by_pass.get(index) else [], listing))
+    all.append(pass_faults(plan, pass, by_pass.get(index) else [], listing, problem_at))
   }
 
   all
 }
 
-// Takes the encounters of one pass, and returns where it first comes nearest within each room.
-pub fn places_in_rooms(found: [Encounter]) -> List<Place> {
-  room_places(found.flat_map(encounter => encounter.visits))
+// Takes the encounters of one pass, and returns just the fault for each room that it runs through.
+pub fn list_in_rooms(found: [Encounter], problem_at: fn(F64) -> Problem) -> List<Fault> {
+  room_faults(found.flat_map(encounter => encounter.visits), problem_at)
 }
 
 // Returns the position of the last pass that starts at or before this much of the pipe.
@@ -136,41 +124,59 @@ pub fn pass_of(after: F64, passes: [Contact]) -> Int {
   passes[1..].partition_point(pass => pass.from <= after)
 }
 
-fn pass_places(plan: Plan, pass: Contact, visits: [Visit], listing: Listing) -> List<Place> {
+fn pass_faults(
+  plan: Plan,
+  pass: Contact,
+  visits: [Visit],
+  listing: Listing,
+  problem_at: fn(F64) -> Problem,
+) -> List<Fault> {
   claim not result.is_empty()
-  claim every visit in visits { has_room(result, plan, visit.room) }
+  claim every fault in result { is_worded_by(fault, problem_at) }
+  claim every visit in visits { has_fault_in(visit.room, result, plan) }
 
-  first = Place { nearest: pass.nearest.approach, added_to: none }
-  in_rooms = room_places(visits)
+  first = fault_at(pass.nearest.approach, none, problem_at)
+  in_rooms = room_faults(visits, problem_at)
   match listing {
     :nearest_and_rooms => {
       home = first.room(plan)
-      var all: List<Place> = [first]
-      all.append(in_rooms.filter(place => place.added_to != home))
+      var all: List<Fault> = [first]
+      all.append(in_rooms.filter(fault => fault.for_room != home))
       all
     }
     :rooms_or_nearest => if in_rooms.is_empty() { [first] } else { in_rooms }
   }
 }
 
-// Returns where a pass first comes nearest within each room that it runs through.
-fn room_places(visits: [Visit]) -> List<Place> {
+// Places a fault where a pass first comes nearest within each room that it runs through.
+fn room_faults(visits: [Visit], problem_at: fn(F64) -> Problem) -> List<Fault> {
+  claim every fault in result { is_worded_by(fault, problem_at) }
   claim every visit in visits {
-    any place in result { place.added_to == visit.room }
+    any fault in result { fault.for_room == visit.room }
   }
 
   by_room = visits.group_by(visit => visit.room)
-  var all = List<Place>()
+  var all = List<Fault>()
   for room, in_room in by_room {
     invariant every done: Size {
       if by_room.has(done) and not _rest.has(done) {
-        any place in all { place.added_to == done }
+        any fault in all { fault.for_room == done }
       }
     }
 
     in_order = in_room.sorted_by(visit => visit.spot.after).map(visit => visit.spot.approach)
-    all.push(Place { nearest: nearest.first_of(in_order), added_to: room })
+    all.push(fault_at(nearest.first_of(in_order), room, problem_at))
   }
 
   all
+}
+
+fn fault_at(place: Approach, for_room: Size?, problem_at: fn(F64) -> Problem) -> Fault {
+  claim is_worded_by(result, problem_at) and result.for_room == for_room
+
+  Fault { at: nearest_point(place.at), problem: problem_at(place.distance), for_room }
+}
+
+spec fn is_worded_by(fault: Fault, problem_at: fn(F64) -> Problem) -> Bool {
+  any distance: F64 { identical(fault.problem, problem_at(distance)) }
 }

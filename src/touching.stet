@@ -6,7 +6,7 @@ import ./faults { Fault, Problem }
 import ./grid { Point }
 import ./line_tree { LineTree }
 import ./outline { Outline }
-import ./passes { Encounter, Place }
+import ./passes { Encounter }
 import ./pipe { Piece, Pipe, max_bulge }
 import ./plan { Plan }
 import ./plane { Spot, spot_of, tolerance }
@@ -52,7 +52,7 @@ pub fn find(plan: Plan, pipes: [Pipe], legs: [Leg], crossed: [Crossing]) -> List
     touches.sort_by(touch => touch.has_other_cause)
     for other, pair in touches.group_by(touch => touch.later.path) {
       problem = Problem.touching(plan.loops[pieces[0].path].name, plan.loops[other].name)
-      found.append(pair_places(plan, legs, pair).map(each => each.fault(problem)))
+      found.append(pair_faults(plan, legs, pair, problem))
     }
   }
 
@@ -150,12 +150,14 @@ fn Touch.distance_to(self, spot: Spot) -> F64 {
 }
 
 // Takes all the touches of one pair of loops, and follows each unbroken stretch along the earlier.
-fn pair_places(plan: Plan, legs: [Leg], touches: [Touch]) -> List<Place> {
+fn pair_faults(plan: Plan, legs: [Leg], touches: [Touch], problem: Problem) -> List<Fault> {
+  claim every fault in result { identical(fault.problem, problem) }
+
   spans = contacts.join(touches.map(touch => touch.span))
   stretches = touches.group_by(touch => passes.pass_of(touch.span.from, spans))
-  var all = List<Place>()
+  var all = List<Fault>()
   for index in 0..spans.size {
-    all.append(stretch_places(plan, legs, stretches.get(index) else []))
+    all.append(stretch_faults(plan, legs, stretches.get(index) else [], problem))
   }
 
   all
@@ -163,22 +165,26 @@ fn pair_places(plan: Plan, legs: [Leg], touches: [Touch]) -> List<Place> {
 
 // A touch with no other cause is always listed. Then each room that the stretch runs through gets
 // one fault, unless it already lists a crossing, a touch or a tight bend on the stretch.
-fn stretch_places(plan: Plan, legs: [Leg], stretch: [Touch]) -> List<Place> {
+fn stretch_faults(plan: Plan, legs: [Leg], stretch: [Touch], problem: Problem) -> List<Fault> {
+  claim every fault in result { identical(fault.problem, problem) }
+
   own = stretch.filter(touch => not touch.has_other_cause)
-  var listed = passes.places(plan, own.flat_map(touch => touch.found))
+  var listed =
+    passes.list(plan, own.flat_map(touch => touch.found), :nearest_and_rooms, _ => problem)
   var told_rooms = Set.of(listed.map(each => each.room(plan)))
   for touch in stretch {
     told_rooms.extend(touch.other_faults.map(at => plan.room_including_walls(spot_of(at))))
   }
 
-  for each in passes.places_in_rooms(stretch.flat_map(touch => touch.found)) {
+  for each in passes.list_in_rooms(stretch.flat_map(touch => touch.found), _ => problem) {
     if told_rooms.add(each.room(plan)) { listed.push(each) }
   }
 
   // The earlier run may be on a room's wall or just beyond it, and overlap the later one inside.
   reached = rooms_reached(plan, stretch).filter(room => not told_rooms.has(room))
   if reached.is_empty() { return listed }
-  on_later = passes.places_in_rooms(stretch.filter_map(touch => touch.along_later(plan, legs)))
+  on_later =
+    passes.list_in_rooms(stretch.filter_map(touch => touch.along_later(plan, legs)), _ => problem)
   listed + on_later.filter(each => each.room(plan) is some(room) and reached.has(room))
 }
 

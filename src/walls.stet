@@ -48,9 +48,12 @@ fn Walls.faults_of(self, plan: Plan, name: Str, pipe: Pipe, gap: Margin) -> List
   half_diameter = plan.settings.half_diameter()
   margin = half_diameter + F64(gap)
   found = pipe.pieces.filter_map(piece => @encounter(plan, piece, piece.with_doubt(margin)))
-  passes.places(plan, found, :rooms_or_nearest).map(place => {
-    place.fault(:near_wall(name, place.nearest.distance - half_diameter))
-  })
+  passes.list(
+    plan,
+    found,
+    :rooms_or_nearest,
+    distance => :near_wall(name, distance - half_diameter),
+  )
 }
 
 // Pipe that has left the floor counts as being on a wall.
