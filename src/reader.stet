@@ -1,7 +1,7 @@
 // Turns a plan's text into a Plan. Whatever it doesn't fully understand, it refuses.
 import ./grid { Point }
 import ./outline { Outline }
-import ./plan { Area, Length, Margin, Plan, Route, Settings }
+import ./plan { Area, Length, Plan, Route, Settings }
 import ./plane { Bounds, spot_of }
 import ./statements { Invalid, Statement }
 
@@ -60,13 +60,13 @@ pub fn read(text: Str) -> Plan {
   check_patch_count(rooms, settings)
 
   loops = read_loops(all, manifold)
-  check_doors(all, rooms, settings)
+  doors = read_doors(all, rooms, settings)
 
   Plan {
     settings,
     manifold,
     rooms,
-    doors: read_areas(all, "door"),
+    doors,
     cabinets: read_areas(all, "cabinet"),
     drilling_zones: read_areas(all, "drill"),
     unheated: read_areas(all, "unheated"),
@@ -103,8 +103,12 @@ fn having(all: [Statement], keyword: Str) -> List<Statement> {
   all.filter(statement => statement.keyword == keyword)
 }
 
-fn required(all: [Statement], keyword: Str) -> Statement {
+fn optional(all: [Statement], keyword: Str) -> Statement? {
   all.first_where(statement => statement.keyword == keyword)
+}
+
+fn required(all: [Statement], keyword: Str) -> Statement {
+  optional(all, keyword)
     else fail Invalid { line: none, reason: "the plan has no '{keyword}' line" }
 }
 
@@ -118,20 +122,14 @@ fn read_settings(all: [Statement]) -> Settings {
     bend_radius,
     max_length,
     reach,
-    clearance: if having(all, "clearance") is [given] { given.millimeters(0) } else { 0 },
-    patch_size: read_patch_size(all, reach),
-    wall_gap: read_wall_gap(all),
+    clearance: optional(all, "clearance").map(given => given.millimeters(0)) else 0,
+    patch_size: optional(all, "patch-size").map(given => read_patch_size(given, reach))
+      else default_patch_size,
+    wall_gap: optional(all, "wall-gap").map(given => given.millimeters(0)),
   }
 }
 
-fn read_wall_gap(all: [Statement]) -> Margin? {
-  given = try all.first_where(statement => statement.keyword == "wall-gap")
-  given.millimeters(0)
-}
-
-fn read_patch_size(all: [Statement], reach: Length) -> Length {
-  given =
-    all.first_where(statement => statement.keyword == "patch-size") else return default_patch_size
+fn read_patch_size(given: Statement, reach: Length) -> Length {
   size = given.millimeters(1)
   if size > reach {
     fail given.invalid("{size} mm is larger than the reach of {reach} mm")
@@ -152,22 +150,34 @@ fn check_patch_count(rooms: [Area], settings: Settings) {
   }
 }
 
-fn check_doors(all: [Statement], rooms: [Area], settings: Settings) {
+// Each door is read and tried against the rooms before the next, which decides the first refusal.
+fn read_doors(all: [Statement], rooms: [Area], settings: Settings) -> List<Area> {
   claim if succeeds and settings.wall_gap is none {
     every statement in all { statement.keyword != "door" }
   }
 
-  first = all.first_where(statement => statement.keyword == "door") else return
-  if settings.wall_gap is none {
+  claim if succeeds {
+    every statement in all {
+      if statement.keyword == "door" { has_area(result, statement) }
+    }
+  }
+
+  if optional(all, "door") is some(first) and settings.wall_gap is none {
     fail first.invalid("a 'wall-gap' line is needed in a plan that has doors")
   }
 
-  for statement in having(all, "door") {
-    door = read_outline(statement)
-    if not rooms.any(room => door.touches_edge_of(room.outline)) {
-      fail statement.invalid("it touches no room's edge")
-    }
+  having(all, "door").map(statement => read_door(statement, rooms))
+}
+
+fn read_door(statement: Statement, rooms: [Area]) -> Area {
+  claim if succeeds { is_area_of(result, statement) }
+
+  door = read_area(statement)
+  if not rooms.any(room => door.outline.touches_edge_of(room.outline)) {
+    fail statement.invalid("it touches no room's edge")
   }
+
+  door
 }
 
 fn read_manifold(statement: Statement) -> Bounds {
@@ -185,8 +195,11 @@ fn read_areas(all: [Statement], keyword: Str) -> List<Area> {
     }
   }
 
-  having(all, keyword)
-    .map(statement => Area { name: statement.name, outline: read_outline(statement) })
+  having(all, keyword).map(statement => read_area(statement))
+}
+
+fn read_area(statement: Statement) -> Area {
+  Area { name: statement.name, outline: read_outline(statement) }
 }
 
 fn read_outline(statement: Statement) -> Outline {
@@ -270,11 +283,13 @@ spec fn is_in_plan(statement: Statement, plan: Plan) -> Bool {
 }
 
 spec fn has_area(areas: [Area], statement: Statement) -> Bool {
-  any area in areas {
-    area.name == statement.name
-      and read_outline(statement) returns drawn
-      and identical(area.outline, drawn)
-  }
+  any area in areas { is_area_of(area, statement) }
+}
+
+spec fn is_area_of(area: Area, statement: Statement) -> Bool {
+  area.name == statement.name
+    and read_outline(statement) returns drawn
+    and identical(area.outline, drawn)
 }
 
 spec fn has_route(routes: [Route], statement: Statement) -> Bool {
