@@ -1,5 +1,5 @@
 // Finds where drawn paths cross or touch, themselves or each other.
-import ./grid { Meeting, Point, Segment, has_same_ends, is_rounded, is_shared }
+import ./grid { Meeting, Point, Segment, is_rounded, is_shared }
 
 // One straight part of a path. `path` says which path, and `start` which of its points, by
 // position.

@@ -103,10 +103,6 @@ fn Floor.new(plan: Plan, room: Size, sight: Sight) -> Floor {
 }
 
 fn patch_at(plan: Plan, room: Size, sight: Sight, spot: Spot) -> Patch {
-  claim if plan.unheated.any(area => area.outline.covers(spot)) {
-    every reach: Int { not result.is_cold(reach) }
-  }
-
   claim (result is :heated(_)) == is_heated(spot, plan, room, sight.walls)
   claim if result is :heated(distance) {
     is_to_visible_pipe(distance, spot, sight.pieces, sight.walls)

@@ -12,7 +12,7 @@ pub fn Sight.new(
   room: Outline,
   all_walls: [Line],
   all_pieces: [Piece],
-  smaller: [Outline] = [],
+  smaller: [Outline],
 ) -> Sight {
   claim identical(result.walls, walls_touching(room, all_walls))
   claim every kept in result.pieces {

@@ -17,9 +17,11 @@ fn straight(run: Line) -> Piece {
   Piece { line: run, leg: 0, start: 0.0, length: run.length(), bulge: 0.0 }
 }
 
+fn sight_in(room: Outline, pieces: [Piece]) -> Sight { Sight(room, room.edges, pieces, []) }
+
 fn distance(room: Str, pipe: Str, from: Str) -> F64 {
   shape = Outline(points(room))
-  Sight(shape, shape.edges, [straight(line(pipe))]).distance_to_pipe(spot(from)).round_to(3)
+  sight_in(shape, [straight(line(pipe))]).distance_to_pipe(spot(from)).round_to(3)
 }
 
 test "pipe in the room is measured straight" {
@@ -67,7 +69,7 @@ test "it matches trying every millimeter of the pipe" (
   })
 
   pipe = straight(Line { from: spot_of(along[0]), to: spot_of(along[1000]) })
-  found = Sight(shape, shape.edges, [pipe]).distance_to_pipe(spot_of(from))
+  found = sight_in(shape, [pipe]).distance_to_pipe(spot_of(from))
   expected = visible.map(to => (spot_of(to) - spot_of(from)).length()).min_by(length => length)
     else F64.infinity()
   expect found <= expected + 0.001
@@ -95,7 +97,7 @@ test "among many pipes, the search matches measuring them all" (
     straight(line("{x},{y} {x + end[2] * 9},{y - end[3] * 9}"))
   })
 
-  found = Sight(shape, shape.edges, pipes).distance_to_pipe(from)
+  found = sight_in(shape, pipes).distance_to_pipe(from)
   expected = pipes
       .map(pipe => visible_distance(from, pipe.line, 0.0, shape.edges))
       .min_by(length => length)
@@ -115,7 +117,7 @@ test "no pipe shows through the corner where two walls join" {
   pieces = [passing, touching, leaving].map(run => straight(run))
   for x in 100..800 by 37 {
     for y in 150..850 by 41 {
-      expect Sight(shape, shape.edges, pieces).distance_to_pipe(spot("{x},{y}")) == F64.infinity()
+      expect sight_in(shape, pieces).distance_to_pipe(spot("{x},{y}")) == F64.infinity()
     }
   }
 }
@@ -236,7 +238,7 @@ fn distance_behind_partition(heights: [u8; 12], corners: Corners, eye: u8) -> F6
   bottom = top.reversed().map(corner => Point { x: corner.x, y: corner.y - 100 })
   shape = Outline(points("0,0 10000,0 10000,9000 0,9000") + top + bottom)
   pipes = List.filled_by(400, at => straight(line("100,{10 * at + 10} 9900,{10 * at + 10}")))
-  Sight(shape, shape.edges, pipes).distance_to_pipe(spot("{100 + 38 * Int(eye)},6000"))
+  sight_in(shape, pipes).distance_to_pipe(spot("{100 + 38 * Int(eye)},6000"))
 }
 
 test "pipe that's behind a partition is skipped in bulk, whatever the partition's shape" (
