@@ -38,8 +38,10 @@ fn last_share_within(line: Line, other: Line, limit: F64, start: F64, end: F64) 
   within
 }
 
-// Returns the parts of the piece that are inside the outline, or within the limit of it.
-pub fn with_outline(piece: Piece, outline: Outline, limit: F64) -> List<Contact> {
+// Returns the parts of the piece that are inside the outline, or within the limit of it. Every
+// piece is tried against every zone, cabinet and door, and a call would cost as much as the test of
+// their bounds that rules most of them out. So this is inline, as is `passes.near_outline`.
+pub inline fn with_outline(piece: Piece, outline: Outline, limit: F64) -> List<Contact> {
   claim result.is_empty()
     == (piece.line.bounds().distance_to(outline.bounds) > limit
       or (not outline.covers(piece.line.from)

@@ -19,17 +19,16 @@ pub spec fn Encounter.is_in(self, room: Size) -> Bool {
   any visit in @visits { visit.room == room }
 }
 
-// Takes the parts of the piece that are too near to something, and is none if there aren't any.
-// `measure` gives the spots where a part that passes no wall is too near to it.
-pub fn encounter_of(
+// Takes the parts of the piece that are too near to something. `measure` gives the spots where a
+// part that passes no wall is too near to it.
+pub fn Encounter.new(
   plan: Plan,
   piece: Piece,
   take found: List<Contact>,
   measure: fn(Line) -> List<Approach>,
-) -> Encounter? {
-  claim (result is none) == found.is_empty()
+) -> Encounter {
+  require not found.is_empty()
 
-  if found.is_empty() { return none }
   Encounter { contacts: found, visits: visits_of(plan, piece, measure) }
 }
 
@@ -37,18 +36,20 @@ pub fn near_line(plan: Plan, piece: Piece, other: Line, limit: F64) -> Encounter
   claim (result is none) == (piece.line.approach(other).distance > limit)
 
   contact = try contacts.with_line(piece, other, limit)
-  encounter_of(plan, piece, [contact], part => {
+  Encounter(plan, piece, [contact], part => {
     if too_near(plan, part, other, limit) is some(approach) { [approach] } else { [] }
   })
 }
 
-pub fn near_outline(plan: Plan, piece: Piece, outline: Outline, limit: F64) -> Encounter? {
+pub inline fn near_outline(plan: Plan, piece: Piece, outline: Outline, limit: F64) -> Encounter? {
   claim (result is none)
     == (piece.line.bounds().distance_to(outline.bounds) > limit
       or (not outline.covers(piece.line.from)
         and every edge in outline.edges { piece.line.approach(edge).distance > limit }))
 
-  encounter_of(plan, piece, contacts.with_outline(piece, outline, limit), part => {
+  found = contacts.with_outline(piece, outline, limit)
+  if found.is_empty() { return none }
+  Encounter(plan, piece, found, part => {
     var near = outline.edges.filter_map(edge => too_near(plan, part, edge, limit))
     if outline.covers(part.from) { near.push(Approach { at: part.from, distance: 0.0 }) }
     near

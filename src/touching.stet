@@ -120,6 +120,7 @@ fn Stretch.gained_faults(
 ) -> List<Fault> {
   claim every fault in result { identical(fault.problem, problem) }
 
+  if rooms.is_empty() { return [] }
   var choices = passes.list_in_rooms(@touches.flat_map(each => each.found), _ => problem)
 
   // The later run is seldom needed, and takes as long to measure as the earlier one did.

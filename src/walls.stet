@@ -65,7 +65,8 @@ fn Walls.encounter(self, plan: Plan, piece: Piece, limit: F64) -> Encounter? {
   var found = @near(piece.line, limit)
     .filter_map(wall => contacts.with_line(piece, wall, limit, :first_along_pipe))
   found.append(@off_floor(piece).map(part => contacts.all_along(piece, part)))
-  passes.encounter_of(plan, piece, found, part => {
+  if found.is_empty() { return none }
+  Encounter(plan, piece, found, part => {
     @near(part, limit).filter_map(wall => passes.too_near(plan, part, wall, limit))
   })
 }
