@@ -1,23 +1,20 @@
-#!/bin/sh
+#!/bin/bash
 # Checks a building of 400 rooms and 6,400 square meters, whose 400 loops have 17,000 legs. It
 # passes as drawn, and one small drilling zone in its last room is found.
 set -eu
+. "$(dirname "$0")/helpers.sh"
 
-awk 'BEGIN {
-  print "diameter: 16\nbend-radius: 80\nmax-length: 100000\nreach: 150"
+draw_plan '
   print "manifold: 0,0 82000,82000"
   for (room = 0; room < 400; room++) {
     x = room % 20 * 4100
     y = int(room / 20) * 4100
     printf "room R%d: %d,%d %d,%d\n", room, x, y, x + 4000, y + 4000
     printf "loop L%d: %d,%d\n", room, x + 100, y + 100
-    for (row = 100; row < 4000; row += 400) {
-      printf "  %d,%d %d,%d", x + 3900, y + row, x + 3900, y + row + 200
-      if (row < 3700) printf " %d,%d %d,%d\n", x + 300, y + row + 200, x + 300, y + row + 400
-    }
-    printf " %d,%d %d,%d\n", x + 100, y + 3900, x + 100, y + 200
+    back_and_forth(x, x + 3900, y)
+    printf "  %d,%d\n", x + 100, y + 200
   }
-}' > building.plan
+' > building.plan
 
 "$PROGRAM" building.plan > out
 grep -qx 'PASSED: no faults' out
