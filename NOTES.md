@@ -25,7 +25,6 @@ There are none.
 ### Reading a plan
 - A plan has to state its diameter, bend radius, longest loop, reach and manifold, and at least one
   room. One that states no patch-size gets 50 mm, even if its reach is less.
-- A loop that doesn't start and end at the manifold is refused, since its length would be wrong.
 - Two statements of one kind can't have the same name, and an outline can't cross or touch itself.
 - Repeated points, and points partway along a straight run, aren't corners.
 - A plan whose rooms' bounds need over 20,000,000 patches is refused, so that memory doesn't run out.

@@ -1,19 +1,15 @@
 # Before the Floor Is Poured
 
-`floorcheck` checks drawn underfloor heating loops for crossings, tight bends, cold patches and pipe
-running where someone will later drill. It lists the faults by room and coordinate, with a small map.
-It can also keep pipe out of the walls, and say which doors it's under.
+Once concrete covers an underfloor heating pipe, a mistake in its route is very expensive.
+`floorcheck` finds such mistakes first. You describe the rooms and the heating loops in a text file,
+and it looks for crossings, tight bends, loops that are too long, cold patches, and pipe that runs
+where someone will later drill. It lists the faults by room and coordinate, with a small map. It only
+checks geometry, and doesn't work out heat output or flow.
 
-    stet release -o out/floorcheck
-    out/floorcheck examples/flat.plan               # prints examples/flat.report
-    out/floorcheck --distances examples/flat.plan   # maps how far the floor is from a pipe
-    out/floorcheck --room Hall examples/flat.plan   # prints a sheet for just that room
+## Checking a plan
 
-With no file, it reads standard input. It exits with 0 if there are no faults, 1 if there are some,
-2 if the plan can't be checked or lacks a room that was named, and 3 if the report couldn't be
-written.
-
-## Writing a plan
+This plan, which is in examples/porch.plan, has one room and one loop. The loop starts and ends at the
+manifold, and passes through the place where a doorstop will be screwed down.
 
 ```
 # Lengths are whole millimeters. x runs to the right, and y upward.
@@ -24,15 +20,54 @@ reach: 150
 manifold: -2000,100 -2000,300
 
 room Porch: 0,0 1000,400
+drill Doorstop: 500,80 550,120
 loop Porch: -2000,100 950,100
   950,300 -2000,300
 ```
 
-A line with no colon continues the one above. Coordinates run from -1000000 to 1000000.
+From this folder, build the program once with Stet, and then give it the plan.
 
-`#` starts a comment. **A statement can't continue past a line that's only a comment and has a colon
-in it,** since that may be the first line of a statement whose other lines weren't commented out. The
-plan is refused at the continuing line. Any other comment is harmless.
+```
+stet release -o out/floorcheck
+out/floorcheck examples/porch.plan
+```
+
+It prints this report. The letter A marks the fault in the list and on the map.
+
+```
+Pipe: 16 mm, bend radius 80 mm, loops up to 100.000 m
+Floor: reach 150 mm, patches 50 mm, drilling clearance 0 mm
+
+1 loop
+  Porch  6.032 m
+
+Porch: 1 fault
+  0.400 m2 of heated floor, with patches up to 108 mm from a pipe.
+  A  500,100  drilling: loop Porch runs in zone Doorstop
+
+  ╔════════════════════╗
+  ║-----------------+..║
+  ║.................+++║
+  ║----------Ax-----+++║
+  ║..........xx........║
+  ╚════════════════════╝
+  Bottom left is 0,0. A character is 50 x 100 mm.
+
+Map key:  -|/\+ pipe   . warm   x drilling   : joint
+          # cold   ~ unheated   = cabinet   A-Z fault   ! several, or one after Z
+
+FAILED: 1 fault
+```
+
+With no file, it reads standard input. With `--distances`, the maps show how far the floor is from a
+pipe. It exits with 0 if there are no faults, 1 if there are some, 2 if the plan can't be checked or
+lacks a room that was named, and 3 if the report couldn't be written.
+
+## Writing a plan
+
+A plan is a list of the statements below. A line with a colon starts one, and a line with no colon
+continues the one above. Coordinates run from -1000000 to 1000000. An outline is three or more corners
+in order, or two opposite corners of a rectangle.
 
 | Statement | Meaning |
 |-|-|
@@ -53,7 +88,9 @@ plan is refused at the continuing line. Any other comment is harmless.
 | `sleeve NAME: OUTLINE` | A place where pipe is sleeved, and so may cross a joint |
 | `loop NAME: POINTS` | A loop's whole path with sharp corners, from the manifold and back |
 
-An outline is three or more corners in order, or two opposite corners of a rectangle.
+`#` starts a comment. **A statement can't continue past a line that's only a comment and has a colon
+in it,** since that may be the first line of a statement whose other lines weren't commented out. The
+plan is refused at the continuing line. Any other comment is harmless.
 
 ## Faults
 
@@ -68,35 +105,24 @@ An outline is three or more corners in order, or two opposite corners of a recta
 | wall | The rounded pipe's outside comes within the `wall-gap` of a wall, or its center line leaves the floor |
 | cold patch | No pipe is within reach of a patch's middle, in a straight line that meets no wall |
 
-A drilling, cabinet, joint or touching fault that runs on into other rooms is listed in each of them,
-and each counts in the last line.
-
-Each unbroken stretch where pipes touch is told of in every room that it runs through. If a room lists
-no crossing, touch or tight bend on that stretch, it gets one touching fault, where the run that's
-earlier in the plan first comes nearest within that room. If only the later run is in the room, and the
-earlier pipe reaches in over the wall, the fault is on the later run.
+A drilling, cabinet, joint, wall or touching fault that runs on into other rooms is listed in each of
+them, and each counts in the last line. A fault that's in no room, such as in a doorway, is listed
+after the rooms.
 
 Pipe that's within two diameters of itself, measured along the loop, isn't touching. Straight runs that
-end at the same point of the manifold may touch while they're less than 1000 mm from it.
-
-A patch is judged by its middle, so floor can pass while it's up to half a patch's diagonal beyond
-the reach, which is 36 mm at the usual size. A strip that's too thin to have a patch's middle in it
-isn't measured at all. Lower `patch-size` for a finer check. A plan that states one that's larger
-than its reach is refused.
-
-This is a check of geometry, and doesn't work out heat output or flow.
+end at the same point of the manifold may touch while they're less than 1000 mm from it. NOTES.md has
+the finer rules, such as how ties go and exactly where a fault is placed.
 
 ## Walls and doors
 
-With a `wall-gap`, any part of a room's edge that no door covers is a wall, and the floor is the rooms
-and the doors. The manifold counts as a door for both, so draw it as a box that's no larger than it
-really is, with room for the gap beside its pipes. A sleeve opens no wall.
-
-Each unbroken part of a loop that's too near is one fault in each room that it runs through, where it
-first comes nearest within that room. Only a part that runs through no room is listed by its place.
+Walls are only checked in a plan that states a `wall-gap`. Then any part of a room's edge that no door
+covers is a wall, and the floor is the rooms and the doors. The manifold counts as a door for both, so
+draw it as a box that's no larger than it really is, with room for the gap beside its pipes. A sleeve
+opens no wall.
 
 The report lists each door with the loops below it, which are those that would be faults if the door
-were a drilling zone, so the `clearance` counts. That's no fault. Doors carry no heat.
+were a drilling zone, so the `clearance` counts. Pipe below a door is no fault. The list looks like
+this:
 
     2 doors
       Study  pipe below: Study, Bath
@@ -105,78 +131,151 @@ were a drilling zone, so the `clearance` counts. That's no fault. Doors carry no
 ## A sheet for the rooms being poured
 
 `--room NAME` prints a sheet for just that room. Give it once for each room, spelled as the report
-prints it, with the same capitals. It works with `--distances`. If the plan has no such room, there's
-no sheet, and it says `no room named NAME`.
-
-    out/floorcheck --room Study --room 'Shower room' house.plan
-
-The heading ends with `Sheet for: Study, Shower room`, in the plan's order. The sheet lists the loops
-that run through those rooms and the doors that touch their edges, and has each one's section and map
-just as the whole report does.
+prints it, with the same capitals. If the plan has no such room, there's no sheet, and it says
+`no room named NAME`. A sheet has its rooms in the plan's order, with the loops that run through them
+and the doors that touch their edges. It works with `--distances` too.
 
 **The whole plan is still checked, and the verdict and exit code are the whole plan's.** So after the
-chosen rooms, a sheet lists any faults of the others, in the whole report's order and with no letters
-or map. Faults that are in no room, such as in a doorway, follow those on every sheet.
+chosen rooms, a sheet lists the faults of the others in the whole report's order, and then those that
+are in no room. examples/flat.plan has a hall and a kitchen, and its whole report is in
+examples/flat.report. This command prints a sheet for its hall.
 
-    In other rooms: 2 faults
-      Shower room  2300,100  drilling: loop A runs in zone Screen
-      Bay          800,100   drilling: loop A runs in zone Post
+```
+out/floorcheck --room Hall examples/flat.plan
+```
 
-## What's proved, and what's tested
+```
+Pipe: 16 mm, bend radius 80 mm, loops up to 80.000 m
+Floor: reach 150 mm, patches 50 mm, drilling clearance 30 mm
+Sheet for: Hall
 
-The proofs are about what the checker does with its measurements. **The measuring itself is only
-tested:** rounding the corners, lengths, gaps, what's inside an outline, and which room a piece of pipe
-is in. So "too near", "too long", "cold" and "off the floor" below all mean as measured. It's also only
-tested that the report prints each fault that's found, once and under its room.
+2 loops
+  Kitchen  33.917 m
+  Hall     13.995 m
 
-Proved, for every input on which the check finishes:
+Hall: 2 faults
+  3.360 m2 of heated floor, with patches up to 181 mm from a pipe.
+  A  550,300    crossing: loop Kitchen meets loop Hall
+  B  1675,1075  cold patch: 0.058 m2, up to 181 mm from a pipe
+
+  ╔════════════════════╗
+  ║          .+------++║
+  ║          .+----++.|║
+  ║          .+----++.|║
+  ║          .+----++.|║
+  ║          .+----++.|║
+  ║          .+----++.|║
+  ║          .+----++.|║
+  ║.+--------++####B#.|║
+  ║.+--------------++.|║
+  ║.+--------------++.|║
+  ║~|~~~++-----------++║
+  ║~|~~+A--------------║
+  ║~|~~||~-------------║
+  ╚════════════════════╝
+  Bottom left is 0,0. A character is 100 x 200 mm.
+
+In other rooms: 4 faults
+  Kitchen  2125,775   cold patch: 1.535 m2, up to 449 mm from a pipe
+  Kitchen  3720,1200  drilling: loop Kitchen runs in zone Island feet
+  Kitchen  4800,1380  tight bend: loop Kitchen only has room for a radius of 60 mm
+  Kitchen  4800,1500  tight bend: loop Kitchen only has room for a radius of 60 mm
+
+Outside the rooms: 1 fault
+  -  2050,300  joint: loop Kitchen meets Kitchen door with no sleeve
+
+Map key:  -|/\+ pipe   . warm   x drilling   : joint
+          # cold   ~ unheated   = cabinet   A-Z fault   ! several, or one after Z
+
+FAILED: 7 faults
+```
+
+## What it can miss
+
+**Floor can pass while it's beyond the reach,** because only the middle of each patch is measured. It
+can be beyond by as much as its distance from the nearest middle that was measured, in a straight line
+that may go through a wall. A middle isn't measured if it's under a cabinet, unheated, on a wall or
+outside the room.
+
+| Where the floor is | How far beyond the reach it can pass | With the usual 50 mm patches |
+|-|-|-|
+| Its own patch's middle is measured | Half a patch's diagonal | 36 mm |
+| Its own isn't, as can happen beside a cabinet, but that of a patch at its side or corner is | One and a half diagonals | 107 mm |
+| None of those is, as can happen in a strip or a room that's narrower than a patch | There's no limit | There's no limit |
+
+Lower `patch-size` for a finer check. These limits are worth knowing too:
+- A map's last row or column can show part of a drilling zone as warm floor. The faults are still
+  right.
+- A room that's drawn exactly on another says "no faults", because all of its floor and pipe count as
+  the first one's.
+- A plan that's cut short can pass, because nothing marks a plan's end.
+- Pipe may lie along the side of a deep doorway, because a door's own sides aren't walls.
+
+## What's proved
+
+These rules are proved for every input on which the check finishes. They're about what the checker does
+with its measurements, so "too near", "too long", "cold" and the like all mean as measured. The
+measuring itself is only tested, as the next section says.
+
 - **Passing.** A check only exits with 0 if no fault was found and all of its report or sheet was
   written. Some fault is found if a patch is cold, or if a loop is too long, bends too tightly, touches
-  a pipe, or is too near a drilling zone, a cabinet or a joint that has no sleeve. That allows for the
-  pipe's thickness, the clearance, and the 0.1 mm to which bends are followed. Finding the pipes that
-  touch, excusing those near the manifold, and cutting sleeves out of joints are only tested.
+  a pipe, or is too near a drilling zone, a cabinet or a joint that has no sleeve. Being too near
+  allows for the pipe's thickness, the clearance, and the 0.1 mm to which bends are followed.
 - **Crossings.** Any two drawn legs that meet give a crossing, with their loops' names, at the nearest
   millimeter to a point that they share. There's no other crossing. Only a loop's own corners, and
-  points where loops' ends meet, are excused. Dropping repeated and straight-on points beforehand is
-  only tested.
+  points where loops' ends meet, are excused.
 - **Drilling.** A loop that's too near a drilling zone has a fault that names both, whatever else is
-  wrong. That each separate pass has its own fault is only tested.
+  wrong.
 - **Walls.** With a wall-gap, a plan never passes while pipe is off the floor or too near a wall.
-  Without one, there are no wall faults. Cutting doors out of the walls, finding the walls near a pipe,
-  and that a wall-gap or a door changes no other fault, are only tested.
+  Without one, there are no wall faults.
 - **Rooms.** A room has a fault if pipe inside it is too near a drilling zone, a cabinet, a joint that
-  has no sleeve or, with a wall-gap, a wall. Listing such a fault in more rooms can't change whether a
-  plan passes. **That each room tells of the pipes that overlap in it is only tested.**
+  has no sleeve or, with a wall-gap, a wall.
 - **Doors.** The loops found below a door are just those that would be too near if it were a drilling
   zone, each once and in the plan's order.
 - **Cold floor.** A patch is measured just if its middle is in the room, and isn't on a wall, under a
   cabinet or unheated. Each cold fault is at the middle of a cold patch, so never on unheated floor.
   A room's cold faults are all kept, whatever else is wrong, and add up to just the area of its cold
-  patches. Laying out the patches, and which cold ones belong together, are only tested.
+  patches.
 - **Warmth past walls.** A patch is never warmed by pipe in the shadow of a wall that touches its room,
-  even through a door. Working out a wall's shadow and which walls touch a room, and that the *nearest*
-  pipe is found, are only tested.
+  even through a door.
 - **Sheets.** Names are accepted just if each is a room's. Just those rooms are chosen, each once and
   in the plan's order. A sheet has their sections and maps as the whole report does, and ends with
-  `PASSED: no faults` just if no fault was found in the whole plan. Reading the command line, the
-  heading, which loops and doors are listed, that it leaves out the other rooms' maps, and that it
-  tells of every fault once, are only tested.
+  `PASSED: no faults` just if no fault was found in the whole plan.
 - **Reading.** No room, door, zone, joint or loop is left out of the plan that's checked. A plan is
   refused if it has an unknown keyword, a loop that doesn't start and end at the manifold, a bend radius
   below its diameter, a stated patch-size above its reach, or a door with no wall-gap. Walls are checked
-  just if it states a wall-gap. Splitting the text into statements, reading numbers, settings and the
-  manifold, making an outline from its corners, and that a door touches a room's edge, are only tested.
+  just if it states a wall-gap.
 
-That a good plan is accepted and passes is only tested. So are the faults' words, the places of those
-other than crossings and cold patches, the rest of the report and its maps. Overflow, indexes and the
-ranges of coordinates and settings are checked at run time.
+## What's only tested
 
-Tests compare the measuring with a separate model of straight runs and true arcs, on generated plans.
-It covers tight bends, lengths, obstacles and pipes beside a bend, each pass and touch and the rooms
-that it runs through, even among crossings and tight bends, wall faults, and distances past walls.
-Crossings, straightening and what's inside an outline have plain models too.
+Everything else is only tested, including that a good plan is accepted and passes. Overflow, indexes
+and the ranges of coordinates and settings are checked at run time.
 
-Scripts run a hall with a curved partition, a hall with 25 rooms inside it in under 5 seconds, and a
-building of 400 rooms, which takes about 3 seconds whole or as a sheet. Two more check that walls, and
-four sleeves to a room, each at most double the time for 400 rooms. Every loop is still tried against
-each bare part of every joint, so 16 sleeves to a room do about double it.
+- **Measuring.** The tests cover rounding the corners, lengths, gaps, what's inside an outline, and
+  which room a piece of pipe is in. They also cover cutting sleeves out of joints and doors out of
+  walls, and finding the walls near a pipe.
+- **Touching.** Finding the pipes that touch, excusing those near the manifold, and telling of them in
+  each room that they overlap in are all only tested.
+- **Cold floor.** The tests cover laying out the patches, grouping the cold ones, working out a wall's
+  shadow and which walls touch a room, and finding the nearest pipe.
+- **Reading.** The tests cover the command line, splitting a plan into statements, and reading its
+  numbers, settings, manifold and outlines. They also cover dropping repeated and straight-on points,
+  and that a door has to touch a room's edge.
+- **Listing.** The tests check that each separate pass has its own fault, where it's placed and how
+  it's worded, and that a wall-gap or a door changes no other fault. They check that a report or a
+  sheet prints each fault once and under its room, along with its heading, loops, doors and maps.
+
+Many tests compare the program with a separate model of straight runs and true arcs, on generated
+plans. Crossings, straightening and what's inside an outline have plain models too.
+
+Scripts run a hall with a curved partition, a hall with 25 rooms inside it, and a building of 400 rooms,
+which takes a few seconds whole or as a sheet. Two more check that walls, and four sleeves to a room,
+each at most double the time for 400 rooms. Every loop is tried against each bare part of every joint,
+so 16 sleeves to a room do about double it.
+
+## Changing the program
+
+`stet prove --thorough` checks the proofs, and `stet test --thorough --scripts` runs the tests and the
+scripts in test/. Start reading at src/checker.stet, which calls a module for each kind of fault. A
+rule's tests are in the file that's named for its subject, such as src/walls.tests or
+src/touching.tests. A .tests file that has no module beside it holds shared helpers or a slow model.

@@ -195,3 +195,13 @@ test "floor beside a cabinet passes if its patch's middle is under the cabinet" 
 
   expect_report(plan, 0, "PASSED: no faults", body)
 }
+
+// The corner at 200,200 is 256 mm from the pipe's end, and the nearest measured middle is 125,125.
+test "floor can pass at one and a half diagonals beyond the reach, and in a thin strip at any" {
+  around = "unheated U: 150,0 200,180\nunheated V: 0,150 180,200"
+  expect cold_patches("room A: 0,0 200,200\n{around}\nloop A: 19,-99 19,19") == []
+  expect cold_patches("room A: 0,0 200,200\n{around}\nloop A: 18,-99 18,18").size == 1
+
+  sides = "cabinet C: 0,200 1030,9000\ncabinet D: 1070,200 2000,9000"
+  expect cold_patches("room A: 0,0 2000,9000\n{sides}\nloop A: -99,100 2099,100") == []
+}

@@ -106,6 +106,20 @@ test "the example gives its saved report" with scenarios {
   })
 }
 
+const porch_plan: [u8] = embed "../examples/porch.plan"
+const readme: [u8] = embed "../README.md"
+
+test "README.md's examples print what it shows" with scenarios {
+  expect readme.contains(porch_plan)
+  options = each("examples/porch.plan", "--room Hall examples/flat.plan")
+  with_tool(() => {
+    scenarios.write_file("examples/porch.plan", porch_plan)
+    scenarios.write_file("examples/flat.plan", flat_plan)
+    expect readme.contains("out/floorcheck {options}\n")
+    expect readme.contains("```\n{run_command(options).stdout}```\n")
+  })
+}
+
 test "any one kind of fault fails a plan, in either view" with scenarios {
   (extra, words) = each(
     ("loop B: -2000,150 -3000,800 -3000,-400 -2000,250", "crossing: loop B meets itself"),
