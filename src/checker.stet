@@ -6,7 +6,7 @@ import ./floor { Floor }
 import ./grid { Meeting, Point }
 import ./obstacles { Obstacle }
 import ./pipe { Pipe }
-import ./plan { Area, Plan }
+import ./plan { Plan }
 import ./plane { nearest_point }
 import ./touching
 import ./walls

@@ -2,7 +2,7 @@
 import ./faults { Fault, Problem, has_all, has_fault_in }
 import ./passes { Encounter }
 import ./pipe { Pipe }
-import ./plan { Area, Plan, Route, Settings }
+import ./plan { Area, Plan, Route }
 import ./plane { Line, tolerance }
 
 // A joint's lines are the parts of it that no sleeve covers.

@@ -1,4 +1,4 @@
-import ./drawing { line, point, points, spot }
+import ./drawing { line, points, spot }
 
 const l_shape = "0,0 40,0 40,20 20,20 20,40 0,40"
 

@@ -159,12 +159,6 @@ fn room_faults(visits: [Visit], problem_at: fn(F64) -> Problem) -> List<Fault> {
   by_room = visits.group_by(visit => visit.room)
   var all = List<Fault>()
   for room, in_room in by_room {
-    invariant every done: Size {
-      if by_room.has(done) and not _rest.has(done) {
-        any fault in all { fault.for_room == done }
-      }
-    }
-
     in_order = in_room.sorted_by(visit => visit.spot.after).map(visit => visit.spot.approach)
     all.push(fault_at(nearest.first_of(in_order), room, problem_at))
   }

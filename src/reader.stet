@@ -1,5 +1,5 @@
 // Turns a plan's text into a Plan. Whatever it doesn't fully understand, it refuses.
-import ./grid { Point }
+import ./grid
 import ./outline { Outline }
 import ./plan { Area, Length, Plan, Route, Settings }
 import ./plane { Bounds, spot_of }

@@ -5,7 +5,7 @@ import ./drawing { Block, Column, line, points, spot, written }
 import ./grid { Point }
 import ./main { expect_report }
 import ./plan { Area, Route }
-import ./plane { Spot, nearest_point, spot_of }
+import ./plane { Spot, nearest_point }
 import ./samples { plan_of }
 import ./true_pipe { Curve }
 import ./walks { Sighting, Step }
